@@ -1,0 +1,247 @@
+// The simulated blocks, and the streams of bytes that are kept in them.
+//
+// A stream is a tree. Its leaves are sectors of data, and each sector above them is an array of
+// its children's numbers. The tree is just tall enough for the stream's size, and everything in it
+// past that size is zero.
+//
+// A draft only writes to sectors that it owns. To change another, it makes its own copy, and so of
+// each sector on the way down to it. Whoever has the old root still reads the old contents.
+import ./ledger { Ledger, Owner, Sector, saved }
+
+pub type SectorSize = Int where 32 <= it <= 65_536 and it.is_power_of_two()
+
+// Sector 0 is kept for the header. So in a tree, 0 can stand for a part that's all zeros.
+pub const hole: Sector = 0
+
+pub const max_size = 1 << 56  // This is the largest Size.
+const link_size = 4
+
+// Where a stream's bytes are.
+pub data Tree { size: Size = 0, root: Sector = hole }
+
+pub type Blocks {
+  pub readonly sector_size: SectorSize,
+  pub readonly ledger: Ledger,
+  bytes: List<u8>,
+
+  // For each draft, the sectors that it has stopped using, but which a level above it still owns.
+  replaced: List<List<Sector>>,
+}
+
+pub fn Blocks.new(sector_size: SectorSize) -> Blocks {
+  var blocks = Blocks { sector_size, ledger: Ledger.new(), bytes: [], replaced: [[]] }
+  _ = blocks.allocate(saved)
+  blocks
+}
+
+pub fn Blocks.add_owner(edit self) -> Owner {
+  @replaced.push([])
+  @ledger.add_owner()
+}
+
+// Gives a draft's sectors to its parent, and frees those of the parent's that they replace.
+pub fn Blocks.commit(edit self, draft: Owner, parent: Owner) {
+  for sector in @replaced[draft].take() { @drop_sector(parent, sector) }
+  @ledger.transfer_all(draft, parent)
+}
+
+pub fn Blocks.cancel(edit self, draft: Owner) {
+  @replaced[draft] = []
+  @ledger.release_all(draft)
+}
+
+// Fills `out` from a stream, starting at the offset `at`.
+pub fn Blocks.read(self, tree: Tree, at: Size, edit out: [u8]) {
+  require at + out.size <= tree.size
+
+  if not out.is_empty() { @read_under(tree.root, @height(tree.size), at, edit out) }
+}
+
+fn Blocks.read_under(self, sector: Sector, height: Size, at: Int, edit out: [u8]) {
+  decreases height
+
+  if sector == hole { return out.fill(0) }
+  if height == 0 {
+    from = @start(sector) + at
+    return out.copy_from(@bytes[from..from + out.size])
+  }
+
+  var done = 0
+  while done < out.size {
+    part = @part(height, at + done, out.size - done)
+    child = @link(sector, part.slot)
+    @read_under(child, height - 1, part.at, edit out[done..done + part.size])
+    done += part.size
+  }
+}
+
+// Returns the stream with `data` written at the offset `at`. It grows if it has to.
+pub fn Blocks.write(edit self, draft: Owner, tree: Tree, at: Size, data: [u8]) -> Tree {
+  require at + data.size <= max_size
+
+  if data.is_empty() { return tree }
+  grown = @grow(draft, tree, max(tree.size, at + data.size))
+  Tree { ..grown, root: @write_under(draft, grown.root, @height(grown.size), at, data) }
+}
+
+fn Blocks.write_under(
+  edit self,
+  draft: Owner,
+  sector: Sector,
+  height: Size,
+  at: Int,
+  data: [u8],
+) -> Sector {
+  decreases height
+
+  if height == 0 {
+    own = if data.size == @sector_size { @own_unfilled(draft, sector) } else { @own(draft, sector) }
+    to = @start(own) + at
+    @bytes[to..to + data.size].copy_from(data)
+    return own
+  }
+
+  own = @own(draft, sector)
+  var done = 0
+  while done < data.size {
+    part = @part(height, at + done, data.size - done)
+    child = @link(own, part.slot)
+    written = @write_under(draft, child, height - 1, part.at, data[done..done + part.size])
+    @set_link(own, part.slot, written)
+    done += part.size
+  }
+
+  own
+}
+
+// Returns the stream cut short, or padded with zeros. A size of 0 gives up all of its sectors.
+pub fn Blocks.resize(edit self, draft: Owner, tree: Tree, size: Size) -> Tree {
+  if size >= tree.size { return @grow(draft, tree, size) }
+  if size == 0 {
+    @drop_under(draft, tree.root, @height(tree.size))
+    return Tree {}
+  }
+
+  // Each level that's no longer needed has all that's kept under its first child.
+  var root = tree.root
+  for height in reverse @height(size) + 1..@height(tree.size) + 1 {
+    if root == hole { break }
+    first = @link(root, 0)
+    @drop_children(draft, root, height, 1)
+    @drop_sector(draft, root)
+    root = first
+  }
+
+  Tree { size, root: @cut_under(draft, root, @height(size), size) }
+}
+
+fn Blocks.grow(edit self, draft: Owner, tree: Tree, size: Size) -> Tree {
+  if tree.root == hole or size == tree.size { return Tree { ..tree, size } }
+  var root = tree.root
+  for _ in @height(tree.size)..@height(size) {
+    above = @own(draft, hole)
+    @set_link(above, 0, root)
+    root = above
+  }
+
+  Tree { size, root }
+}
+
+// Zeroes all but the first `keep` bytes under a sector.
+fn Blocks.cut_under(edit self, draft: Owner, sector: Sector, height: Size, keep: Int) -> Sector {
+  decreases height
+
+  if sector == hole or u64(keep).bit_width() > @span_bits(height) { return sector }
+  own = @own(draft, sector)
+  end = @start(own) + @sector_size
+  if height == 0 {
+    @bytes[@start(own) + keep..end].fill(0)
+    return own
+  }
+
+  last = @part(height, keep - 1, 1)
+  @drop_children(draft, own, height, last.slot + 1)
+  @bytes[@start(own) + (last.slot + 1) * link_size..end].fill(0)
+  cut = @cut_under(draft, @link(own, last.slot), height - 1, last.at + 1)
+  @set_link(own, last.slot, cut)
+  own
+}
+
+fn Blocks.drop_under(edit self, draft: Owner, sector: Sector, height: Size) {
+  if sector == hole { return }
+  if height > 0 { @drop_children(draft, sector, height, 0) }
+  @drop_sector(draft, sector)
+}
+
+fn Blocks.drop_children(edit self, draft: Owner, sector: Sector, height: Size, first_slot: Int) {
+  for slot in first_slot..@sector_size / link_size {
+    @drop_under(draft, @link(sector, slot), height - 1)
+  }
+}
+
+// A level has stopped using a sector. If a level above owns it, it has to outlive a cancel.
+fn Blocks.drop_sector(edit self, level: Owner, sector: Sector) {
+  if @ledger.owner(sector) == level {
+    @ledger.release(sector)
+  } else {
+    @replaced[level].push(sector)
+  }
+}
+
+// Returns a sector that the draft may write to, with the same contents as the one that's given.
+fn Blocks.own(edit self, draft: Owner, sector: Sector) -> Sector {
+  own = @own_unfilled(draft, sector)
+  if sector == hole {
+    @bytes[@start(own)..@start(own) + @sector_size].fill(0)
+  } else if own != sector {
+    @bytes.copy_items(@start(sector), @start(own), @sector_size)
+  }
+
+  own
+}
+
+// The same, for a caller that will overwrite all of it.
+fn Blocks.own_unfilled(edit self, draft: Owner, sector: Sector) -> Sector {
+  if sector != hole {
+    if @ledger.owner(sector) == draft { return sector }
+    @replaced[draft].push(sector)
+  }
+
+  @allocate(draft)
+}
+
+fn Blocks.allocate(edit self, owner: Owner) -> Sector {
+  sector = @ledger.allocate(owner)
+  @bytes.grow_to(@start(sector) + @sector_size, 0)
+  sector
+}
+
+// The piece of a range of bytes that lies under one child. `at` is its offset within that child.
+data Part { slot: Int, at: Int, size: Int }
+
+// Returns the first piece of a range under a sector at this height.
+fn Blocks.part(self, height: Size, at: Int, size: Int) -> Part {
+  bits = @span_bits(height - 1)
+  within_child = at & ((1 << bits) - 1)
+  Part { slot: at >> bits, at: within_child, size: min(size, (1 << bits) - within_child) }
+}
+
+// A sector at this height has 2 to the power of this many bytes under it. A leaf's height is 0.
+fn Blocks.span_bits(self, height: Size) -> Int { @sector_bits() + height * (@sector_bits() - 2) }
+
+fn Blocks.height(self, size: Size) -> Size {
+  if size <= @sector_size { return 0 }
+  (Int(u64(size - 1).bit_width()) - @sector_bits()).ceil_div(@sector_bits() - 2)
+}
+
+fn Blocks.sector_bits(self) -> Int { u64(@sector_size).trailing_zeros() }
+
+fn Blocks.start(self, sector: Sector) -> Int { Int(sector) * @sector_size }
+
+fn Blocks.link(self, sector: Sector, slot: Int) -> Sector {
+  @bytes.load_le32(@start(sector) + slot * link_size)
+}
+
+fn Blocks.set_link(edit self, sector: Sector, slot: Int, child: Sector) {
+  @bytes.store_le32(@start(sector) + slot * link_size, child)
+}

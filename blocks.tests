@@ -1,0 +1,85 @@
+// With sectors of 32 bytes, a tree gains a level past 32, 256 and 2,048 bytes.
+type Offset = Int where 0 <= it <= 2500
+type Length = Int where 0 <= it <= 300
+type Edit = write(Offset, Length) | resize(Offset)
+
+fn contents(blocks: Blocks, tree: Tree) -> List<u8> {
+  var out = List.filled(tree.size, u8(0xff))
+  blocks.read(tree, 0, edit out)
+  out
+}
+
+// Makes the same edits to a tree and to a plain list.
+fn apply(edit blocks: Blocks, draft: Owner, edit tree: Tree, edit model: List<u8>, edits: [Edit]) {
+  for number, change in edits {
+    match change {
+      :write(at, length) => {
+        data = List.filled_by(length, i => u8(1 + (number * 31 + i) % 255))
+        tree = blocks.write(draft, tree, at, data)
+        if length > 0 { model.grow_to(at + length, 0) }
+        for i, byte in data { model[at + i] = byte }
+      }
+      :resize(size) => {
+        tree = blocks.resize(draft, tree, size)
+        model.truncate(size)
+        model.grow_to(size, 0)
+      }
+    }
+
+    expect contents(blocks, tree) == model
+  }
+}
+
+test "a draft's edits match a list's, and leave its parent's alone" (
+  first: List<Edit>,
+  second: List<Edit>,
+  commits: Bool,
+) {
+  var blocks = Blocks.new(32), tree = Tree {}, model = List<u8>()
+  outer = blocks.add_owner()
+  inner = blocks.add_owner()
+  apply(edit blocks, outer, edit tree, edit model, first)
+
+  var inner_tree = tree, inner_model = copy model
+  apply(edit blocks, inner, edit inner_tree, edit inner_model, second)
+  expect contents(blocks, tree) == model
+  if commits {
+    blocks.commit(inner, outer)
+    (tree, model) = (inner_tree, inner_model)
+  } else {
+    blocks.cancel(inner)
+  }
+
+  expect contents(blocks, tree) == model
+  _ = blocks.resize(outer, tree, 0)
+  expect blocks.ledger.count_owned(outer) == 0 and blocks.ledger.count_owned(inner) == 0
+}
+
+test "a cut on or beside any boundary leaves zeros behind it" {
+  size = each(32, 64, 256, 512, 2048) + each(-1, 0, 1)
+  var blocks = Blocks.new(32), tree = Tree {}, model = List<u8>()
+  draft = blocks.add_owner()
+  fill = List.filled_by(8, i => Edit.write(i * 300, 300))
+  apply(edit blocks, draft, edit tree, edit model, fill + [:resize(size), :resize(2500)])
+}
+
+test "changing a byte copies one sector for each level of the tree" {
+  var blocks = Blocks.new(32)
+  draft = blocks.add_owner()
+  tree = blocks.write(draft, Tree {}, 0, List.filled(2048, u8(7)))
+  blocks.commit(draft, saved)
+  expect blocks.ledger.count_owned(saved) == 1 + 64 + 8 + 1
+  _ = blocks.write(draft, blocks.write(draft, tree, 1000, "a"), 1001, "b")
+  expect blocks.ledger.count_owned(draft) == 3
+}
+
+test "the largest stream works with every sector size" {
+  var blocks = Blocks.new(1 << each(5..=16)), last = [u8(9); 2]
+  draft = blocks.add_owner()
+  var tree = blocks.write(draft, Tree {}, 0, "a")
+  tree = blocks.write(draft, tree, (1 << 56) - 1, "z")
+  blocks.read(tree, (1 << 56) - 2, edit last)
+  expect last == [0, 'z']
+  tree = blocks.resize(draft, blocks.resize(draft, tree, (1 << 56) - 1), 2)
+  expect contents(blocks, tree) == ['a', 0] and blocks.ledger.count_owned(draft) == 1
+}
