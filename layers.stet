@@ -1,0 +1,53 @@
+// One value, as each level of a chain of nested drafts sees it. The saved document is at depth 0,
+// and a draft is one deeper than its parent. Only the levels that changed the value have a layer.
+
+// The value is none if the level removed it.
+type Layer<T: Owned> { depth: Size, value: T? }
+
+pub type Layers<T: Owned> { layers: List<Layer<T>> }  // The deepest is last.
+
+pub fn Layers.new() -> Layers<T> { Layers { layers: [] } }
+
+pub fn Layers.is_empty(self) -> Bool { @layers.is_empty() }
+
+// Returns what the level at this depth sees.
+pub fn Layers.get(self, depth: Size) -> read T? {
+  var count = @layers.size
+  while count > 0 and @layers[count - 1].depth > depth { count -= 1 }
+  if count == 0 { none } else { try @layers[count - 1].value }
+}
+
+// Whether the deepest change is at this depth.
+pub fn Layers.is_changed_at(self, depth: Size) -> Bool { @layers.last()?.depth == depth }
+
+// Whether any level sees a value that passes the test.
+pub fn Layers.any(self, matches: fn(T) -> Bool) -> Bool {
+  for layer in reverse @layers {
+    if layer.value is some(value) and matches(value) { return true }
+  }
+
+  false
+}
+
+// Changes what a level sees, and returns the value that it had set before, if there was one. A
+// value that's both made and removed at one level leaves no layer behind.
+pub fn Layers.set(edit self, depth: Size, take value: T?) -> T? {
+  require @layers.is_empty() or @layers[@layers.size - 1].depth <= depth
+
+  previous = @discard(depth)
+  if value is not none or not @layers.is_empty() { @layers.push(Layer { depth, value }) }
+  previous
+}
+
+// Undoes the deepest change if it's at this depth, and returns its value.
+pub fn Layers.discard(edit self, depth: Size) -> T? {
+  if @is_changed_at(depth) { @layers.remove(@layers.size - 1).value } else { none }
+}
+
+// Makes a level's change its parent's, and returns the value of the parent's that it overwrites.
+pub fn Layers.fold(edit self, depth: Size) -> T? {
+  require depth > 0, @is_changed_at(depth)
+
+  value = @discard(depth)
+  @set(depth - 1, value)
+}
