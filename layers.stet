@@ -20,6 +20,11 @@ pub fn Layers.get(self, depth: Size) -> read T? {
 // Whether the deepest change is at this depth.
 pub fn Layers.is_changed_at(self, depth: Size) -> Bool { @layers.last()?.depth == depth }
 
+// Returns the value to change in place, if the deepest change is at this depth.
+pub fn Layers.changed_at(self, depth: Size) -> edit T? {
+  if @is_changed_at(depth) { try @layers[@layers.size - 1].value } else { none }
+}
+
 // Whether any level sees a value that passes the test.
 pub fn Layers.any(self, matches: fn(T) -> Bool) -> Bool {
   for layer in reverse @layers {

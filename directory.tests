@@ -1,0 +1,54 @@
+const document = Level { owner: saved, depth: 0 }
+const outer = Level { owner: 1, depth: 1 }
+const inner = Level { owner: 2, depth: 2 }
+
+fn with_two_drafts() -> Directory {
+  var directory = Directory.new()
+  directory.add_owner()
+  directory.add_owner()
+  directory
+}
+
+fn folder(name: Str) -> Entry { Entry { parent: top, name, contents: :folder } }
+
+fn Directory.holds_nothing(self) -> Bool {
+  @vacant.size == @slots.size - 1
+    and @slots.all(slot => slot.children.is_empty())
+    and @changed.all(ids => ids.is_empty())
+}
+
+test "one name can stand for a different entry at each level" {
+  var directory = with_two_drafts()
+  first = directory.add(outer, folder("Advent"))
+  directory.set(inner, first, none)
+  second = directory.add(inner, folder("Advent"))
+  expect directory.find(document, top, "Advent") is none
+  expect directory.children(outer, top) == [first] and directory.children(inner, top) == [second]
+
+  directory.commit(inner, outer)
+  expect directory.children(outer, top) == [second] and directory.vacant == [first]
+  directory.cancel(outer)
+  expect directory.holds_nothing()
+}
+
+test "a stream's new tree reaches the parent only by a commit" {
+  var directory = with_two_drafts()
+  id = directory.add(outer, Entry { parent: top, name: "words", contents: :stream(Tree {}) })
+  for size in [1, 2] { directory.set_tree(inner, id, Tree { size }) }
+  expect directory.entry(outer, id).contents == :stream(Tree {})
+  directory.commit(inner, outer)
+  expect directory.entry(outer, id).contents == :stream(Tree { size: 2 })
+}
+
+test "a slot is reused, with a new serial, once no level has its entry" {
+  var directory = with_two_drafts()
+  id = directory.add(outer, folder("Advent"))
+  directory.commit(outer, document)
+  directory.set(outer, id, folder("Lent"))
+  directory.set(outer, id, none)
+  expect directory.vacant.is_empty() and directory.find(document, top, "Advent") == id
+
+  directory.commit(outer, document)
+  expect directory.holds_nothing()
+  expect directory.add(outer, folder("Advent")) == id and directory.serial(id) == 2
+}
