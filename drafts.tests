@@ -1,0 +1,86 @@
+fn Document.names(self, folder: Folder) -> List<Text> { @list(folder).map(item => item.name) }
+
+// Returns a saved document with the folders Advent/Veni, Advent/Wachet and Lent.
+fn hymnal() -> Document {
+  var document = Document.new()
+  book = document.open_draft(document.root())
+  advent = document.create_folder(book.root, "Advent")
+  _ = document.create_folder(advent, "Wachet")
+  _ = document.create_folder(advent, "Veni")
+  _ = document.create_folder(book.root, "Lent")
+  document.commit(book)
+  document
+}
+
+fn Document.draft_of(edit self, parent: Folder, name: Str) -> Draft {
+  @open_draft(@folder(parent, name))
+}
+
+test "a change moves up one level with each commit" {
+  var document = hymnal()
+  saved_hymn = document.folder(document.folder(document.root(), "Advent"), "Veni")
+  section = document.draft_of(document.root(), "Advent")
+  section_hymn = document.folder(section.root, "Veni")
+  hymn = document.open_draft(section_hymn)
+  _ = document.create_folder(hymn.root, "descant")
+  expect document.kind(section_hymn, "descant") is none
+
+  document.commit(hymn)
+  expect document.kind(section_hymn, "descant") == :folder and document.list(saved_hymn).is_empty()
+  document.commit(section)
+  expect document.list(saved_hymn) == [Item { name: "descant", kind: :folder }]
+}
+
+test "a cancel undoes the inner drafts that were committed, and closes the rest" {
+  var document = hymnal()
+  section = document.draft_of(document.root(), "Advent")
+  committed = document.open_draft(section.root)
+  document.remove(committed.root, "Veni")
+  document.commit(committed)
+  still_open = document.draft_of(section.root, "Wachet")
+  descant = document.create_folder(still_open.root, "descant")
+  document.cancel(section)
+  expect document.names(document.folder(document.root(), "Advent")) == ["Veni", "Wachet"]
+
+  // These take the closed drafts' places.
+  again = document.draft_of(document.draft_of(document.root(), "Advent").root, "Wachet")
+  expect document.create_folder(again.root, "descant").handle.id == descant.handle.id
+  expect document.is_open(again) and not document.is_open(still_open)
+  expect document.list(descant) fails :closed
+  expect document.commit(still_open) fails :closed
+  expect document.cancel(section) fails :closed
+}
+
+test "a handle in the parent outlives a removal that's canceled, but not one that's committed" {
+  var document = hymnal()
+  lent = document.folder(document.root(), "Lent")
+  first = document.open_draft(document.root())
+  document.remove(first.root, "Lent")
+  document.cancel(first)
+  expect document.list(lent).is_empty()
+
+  second = document.open_draft(document.root())
+  document.remove(second.root, "Lent")
+  _ = document.create_folder(second.root, "Lent")
+  document.commit(second)
+  expect document.list(lent) fails :removed
+}
+
+test "a level can't change, remove or draft again what an inner draft has open" {
+  var document = hymnal()
+  expect document.create_folder(document.root(), "Easter") fails :read_only
+  book = document.open_draft(document.root())
+  advent = document.folder(book.root, "Advent")
+  veni = document.folder(advent, "Veni")
+  hymn = document.open_draft(veni)
+  expect document.create_folder(veni, "descant") fails :busy
+  expect document.remove(book.root, "Advent") fails :busy
+  expect document.open_draft(each(veni, advent, document.root())) fails :busy
+  expect document.commit(book) fails :inner_draft_open
+
+  document.remove(advent, "Wachet")
+  document.commit(document.draft_of(book.root, "Lent"))
+  document.cancel(hymn)
+  document.remove(book.root, "Advent")
+  expect document.names(book.root) == ["Lent"]
+}
