@@ -57,6 +57,12 @@ pub fn Blocks.read(self, tree: Tree, at: Size, edit out: [u8]) {
   if not out.is_empty() { @read_under(tree.root, @height(tree.size), at, edit out) }
 }
 
+pub fn Blocks.read_all(self, tree: Tree) -> List<u8> {
+  var bytes = List.filled(tree.size, u8(0))
+  @read(tree, 0, edit bytes)
+  bytes
+}
+
 fn Blocks.read_under(self, sector: Sector, height: Size, at: Int, edit out: [u8]) {
   decreases height
 

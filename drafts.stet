@@ -5,6 +5,7 @@
 
 pub module
 
+import system
 import ./blocks { Blocks, Tree }
 import ./directory { Contents, Directory, Entry, EntryId, Level, top }
 import ./ledger { Owner, saved }
@@ -21,10 +22,14 @@ type Handle { owner: Owner, level_serial: Int, id: EntryId, entry_serial: Int }
 // Handles are plain values, which can be copied and needn't be closed. Each belongs to the draft
 // that it was reached through, and is only for the Document that it came from.
 pub type Folder { handle: Handle }
+pub type Stream { handle: Handle }
 pub type Draft { pub readonly root: Folder }
 
 pub type Kind = folder | stream
 pub data Item { name: Text, kind: Kind }
+
+// How many sectors are in each state. Those that a draft has replaced still count as its parent's.
+pub data Usage { free: Size, saved: Size, drafted: Size }
 
 pub type Problem =
   | closed     // The handle's draft was committed or canceled.
@@ -35,6 +40,8 @@ pub type Problem =
   | not_found(Text)
   | already_exists(Text)
   | not_a_folder(Text)
+  | not_a_stream(Text)
+  | too_large(Size)  // This holds the limit, in bytes.
 
 Problem is Shown {
   fn text(self) -> Text {
@@ -47,6 +54,8 @@ Problem is Shown {
       :not_found(name) => "nothing is named \"{name}\""
       :already_exists(name) => "something is already named \"{name}\""
       :not_a_folder(name) => "\"{name}\" isn't a folder"
+      :not_a_stream(name) => "\"{name}\" isn't a stream"
+      :too_large(limit) => "the stream is over the limit of {limit} bytes"
     }
   }
 }
@@ -123,8 +132,19 @@ pub fn Document.folder(self, parent: Folder, name: Str) -> Folder fails Problem 
   Folder { handle: @handle_beside(parent, id) }
 }
 
+pub fn Document.stream(self, parent: Folder, name: Str) -> Stream fails Problem {
+  level = @level_of(parent.handle)
+  id = @child(level, parent, name)
+  if @entries.entry(level, id).contents is :folder { fail :not_a_stream(name) }
+  Stream { handle: @handle_beside(parent, id) }
+}
+
 pub fn Document.create_folder(edit self, parent: Folder, name: Str) -> Folder fails Problem {
   Folder { handle: @create(parent, name, :folder) }
+}
+
+pub fn Document.create_stream(edit self, parent: Folder, name: Str) -> Stream fails Problem {
+  Stream { handle: @create(parent, name, :stream(Tree {})) }
 }
 
 // Removes a stream, or a folder and all that's in it.
@@ -133,16 +153,97 @@ pub fn Document.remove(edit self, parent: Folder, name: Str) fails Problem {
   var doomed: List<EntryId> = [@child(level, parent, name)]
   if @levels.has_draft_under(level, doomed[0]) { fail :busy }
   while doomed.pop() is some(id) {
-    doomed.append(@entries.children(level, id))
+    match @entries.entry(level, id).contents {
+      :folder => doomed.append(@entries.children(level, id))
+      :stream(tree) => _ = @blocks.resize(level.owner, tree, 0)
+    }
+
     @entries.set(level, id, none)
   }
+}
+
+pub fn Document.size(self, stream: Stream) -> Size fails Problem {
+  @tree(@level_of(stream.handle), stream).size
+}
+
+// Fills a buffer from the offset `at`, or as much of it as the stream can. Returns the bytes read.
+pub fn Document.read(self, stream: Stream, at: Size, edit buffer: [u8]) -> Size fails Problem {
+  tree = @tree(@level_of(stream.handle), stream)
+  if at >= tree.size { return 0 }
+  count = min(buffer.size, tree.size - at)
+  @blocks.read(tree, at, edit buffer[..count])
+  count
+}
+
+// A gap in a stream takes no sectors, so a small document can hold a stream that's too large for
+// memory. Pass a limit if the document came from someone else.
+pub fn Document.read_all(
+  self,
+  stream: Stream,
+  limit: Size = system.default_decode_limit,
+) -> List<u8> fails Problem {
+  tree = @tree(@level_of(stream.handle), stream)
+  if tree.size > limit { fail :too_large(limit) }
+  @blocks.read_all(tree)
+}
+
+// Writes at the offset `at`. If that's past the end of the stream, the gap reads as zeros.
+pub fn Document.write(edit self, stream: Stream, at: Size, data: [u8]) fails Problem {
+  level = @level_to_change(stream.handle)
+  if at + data.size > blocks.max_size { fail :too_large(blocks.max_size) }
+  tree = @blocks.write(level.owner, @tree(level, stream), at, data)
+  @entries.set_tree(level, stream.handle.id, tree)
+}
+
+pub fn Document.append(edit self, stream: Stream, data: [u8]) fails Problem {
+  @write(stream, @size(stream), data)
+}
+
+// Replaces all of a stream's contents.
+pub fn Document.write_all(edit self, stream: Stream, data: [u8]) fails Problem {
+  @resize(stream, 0)
+  @write(stream, 0, data)
+}
+
+// Cuts a stream short, or pads it with zeros.
+pub fn Document.resize(edit self, stream: Stream, size: Size) fails Problem {
+  level = @level_to_change(stream.handle)
+  tree = @blocks.resize(level.owner, @tree(level, stream), size)
+  @entries.set_tree(level, stream.handle.id, tree)
+}
+
+pub fn Document.sector_size(self) -> SectorSize { @blocks.sector_size }
+
+pub fn Document.usage(self) -> Usage {
+  free = @blocks.ledger.count_free()
+  kept = @blocks.ledger.count_owned(saved)
+  Usage { free, saved: kept, drafted: @blocks.ledger.sector_count() - free - kept }
+}
+
+// Counts the sectors that a draft has written or been given by commits. Those of the drafts that
+// are still open inside it aren't included.
+pub fn Document.sectors_owned(self, draft: Draft) -> Size fails Problem {
+  @blocks.ledger.count_owned(@level_of(draft.root.handle).owner)
+}
+
+fn Document.tree(self, level: Level, stream: Stream) -> Tree fails Problem {
+  // Only another document's handle could lead to a folder.
+  :stream(tree) = @entries.entry(level, stream.handle.id).contents else fail :removed
+  tree
 }
 
 fn Document.create(edit self, parent: Folder, name: Str, contents: Contents) -> Handle
     fails Problem {
   level = @level_to_change(parent.handle)
-  if @entries.find(level, parent.handle.id, name) is not none { fail :already_exists(name) }
+  @check_room(level, parent, name)
   @handle_beside(parent, @entries.add(level, Entry { parent: parent.handle.id, name, contents }))
+}
+
+// Fails unless a folder can be given an entry of this name.
+fn Document.check_room(self, level: Level, folder: Folder, name: Str) fails Problem {
+  // Only another document's handle could lead to a stream.
+  if @entries.entry(level, folder.handle.id).contents is not :folder { fail :removed }
+  if @entries.find(level, folder.handle.id, name) is not none { fail :already_exists(name) }
 }
 
 fn Document.child(self, level: Level, parent: Folder, name: Str) -> EntryId fails Problem {

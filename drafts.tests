@@ -84,3 +84,57 @@ test "a level can't change, remove or draft again what an inner draft has open" 
   document.remove(book.root, "Advent")
   expect document.names(book.root) == ["Lent"]
 }
+
+test "a stream is written, read, padded and cut" {
+  var document = hymnal(), buffer = [u8(9); 4]
+  book = document.open_draft(document.root())
+  words = document.create_stream(book.root, "words")
+  document.write(words, 2, "come")
+  document.append(words, "!")
+  expect document.read_all(words) == [0, 0, 'c', 'o', 'm', 'e', '!']
+  expect document.read(words, 5, edit buffer) == 2 and buffer == ['e', '!', 9, 9]
+  expect document.read(words, each(7, 8), edit buffer) == 0
+
+  document.resize(words, 3)
+  document.resize(words, 4)
+  expect document.read_all(words) == [0, 0, 'c', 0]
+  document.write_all(words, "O")
+  expect document.read_all(words) == ['O']
+  expect document.folder(book.root, "words") fails :not_a_folder("words")
+  expect document.stream(book.root, "Lent") fails :not_a_stream("Lent")
+}
+
+test "a stream that's too large is refused" {
+  var document = Document.new()
+  words = document.create_stream(document.open_draft(document.root()).root, "words")
+  document.resize(words, 1 << 56)
+  expect document.append(words, "a") fails :too_large(0x100_0000_0000_0000)
+  expect document.read_all(words, limit: 1000) fails :too_large(1000)
+  expect document.size(words) == 1 << 56 and document.usage().drafted == 0
+}
+
+test "opening a draft takes no sectors, and a cancel frees those that it took" {
+  var document = hymnal()
+  section = document.draft_of(document.root(), "Advent")
+  music = document.create_stream(document.folder(section.root, "Veni"), "music")
+  document.write(music, 0, List.filled(100 * 512, u8(1)))
+  before = document.usage()
+  hymn = document.draft_of(section.root, "Veni")
+  expect document.usage() == before and document.sectors_owned(hymn) == 0
+
+  document.write(document.stream(hymn.root, "music"), 600, [2])
+  expect document.sectors_owned(hymn) == 2 and document.sectors_owned(section) == 101
+  expect document.write(music, 0, [3]) fails :busy
+  document.commit(hymn)
+  expect document.usage() == Usage { ..before, free: before.free + 2 }
+  document.cancel(section)
+  expect document.usage() == Usage { free: before.free + 103, saved: before.saved, drafted: 0 }
+  expect document.size(music) fails :closed
+}
+
+test "another document's handle can't change what's outside the draft that it matches" {
+  var ours = hymnal(), theirs = hymnal()
+  _ = ours.draft_of(ours.root(), "Lent")
+  their_advent = theirs.folder(theirs.open_draft(theirs.root()).root, "Advent")
+  expect ours.remove(their_advent, "Veni") fails :removed
+}

@@ -26,6 +26,8 @@ pub fn Ledger.owner(self, sector: Sector) -> Owner? { @holdings[sector]?.owner }
 
 pub fn Ledger.count_owned(self, owner: Owner) -> Size { @owned[owner].size }
 
+pub fn Ledger.count_free(self) -> Size { @holdings.size - @owned.sum(list => list.size) }
+
 pub fn Ledger.add_owner(edit self) -> Owner {
   @owned.push([])
   u32(@owned.size - 1)

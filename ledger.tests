@@ -31,6 +31,7 @@ test "it agrees with a plain list of each sector's owner" (steps: List<Step>) {
     }
 
     expect List.filled_by(ledger.sector_count(), sector => ledger.owner(u32(sector))) == model
+    expect ledger.count_free() == model.count(each => each is none)
     for owner in 0..3 {
       expect ledger.count_owned(u32(owner)) == model.count(each => each == u32(owner))
     }
