@@ -1,0 +1,114 @@
+// A slow and obvious document. Opening a draft copies all of its folder, a commit copies it back,
+// and a cancel just forgets it. It uses only the package's names for answers.
+import ../drafts { Item, Problem }
+
+// A folder has no bytes.
+pub data Node { parent: Int, name: Text, bytes: List<u8>? }
+
+pub data Copy { parent: Int, root: Int, is_open: Bool, nodes: Map<Int, Node> }
+
+// Neither number is ever reused. Level 0 is the saved document, and node 0 is its top folder.
+pub data Place { level: Int, node: Int }
+
+pub data Model { levels: List<Copy>, node_count: Int }
+
+pub fn Model.new() -> Model {
+  nodes = Map.of_pairs([(0, Node { parent: -1, name: "", bytes: none })])
+  Model { levels: [Copy { parent: -1, root: 0, is_open: true, nodes }], node_count: 1 }
+}
+
+// Whether a node is the folder itself, or anywhere inside it.
+fn Copy.is_within(self, node: Int, folder: Int) -> Bool {
+  node == folder or (@nodes.get(node) is some(found) and @is_within(found.parent, folder))
+}
+
+fn Model.inner_roots(self, level: Int) -> List<Int> {
+  @levels.filter_map(each => if each.is_open and each.parent == level { each.root } else { none })
+}
+
+pub fn Model.node(self, place: Place) -> Node fails Problem {
+  if not @levels[place.level].is_open { fail :closed }
+  @levels[place.level].nodes.get(place.node) else fail :removed
+}
+
+fn Model.is_in_a_draft(self, place: Place) -> Bool {
+  @inner_roots(place.level).any(root => @levels[place.level].is_within(place.node, root))
+}
+
+fn Model.holds_a_draft(self, place: Place) -> Bool {
+  @inner_roots(place.level).any(root => @levels[place.level].is_within(root, place.node))
+}
+
+fn Model.check_changeable(self, place: Place) fails Problem {
+  _ = @node(place)
+  if place.level == 0 { fail :read_only }
+  if @is_in_a_draft(place) { fail :busy }
+}
+
+pub fn Model.list(self, folder: Place) -> List<Item> fails Problem {
+  _ = @node(folder)
+  children = @levels[folder.level].nodes.values().filter(node => node.parent == folder.node)
+  children
+    .sorted_by(node => node.name)
+    .map(node => Item { name: node.name, kind: if node.bytes is none { :folder } else { :stream } })
+}
+
+pub fn Model.find(self, folder: Place, name: Str) -> Place? {
+  for id, node in @levels[folder.level].nodes {
+    if node.parent == folder.node and node.name == name { return Place { ..folder, node: id } }
+  }
+
+  none
+}
+
+pub fn Model.create(edit self, folder: Place, name: Str, bytes: List<u8>?) fails Problem {
+  @check_changeable(folder)
+  if @find(folder, name) is not none { fail :already_exists(name) }
+  @levels[folder.level].nodes[@node_count] = Node { parent: folder.node, name, bytes }
+  @node_count += 1
+}
+
+pub fn Model.remove(edit self, folder: Place, name: Str) fails Problem {
+  @check_changeable(folder)
+  target = @find(folder, name) else fail :not_found(name)
+  if @holds_a_draft(target) { fail :busy }
+  @remove_within(target)
+}
+
+fn Model.remove_within(edit self, place: Place) {
+  before = copy @levels[place.level]
+  @levels[place.level].nodes.retain((id, _) => not before.is_within(id, place.node))
+}
+
+pub fn Model.edit_bytes(edit self, stream: Place, change: fn(edit List<u8>)) fails Problem {
+  @check_changeable(stream)
+  edit bytes = @levels[stream.level].nodes[stream.node].bytes else panic("it's a stream")
+  change(edit bytes)
+}
+
+pub fn Model.open_draft(edit self, folder: Place) fails Problem {
+  _ = @node(folder)
+  if @is_in_a_draft(folder) or @holds_a_draft(folder) { fail :busy }
+  parent = @levels[folder.level]
+  nodes = parent.nodes.filter((id, _) => parent.is_within(id, folder.node))
+  @levels.push(Copy { parent: folder.level, root: folder.node, is_open: true, nodes })
+}
+
+pub fn Model.commit(edit self, level: Int) fails Problem {
+  draft = copy @levels[level]
+  if not draft.is_open { fail :closed }
+  if not @inner_roots(level).is_empty() { fail :inner_draft_open }
+  @remove_within(Place { level: draft.parent, node: draft.root })
+  for id, node in draft.nodes { @levels[draft.parent].nodes[id] = node }
+  @levels[level].is_open = false
+}
+
+pub fn Model.cancel(edit self, level: Int) fails Problem {
+  if not @levels[level].is_open { fail :closed }
+  @levels[level].is_open = false
+
+  // A draft comes after its parent in the list.
+  for later in level + 1..@levels.size {
+    if not @levels[@levels[later].parent].is_open { @levels[later].is_open = false }
+  }
+}
