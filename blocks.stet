@@ -39,6 +39,10 @@ pub fn Blocks.add_owner(edit self) -> Owner {
   @ledger.add_owner()
 }
 
+pub fn Blocks.sector(self, sector: Sector) -> [u8] {
+  @bytes[@start(sector)..@start(sector) + @sector_size]
+}
+
 // Gives a draft's sectors to its parent, and frees those of the parent's that they replace.
 pub fn Blocks.commit(edit self, draft: Owner, parent: Owner) {
   for sector in @replaced[draft].take() { @drop_sector(parent, sector) }

@@ -41,6 +41,9 @@ pub fn Directory.new() -> Directory {
 
 pub fn Directory.add_owner(edit self) { @changed.push(Set()) }
 
+// Counts the entries that at least one level has.
+pub fn Directory.count(self) -> Size { @slots.size - @vacant.size }
+
 pub fn Directory.serial(self, id: EntryId) -> Int? { @slots.get(id)?.serial }
 
 pub fn Directory.changed_by(self, draft: Owner) -> read Set<EntryId> { @changed[draft] }

@@ -1,3 +1,5 @@
+import ./tests/sessions { Session }
+
 fn Document.names(self, folder: Folder) -> List<Text> { @list(folder).map(item => item.name) }
 
 // Returns a saved document with the folders Advent/Veni, Advent/Wachet and Lent.
@@ -137,4 +139,66 @@ test "another document's handle can't change what's outside the draft that it ma
   _ = ours.draft_of(ours.root(), "Lent")
   their_advent = theirs.folder(theirs.open_draft(theirs.root()).root, "Advent")
   expect ours.remove(their_advent, "Veni") fails :removed
+}
+
+// Lists a stream's sectors from their bytes, with none of the package's own code for trees.
+fn Document.sectors_of(self, tree: Tree) -> List<u32> {
+  var row: List<u32> = [tree.root], found = List<u32>(), capacity = Int(@sector_size())
+  loop {
+    row.retain(sector => sector != 0)
+    found.extend(row)
+    if capacity >= tree.size { return found }
+    row = row.flat_map(sector => @blocks.sector(sector).load_le32s(link => link))
+    capacity *= @sector_size() / 4
+  }
+}
+
+// Walks all that each open level can see. A sector has to be owned by the outermost level that uses
+// it, and has to be free if none does. The drafts are given with each one after its parent.
+fn Document.audit(self, drafts: [Draft]) {
+  var owners = List<Owner?>.filled(@blocks.ledger.sector_count(), none), entries = Set<EntryId>()
+  owners[0] = saved
+  for root in [@root()] + drafts.filter(draft => @is_open(draft)).map(draft => draft.root) {
+    level = @level_of(root.handle)
+    var waiting: List<EntryId> = [root.handle.id], used = Set<u32>()
+    while waiting.pop() is some(id) {
+      entries.add(id)
+      waiting.append(@entries.children(level, id))
+      :stream(tree) = @entries.entry(level, id).contents else continue
+      for sector in @sectors_of(tree) {
+        expect used.add(sector)
+        if owners[sector] is none { owners[sector] = level.owner }
+      }
+    }
+  }
+
+  for sector, owner in owners { expect @blocks.ledger.owner(u32(sector)) == owner }
+  expect @usage().free == owners.count(owner => owner is none)
+  expect @entries.count() == entries.size
+}
+
+test "no sector or entry is ever leaked, shared or freed too soon" (seed: u64) {
+  set_time_limit(120s)
+  var session = Session.new(seed)
+  for _ in 0..200 {
+    _ = session.step()
+    session.document.audit(session.drafts.values())
+  }
+}
+
+test "a refused call changes nothing, and opening a draft changes no sector" (seed: u64) {
+  set_time_limit(120s)
+  var session = Session.new(seed)
+  for _ in 0..200 {
+    before = copy session.document
+    draft_count = session.drafts.size
+    if session.step() is not none { expect session.document == before }
+    if session.drafts.size > draft_count {
+      after = session.document.blocks
+      expect session.document.usage() == before.usage()
+      for sector in 0..after.ledger.sector_count() {
+        expect after.sector(u32(sector)) == before.blocks.sector(u32(sector))
+      }
+    }
+  }
 }

@@ -39,7 +39,7 @@ fn Model.holds_a_draft(self, place: Place) -> Bool {
   @inner_roots(place.level).any(root => @levels[place.level].is_within(root, place.node))
 }
 
-fn Model.check_changeable(self, place: Place) fails Problem {
+pub fn Model.check_changeable(self, place: Place) fails Problem {
   _ = @node(place)
   if place.level == 0 { fail :read_only }
   if @is_in_a_draft(place) { fail :busy }

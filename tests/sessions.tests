@@ -40,7 +40,8 @@ pub fn Session.step(edit self) -> Problem? {
   name = names[@rng.below(names.size)]
   place = @pick(@folders.keys())
   folder = @folders[place]
-  (got, wanted) = match @rng.below(20) {
+  (got, wanted) = match @rng.below(24) {
+    _ if not @has_drafts() => @open_draft(place)
     0..=2 => (
       refusal(() => { _ = @document.create_folder(folder, name) }),
       refusal(() => @model.create(place, name, none)),
@@ -50,8 +51,8 @@ pub fn Session.step(edit self) -> Problem? {
       refusal(() => @model.create(place, name, List<u8>())),
     )
     6 => (refusal(() => @document.remove(folder, name)), refusal(() => @model.remove(place, name)))
-    7..=9 => @open_draft(place)
-    10..=12 => @close_draft()
+    7..=8 => @open_draft(place)
+    9..=12 => @close_draft()
     else => @change_stream()
   }
 
@@ -60,9 +61,11 @@ pub fn Session.step(edit self) -> Problem? {
   got
 }
 
-// Usually picks a place in a draft that's open.
+fn Session.has_drafts(self) -> Bool { @model.levels[1..].any(level => level.is_open) }
+
+// Usually picks a place that can be changed, so that most steps do something.
 fn Session.pick(edit self, places: [Place]) -> Place {
-  live = places.filter(place => place.level > 0 and @model.levels[place.level].is_open)
+  live = places.filter(place => refusal(() => @model.check_changeable(place)) is none)
   if live.is_empty() or @rng.below(8) == 0 { return places[@rng.below(places.size)] }
   live[@rng.below(live.size)]
 }
@@ -70,7 +73,7 @@ fn Session.pick(edit self, places: [Place]) -> Place {
 fn Session.open_draft(edit self, chosen: Place) -> (Problem?, Problem?) {
   // Drafts of the saved document's folders would be rare without this.
   in_document = @model.levels[0].nodes.filter((_, node) => node.bytes is none).keys()
-  place = if @model.levels[chosen.level].is_open and @rng.below(4) > 0 {
+  place = if @has_drafts() and @rng.below(4) > 0 {
     chosen
   } else {
     Place { level: 0, node: in_document[@rng.below(in_document.size)] }
@@ -88,7 +91,8 @@ fn Session.open_draft(edit self, chosen: Place) -> (Problem?, Problem?) {
 
 fn Session.close_draft(edit self) -> (Problem?, Problem?) {
   if @drafts.is_empty() { return (none, none) }
-  level = @pick(@drafts.keys().map(each => Place { level: each, node: 0 })).level
+  level =
+    @pick(@drafts.map((each, _) => Place { level: each, node: @model.levels[each].root })).level
   draft = @drafts[level]
   if @rng.below(5) == 0 {
     (refusal(() => @document.cancel(draft)), refusal(() => @model.cancel(level)))
