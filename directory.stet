@@ -70,6 +70,14 @@ pub fn Directory.children(self, level: Level, folder: EntryId) -> List<EntryId> 
   @slots[folder].children.filter_map((name, _) => @find(level, folder, name))
 }
 
+// Whether an entry is `outer` itself, or anywhere inside it.
+pub fn Directory.is_within(self, level: Level, id: EntryId, outer: EntryId) -> Bool {
+  if @slots[outer].children.is_empty() { return id == outer }
+  var at = id
+  while at != outer and at != top { at = @entry(level, at).parent }
+  at == outer
+}
+
 fn Entry.is_at(self, folder: EntryId, name: Str) -> Bool { @parent == folder and @name == name }
 
 pub fn Directory.add(edit self, level: Level, take entry: Entry) -> EntryId {

@@ -41,6 +41,8 @@ pub type Problem =
   | already_exists(Text)
   | not_a_folder(Text)
   | not_a_stream(Text)
+  | into_itself
+  | different_drafts
   | too_large(Size)  // This holds the limit, in bytes.
 
 Problem is Shown {
@@ -55,6 +57,8 @@ Problem is Shown {
       :already_exists(name) => "something is already named \"{name}\""
       :not_a_folder(name) => "\"{name}\" isn't a folder"
       :not_a_stream(name) => "\"{name}\" isn't a stream"
+      :into_itself => "a folder can't be moved into itself"
+      :different_drafts => "the two folders aren't in the same draft"
       :too_large(limit) => "the stream is over the limit of {limit} bytes"
     }
   }
@@ -160,6 +164,23 @@ pub fn Document.remove(edit self, parent: Folder, name: Str) fails Problem {
 
     @entries.set(level, id, none)
   }
+}
+
+pub fn Document.rename(edit self, parent: Folder, name: Str, new_name: Str) fails Problem {
+  @move(parent, name, parent, new_name)
+}
+
+// Moves a stream or a folder within one draft. It copies no contents, and its handles keep working.
+pub fn Document.move(edit self, from: Folder, name: Str, to: Folder, new_name: Str) fails Problem {
+  level = @level_to_change(from.handle)
+  if @level_to_change(to.handle) != level { fail :different_drafts }
+  id = @child(level, from, name)
+  if @levels.has_draft_under(level, id) { fail :busy }
+  if from == to and name == new_name { return }
+  @check_room(level, to, new_name)
+  if from != to and @entries.is_within(level, to.handle.id, id) { fail :into_itself }
+  contents = @entries.entry(level, id).contents
+  @entries.set(level, id, Entry { parent: to.handle.id, name: new_name, contents })
 }
 
 pub fn Document.size(self, stream: Stream) -> Size fails Problem {

@@ -87,6 +87,28 @@ test "a level can't change, remove or draft again what an inner draft has open" 
   expect document.names(book.root) == ["Lent"]
 }
 
+test "a moved folder keeps its handles, and a cancel moves it back" {
+  var document = hymnal()
+  book = document.open_draft(document.root())
+  trial = document.open_draft(book.root)
+  advent = document.folder(trial.root, "Advent")
+  lent = document.folder(trial.root, "Lent")
+  veni = document.folder(advent, "Veni")
+  expect document.move(trial.root, "Advent", each(advent, veni), "Advent") fails :into_itself
+  expect document.rename(advent, "Veni", "Wachet") fails :already_exists("Wachet")
+
+  document.move(advent, "Veni", lent, "O Come")
+  document.rename(trial.root, "Lent", "Easter")
+  expect document.folder(document.folder(trial.root, "Easter"), "O Come") == veni
+  hymn = document.open_draft(veni)
+  expect document.move(advent, "Wachet", hymn.root, "Wachet") fails :different_drafts
+  expect document.rename(trial.root, "Easter", "Lent") fails :busy
+
+  document.cancel(trial)
+  expect document.names(book.root) == ["Advent", "Lent"]
+  expect document.names(document.folder(book.root, "Advent")) == ["Veni", "Wachet"]
+}
+
 test "a stream is written, read, padded and cut" {
   var document = hymnal(), buffer = [u8(9); 4]
   book = document.open_draft(document.root())

@@ -75,6 +75,18 @@ pub fn Model.remove(edit self, folder: Place, name: Str) fails Problem {
   @remove_within(target)
 }
 
+pub fn Model.move(edit self, from: Place, name: Str, to: Place, new_name: Str) fails Problem {
+  @check_changeable(from)
+  @check_changeable(to)
+  if from.level != to.level { fail :different_drafts }
+  target = @find(from, name) else fail :not_found(name)
+  if @holds_a_draft(target) { fail :busy }
+  if @find(to, new_name) is some(other) and other != target { fail :already_exists(new_name) }
+  if @levels[to.level].is_within(to.node, target.node) { fail :into_itself }
+  edit node = @levels[to.level].nodes[target.node]
+  (node.parent, node.name) = (to.node, new_name)
+}
+
 fn Model.remove_within(edit self, place: Place) {
   before = copy @levels[place.level]
   @levels[place.level].nodes.retain((id, _) => not before.is_within(id, place.node))

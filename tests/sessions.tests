@@ -40,7 +40,7 @@ pub fn Session.step(edit self) -> Problem? {
   name = names[@rng.below(names.size)]
   place = @pick(@folders.keys())
   folder = @folders[place]
-  (got, wanted) = match @rng.below(24) {
+  (got, wanted) = match @rng.below(28) {
     _ if not @has_drafts() => @open_draft(place)
     0..=2 => (
       refusal(() => { _ = @document.create_folder(folder, name) }),
@@ -53,6 +53,7 @@ pub fn Session.step(edit self) -> Problem? {
     6 => (refusal(() => @document.remove(folder, name)), refusal(() => @model.remove(place, name)))
     7..=8 => @open_draft(place)
     9..=12 => @close_draft()
+    13..=16 => @move(place, name)
     else => @change_stream()
   }
 
@@ -99,6 +100,13 @@ fn Session.close_draft(edit self) -> (Problem?, Problem?) {
   } else {
     (refusal(() => @document.commit(draft)), refusal(() => @model.commit(level)))
   }
+}
+
+fn Session.move(edit self, from: Place, name: Str) -> (Problem?, Problem?) {
+  to = @pick(@folders.keys())
+  new_name = names[@rng.below(names.size)]
+  got = refusal(() => @document.move(@folders[from], name, @folders[to], new_name))
+  (got, refusal(() => @model.move(from, name, to, new_name)))
 }
 
 fn Session.change_stream(edit self) -> (Problem?, Problem?) {
