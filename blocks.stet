@@ -43,6 +43,29 @@ pub fn Blocks.sector(self, sector: Sector) -> [u8] {
   @bytes[@start(sector)..@start(sector) + @sector_size]
 }
 
+pub fn Blocks.write_header(edit self, header: [u8]) {
+  require header.size <= @sector_size
+
+  @bytes[..header.size].copy_from(header)
+}
+
+// Returns the sectors up to the last one that's saved, with zeros in place of those that aren't.
+pub fn Blocks.saved_bytes(self) -> List<u8> {
+  var count = @ledger.sector_count(), image = List<u8>()
+  while @ledger.owner(u32(count - 1)) != saved { count -= 1 }
+  image.reserve_exact(count * @sector_size)
+  for number in 0..count {
+    sector = u32(number)
+    if @ledger.owner(sector) == saved {
+      image.extend(@sector(sector))
+    } else {
+      image.grow_by(@sector_size, 0)
+    }
+  }
+
+  image
+}
+
 // Gives a draft's sectors to its parent, and frees those of the parent's that they replace.
 pub fn Blocks.commit(edit self, draft: Owner, parent: Owner) {
   for sector in @replaced[draft].take() { @drop_sector(parent, sector) }

@@ -44,7 +44,12 @@ pub fn Directory.add_owner(edit self) { @changed.push(Set()) }
 // Counts the entries that at least one level has.
 pub fn Directory.count(self) -> Size { @slots.size - @vacant.size }
 
-pub fn Directory.serial(self, id: EntryId) -> Int? { @slots.get(id)?.serial }
+pub fn Directory.serial(self, id: EntryId) -> Int { @slots[id].serial }
+
+// Whether the level sees an entry with this id and serial.
+pub fn Directory.has(self, level: Level, id: EntryId, serial: Int) -> Bool {
+  @slots.get(id)?.serial == serial and @get(level, id) is not none
+}
 
 pub fn Directory.changed_by(self, draft: Owner) -> read Set<EntryId> { @changed[draft] }
 

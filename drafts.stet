@@ -7,6 +7,7 @@ pub module
 
 import system
 import ./blocks { Blocks, Tree }
+import ./catalog { Catalog }
 import ./directory { Contents, Directory, Entry, EntryId, Level, top }
 import ./ledger { Owner, saved }
 import ./levels { Levels }
@@ -14,7 +15,7 @@ import ./levels { Levels }
 // A power of two, from 32 to 65,536 bytes.
 pub type SectorSize = blocks.SectorSize
 
-pub type Document { blocks: Blocks, entries: Directory, levels: Levels }
+pub type Document { blocks: Blocks, entries: Directory, levels: Levels, catalog: Catalog }
 
 // An entry, as one level sees it. The serials tell it from whatever takes its place later.
 type Handle { owner: Owner, level_serial: Int, id: EntryId, entry_serial: Int }
@@ -65,8 +66,14 @@ Problem is Shown {
 }
 
 pub fn Document.new(sector_size: SectorSize = 512) -> Document {
-  Document { blocks: Blocks.new(sector_size), entries: Directory.new(), levels: Levels.new() }
+  var sectors = Blocks.new(sector_size)
+  empty = Catalog.new(edit sectors)
+  Document { blocks: sectors, entries: Directory.new(), levels: Levels.new(), catalog: empty }
 }
+
+// The saved document, as bytes to keep in a file. Nothing from a draft that's open or was canceled
+// is in them, and they stay the same until an outermost draft is committed.
+pub fn Document.saved_bytes(self) -> List<u8> { @blocks.saved_bytes() }
 
 // The top folder of the saved document. You can read through it, or open it as a draft.
 pub fn Document.root(self) -> Folder {
@@ -95,6 +102,7 @@ pub fn Document.commit(edit self, draft: Draft) fails Problem {
   if @levels.has_inner_drafts(level) { fail :inner_draft_open }
   parent = @levels.parent(level)
   _ = @levels.close(@entries, level)
+  if parent.owner == saved { @catalog.save(edit @blocks, @entries, level) }
   @entries.commit(level, parent)
   @blocks.commit(level.owner, parent.owner)
 }
@@ -273,8 +281,7 @@ fn Document.child(self, level: Level, parent: Folder, name: Str) -> EntryId fail
 
 // Returns a handle to an entry, in the same draft as a folder's.
 fn Document.handle_beside(self, folder: Folder, id: EntryId) -> Handle {
-  entry_serial = @entries.serial(id) else panic("the entry was just found or made")
-  Handle { ..folder.handle, id, entry_serial }
+  Handle { ..folder.handle, id, entry_serial: @entries.serial(id) }
 }
 
 fn kind_of(contents: Contents) -> Kind {
@@ -287,8 +294,7 @@ fn kind_of(contents: Contents) -> Kind {
 // Every use of a handle starts here. Returns its level, if that's still open and has the entry.
 fn Document.level_of(self, handle: Handle) -> Level fails Problem {
   level = @levels.find(handle.owner, handle.level_serial) else fail :closed
-  if @entries.serial(handle.id) != handle.entry_serial { fail :removed }
-  if @entries.get(level, handle.id) is none { fail :removed }
+  if not @entries.has(level, handle.id, handle.entry_serial) { fail :removed }
   level
 }
 

@@ -175,14 +175,26 @@ fn Document.sectors_of(self, tree: Tree) -> List<u32> {
   }
 }
 
+// Returns the saved table's tree, and those of the names that are too long for its records.
+fn Document.catalog_trees(self) -> List<Tree> {
+  table = @blocks.read_all(@catalog.table)
+  names = table.chunks(128).map(record => {
+    Tree { size: Int(record.load_le64(29)), root: record.load_le32(37) }
+  })
+
+  [@catalog.table] + names
+}
+
 // Walks all that each open level can see. A sector has to be owned by the outermost level that uses
 // it, and has to be free if none does. The drafts are given with each one after its parent.
 fn Document.audit(self, drafts: [Draft]) {
   var owners = List<Owner?>.filled(@blocks.ledger.sector_count(), none), entries = Set<EntryId>()
   owners[0] = saved
+  catalog_sectors = @catalog_trees().flat_map(tree => @sectors_of(tree))
+  for sector in catalog_sectors { expect replace(edit owners[sector], saved) is none }
   for root in [@root()] + drafts.filter(draft => @is_open(draft)).map(draft => draft.root) {
     level = @level_of(root.handle)
-    var waiting: List<EntryId> = [root.handle.id], used = Set<u32>()
+    var waiting: List<EntryId> = [root.handle.id], used = Set.of(catalog_sectors)
     while waiting.pop() is some(id) {
       entries.add(id)
       waiting.append(@entries.children(level, id))

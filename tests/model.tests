@@ -10,7 +10,7 @@ pub data Copy { parent: Int, root: Int, is_open: Bool, nodes: Map<Int, Node> }
 // Neither number is ever reused. Level 0 is the saved document, and node 0 is its top folder.
 pub data Place { level: Int, node: Int }
 
-pub data Model { levels: List<Copy>, node_count: Int }
+pub data Model { levels: List<Copy>, node_count: Int, saves: Int = 0 }
 
 pub fn Model.new() -> Model {
   nodes = Map.of_pairs([(0, Node { parent: -1, name: "", bytes: none })])
@@ -113,6 +113,7 @@ pub fn Model.commit(edit self, level: Int) fails Problem {
   @remove_within(Place { level: draft.parent, node: draft.root })
   for id, node in draft.nodes { @levels[draft.parent].nodes[id] = node }
   @levels[level].is_open = false
+  if draft.parent == 0 { @saves += 1 }
 }
 
 pub fn Model.cancel(edit self, level: Int) fails Problem {

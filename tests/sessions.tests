@@ -14,7 +14,8 @@ pub data Session {
   rng: random.Rng,
 }
 
-const names: List<Text> = ["music", "words", "notes"]
+// The second is the longest name that fits in a saved record, and the third is a byte longer.
+const names: List<Text> = ["music", "w".repeat(87), "é".repeat(44)]
 
 // With sectors of 32 bytes, the streams here are trees of up to four levels.
 pub fn Session.new(seed: u64) -> Session {

@@ -1,0 +1,134 @@
+// The saved document's directory, as it's kept in the blocks.
+//
+// Sector 0 has a header, which leads to a table with one record for each saved entry. The table is
+// a stream like any other. So an outermost commit writes its records to the draft's own sectors,
+// and the header is the only saved sector that's ever overwritten. Numbers are little-endian.
+import ./blocks { Blocks, Tree }
+import ./directory { Directory, Entry, EntryId, Level }
+import ./ledger { Owner }
+
+// The header is this, the sector size in 4 bytes, and the table's tree.
+const magic = "DRAFTS01"
+const sector_size_at = 8
+const table_at = 12
+const header_size = 24
+
+// A tree is its size in 8 bytes, and then its root in 4.
+const root_at = 8
+
+// A record starts with the entry's serial. The top folder has serial 0, and no record.
+const parent_at = 8     // The parent's serial.
+const contents_at = 16  // A stream's tree, or zeros for a folder.
+const kind_at = 28
+const name_tree_at = 29  // The name's size, and its root if it's too long for the record.
+const name_at = 41
+const record_size = 128
+const max_inline_name = record_size - name_at
+
+const folder_kind: u8 = 1
+const stream_kind: u8 = 2
+
+type Record = [u8; record_size]
+
+pub type Catalog {
+  pub readonly table: Tree,
+  ids: List<EntryId>,             // The entry that each record is for.
+  positions: Map<EntryId, Size>,  // And the other way around.
+}
+
+// Starts an empty catalog in new blocks.
+pub fn Catalog.new(edit blocks: Blocks) -> Catalog {
+  catalog = Catalog { table: Tree {}, ids: [], positions: Map() }
+  catalog.write_header(edit blocks)
+  catalog
+}
+
+// Records the entries that an outermost draft changed. The draft has to be committed next.
+pub fn Catalog.save(edit self, edit blocks: Blocks, entries: Directory, draft: Level) {
+  for id in entries.changed_by(draft.owner) {
+    if @positions.get(id) is some(position) {
+      name = name_tree(@record(blocks, position))
+      if name.size > max_inline_name { _ = blocks.resize(draft.owner, name, 0) }
+    }
+
+    if entries.get(draft, id) is some(entry) {
+      @put(edit blocks, draft.owner, id, encode(edit blocks, entries, draft.owner, id, entry))
+    } else {
+      @remove(edit blocks, draft.owner, id)
+    }
+  }
+
+  @table = blocks.resize(draft.owner, @table, @ids.size * record_size)
+  @write_header(edit blocks)
+}
+
+fn Catalog.record(self, blocks: Blocks, position: Size) -> Record {
+  var record = [u8(0); record_size]
+  blocks.read(@table, position * record_size, edit record)
+  record
+}
+
+fn Catalog.put(edit self, edit blocks: Blocks, draft: Owner, id: EntryId, record: Record) {
+  position = @positions.get_or_insert(id, @ids.size)
+  if position == @ids.size { @ids.push(id) }
+  @table = blocks.write(draft, @table, position * record_size, record)
+}
+
+// The last record fills the gap, so that the table shrinks as entries are removed.
+fn Catalog.remove(edit self, edit blocks: Blocks, draft: Owner, id: EntryId) {
+  position = @positions.swap_remove(id) else panic("an entry that a draft removes has been saved")
+  @ids.swap_remove(position)
+  if position == @ids.size { return }
+  @positions[@ids[position]] = position
+  @table = blocks.write(draft, @table, position * record_size, @record(blocks, @ids.size))
+}
+
+fn Catalog.write_header(self, edit blocks: Blocks) {
+  var header = [u8(0); header_size]
+  header[..magic.size].copy_from(magic)
+  header.store_le32(sector_size_at, u32(blocks.sector_size))
+  store_tree(edit header, table_at, @table)
+  blocks.write_header(header)
+}
+
+// Returns an entry's record, after writing its name elsewhere if that's too long to fit.
+fn encode(
+  edit blocks: Blocks,
+  entries: Directory,
+  draft: Owner,
+  id: EntryId,
+  entry: Entry,
+) -> Record {
+  var record = [u8(0); record_size]
+  record.store_le64(0, u64(entries.serial(id)))
+  record.store_le64(parent_at, u64(entries.serial(entry.parent)))
+  match entry.contents {
+    :folder => record[kind_at] = folder_kind
+    :stream(tree) => {
+      record[kind_at] = stream_kind
+      store_tree(edit record, contents_at, tree)
+    }
+  }
+
+  if entry.name.size > max_inline_name {
+    store_tree(edit record, name_tree_at, blocks.write(draft, Tree {}, 0, entry.name))
+  } else {
+    store_tree(edit record, name_tree_at, Tree { size: entry.name.size })
+    record[name_at..name_at + entry.name.size].copy_from(entry.name)
+  }
+
+  record
+}
+
+fn name_tree(record: Record) -> Tree {
+  load_tree(record, name_tree_at) else panic("a saved record is valid")
+}
+
+fn store_tree(edit bytes: [u8], at: Size, tree: Tree) {
+  bytes.store_le64(at, u64(tree.size))
+  bytes.store_le32(at + root_at, tree.root)
+}
+
+fn load_tree(bytes: [u8], at: Size) -> Tree? {
+  Tree { size: try Size.of(try bytes.le_i64(at)), root: try bytes.le32(at + root_at) }
+}
