@@ -6,7 +6,10 @@
 //
 // A draft only writes to sectors that it owns. To change another, it makes its own copy, and so of
 // each sector on the way down to it. Whoever has the old root still reads the old contents.
+import bitset { BitSet }
 import ./ledger { Ledger, Owner, Sector, saved }
+
+part blocks_loader
 
 pub type SectorSize = Int where 32 <= it <= 65_536 and it.is_power_of_two()
 

@@ -3,8 +3,8 @@
 // Sector 0 has a header, which leads to a table with one record for each saved entry. The table is
 // a stream like any other. So an outermost commit writes its records to the draft's own sectors,
 // and the header is the only saved sector that's ever overwritten. Numbers are little-endian.
-import ./blocks { Blocks, Tree }
-import ./directory { Directory, Entry, EntryId, Level }
+import ./blocks { Blocks, Damaged, Loader, SectorSize, Tree }
+import ./directory { Contents, Directory, Entry, EntryId, Level, top }
 import ./ledger { Owner }
 
 // The header is this, the sector size in 4 bytes, and the table's tree.
@@ -100,8 +100,8 @@ fn encode(
   entry: Entry,
 ) -> Record {
   var record = [u8(0); record_size]
-  record.store_le64(0, u64(entries.serial(id)))
-  record.store_le64(parent_at, u64(entries.serial(entry.parent)))
+  record.store_le64(0, entries.serial(id))
+  record.store_le64(parent_at, entries.serial(entry.parent))
   match entry.contents {
     :folder => record[kind_at] = folder_kind
     :stream(tree) => {
@@ -118,6 +118,61 @@ fn encode(
   }
 
   record
+}
+
+// Reads and checks a saved document.
+pub fn load(image: [u8]) -> (Blocks, Directory, Catalog) fails Damaged {
+  if not image.starts_with(magic) { fail Damaged { reason: "it isn't in this format" } }
+  table = load_tree(image, table_at) else fail Damaged { reason: "its header isn't valid" }
+  sector_size = SectorSize.of(image.load_le32(sector_size_at))
+    else fail Damaged { reason: "its sector size isn't valid" }
+
+  var loader = Loader.new(sector_size, image)
+  entries = decode_table(edit loader, loader.adopt_and_read(table))
+  ids = List.filled_by(entries.count() - 1, position => u32(position + 1))
+  positions = Map.of(ids, id => (id, Size(id - 1)))
+  (loader.finish(), entries, Catalog { table, ids, positions })
+}
+
+fn decode_table(edit loader: Loader, table: [u8]) -> Directory fails Damaged {
+  if table.size % record_size != 0 { fail Damaged { reason: "a record is cut short" } }
+  var ids = Map<u64, EntryId>(), loaded = List<(u64, Entry)>()
+  ids[0] = top
+  for record in table.chunks(record_size) {
+    id = u32(ids.size)
+    if ids.put(record.load_le64(0), id) is not none {
+      fail Damaged { reason: "a serial is used twice" }
+    }
+  }
+
+  for record in table.chunks(record_size) {
+    parent = ids.get(record.load_le64(parent_at))
+      else fail Damaged { reason: "a folder is missing" }
+    name = decode_name(edit loader, record)
+    contents = decode_contents(edit loader, record)
+    loaded.push((record.load_le64(0), Entry { parent, name, contents }))
+  }
+
+  Directory.of_saved(loaded) else fail Damaged { reason: "its folders don't form a tree" }
+}
+
+fn decode_name(edit loader: Loader, record: [u8]) -> Text fails Damaged {
+  tree = load_tree(record, name_tree_at) else fail Damaged { reason: "a name's size isn't valid" }
+  bytes = if tree.size > max_inline_name {
+    loader.adopt_and_read(tree)
+  } else {
+    copy record[name_at..name_at + tree.size]
+  }
+
+  bytes.into_text() else fail Damaged { reason: "a name isn't UTF-8" }
+}
+
+fn decode_contents(edit loader: Loader, record: [u8]) -> Contents fails Damaged {
+  tree = load_tree(record, contents_at) else fail Damaged { reason: "a stream's size isn't valid" }
+  if record[kind_at] == folder_kind and tree == Tree {} { return :folder }
+  if record[kind_at] != stream_kind { fail Damaged { reason: "an entry's kind isn't valid" } }
+  _ = loader.adopt(tree)
+  :stream(tree)
 }
 
 fn name_tree(record: Record) -> Tree {

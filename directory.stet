@@ -18,8 +18,10 @@ pub data Entry { parent: EntryId, name: Text, contents: Contents }
 // The saved document, or an open draft.
 pub data Level { owner: Owner, depth: Size }
 
+const saved_level = Level { owner: saved, depth: 0 }
+
 type Slot {
-  serial: Int,  // A slot is reused, but a serial never is.
+  serial: u64,  // A slot is reused, but a serial never is.
   versions: Layers<Entry> = Layers.new(),
 
   // For each name in this folder, the entries that have that name at some level.
@@ -29,8 +31,9 @@ type Slot {
 pub type Directory {
   slots: List<Slot>,
   vacant: List<EntryId>,
-  next_serial: Int,
-  changed: List<Set<EntryId>>,  // For each draft, the entries that it has a version of.
+  next_serial: u64,
+  loaded_serials: Set<u64> = Set(),  // The counter skips these, which can be any numbers at all.
+  changed: List<Set<EntryId>>,       // For each draft, the entries that it has a version of.
 }
 
 pub fn Directory.new() -> Directory {
@@ -39,15 +42,40 @@ pub fn Directory.new() -> Directory {
   Directory { slots: [slot], vacant: [], next_serial: 1, changed: [Set()] }
 }
 
+// Starts with saved entries and their serials, which get the ids from 1 up. Returns none unless
+// they form one tree, in which only folders hold entries and no two in a folder have the same name.
+pub fn Directory.of_saved(take loaded: List<(u64, Entry)>) -> Directory? {
+  var directory = Directory.new()
+  for (serial, _) in loaded {
+    directory.slots.push(Slot { serial })
+    directory.loaded_serials.add(serial)
+  }
+
+  for position, (_, entry) in take loaded {
+    if directory.slots[entry.parent].children.has(entry.name) { return none }
+    directory.set(saved_level, u32(position + 1), entry)
+  }
+
+  var waiting: List<EntryId> = [top], reached = 0
+  while waiting.pop() is some(id) {
+    reached += 1
+    if directory.entry(saved_level, id).contents is :folder {
+      waiting.append(directory.children(saved_level, id))
+    }
+  }
+
+  if reached == directory.count() { directory } else { none }
+}
+
 pub fn Directory.add_owner(edit self) { @changed.push(Set()) }
 
 // Counts the entries that at least one level has.
 pub fn Directory.count(self) -> Size { @slots.size - @vacant.size }
 
-pub fn Directory.serial(self, id: EntryId) -> Int { @slots[id].serial }
+pub fn Directory.serial(self, id: EntryId) -> u64 { @slots[id].serial }
 
 // Whether the level sees an entry with this id and serial.
-pub fn Directory.has(self, level: Level, id: EntryId, serial: Int) -> Bool {
+pub fn Directory.has(self, level: Level, id: EntryId, serial: u64) -> Bool {
   @slots.get(id)?.serial == serial and @get(level, id) is not none
 }
 
@@ -91,6 +119,7 @@ pub fn Directory.add(edit self, level: Level, take entry: Entry) -> EntryId {
     u32.of(@slots.size - 1) else panic("a document has at most 2^32 entries")
   }
 
+  while @loaded_serials.swap_remove(@next_serial) { @next_serial += 1 }
   @slots[id].serial = @next_serial
   @next_serial += 1
   @set(level, id, entry)

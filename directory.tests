@@ -1,4 +1,3 @@
-const document = Level { owner: saved, depth: 0 }
 const outer = Level { owner: 1, depth: 1 }
 const inner = Level { owner: 2, depth: 2 }
 
@@ -22,7 +21,7 @@ test "one name can stand for a different entry at each level" {
   first = directory.add(outer, folder("Advent"))
   directory.set(inner, first, none)
   second = directory.add(inner, folder("Advent"))
-  expect directory.find(document, top, "Advent") is none
+  expect directory.find(saved_level, top, "Advent") is none
   expect directory.children(outer, top) == [first] and directory.children(inner, top) == [second]
 
   directory.commit(inner, outer)
@@ -43,12 +42,12 @@ test "a stream's new tree reaches the parent only by a commit" {
 test "a slot is reused, with a new serial, once no level has its entry" {
   var directory = with_two_drafts()
   id = directory.add(outer, folder("Advent"))
-  directory.commit(outer, document)
+  directory.commit(outer, saved_level)
   directory.set(outer, id, folder("Lent"))
   directory.set(outer, id, none)
-  expect directory.vacant.is_empty() and directory.find(document, top, "Advent") == id
+  expect directory.vacant.is_empty() and directory.find(saved_level, top, "Advent") == id
 
-  directory.commit(outer, document)
+  directory.commit(outer, saved_level)
   expect directory.holds_nothing()
   expect directory.add(outer, folder("Advent")) == id and directory.serial(id) == 2
 }

@@ -15,10 +15,13 @@ import ./levels { Levels }
 // A power of two, from 32 to 65,536 bytes.
 pub type SectorSize = blocks.SectorSize
 
+// Why bytes couldn't be loaded.
+pub type Damaged = blocks.Damaged
+
 pub type Document { blocks: Blocks, entries: Directory, levels: Levels, catalog: Catalog }
 
 // An entry, as one level sees it. The serials tell it from whatever takes its place later.
-type Handle { owner: Owner, level_serial: Int, id: EntryId, entry_serial: Int }
+type Handle { owner: Owner, level_serial: Int, id: EntryId, entry_serial: u64 }
 
 // Handles are plain values, which can be copied and needn't be closed. Each belongs to the draft
 // that it was reached through, and is only for the Document that it came from.
@@ -69,6 +72,12 @@ pub fn Document.new(sector_size: SectorSize = 512) -> Document {
   var sectors = Blocks.new(sector_size)
   empty = Catalog.new(edit sectors)
   Document { blocks: sectors, entries: Directory.new(), levels: Levels.new(), catalog: empty }
+}
+
+// Loads what `saved_bytes` returned. Its structure is checked, but a stream has no checksum.
+pub fn Document.load(bytes: [u8]) -> Document fails Damaged {
+  (sectors, entries, loaded) = catalog.load(bytes)
+  Document { blocks: sectors, entries, levels: Levels.new(), catalog: loaded }
 }
 
 // The saved document, as bytes to keep in a file. Nothing from a draft that's open or was canceled

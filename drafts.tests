@@ -214,8 +214,8 @@ fn Document.audit(self, drafts: [Draft]) {
 test "no sector or entry is ever leaked, shared or freed too soon" (seed: u64) {
   set_time_limit(120s)
   var session = Session.new(seed)
-  for _ in 0..200 {
-    _ = session.step()
+  for step in 0..300 {
+    if step == 200 { session.reload() } else { _ = session.step() }
     session.document.audit(session.drafts.values())
   }
 }

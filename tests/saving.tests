@@ -12,6 +12,19 @@ test "only an outermost commit changes the saved bytes" (seed: u64) {
   }
 }
 
+test "a loaded document has what was saved, and can be edited further" (seed: u64) {
+  set_time_limit(120s)
+  var session = Session.new(seed)
+  for _ in 0..4 {
+    for _ in 0..80 { _ = session.step() }
+    bytes = session.document.saved_bytes()
+    saved = session.document.usage().saved
+    session.reload()
+    session.expect_agreement()
+    expect session.document.saved_bytes() == bytes and session.document.usage().saved == saved
+  }
+}
+
 test "nothing that was canceled, cut off or is still being drafted gets into the saved bytes" {
   var document = Document.new()
   book = document.open_draft(document.root())

@@ -31,6 +31,16 @@ pub fn Session.new(seed: u64) -> Session {
   }
 }
 
+// Goes on with a document that's loaded from the saved bytes, as after a restart.
+pub fn Session.reload(edit self) {
+  @document = Document.load(@document.saved_bytes())
+  for edit level in @model.levels[1..] { level.is_open = false }
+  @drafts.clear()
+  @streams.clear()
+  @folders = Map.of_pairs([(Place { level: 0, node: 0 }, @document.root())])
+  @collect_handles()
+}
+
 fn refusal(action: fn() fails Problem) -> Problem? {
   action() catch problem { return problem }
   none
