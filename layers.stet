@@ -12,8 +12,12 @@ pub fn Layers.is_empty(self) -> Bool { @layers.is_empty() }
 
 // Returns what the level at this depth sees.
 pub fn Layers.get(self, depth: Size) -> read T? {
+  // Most reads are by the deepest level, which needs no search.
   var count = @layers.size
-  while count > 0 and @layers[count - 1].depth > depth { count -= 1 }
+  if count > 0 and @layers[count - 1].depth > depth {
+    count = @layers.partition_point(layer => layer.depth <= depth)
+  }
+
   if count == 0 { none } else { try @layers[count - 1].value }
 }
 

@@ -1,0 +1,161 @@
+// Runs large and lopsided documents through the package, checks the results and prints the times.
+import drafts { Document, Draft, Usage }
+import random
+
+const mebibyte = 1 << 20
+
+data Wrong { what: Text }
+
+Wrong is Shown {
+  fn text(self) -> Text { "wrong: {@what}" }
+}
+
+fn check(holds: Bool, what: Str) {
+  if not holds { fail Wrong { what } }
+}
+
+fn timed<E>(label: Str, work: fn() fails E) fails E {
+  start = Clock.monotonic()
+  work()
+  Console.print("{label.pad_end(64)} {Clock.monotonic() - start}")
+}
+
+fn one_large_stream(size: Size) {
+  var document = Document.new(), chunk = List.filled_by(mebibyte, i => u8.wrap(i * 7))
+  first = document.open_draft(document.root())
+  music = document.create_stream(first.root, "music")
+  timed("write {size / mebibyte} MiB", () => {
+    for _ in 0..size / mebibyte { document.append(music, chunk) }
+  })
+
+  timed("  commit it", () => document.commit(first))
+  saved = document.usage().saved
+  timed("  open and cancel 1,000,000 drafts of it", () => {
+    for _ in 0..1_000_000 { document.cancel(document.open_draft(document.root())) }
+  })
+
+  var rng = random.new(1)
+  second = document.open_draft(document.root())
+  edited = document.stream(second.root, "music")
+  timed("  write 8 bytes at 1,000,000 random places", () => {
+    for _ in 0..1_000_000 { document.write(edited, rng.below(size - 8), "alleluia") }
+  })
+
+  timed("  cancel that", () => document.cancel(second))
+  expected = copy chunk
+  kept = document.stream(document.root(), "music")
+  timed("  read and compare it", () => {
+    for at in 0..size by mebibyte {
+      check(document.read(kept, at, edit chunk) == mebibyte and chunk == expected, "the cancel")
+    }
+  })
+
+  timed("  open, write 8 bytes and save, 100,000 times", () => {
+    for _ in 0..100_000 {
+      draft = document.open_draft(document.root())
+      document.write(document.stream(draft.root, "music"), rng.below(size - 8), "alleluia")
+      document.commit(draft)
+    }
+  })
+
+  check(document.usage().saved == saved and document.usage().drafted == 0, "the sector counts")
+  timed("  export and load it", () => {
+    check(Document.load(document.saved_bytes()).usage().saved == saved, "the loaded sectors")
+  })
+}
+
+fn many_hymns(count: Size) {
+  var document = Document.new()
+  book = document.open_draft(document.root())
+  timed("create {count.with_commas()} hymns of three streams in one folder", () => {
+    for number in 0..count {
+      hymn = document.create_folder(book.root, "Hymn {number}")
+      for name in ["music", "words", "notes"] {
+        document.write_all(document.create_stream(hymn, name), "{name} {number}")
+      }
+    }
+  })
+
+  timed("  commit them", () => document.commit(book))
+  section = document.open_draft(document.root())
+  var open = List<Draft>()
+  timed("  open a draft of each, side by side, and edit it", () => {
+    for number in 0..count {
+      hymn = document.open_draft(document.folder(section.root, "Hymn {number}"))
+      document.append(document.stream(hymn.root, "words"), " amen")
+      open.push(hymn)
+    }
+  })
+
+  timed("  commit each, and then their parent", () => {
+    for hymn in open { document.commit(hymn) }
+    document.commit(section)
+  })
+
+  timed("  export, load and list them", () => {
+    loaded = Document.load(document.saved_bytes())
+    words = loaded.stream(loaded.folder(loaded.root(), "Hymn 7"), "words")
+    check(loaded.list(loaded.root()).size == count, "the list")
+    check(loaded.read_all(words) == "words 7 amen".bytes, "the words")
+  })
+
+  timed("  remove and save, one at a time", () => {
+    for number in 0..count {
+      draft = document.open_draft(document.root())
+      document.remove(draft.root, "Hymn {number}")
+      document.commit(draft)
+    }
+  })
+
+  check(document.usage() is Usage { saved: 1, drafted: 0, .. }, "the sectors left")
+}
+
+fn deep_drafts(depth: Size) {
+  var document = Document.new()
+  var open: List<Draft> = [document.open_draft(document.root())]
+  words = document.create_stream(open[0].root, "words")
+  timed("nest {depth.with_commas()} drafts that each rewrite one stream", () => {
+    for level in 1..depth {
+      open.push(document.open_draft(open[level - 1].root))
+      document.write_all(document.stream(open[level].root, "words"), "{level}")
+    }
+  })
+
+  timed("  read the stream at each level", () => {
+    for level in 1..depth {
+      bytes = document.read_all(document.stream(open[level].root, "words"))
+      check(bytes.to_int() == level, "a level's words")
+    }
+  })
+
+  timed("  commit the inner half, and cancel the rest at once", () => {
+    for level in reverse depth / 2..depth { document.commit(open[level]) }
+    document.cancel(open[1])
+  })
+
+  check(document.size(words) == 0 and document.usage().drafted == 0, "the outermost draft")
+}
+
+fn deep_folders(depth: Size) {
+  var document = Document.new()
+  timed("nest {depth.with_commas()} folders, and save, load and remove them", () => {
+    first = document.open_draft(document.root())
+    var folder = first.root
+    for _ in 0..depth { folder = document.create_folder(folder, "inner") }
+    document.commit(first)
+
+    document = Document.load(document.saved_bytes())
+    second = document.open_draft(document.root())
+    document.remove(second.root, "inner")
+    document.commit(second)
+  })
+
+  check(document.usage() is Usage { saved: 1, drafted: 0, .. }, "the sectors left")
+}
+
+fn main() {
+  one_large_stream(256 * mebibyte)
+  many_hymns(100_000)
+  deep_drafts(100_000)
+  deep_folders(100_000)
+}
