@@ -203,12 +203,16 @@ fn Blocks.cut_under(edit self, draft: Owner, sector: Sector, height: Size, keep:
   own
 }
 
+// allow(deep-input): each round goes down a level, and the tallest tree has 18.
 fn Blocks.drop_under(edit self, draft: Owner, sector: Sector, height: Size) {
+  claim terminates
+
   if sector == hole { return }
   if height > 0 { @drop_children(draft, sector, height, 0) }
   @drop_sector(draft, sector)
 }
 
+// allow(deep-input): each round goes down a level, and the tallest tree has 18.
 fn Blocks.drop_children(edit self, draft: Owner, sector: Sector, height: Size, first_slot: Int) {
   for slot in first_slot..@sector_size / link_size {
     @drop_under(draft, @link(sector, slot), height - 1)
