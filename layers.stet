@@ -4,7 +4,11 @@
 // The value is none if the level removed it.
 type Layer<T: Owned> { depth: Size, value: T? }
 
-pub type Layers<T: Owned> { layers: List<Layer<T>> }  // The deepest is last.
+pub type Layers<T: Owned> { layers: List<Layer<T>> }
+  // The deepest is last.
+  claim every j in 0..@layers.size {
+    every i in 0..j { @layers[i].depth < @layers[j].depth }
+  }
 
 pub fn Layers.new() -> Layers<T> { Layers { layers: [] } }
 
@@ -19,6 +23,11 @@ pub fn Layers.get(self, depth: Size) -> read T? {
   }
 
   if count == 0 { none } else { try @layers[count - 1].value }
+}
+
+// Whether no level below this depth has a change.
+fn Layers.ends_by(self, depth: Int) -> Bool {
+  @layers.is_empty() or @layers[@layers.size - 1].depth <= depth
 }
 
 // Whether the deepest change is at this depth.
@@ -41,21 +50,37 @@ pub fn Layers.any(self, matches: fn(T) -> Bool) -> Bool {
 // Changes what a level sees, and returns the value that it had set before, if there was one. A
 // value that's both made and removed at one level leaves no layer behind.
 pub fn Layers.set(edit self, depth: Size, take value: T?) -> T? {
-  require @layers.is_empty() or @layers[@layers.size - 1].depth <= depth
+  require @ends_by(depth)
+  claim @ends_by(depth)
+  claim every level: Size {
+    identical(@get(level), if level < depth { (old self).get(level) } else { old value })
+  }
 
   previous = @discard(depth)
   if value is not none or not @layers.is_empty() { @layers.push(Layer { depth, value }) }
   previous
 }
 
-// Undoes the deepest change if it's at this depth, and returns its value.
+// Undoes a level's change, if it made one, and returns the value that it had set.
 pub fn Layers.discard(edit self, depth: Size) -> T? {
+  require @ends_by(depth)
+  claim @ends_by(depth - 1)
+  claim every level: Size {
+    if depth > 0 {
+      identical(@get(level), (old self).get(min(level, depth - 1)))
+    }
+  }
+
   if @is_changed_at(depth) { @layers.remove(@layers.size - 1).value } else { none }
 }
 
 // Makes a level's change its parent's, and returns the value of the parent's that it overwrites.
 pub fn Layers.fold(edit self, depth: Size) -> T? {
   require depth > 0, @is_changed_at(depth)
+  claim @ends_by(depth - 1)
+  claim every level: Size {
+    identical(@get(level), (old self).get(if level < depth - 1 { level } else { depth }))
+  }
 
   value = @discard(depth)
   @set(depth - 1, value)

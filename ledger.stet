@@ -16,13 +16,33 @@ pub type Ledger {
   owned: List<List<Sector>> = [[]],
   free: FreeSet = FreeSet.new(),
 }
+  claim @holdings.size <= 1 << 32
+
+  // A sector that isn't free is in its owner's list.
+  claim every sector, holding in @holdings {
+    if holding is some(held) {
+      held.owner < @owned.size
+        and held.position < @owned[held.owner].size
+        and @owned[held.owner][held.position] == sector
+    }
+  }
+
+  // And it's nowhere else, in that list or another. A free sector is in none.
+  claim every owner, list in @owned {
+    every position, sector in list {
+      sector < @holdings.size
+        and @holdings[sector] is some(held)
+        and held.owner == owner
+        and held.position == position
+    }
+  }
 
 pub fn Ledger.new() -> Ledger { Ledger {} }
 
 pub fn Ledger.sector_count(self) -> Size { @holdings.size }
 
 // Returns none if the sector is free.
-pub fn Ledger.owner(self, sector: Sector) -> Owner? { @holdings[sector]?.owner }
+pub fn Ledger.owner(self, sector: Sector) -> Owner? { (try (try @holdings.get(sector))).owner }
 
 pub fn Ledger.count_owned(self, owner: Owner) -> Size { @owned[owner].size }
 
@@ -35,6 +55,9 @@ pub fn Ledger.add_owner(edit self) -> Owner {
 
 // Gives the owner the lowest free sector, or a new one if none is free.
 pub fn Ledger.allocate(edit self, owner: Owner) -> Sector {
+  claim (old self).owner(result) is none and @owner(result) == owner
+  claim every other: Sector { other == result or @owner(other) == (old self).owner(other) }
+
   sector = @free.take_lowest() else {
     @holdings.push(none)
     u32.of(@holdings.size - 1) else panic("a document has at most 2^32 sectors")
@@ -47,6 +70,9 @@ pub fn Ledger.allocate(edit self, owner: Owner) -> Sector {
 }
 
 pub fn Ledger.release(edit self, sector: Sector) {
+  claim @owner(sector) is none
+  claim every other: Sector { other == sector or @owner(other) == (old self).owner(other) }
+
   holding = @holdings[sector] else panic("a sector is only released once")
   edit list = @owned[holding.owner]
   last = list[list.size - 1]
@@ -57,6 +83,11 @@ pub fn Ledger.release(edit self, sector: Sector) {
 }
 
 pub fn Ledger.release_all(edit self, owner: Owner) {
+  claim every sector: Sector {
+    before = (old self).owner(sector)
+    @owner(sector) == if before == owner { none } else { before }
+  }
+
   for sector in @owned[owner].take() {
     @holdings[sector] = none
     @free.add(sector)
@@ -64,8 +95,26 @@ pub fn Ledger.release_all(edit self, owner: Owner) {
 }
 
 pub fn Ledger.transfer_all(edit self, owner: Owner, heir: Owner) {
-  for sector in @owned[owner].take() {
-    @holdings[sector] = Holding { owner: heir, position: u32(@owned[heir].size) }
-    @owned[heir].push(sector)
+  require owner != heir
+  claim every sector: Sector {
+    before = (old self).owner(sector)
+    @owner(sector) == if before == owner { some(heir) } else { before }
   }
+
+  moved = @owned[owner].take()
+  start = @owned[heir].size
+  for at, sector in moved {
+    invariant @holdings.size == (old @holdings).size
+    invariant every each, before in old @holdings {
+      if before is some(held) and held.owner == owner and held.position < at {
+        @holdings[each] is some(now) and now.owner == heir and now.position == start + held.position
+      } else {
+        @holdings[each] == before
+      }
+    }
+
+    @holdings[sector] = Holding { owner: heir, position: u32(start + at) }
+  }
+
+  @owned[heir].append(moved)
 }
