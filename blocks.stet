@@ -71,11 +71,28 @@ pub fn Blocks.saved_bytes(self) -> List<u8> {
 
 // Gives a draft's sectors to its parent, and frees those of the parent's that they replace.
 pub fn Blocks.commit(edit self, draft: Owner, parent: Owner) {
+  require draft != parent
+  claim @bytes == old @bytes
+
+  // Only the draft's sectors and its parent's change hands.
+  claim every sector: Sector {
+    before = (old @ledger).owner(sector)
+    after = @ledger.owner(sector)
+    if before == draft {
+      after == parent
+    } else {
+      after == before or (before == parent and after is none)
+    }
+  }
+
   for sector in @replaced[draft].take() { @drop_sector(parent, sector) }
   @ledger.transfer_all(draft, parent)
 }
 
 pub fn Blocks.cancel(edit self, draft: Owner) {
+  claim spares_others(old self, self, draft)
+  claim every sector: Sector { @ledger.owner(sector) != draft }
+
   @replaced[draft] = []
   @ledger.release_all(draft)
 }
@@ -114,6 +131,7 @@ fn Blocks.read_under(self, sector: Sector, height: Size, at: Int, edit out: [u8]
 // Returns the stream with `data` written at the offset `at`. It grows if it has to.
 pub fn Blocks.write(edit self, draft: Owner, tree: Tree, at: Size, data: [u8]) -> Tree {
   require at + data.size <= max_size
+  claim spares_others(old self, self, draft)
 
   if data.is_empty() { return tree }
   grown = @grow(draft, tree, max(tree.size, at + data.size))
@@ -129,17 +147,19 @@ fn Blocks.write_under(
   data: [u8],
 ) -> Sector {
   decreases height
+  claim spares_others(old self, self, draft)
 
   if height == 0 {
     own = if data.size == @sector_size { @own_unfilled(draft, sector) } else { @own(draft, sector) }
-    to = @start(own) + at
-    @bytes[to..to + data.size].copy_from(data)
+    @overwrite(own, at, data)
     return own
   }
 
   own = @own(draft, sector)
   var done = 0
   while done < data.size {
+    invariant spares_others(old self, self, draft) and not is_anothers(old self, own, draft)
+
     part = @part(height, at + done, data.size - done)
     child = @link(own, part.slot)
     written = @write_under(draft, child, height - 1, part.at, data[done..done + part.size])
@@ -152,6 +172,8 @@ fn Blocks.write_under(
 
 // Returns the stream cut short, or padded with zeros. A size of 0 gives up all of its sectors.
 pub fn Blocks.resize(edit self, draft: Owner, tree: Tree, size: Size) -> Tree {
+  claim spares_others(old self, self, draft)
+
   if size >= tree.size { return @grow(draft, tree, size) }
   if size == 0 {
     @drop_under(draft, tree.root, @height(tree.size))
@@ -161,6 +183,8 @@ pub fn Blocks.resize(edit self, draft: Owner, tree: Tree, size: Size) -> Tree {
   // Each level that's no longer needed has all that's kept under its first child.
   var root = tree.root
   for height in reverse @height(size) + 1..@height(tree.size) + 1 {
+    invariant spares_others(old self, self, draft)
+
     if root == hole { break }
     first = @link(root, 0)
     @drop_children(draft, root, height, 1)
@@ -172,9 +196,13 @@ pub fn Blocks.resize(edit self, draft: Owner, tree: Tree, size: Size) -> Tree {
 }
 
 fn Blocks.grow(edit self, draft: Owner, tree: Tree, size: Size) -> Tree {
+  claim spares_others(old self, self, draft)
+
   if tree.root == hole or size == tree.size { return Tree { ..tree, size } }
   var root = tree.root
   for _ in @height(tree.size)..@height(size) {
+    invariant spares_others(old self, self, draft)
+
     above = @own(draft, hole)
     @set_link(above, 0, root)
     root = above
@@ -186,18 +214,18 @@ fn Blocks.grow(edit self, draft: Owner, tree: Tree, size: Size) -> Tree {
 // Zeroes all but the first `keep` bytes under a sector.
 fn Blocks.cut_under(edit self, draft: Owner, sector: Sector, height: Size, keep: Int) -> Sector {
   decreases height
+  claim spares_others(old self, self, draft)
 
   if sector == hole or u64(keep).bit_width() > @span_bits(height) { return sector }
   own = @own(draft, sector)
-  end = @start(own) + @sector_size
   if height == 0 {
-    @bytes[@start(own) + keep..end].fill(0)
+    @clear_from(own, keep)
     return own
   }
 
   last = @part(height, keep - 1, 1)
   @drop_children(draft, own, height, last.slot + 1)
-  @bytes[@start(own) + (last.slot + 1) * link_size..end].fill(0)
+  @clear_from(own, (last.slot + 1) * link_size)
   cut = @cut_under(draft, @link(own, last.slot), height - 1, last.at + 1)
   @set_link(own, last.slot, cut)
   own
@@ -206,6 +234,7 @@ fn Blocks.cut_under(edit self, draft: Owner, sector: Sector, height: Size, keep:
 // allow(deep-input): each round goes down a level, and the tallest tree has 18.
 fn Blocks.drop_under(edit self, draft: Owner, sector: Sector, height: Size) {
   claim terminates
+  claim spares_others(old self, self, draft)
 
   if sector == hole { return }
   if height > 0 { @drop_children(draft, sector, height, 0) }
@@ -214,7 +243,11 @@ fn Blocks.drop_under(edit self, draft: Owner, sector: Sector, height: Size) {
 
 // allow(deep-input): each round goes down a level, and the tallest tree has 18.
 fn Blocks.drop_children(edit self, draft: Owner, sector: Sector, height: Size, first_slot: Int) {
+  claim spares_others(old self, self, draft)
+
   for slot in first_slot..@sector_size / link_size {
+    invariant spares_others(old self, self, draft)
+
     @drop_under(draft, @link(sector, slot), height - 1)
   }
 }
@@ -230,9 +263,12 @@ fn Blocks.drop_sector(edit self, level: Owner, sector: Sector) {
 
 // Returns a sector that the draft may write to, with the same contents as the one that's given.
 fn Blocks.own(edit self, draft: Owner, sector: Sector) -> Sector {
+  claim spares_others(old self, self, draft)
+  claim not is_anothers(old self, result, draft)
+
   own = @own_unfilled(draft, sector)
   if sector == hole {
-    @bytes[@start(own)..@start(own) + @sector_size].fill(0)
+    @clear_from(own, 0)
   } else if own != sector {
     @bytes.copy_items(@start(sector), @start(own), @sector_size)
   }
@@ -242,6 +278,9 @@ fn Blocks.own(edit self, draft: Owner, sector: Sector) -> Sector {
 
 // The same, for a caller that will overwrite all of it.
 fn Blocks.own_unfilled(edit self, draft: Owner, sector: Sector) -> Sector {
+  claim spares_others(old self, self, draft)
+  claim not is_anothers(old self, result, draft)
+
   if sector != hole {
     if @ledger.owner(sector) == draft { return sector }
     @replaced[draft].push(sector)
@@ -283,5 +322,47 @@ fn Blocks.link(self, sector: Sector, slot: Int) -> Sector {
 }
 
 fn Blocks.set_link(edit self, sector: Sector, slot: Int, child: Sector) {
-  @bytes.store_le32(@start(sector) + slot * link_size, child)
+  @overwrite(sector, slot * link_size, child.le_bytes())
+}
+
+fn Blocks.overwrite(edit self, sector: Sector, at: Int, data: [u8]) {
+  require 0 <= at, at + data.size <= @sector_size
+  claim changes_only(old self, self, sector)
+
+  to = @start(sector) + at
+  @bytes[to..to + data.size].copy_from(data)
+}
+
+fn Blocks.clear_from(edit self, sector: Sector, at: Int) {
+  require 0 <= at
+  claim changes_only(old self, self, sector)
+
+  @bytes[@start(sector) + at..@start(sector) + @sector_size].fill(0)
+}
+
+// Whether a sector is held by the saved document, or by a draft other than this one.
+spec fn is_anothers(blocks: Blocks, sector: Int, draft: Owner) -> Bool {
+  0 <= sector < 1 << 32 and blocks.ledger.owner(u32(sector)) is some(owner) and owner != draft
+}
+
+// Whether all the sectors that others held still have the same owners and the same bytes.
+spec fn spares_others(before: Blocks, after: Blocks, draft: Owner) -> Bool {
+  after.sector_size == before.sector_size
+    and after.bytes.size >= before.bytes.size
+    and (every sector: Sector {
+      if is_anothers(before, sector, draft) {
+        after.ledger.owner(sector) == before.ledger.owner(sector)
+      }
+    })
+    and every at, byte in before.bytes {
+      if is_anothers(before, at / before.sector_size, draft) { after.bytes[at] == byte }
+    }
+}
+
+spec fn changes_only(before: Blocks, after: Blocks, sector: Sector) -> Bool {
+  identical(after, Blocks { ..before, bytes: after.bytes })
+    and after.bytes.size == before.bytes.size
+    and every at, byte in before.bytes {
+      at / before.sector_size == sector or after.bytes[at] == byte
+    }
 }
