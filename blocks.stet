@@ -158,8 +158,6 @@ fn Blocks.write_under(
   own = @own(draft, sector)
   var done = 0
   while done < data.size {
-    invariant spares_others(old self, self, draft) and not is_anothers(old self, own, draft)
-
     part = @part(height, at + done, data.size - done)
     child = @link(own, part.slot)
     written = @write_under(draft, child, height - 1, part.at, data[done..done + part.size])
@@ -183,8 +181,6 @@ pub fn Blocks.resize(edit self, draft: Owner, tree: Tree, size: Size) -> Tree {
   // Each level that's no longer needed has all that's kept under its first child.
   var root = tree.root
   for height in reverse @height(size) + 1..@height(tree.size) + 1 {
-    invariant spares_others(old self, self, draft)
-
     if root == hole { break }
     first = @link(root, 0)
     @drop_children(draft, root, height, 1)
@@ -201,8 +197,6 @@ fn Blocks.grow(edit self, draft: Owner, tree: Tree, size: Size) -> Tree {
   if tree.root == hole or size == tree.size { return Tree { ..tree, size } }
   var root = tree.root
   for _ in @height(tree.size)..@height(size) {
-    invariant spares_others(old self, self, draft)
-
     above = @own(draft, hole)
     @set_link(above, 0, root)
     root = above
@@ -246,8 +240,6 @@ fn Blocks.drop_children(edit self, draft: Owner, sector: Sector, height: Size, f
   claim spares_others(old self, self, draft)
 
   for slot in first_slot..@sector_size / link_size {
-    invariant spares_others(old self, self, draft)
-
     @drop_under(draft, @link(sector, slot), height - 1)
   }
 }

@@ -104,7 +104,6 @@ pub fn Ledger.transfer_all(edit self, owner: Owner, heir: Owner) {
   moved = @owned[owner].take()
   start = @owned[heir].size
   for at, sector in moved {
-    invariant @holdings.size == (old @holdings).size
     invariant every each, before in old @holdings {
       if before is some(held) and held.owner == owner and held.position < at {
         @holdings[each] is some(now) and now.owner == heir and now.position == start + held.position
