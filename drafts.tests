@@ -236,3 +236,23 @@ test "a refused call changes nothing, and opening a draft changes no sector" (se
     }
   }
 }
+
+test "handles from another document never damage this one" (seed: u64) {
+  set_time_limit(120s)
+  var ours = Session.new(seed), theirs = Session.new(seed +% 1)
+  for _ in 0..60 {
+    _ = ours.step()
+    _ = theirs.step()
+    var document = copy ours.document
+    for _, stream in theirs.streams {
+      document.write(stream, 30, "amen") catch _ {}
+    }
+
+    for _, folder in theirs.folders {
+      _ = document.create_stream(folder, "descant") catch _ { continue }
+      document.remove(folder, "music") catch _ {}
+    }
+
+    document.audit(ours.drafts.values())
+  }
+}
