@@ -14,3 +14,12 @@ SPEC.md doesn't settle these. Each has the answer that loses no work.
 5. Every sector is free, saved or owned by one open draft, and none is leaked.
 6. Opening a draft copies no contents.
 7. A call that's refused changes nothing.
+
+## Other rules
+- A name is any text, even an empty one, and names are compared byte for byte. There are no paths, so `/` isn't special.
+- Removing a folder removes all that's in it. Handles to those entries fail with `:removed`, even if the names are used again.
+- A move stays within one draft, and never replaces what already has the new name. Handles follow what's moved.
+- A draft's own top folder can be opened as a draft again, which gives a point to roll back to.
+- Writing no bytes doesn't grow a stream, wherever they're written. A read past the end reads nothing.
+- A document is kept in memory, and grows as it needs to. The format allows 2^32 sectors, and streams of 2^56 bytes. A sector size is a power of two from 32 to 65,536.
+- The lowest free sector is used first. The saved bytes end at the last saved sector, and have zeros for the sectors before it that aren't saved. Nothing compacts them.
