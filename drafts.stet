@@ -23,11 +23,16 @@ pub type Document { blocks: Blocks, entries: Directory, levels: Levels, catalog:
 // An entry, as one level sees it. The serials tell it from whatever takes its place later.
 type Handle { owner: Owner, level_serial: Int, id: EntryId, entry_serial: u64 }
 
-// Handles are plain values, which can be copied and needn't be closed. Each belongs to the draft
-// that it was reached through, and is only for the Document that it came from.
+// Handles are plain values, which can be copied and compared, and needn't be closed. Each belongs
+// to the draft that it was reached through, and is only for the Document that it came from.
 pub type Folder { handle: Handle }
 pub type Stream { handle: Handle }
 pub type Draft { pub readonly root: Folder }
+
+Handle is Equal
+Folder is Equal
+Stream is Equal
+Draft is Equal
 
 pub type Kind = folder | stream
 pub data Item { name: Text, kind: Kind }
