@@ -63,8 +63,10 @@ test reason {
   changed([(stream_record + 28, 1)])    => "an entry's kind isn't valid"
   changed([(stream_record + 36, 2)])    => "a name's size isn't valid"
   changed([(folder_record + 41, 0xff)]) => "a name isn't UTF-8"
-  changed([(folder_record + 8, 1)])     => "its folders don't form a tree"  // It's its own parent.
-  changed([(folder_record + 28, 2)])    => "its folders don't form a tree"  // A stream holds a stream.
+
+  // A folder is its own parent, and then a stream holds a stream.
+  changed([(folder_record + 8, 1)])     => "its folders don't form a tree"
+  changed([(folder_record + 28, 2)])    => "its folders don't form a tree"
 }
 
 test "two entries of one name in a folder are refused" {
