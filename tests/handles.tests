@@ -1,0 +1,139 @@
+// Tries every call on handles that shouldn't work.
+import ../drafts { Document, Draft, Folder, Problem, Stream }
+
+// Expects a call to be refused for this reason, and to leave the document as it was.
+fn expect_refused(document: Document, reason: Problem, call: fn(edit Document) fails Problem) {
+  var tried = copy document
+  expect call(edit tried) fails problem and problem == reason
+  expect tried == document
+}
+
+fn expect_no_folder_change(document: Document, folder: Folder, other: Folder, reason: Problem) {
+  name = each("words", "Veni", "missing")
+  expect_refused(document, reason, (edit it) => { _ = it.create_folder(folder, name) })
+  expect_refused(document, reason, (edit it) => { _ = it.create_stream(folder, name) })
+  expect_refused(document, reason, (edit it) => it.remove(folder, name))
+  expect_refused(document, reason, (edit it) => it.rename(folder, name, name))
+  expect_refused(document, reason, (edit it) => it.rename(folder, name, "new"))
+  expect_refused(document, reason, (edit it) => it.move(folder, name, other, "new"))
+  expect_refused(document, reason, (edit it) => it.move(other, name, folder, "new"))
+}
+
+fn expect_no_stream_change(document: Document, stream: Stream, reason: Problem) {
+  for data in ["", "amen"] {
+    expect_refused(document, reason, (edit it) => it.write(stream, 1, data))
+    expect_refused(document, reason, (edit it) => it.append(stream, data))
+    expect_refused(document, reason, (edit it) => it.write_all(stream, data))
+  }
+
+  for size in [0, 6, 1000] {
+    expect_refused(document, reason, (edit it) => it.resize(stream, size))
+  }
+}
+
+fn expect_dead(document: Document, folder: Folder, stream: Stream, live: Folder, reason: Problem) {
+  expect_no_folder_change(document, folder, live, reason)
+  expect_no_stream_change(document, stream, reason)
+  expect_refused(document, reason, (edit it) => { _ = it.open_draft(folder) })
+  expect_refused(document, reason, (edit it) => { _ = it.list(folder) })
+  for name in ["words", "Veni", "missing"] {
+    expect_refused(document, reason, (edit it) => { _ = it.kind(folder, name) })
+    expect_refused(document, reason, (edit it) => { _ = it.folder(folder, name) })
+    expect_refused(document, reason, (edit it) => { _ = it.stream(folder, name) })
+  }
+
+  expect_refused(document, reason, (edit it) => { _ = it.size(stream) })
+  expect_refused(document, reason, (edit it) => { _ = it.read_all(stream) })
+  var buffer = [u8(9); 4]
+  for at in [0, 1000] {
+    expect_refused(document, reason, (edit it) => { _ = it.read(stream, at, edit buffer) })
+    expect_refused(document, reason, (edit it) => { _ = it.read(stream, at, edit buffer[..0]) })
+  }
+
+  expect buffer == [9, 9, 9, 9]
+}
+
+// Returns a saved document with Advent/Veni, Advent/words and Lent.
+fn hymnal() -> Document {
+  var document = Document.new(32)
+  book = document.open_draft(document.root())
+  advent = document.create_folder(book.root, "Advent")
+  _ = document.create_folder(advent, "Veni")
+  document.write_all(document.create_stream(advent, "words"), "O come")
+  _ = document.create_folder(book.root, "Lent")
+  document.commit(book)
+  document
+}
+
+fn open_folder(edit document: Document, name: Str) -> Draft {
+  document.open_draft(document.folder(document.root(), name))
+}
+
+type Ending = committed | canceled | parent_canceled | grandparent_canceled
+
+test "every call on a closed draft's handles fails, even once new drafts have taken its place" {
+  var document = hymnal()
+  lent = open_folder(edit document, "Lent")
+  grandparent = open_folder(edit document, "Advent")
+  parent = document.open_draft(grandparent.root)
+  draft = document.open_draft(parent.root)
+  words = document.stream(draft.root, "words")
+  document.append(words, "!")
+  var innermost = parent
+  match each(Ending.all) {
+    :committed => document.commit(draft)
+    :canceled => document.cancel(draft)
+    :parent_canceled => {
+      document.cancel(parent)
+      innermost = grandparent
+    }
+    :grandparent_canceled => {
+      document.cancel(grandparent)
+      innermost = open_folder(edit document, "Advent")
+    }
+  }
+
+  for _ in 0..each(0, 3) {
+    innermost = document.open_draft(innermost.root)
+    document.append(document.stream(innermost.root, "words"), "?")
+  }
+
+  expect not document.is_open(draft)
+  expect_dead(document, draft.root, words, lent.root, :closed)
+  expect_refused(document, :closed, (edit it) => it.commit(draft))
+  expect_refused(document, :closed, (edit it) => it.cancel(draft))
+  expect_refused(document, :closed, (edit it) => { _ = it.sectors_owned(draft) })
+}
+
+test "every call on a removed entry's handle fails, even once its name is used again" {
+  var document = hymnal()
+  book = document.open_draft(document.root())
+  name = each("Advent", "Easter")
+  if name == "Easter" {
+    _ = document.create_stream(document.create_folder(book.root, name), "words")
+  }
+
+  folder = document.folder(book.root, name)
+  words = document.stream(folder, "words")
+  document.remove(book.root, name)
+  if each(false, true) {
+    _ = document.create_stream(document.create_folder(book.root, name), "words")
+  }
+
+  expect_dead(document, folder, words, book.root, :removed)
+}
+
+test "no change is made through the saved document's handles, or under an inner draft" {
+  var document = hymnal()
+  lent = open_folder(edit document, "Lent")
+  advent = document.folder(document.root(), "Advent")
+  expect_no_folder_change(document, advent, lent.root, :read_only)
+  expect_no_stream_change(document, document.stream(advent, "words"), :read_only)
+
+  section = document.open_draft(advent)
+  words = document.stream(section.root, "words")
+  document.append(words, "!")
+  _ = document.open_draft(section.root)
+  expect_no_folder_change(document, section.root, lent.root, :busy)
+  expect_no_stream_change(document, words, :busy)
+}
