@@ -251,6 +251,18 @@ test "no sector or entry is ever leaked, shared or freed too soon" (seed: u64) {
   }
 }
 
+// The other sessions have sectors of 32 bytes, which give the tallest trees.
+test "a session with any larger sector size matches the model, and leaks nothing" (seed: u64) {
+  set_time_limit(120s)
+  bits = each(6..=16)
+  var session = Session.new(seed +% u64(bits), 1 << bits)
+  for step in 0..80 {
+    if step == 60 { session.reload() } else { _ = session.step() }
+    session.expect_agreement()
+    session.document.audit(session.drafts.values())
+  }
+}
+
 test "a refused call changes nothing, and opening a draft changes no sector" (seed: u64) {
   set_time_limit(120s)
   var session = Session.new(seed)

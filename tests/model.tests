@@ -92,7 +92,35 @@ fn Model.remove_within(edit self, place: Place) {
   @levels[place.level].nodes.retain((id, _) => not before.is_within(id, place.node))
 }
 
-pub fn Model.edit_bytes(edit self, stream: Place, change: fn(edit List<u8>)) fails Problem {
+pub const largest_size = 1 << 56
+
+pub fn Model.write(edit self, stream: Place, at: Size, data: [u8]) fails Problem {
+  @check_changeable(stream)
+  if at + data.size > largest_size { fail :too_large(largest_size) }
+  @edit_bytes(stream, (edit bytes) => {
+    for i, byte in data {
+      bytes.grow_to(at + i + 1, 0)
+      bytes[at + i] = byte
+    }
+  })
+}
+
+pub fn Model.append(edit self, stream: Place, data: [u8]) fails Problem {
+  @edit_bytes(stream, (edit bytes) => bytes.extend(data))
+}
+
+pub fn Model.write_all(edit self, stream: Place, data: [u8]) fails Problem {
+  @edit_bytes(stream, (edit bytes) => { bytes = copy data })
+}
+
+pub fn Model.resize(edit self, stream: Place, size: Size) fails Problem {
+  @edit_bytes(stream, (edit bytes) => {
+    bytes.truncate(size)
+    bytes.grow_to(size, 0)
+  })
+}
+
+fn Model.edit_bytes(edit self, stream: Place, change: fn(edit List<u8>)) fails Problem {
   @check_changeable(stream)
   edit bytes = @levels[stream.level].nodes[stream.node].bytes else panic("it's a stream")
   change(edit bytes)

@@ -1,7 +1,7 @@
 // Plays random editing sessions on a Document and on the model, side by side.
 import random
-import ../drafts { Document, Draft, Folder, Problem, Stream }
-import ./model { Model, Place }
+import ../drafts { Document, Draft, Folder, Problem, SectorSize, Stream }
+import ./model { Model, Place, largest_size }
 
 // Every handle is kept, and is tried again after each step, even once it should have stopped
 // working.
@@ -18,8 +18,8 @@ pub data Session {
 const names: List<Text> = ["music", "w".repeat(87), "é".repeat(44)]
 
 // With sectors of 32 bytes, the streams here are trees of up to four levels.
-pub fn Session.new(seed: u64) -> Session {
-  document = Document.new(32)
+pub fn Session.new(seed: u64, sector_size: SectorSize = 32) -> Session {
+  document = Document.new(sector_size)
   folders = Map.of_pairs([(Place { level: 0, node: 0 }, document.root())])
   Session {
     document,
@@ -64,7 +64,8 @@ pub fn Session.step(edit self) -> Problem? {
     6 => (refusal(() => @document.remove(folder, name)), refusal(() => @model.remove(place, name)))
     7..=8 => @open_draft(place)
     9..=12 => @close_draft()
-    13..=16 => @move(place, name)
+    13..=15 => @move(place, name)
+    16 => @rename(place, name)
     else => @change_stream()
   }
 
@@ -120,30 +121,47 @@ fn Session.move(edit self, from: Place, name: Str) -> (Problem?, Problem?) {
   (got, refusal(() => @model.move(from, name, to, new_name)))
 }
 
+fn Session.rename(edit self, folder: Place, name: Str) -> (Problem?, Problem?) {
+  new_name = names[@rng.below(names.size)]
+  got = refusal(() => @document.rename(@folders[folder], name, new_name))
+  (got, refusal(() => @model.move(folder, name, folder, new_name)))
+}
+
+// Returns an offset or a length. Some are at the end of a sector, or a byte to either side.
+fn Session.distance(edit self, usual_limit: Size) -> Size {
+  match @rng.below(8) {
+    0 => 0
+    1..=2 => @document.sector_size() * (1 + @rng.below(2)) + @rng.below(3) - 1
+    else => @rng.below(usual_limit)
+  }
+}
+
+fn Session.offset(edit self) -> Size { @distance([40, 300, 2200][@rng.below(3)]) }
+
 fn Session.change_stream(edit self) -> (Problem?, Problem?) {
   if @streams.is_empty() { return (none, none) }
   place = @pick(@streams.keys())
   stream = @streams[place]
-  at = @rng.below([40, 300, 2200][@rng.below(3)])
-  if @rng.below(4) == 0 {
-    wanted = refusal(() => @model.edit_bytes(place, (edit bytes) => {
-      bytes.truncate(at)
-      bytes.grow_to(at, 0)
-    }))
-
-    return (refusal(() => @document.resize(stream, at)), wanted)
-  }
-
   first = @rng.below(256)
-  data = List.filled_by(@rng.below(100), i => u8.wrap(first + i))
-  wanted = refusal(() => @model.edit_bytes(place, (edit bytes) => {
-    for i, byte in data {
-      bytes.grow_to(at + i + 1, 0)
-      bytes[at + i] = byte
-    }
-  }))
+  data = List.filled_by(@distance(100), i => u8.wrap(first + i + i / 256))
 
-  (refusal(() => @document.write(stream, at, data)), wanted)
+  // A few writes would end a byte past the largest size.
+  is_too_far = not data.is_empty() and @rng.below(20) == 0
+  at = @offset()
+  write_at = if is_too_far { largest_size + 1 - data.size } else { at }
+  match @rng.below(12) {
+    0..=2 => (refusal(() => @document.resize(stream, at)), refusal(() => @model.resize(place, at)))
+    3 => (
+      refusal(() => @document.write_all(stream, data)),
+      refusal(() => @model.write_all(place, data)),
+    )
+    4..=5 =>
+      (refusal(() => @document.append(stream, data)), refusal(() => @model.append(place, data)))
+    else => (
+      refusal(() => @document.write(stream, write_at, data)),
+      refusal(() => @model.write(place, write_at, data)),
+    )
+  }
 }
 
 // Gets a handle to all that each open level holds, and expects any earlier one to be the same.
@@ -166,24 +184,57 @@ fn Session.collect_handles(edit self) {
   }
 }
 
-pub fn Session.expect_agreement(self) {
+pub fn Session.expect_agreement(edit self) {
   for level, draft in @drafts {
-    expect @document.is_open(draft) == @model.levels[level].is_open
+    is_open = @model.levels[level].is_open
+    expect @document.is_open(draft) == is_open
+    problem = refusal(() => { _ = @document.sectors_owned(draft) })
+    expect problem == if is_open { none } else { some(Problem.closed) }
   }
 
-  for place, folder in @folders {
-    problem = refusal(() => { _ = @model.node(place) })
+  name = names[@rng.below(names.size)]
+  for place, folder in @folders { @expect_same_folder(place, folder, name) }
+  at = @offset()
+  length = @distance(100)
+  for place, stream in @streams { @expect_same_stream(place, stream, at, length) }
+}
+
+fn Session.expect_same_folder(self, place: Place, folder: Folder, name: Str) {
+  as_folder = refusal(() => { _ = @document.folder(folder, name) })
+  as_stream = refusal(() => { _ = @document.stream(folder, name) })
+  items = @model.list(place) catch problem {
     expect refusal(() => { _ = @document.list(folder) }) == problem
-    if problem is none { expect @document.list(folder) == @model.list(place) }
+    expect refusal(() => { _ = @document.kind(folder, name) }) == problem
+    expect as_folder == problem and as_stream == problem
+    return
   }
 
-  for place, stream in @streams {
-    problem = refusal(() => { _ = @model.node(place) })
-    expect refusal(() => { _ = @document.size(stream) }) == problem
-    if problem is none {
-      expect @document.read_all(stream) == @model.node(place).bytes
-    }
+  kind = items.first_where(item => item.name == name)?.kind
+  expect @document.list(folder) == items and @document.kind(folder, name) == kind
+  match kind {
+    none => expect as_folder == :not_found(name) and as_stream == :not_found(name)
+    :folder => expect as_folder is none and as_stream == :not_a_stream(name)
+    :stream => expect as_folder == :not_a_folder(name) and as_stream is none
   }
+}
+
+fn Session.expect_same_stream(self, place: Place, stream: Stream, at: Size, length: Size) {
+  node = @model.node(place) catch problem {
+    var unused = [u8(0); 1]
+    expect refusal(() => { _ = @document.size(stream) }) == problem
+    expect refusal(() => { _ = @document.read(stream, at, edit unused) }) == problem
+    expect refusal(() => { _ = @document.read_all(stream) }) == problem
+    return
+  }
+
+  bytes = node.bytes else panic("it's a stream")
+  expect @document.size(stream) == bytes.size
+  expect @document.read_all(stream, limit: bytes.size) == bytes
+
+  var buffer = List.filled(length, u8(0xee))
+  wanted = bytes[min(at, bytes.size)..].first_items(length)
+  expect @document.read(stream, at, edit buffer) == wanted.size
+  expect buffer == concat([wanted, List.filled(length - wanted.size, u8(0xee))])
 }
 
 test "every handle shows what it would if each draft were a full copy" (seed: u64) {
