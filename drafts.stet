@@ -19,6 +19,10 @@ pub type SectorSize = blocks.SectorSize
 pub type Damaged = blocks.Damaged
 
 pub type Document { blocks: Blocks, entries: Directory, levels: Levels, catalog: Catalog }
+  // A call that's refused changes nothing.
+  claim every pub method {
+    if fails { identical(self, old self) }
+  }
 
 // An entry, as one level sees it. The serials tell it from whatever takes its place later.
 type Handle { owner: Owner, level_serial: Int, id: EntryId, entry_serial: u64 }
@@ -97,6 +101,8 @@ pub fn Document.root(self) -> Folder {
 // Starts a draft of a folder, inside the draft that the handle belongs to, if any. Until the new
 // draft is closed, its parent can read what it held in that folder, but can't change it.
 pub fn Document.open_draft(edit self, folder: Folder) -> Draft fails Problem {
+  claim (fails :closed) == (old self).is_closed(folder.handle)
+
   parent = @level_to_draft(folder.handle)
   id = folder.handle.id
   if @levels.has_draft_under(parent, id) { fail :busy }
@@ -112,6 +118,8 @@ pub fn Document.open_draft(edit self, folder: Folder) -> Draft fails Problem {
 
 // Closes a draft, and gives its changes to its parent. If that's the document, they're saved.
 pub fn Document.commit(edit self, draft: Draft) fails Problem {
+  claim (fails :closed) == (old self).is_closed(draft.root.handle)
+
   level = @level_of(draft.root.handle)
   if @levels.has_inner_drafts(level) { fail :inner_draft_open }
   parent = @levels.parent(level)
@@ -123,6 +131,8 @@ pub fn Document.commit(edit self, draft: Draft) fails Problem {
 
 // Closes a draft and any that are open inside it, and throws away all that was done in them.
 pub fn Document.cancel(edit self, draft: Draft) fails Problem {
+  claim (fails :closed) == (old self).is_closed(draft.root.handle)
+
   for level in @levels.close(@entries, @level_of(draft.root.handle)) {
     @entries.cancel(level)
     @blocks.cancel(level.owner)
@@ -130,11 +140,15 @@ pub fn Document.cancel(edit self, draft: Draft) fails Problem {
 }
 
 pub fn Document.is_open(self, draft: Draft) -> Bool {
+  claim result == not @is_closed(draft.root.handle)
+
   @levels.find(draft.root.handle.owner, draft.root.handle.level_serial) is not none
 }
 
 // Returns what's in a folder, sorted by the bytes of the names.
 pub fn Document.list(self, folder: Folder) -> List<Item> fails Problem {
+  claim (fails :closed) == @is_closed(folder.handle)
+
   level = @level_of(folder.handle)
   var items = @entries.children(level, folder.handle.id).map(id => {
     entry = @entries.entry(level, id)
@@ -147,11 +161,15 @@ pub fn Document.list(self, folder: Folder) -> List<Item> fails Problem {
 
 // Returns none if the folder has nothing of that name.
 pub fn Document.kind(self, folder: Folder, name: Str) -> Kind? fails Problem {
+  claim (fails :closed) == @is_closed(folder.handle)
+
   level = @level_of(folder.handle)
   kind_of(@entries.entry(level, try @entries.find(level, folder.handle.id, name)).contents)
 }
 
 pub fn Document.folder(self, parent: Folder, name: Str) -> Folder fails Problem {
+  claim (fails :closed) == @is_closed(parent.handle)
+
   level = @level_of(parent.handle)
   id = @child(level, parent, name)
   if @entries.entry(level, id).contents is not :folder { fail :not_a_folder(name) }
@@ -159,6 +177,8 @@ pub fn Document.folder(self, parent: Folder, name: Str) -> Folder fails Problem 
 }
 
 pub fn Document.stream(self, parent: Folder, name: Str) -> Stream fails Problem {
+  claim (fails :closed) == @is_closed(parent.handle)
+
   level = @level_of(parent.handle)
   id = @child(level, parent, name)
   if @entries.entry(level, id).contents is :folder { fail :not_a_stream(name) }
@@ -166,15 +186,21 @@ pub fn Document.stream(self, parent: Folder, name: Str) -> Stream fails Problem 
 }
 
 pub fn Document.create_folder(edit self, parent: Folder, name: Str) -> Folder fails Problem {
+  claim (fails :closed) == (old self).is_closed(parent.handle)
+
   Folder { handle: @create(parent, name, :folder) }
 }
 
 pub fn Document.create_stream(edit self, parent: Folder, name: Str) -> Stream fails Problem {
+  claim (fails :closed) == (old self).is_closed(parent.handle)
+
   Stream { handle: @create(parent, name, :stream(Tree {})) }
 }
 
 // Removes a stream, or a folder and all that's in it.
 pub fn Document.remove(edit self, parent: Folder, name: Str) fails Problem {
+  claim (fails :closed) == (old self).is_closed(parent.handle)
+
   level = @level_to_change(parent.handle)
   var doomed: List<EntryId> = [@child(level, parent, name)]
   if @levels.has_draft_under(level, doomed[0]) { fail :busy }
@@ -189,11 +215,16 @@ pub fn Document.remove(edit self, parent: Folder, name: Str) fails Problem {
 }
 
 pub fn Document.rename(edit self, parent: Folder, name: Str, new_name: Str) fails Problem {
+  claim (fails :closed) == (old self).is_closed(parent.handle)
+
   @move(parent, name, parent, new_name)
 }
 
 // Moves a stream or a folder within one draft. It copies no contents, and its handles keep working.
 pub fn Document.move(edit self, from: Folder, name: Str, to: Folder, new_name: Str) fails Problem {
+  claim if (old self).is_closed(from.handle) { fails :closed }
+  claim if (old self).is_closed(to.handle) { fails }
+
   level = @level_to_change(from.handle)
   if @level_to_change(to.handle) != level { fail :different_drafts }
   id = @child(level, from, name)
@@ -206,11 +237,16 @@ pub fn Document.move(edit self, from: Folder, name: Str, to: Folder, new_name: S
 }
 
 pub fn Document.size(self, stream: Stream) -> Size fails Problem {
+  claim (fails :closed) == @is_closed(stream.handle)
+
   @tree(@level_of(stream.handle), stream).size
 }
 
 // Fills a buffer from the offset `at`, or as much of it as the stream can. Returns the bytes read.
 pub fn Document.read(self, stream: Stream, at: Size, edit buffer: [u8]) -> Size fails Problem {
+  claim (fails :closed) == @is_closed(stream.handle)
+  claim if fails { buffer == old buffer }
+
   tree = @tree(@level_of(stream.handle), stream)
   if at >= tree.size { return 0 }
   count = min(buffer.size, tree.size - at)
@@ -225,6 +261,8 @@ pub fn Document.read_all(
   stream: Stream,
   limit: Size = system.default_decode_limit,
 ) -> List<u8> fails Problem {
+  claim (fails :closed) == @is_closed(stream.handle)
+
   tree = @tree(@level_of(stream.handle), stream)
   if tree.size > limit { fail :too_large(limit) }
   @blocks.read_all(tree)
@@ -232,6 +270,8 @@ pub fn Document.read_all(
 
 // Writes at the offset `at`. If that's past the end of the stream, the gap reads as zeros.
 pub fn Document.write(edit self, stream: Stream, at: Size, data: [u8]) fails Problem {
+  claim (fails :closed) == (old self).is_closed(stream.handle)
+
   level = @level_to_change(stream.handle)
   if at + data.size > blocks.max_size { fail :too_large(blocks.max_size) }
   tree = @blocks.write(level.owner, @tree(level, stream), at, data)
@@ -239,17 +279,24 @@ pub fn Document.write(edit self, stream: Stream, at: Size, data: [u8]) fails Pro
 }
 
 pub fn Document.append(edit self, stream: Stream, data: [u8]) fails Problem {
+  claim (fails :closed) == (old self).is_closed(stream.handle)
+
   @write(stream, @size(stream), data)
 }
 
 // Replaces all of a stream's contents.
 pub fn Document.write_all(edit self, stream: Stream, data: [u8]) fails Problem {
-  @resize(stream, 0)
-  @write(stream, 0, data)
+  claim (fails :closed) == (old self).is_closed(stream.handle)
+
+  level = @level_to_change(stream.handle)
+  emptied = @blocks.resize(level.owner, @tree(level, stream), 0)
+  @entries.set_tree(level, stream.handle.id, @blocks.write(level.owner, emptied, 0, data))
 }
 
 // Cuts a stream short, or pads it with zeros.
 pub fn Document.resize(edit self, stream: Stream, size: Size) fails Problem {
+  claim (fails :closed) == (old self).is_closed(stream.handle)
+
   level = @level_to_change(stream.handle)
   tree = @blocks.resize(level.owner, @tree(level, stream), size)
   @entries.set_tree(level, stream.handle.id, tree)
@@ -266,6 +313,8 @@ pub fn Document.usage(self) -> Usage {
 // Counts the sectors that a draft has written or been given by commits. Those of the drafts that
 // are still open inside it aren't included.
 pub fn Document.sectors_owned(self, draft: Draft) -> Size fails Problem {
+  claim (fails :closed) == @is_closed(draft.root.handle)
+
   @blocks.ledger.count_owned(@level_of(draft.root.handle).owner)
 }
 
@@ -326,4 +375,11 @@ fn Document.level_to_draft(self, handle: Handle) -> Level fails Problem {
 fn Document.level_to_change(self, handle: Handle) -> Level fails Problem {
   if @level_of(handle).owner == saved { fail :read_only }
   @level_to_draft(handle)
+}
+
+// The claims above are written in these terms.
+
+// Whether no open level is the one that a handle belongs to.
+spec fn Document.is_closed(self, handle: Handle) -> Bool {
+  not @levels.is_open(handle.owner) or @levels.serial_of(handle.owner) != handle.level_serial
 }

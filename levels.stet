@@ -118,3 +118,13 @@ fn Levels.count_draft(edit self, entries: Directory, level: Level, folder: Entry
 fn Levels.state(self, owner: Owner) -> edit OpenLevel {
   @levels[owner] else panic("the level is open")
 }
+
+// Claims are written in these terms.
+
+pub spec fn Levels.is_open(self, owner: Owner) -> Bool {
+  owner < @levels.size and @levels[owner] is not none
+}
+
+pub spec fn Levels.serial_of(self, owner: Owner) -> Int {
+  if @levels.get(owner) is some(some(level)) { level.serial } else { -1 }
+}
