@@ -24,6 +24,13 @@ pub type Document { blocks: Blocks, entries: Directory, levels: Levels, catalog:
     if fails { identical(self, old self) }
   }
 
+  // A handle whose draft has been closed never works again.
+  claim every pub method {
+    every handle: Handle {
+      if (old self).has_expired(handle) { @has_expired(handle) }
+    }
+  }
+
 // An entry, as one level sees it. The serials tell it from whatever takes its place later.
 type Handle { owner: Owner, level_serial: Int, id: EntryId, entry_serial: u64 }
 
@@ -31,7 +38,9 @@ type Handle { owner: Owner, level_serial: Int, id: EntryId, entry_serial: u64 }
 // to the draft that it was reached through, and is only for the Document that it came from.
 pub type Folder { handle: Handle }
 pub type Stream { handle: Handle }
+
 pub type Draft { pub readonly root: Folder }
+  claim @root.handle.owner != saved
 
 Handle is Equal
 Folder is Equal
@@ -119,6 +128,7 @@ pub fn Document.open_draft(edit self, folder: Folder) -> Draft fails Problem {
 // Closes a draft, and gives its changes to its parent. If that's the document, they're saved.
 pub fn Document.commit(edit self, draft: Draft) fails Problem {
   claim (fails :closed) == (old self).is_closed(draft.root.handle)
+  claim if succeeds { closes(old self, self, draft) }
 
   level = @level_of(draft.root.handle)
   if @levels.has_inner_drafts(level) { fail :inner_draft_open }
@@ -132,6 +142,7 @@ pub fn Document.commit(edit self, draft: Draft) fails Problem {
 // Closes a draft and any that are open inside it, and throws away all that was done in them.
 pub fn Document.cancel(edit self, draft: Draft) fails Problem {
   claim (fails :closed) == (old self).is_closed(draft.root.handle)
+  claim if succeeds { closes(old self, self, draft) }
 
   for level in @levels.close(@entries, @level_of(draft.root.handle)) {
     @entries.cancel(level)
@@ -382,4 +393,22 @@ fn Document.level_to_change(self, handle: Handle) -> Level fails Problem {
 // Whether no open level is the one that a handle belongs to.
 spec fn Document.is_closed(self, handle: Handle) -> Bool {
   not @levels.is_open(handle.owner) or @levels.serial_of(handle.owner) != handle.level_serial
+}
+
+// Whether a handle is closed, and isn't one that a later draft could be given.
+spec fn Document.has_expired(self, handle: Handle) -> Bool {
+  @levels.has_expired(handle.owner, handle.level_serial)
+}
+
+// Whether the handles of a draft and of those inside it have all expired, and no others have.
+spec fn closes(before: Document, after: Document, draft: Draft) -> Bool {
+  every handle: Handle {
+    if not before.is_closed(handle) {
+      if before.levels.is_within(handle.owner, draft.root.handle.owner) {
+        after.has_expired(handle)
+      } else {
+        not after.is_closed(handle)
+      }
+    }
+  }
 }

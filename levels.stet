@@ -14,6 +14,39 @@ type OpenLevel {
 }
 
 pub type Levels { levels: List<OpenLevel?>, vacant: List<Owner>, next_serial: Int }
+  claim @is_open(saved) and @depth_of(saved) == 0 and @serial_of(saved) == 0
+  claim @levels.size <= 1 << 32
+  claim every owner: Owner { @serial_of(owner) < @next_serial }
+
+  // An open draft's parent is open, and lists it.
+  claim every owner: Owner {
+    if owner != saved and @level(owner) is some(draft) {
+      @level(draft.parent) is some(parent)
+        and draft.depth == parent.depth + 1
+        and parent.inner.get(draft.root) == owner
+    }
+  }
+
+  // A level lists no other drafts.
+  claim every owner: Owner {
+    if @level(owner) is some(level) {
+      every folder, inner in level.inner {
+        inner != saved
+          and @level(inner) is some(draft)
+          and draft.parent == owner
+          and draft.root == folder
+      }
+    }
+  }
+
+  // No number is given to two drafts at once.
+  claim every owner in @vacant { owner < @levels.size and not @is_open(owner) }
+  claim every j in 0..@vacant.size {
+    every i in 0..j { @vacant[i] != @vacant[j] }
+  }
+
+  // A draft that has been closed never opens again.
+  claim every pub method { revives_none(old self, self) }
 
 // Whether a level may change an entry.
 pub type Access = allowed | in_inner_draft | outside
@@ -46,9 +79,13 @@ pub fn Levels.has_draft_under(self, level: Level, id: EntryId) -> Bool {
 
 // An entry can only be outside the level's folder if its handle came from another document.
 pub fn Levels.access(self, entries: Directory, level: Level, id: EntryId) -> Access {
+  claim if result is :allowed { not @has_draft_of(level.owner, id) }
+
   state = @state(level.owner)
   var at = id
   loop {
+    invariant at == id or not state.inner.has(id)
+
     if state.inner.has(at) { return :in_inner_draft }
     if at == state.root { return :allowed }
 
@@ -63,6 +100,7 @@ pub fn Levels.has_vacancy(self) -> Bool { not @vacant.is_empty() }
 
 pub fn Levels.add_owner(edit self, owner: Owner) {
   require owner == @levels.size
+  claim every each: Owner { keeps_level(old self, self, each) }
 
   @levels.push(none)
   @vacant.push(owner)
@@ -70,61 +108,199 @@ pub fn Levels.add_owner(edit self, owner: Owner) {
 
 pub fn Levels.open(edit self, entries: Directory, parent: Level, folder: EntryId) -> Level {
   require @has_vacancy()
+  proved require @has(parent) and not @has_draft_of(parent.owner, folder)
+  claim not (old self).is_open(result.owner) and @has(result) and result.depth == parent.depth + 1
+  claim @parent_of(result.owner) == parent.owner
+  claim every other: Owner { other == result.owner or keeps_level(old self, self, other) }
 
   owner = @vacant.remove(@vacant.size - 1)
   depth = parent.depth + 1
   @levels[owner] = OpenLevel { serial: @next_serial, depth, parent: parent.owner, root: folder }
   @next_serial += 1
-  @state(parent.owner).inner[folder] = owner
-  @count_draft(entries, parent, folder, 1)
+  edit above = @levels[parent.owner] else panic("the level is open")
+  above.inner[folder] = owner
+  count_draft(edit above.drafts_under, entries, parent, above.root, folder, 1)
   Level { owner, depth }
 }
 
 // Closes a draft and all the drafts inside it. Returns them, with each one before its parent.
 pub fn Levels.close(edit self, entries: Directory, draft: Level) -> List<Level> {
+  proved require @has(draft) and draft.owner != saved
+  claim (old self).lists_all_within(result, draft)
+  claim every owner: Owner {
+    if (old self).is_within(owner, draft.owner) {
+      not @is_open(owner)
+    } else {
+      keeps_level(old self, self, owner)
+    }
+  }
+
+  var closed = @all_within(draft)
   parent = @parent(draft)
   folder = @state(draft.owner).root
-  @state(parent.owner).inner.swap_remove(folder)
-  @count_draft(entries, parent, folder, -1)
-
-  var closed: List<Level> = [draft], done = 0
-  while done < closed.size {
-    level = closed[done]
-    for _, owner in @state(level.owner).inner {
-      closed.push(Level { owner, depth: level.depth + 1 })
+  edit above = @levels[parent.owner] else panic("the level is open")
+  above.inner.swap_remove(folder)
+  count_draft(edit above.drafts_under, entries, parent, above.root, folder, -1)
+  spec detached = @levels
+  for done, level in closed {
+    invariant @levels.size == detached.size
+    invariant @vacant == old @vacant + closed[..done].map(each => each.owner)
+    invariant every i in 0..done { @levels[closed[i].owner] is none }
+    invariant every owner: Owner {
+      if owner < @levels.size and not (old self).is_within(owner, draft.owner) {
+        identical(@levels[owner], detached[owner])
+      }
     }
 
     @levels[level.owner] = none
     @vacant.push(level.owner)
-    done += 1
   }
 
   closed.reverse()
   closed
 }
 
-fn Levels.count_draft(edit self, entries: Directory, level: Level, folder: EntryId, change: Int) {
-  edit state = @state(level.owner)
+// Returns a draft and all the drafts inside it, with each one after its parent.
+fn Levels.all_within(self, draft: Level) -> List<Level> {
+  proved require @has(draft) and draft.owner != saved
+  claim @lists_all_within(result, draft)
+  claim has_no_repeats(result)
+
+  var found: List<Level> = [draft], done = 0
+  while done < found.size {
+    invariant done <= found.size and found.size > 0 and found[0] == draft and has_no_repeats(found)
+    invariant every level in found { @has(level) and @is_within(level.owner, draft.owner) }
+    invariant every owner: Owner {
+      if @is_open(owner) and owner != saved and owner != draft.owner {
+        lists(found, owner) == lists(found[..done], @parent_of(owner))
+      }
+    }
+
+    level = found[done]
+    found.append(@inner_drafts(level))
+    done += 1
+  }
+
+  prove every owner: Owner {
+    if @is_within(owner, draft.owner) { lists(found, owner) }
+  } by {
+    found_by_way_of_parents(self, found, draft.owner, owner)
+  }
+
+  found
+}
+
+fn Levels.inner_drafts(self, level: Level) -> List<Level> {
+  proved require @has(level)
+  claim every draft in result { @has(draft) }
+  claim every owner: Owner {
+    lists(result, owner)
+      == (@is_open(owner) and owner != saved and @parent_of(owner) == level.owner)
+  }
+
+  claim has_no_repeats(result)
+
+  @state(level.owner).inner.map((_, owner) => Level { owner, depth: level.depth + 1 })
+}
+
+proof fn found_by_way_of_parents(levels: Levels, found: [Level], draft: Owner, owner: Owner) {
+  require lists(found, draft)
+  require every each: Owner {
+    if levels.is_open(each) and each != saved and lists(found, levels.parent_of(each)) {
+      lists(found, each)
+    }
+  }
+
+  decreases levels.depth_of(owner)
+  claim if levels.is_within(owner, draft) { lists(found, owner) }
+
+  if levels.is_open(owner) and owner != saved {
+    found_by_way_of_parents(levels, found, draft, levels.parent_of(owner))
+  }
+}
+
+// Changes the count of each folder from this one up to the level's root.
+fn count_draft(
+  edit counts: Map<EntryId, Int>,
+  entries: Directory,
+  level: Level,
+  root: EntryId,
+  folder: EntryId,
+  change: Int,
+) {
   var at = folder
   loop {
-    edit count = state.drafts_under.get_or_insert(at, 0)
+    edit count = counts.get_or_insert(at, 0)
     count += change
-    if count == 0 { state.drafts_under.swap_remove(at) }
-    if at == state.root { return }
+    if count == 0 { counts.swap_remove(at) }
+    if at == root { return }
     at = entries.entry(level, at).parent
   }
 }
 
-fn Levels.state(self, owner: Owner) -> edit OpenLevel {
+fn Levels.state(self, owner: Owner) -> read OpenLevel {
   @levels[owner] else panic("the level is open")
 }
 
 // Claims are written in these terms.
 
-pub spec fn Levels.is_open(self, owner: Owner) -> Bool {
-  owner < @levels.size and @levels[owner] is not none
+spec fn Levels.level(self, owner: Owner) -> OpenLevel? {
+  if owner < @levels.size { @levels[owner] } else { none }
 }
 
-pub spec fn Levels.serial_of(self, owner: Owner) -> Int {
-  if @levels.get(owner) is some(some(level)) { level.serial } else { -1 }
+pub spec fn Levels.is_open(self, owner: Owner) -> Bool { @level(owner) is not none }
+pub spec fn Levels.serial_of(self, owner: Owner) -> Int { @level(owner)?.serial else -1 }
+pub spec fn Levels.depth_of(self, owner: Owner) -> Int { @level(owner)?.depth else 0 }
+pub spec fn Levels.parent_of(self, owner: Owner) -> Owner { @level(owner)?.parent else saved }
+
+pub spec fn Levels.has(self, level: Level) -> Bool {
+  @is_open(level.owner) and @depth_of(level.owner) == level.depth
+}
+
+pub spec fn Levels.has_draft_of(self, owner: Owner, folder: EntryId) -> Bool {
+  @level(owner) is some(level) and level.inner.has(folder)
+}
+
+// Whether a level is open, and is this draft or is nested in it at any depth.
+pub spec fn Levels.is_within(self, owner: Owner, draft: Owner) -> Bool {
+  decreases @depth_of(owner)
+  claim if result { @is_open(draft) and @depth_of(owner) >= @depth_of(draft) }
+
+  @is_open(owner) and (owner == draft or (owner != saved and @is_within(@parent_of(owner), draft)))
+}
+
+// Whether a serial has been given out, and its draft closed.
+pub spec fn Levels.has_expired(self, owner: Owner, serial: Int) -> Bool {
+  serial < @next_serial and not (@is_open(owner) and @serial_of(owner) == serial)
+}
+
+pub spec fn Levels.lists_all_within(self, list: [Level], draft: Level) -> Bool {
+  (every level in list { @has(level) })
+    and every owner: Owner { lists(list, owner) == @is_within(owner, draft.owner) }
+}
+
+pub spec fn lists(list: [Level], owner: Owner) -> Bool {
+  any level in list { level.owner == owner }
+}
+
+spec fn has_no_repeats(list: [Level]) -> Bool {
+  every j in 0..list.size {
+    every i in 0..j { list[i].owner != list[j].owner }
+  }
+}
+
+// Whether a number stands for the same level as before, or still stands for none.
+pub spec fn keeps_level(before: Levels, after: Levels, owner: Owner) -> Bool {
+  after.is_open(owner) == before.is_open(owner)
+    and after.serial_of(owner) == before.serial_of(owner)
+    and after.depth_of(owner) == before.depth_of(owner)
+    and after.parent_of(owner) == before.parent_of(owner)
+}
+
+pub spec fn revives_none(before: Levels, after: Levels) -> Bool {
+  after.next_serial >= before.next_serial and every owner: Owner {
+    keeps_level(before, after, owner)
+      or not after.is_open(owner)
+      or after.serial_of(owner) >= before.next_serial
+  }
 }
