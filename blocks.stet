@@ -74,24 +74,52 @@ pub fn Blocks.commit(edit self, draft: Owner, parent: Owner) {
   require draft != parent
   claim @bytes == old @bytes
 
-  // Only the draft's sectors and its parent's change hands.
+  // The only sectors that are freed are the parent's that the draft replaced, and all of those are.
   claim every sector: Sector {
     before = (old @ledger).owner(sector)
-    after = @ledger.owner(sector)
-    if before == draft {
-      after == parent
-    } else {
-      after == before or (before == parent and after is none)
-    }
+    @ledger.owner(sector)
+      == if before == draft {
+        some(parent)
+      } else if is_freed_by_commit(old self, sector, draft, parent) {
+        none
+      } else {
+        before
+      }
   }
 
-  for sector in @replaced[draft].take() { @drop_sector(parent, sector) }
+  // The rest of those that it replaced are left for the parent's own commit.
+  claim every sector: Sector {
+    @times_replaced(draft, sector) == 0
+      and @times_replaced(parent, sector)
+        == (old self).times_replaced(parent, sector)
+          + (old self).times_replaced(draft, sector)
+          - Int(is_freed_by_commit(old self, sector, draft, parent))
+  }
+
+  replaced = @replaced[draft].take()
+  for done, sector in replaced {
+    invariant every each: Sector {
+      is_freed = (old @ledger).owner(each) == parent and replaced[..done].count_of(each) > 0
+      @ledger.owner(each) == (if is_freed { none } else { (old @ledger).owner(each) })
+        and @times_replaced(draft, each) == 0
+        and @times_replaced(parent, each)
+          == (old self).times_replaced(parent, each)
+            + replaced[..done].count_of(each)
+            - Int(is_freed)
+    }
+
+    @drop_sector(parent, sector)
+  }
+
   @ledger.transfer_all(draft, parent)
 }
 
+// Frees a draft's sectors, and forgets what they replaced.
 pub fn Blocks.cancel(edit self, draft: Owner) {
   claim spares_others(old self, self, draft)
-  claim every sector: Sector { @ledger.owner(sector) != draft }
+  claim every sector: Sector {
+    @ledger.owner(sector) != draft and @times_replaced(draft, sector) == 0
+  }
 
   @replaced[draft] = []
   @ledger.release_all(draft)
@@ -330,6 +358,20 @@ fn Blocks.clear_from(edit self, sector: Sector, at: Int) {
   claim changes_only(old self, self, sector)
 
   @bytes[@start(sector) + at..@start(sector) + @sector_size].fill(0)
+}
+
+// How many times a draft has stopped using a sector that a level above it owns.
+pub spec fn Blocks.times_replaced(self, draft: Owner, sector: Sector) -> Int {
+  if draft < @replaced.size { @replaced[draft].count_of(sector) } else { 0 }
+}
+
+pub spec fn is_freed_by_commit(
+  blocks: Blocks,
+  sector: Sector,
+  draft: Owner,
+  parent: Owner,
+) -> Bool {
+  blocks.ledger.owner(sector) == parent and blocks.times_replaced(draft, sector) > 0
 }
 
 // Whether a sector is held by the saved document, or by a draft other than this one.
