@@ -48,16 +48,27 @@ pub fn Blocks.sector(self, sector: Sector) -> [u8] {
 
 pub fn Blocks.write_header(edit self, header: [u8]) {
   require header.size <= @sector_size
+  claim changes_only(old self, self, 0)
 
   @bytes[..header.size].copy_from(header)
 }
 
 // Returns the sectors up to the last one that's saved, with zeros in place of those that aren't.
 pub fn Blocks.saved_bytes(self) -> List<u8> {
+  claim is_saved_image(self, result)
+
   var count = @ledger.sector_count(), image = List<u8>()
-  while @ledger.owner(u32(count - 1)) != saved { count -= 1 }
+  while @ledger.owner(u32(count - 1)) != saved {
+    invariant every sector: Sector { sector < count or @ledger.owner(sector) != saved }
+
+    count -= 1
+  }
+
   image.reserve_exact(count * @sector_size)
   for number in 0..count {
+    invariant image.size == number * @sector_size
+    invariant every at, byte in image { byte == @saved_byte(at) }
+
     sector = u32(number)
     if @ledger.owner(sector) == saved {
       image.extend(@sector(sector))
@@ -72,7 +83,7 @@ pub fn Blocks.saved_bytes(self) -> List<u8> {
 // Gives a draft's sectors to its parent, and frees those of the parent's that they replace.
 pub fn Blocks.commit(edit self, draft: Owner, parent: Owner) {
   require draft != parent
-  claim @bytes == old @bytes
+  claim @image() == (old self).image()
 
   // The only sectors that are freed are the parent's that the draft replaced, and all of those are.
   claim every sector: Sector {
@@ -116,7 +127,7 @@ pub fn Blocks.commit(edit self, draft: Owner, parent: Owner) {
 
 // Frees a draft's sectors, and forgets what they replaced.
 pub fn Blocks.cancel(edit self, draft: Owner) {
-  claim spares_others(old self, self, draft)
+  claim @image() == (old self).image() and spares_others(old self, self, draft)
   claim every sector: Sector {
     @ledger.owner(sector) != draft and @times_replaced(draft, sector) == 0
   }
@@ -284,14 +295,10 @@ fn Blocks.drop_sector(edit self, level: Owner, sector: Sector) {
 // Returns a sector that the draft may write to, with the same contents as the one that's given.
 fn Blocks.own(edit self, draft: Owner, sector: Sector) -> Sector {
   claim spares_others(old self, self, draft)
-  claim not is_anothers(old self, result, draft)
+  claim @ledger.owner(result) == draft
 
   own = @own_unfilled(draft, sector)
-  if sector == hole {
-    @clear_from(own, 0)
-  } else if own != sector {
-    @bytes.copy_items(@start(sector), @start(own), @sector_size)
-  }
+  if sector == hole { @clear_from(own, 0) } else if own != sector { @copy_sector(sector, own) }
 
   own
 }
@@ -299,7 +306,7 @@ fn Blocks.own(edit self, draft: Owner, sector: Sector) -> Sector {
 // The same, for a caller that will overwrite all of it.
 fn Blocks.own_unfilled(edit self, draft: Owner, sector: Sector) -> Sector {
   claim spares_others(old self, self, draft)
-  claim not is_anothers(old self, result, draft)
+  claim @ledger.owner(result) == draft
 
   if sector != hole {
     if @ledger.owner(sector) == draft { return sector }
@@ -310,6 +317,9 @@ fn Blocks.own_unfilled(edit self, draft: Owner, sector: Sector) -> Sector {
 }
 
 fn Blocks.allocate(edit self, owner: Owner) -> Sector {
+  claim spares_others(old self, self, owner)
+  claim (old @ledger).owner(result) is none and @ledger.owner(result) == owner
+
   sector = @ledger.allocate(owner)
   @bytes.grow_to(@start(sector) + @sector_size, 0)
   sector
@@ -353,6 +363,12 @@ fn Blocks.overwrite(edit self, sector: Sector, at: Int, data: [u8]) {
   @bytes[to..to + data.size].copy_from(data)
 }
 
+fn Blocks.copy_sector(edit self, from: Sector, to: Sector) {
+  claim changes_only(old self, self, to)
+
+  @bytes.copy_items(@start(from), @start(to), @sector_size)
+}
+
 fn Blocks.clear_from(edit self, sector: Sector, at: Int) {
   require 0 <= at
   claim changes_only(old self, self, sector)
@@ -375,28 +391,68 @@ pub spec fn is_freed_by_commit(
 }
 
 // Whether a sector is held by the saved document, or by a draft other than this one.
-spec fn is_anothers(blocks: Blocks, sector: Int, draft: Owner) -> Bool {
-  0 <= sector < 1 << 32 and blocks.ledger.owner(u32(sector)) is some(owner) and owner != draft
+pub spec fn is_anothers(blocks: Blocks, sector: Sector, draft: Owner) -> Bool {
+  blocks.ledger.owner(sector) is some(owner) and owner != draft
 }
 
-// Whether all the sectors that others held still have the same owners and the same bytes.
-spec fn spares_others(before: Blocks, after: Blocks, draft: Owner) -> Bool {
+// Whether all but this draft hold just the sectors that they did, with the same bytes.
+pub spec fn spares_others(before: Blocks, after: Blocks, draft: Owner) -> Bool {
   after.sector_size == before.sector_size
     and after.bytes.size >= before.bytes.size
-    and (every sector: Sector {
-      if is_anothers(before, sector, draft) {
-        after.ledger.owner(sector) == before.ledger.owner(sector)
+    and every sector: Sector {
+      if is_anothers(before, sector, draft) or is_anothers(after, sector, draft) {
+        keeps_sector(before, after, sector)
       }
-    })
-    and every at, byte in before.bytes {
-      if is_anothers(before, at / before.sector_size, draft) { after.bytes[at] == byte }
     }
 }
 
-spec fn changes_only(before: Blocks, after: Blocks, sector: Sector) -> Bool {
+// Whether an owner holds just the sectors that it did, with the same bytes.
+pub spec fn keeps_holdings(before: Blocks, after: Blocks, owner: Owner) -> Bool {
+  after.sector_size == before.sector_size and every sector: Sector {
+    if before.ledger.owner(sector) == owner or after.ledger.owner(sector) == owner {
+      keeps_sector(before, after, sector)
+    }
+  }
+}
+
+pub spec fn keeps_sector(before: Blocks, after: Blocks, sector: Sector) -> Bool {
+  after.ledger.owner(sector) == before.ledger.owner(sector)
+    and same_bytes(before.image(), after.image(), sector)
+}
+
+pub spec fn changes_only(before: Blocks, after: Blocks, sector: Sector) -> Bool {
   identical(after, Blocks { ..before, bytes: after.bytes })
     and after.bytes.size == before.bytes.size
-    and every at, byte in before.bytes {
-      at / before.sector_size == sector or after.bytes[at] == byte
+    and every other: Sector {
+      other == sector or same_bytes(before.image(), after.image(), other)
     }
+}
+
+// What's in the sectors, whoever holds them.
+pub spec data Image { sector_size: SectorSize, bytes: List<u8> }
+
+pub spec fn Blocks.image(self) -> Image { Image { sector_size: @sector_size, bytes: @bytes } }
+
+// A sector that hasn't been added yet is all zeros, as it will be when it is.
+pub spec fn Image.byte(self, sector: Sector, at: Int) -> u8 {
+  @bytes.get(sector * @sector_size + at) else 0
+}
+
+pub spec fn same_bytes(before: Image, after: Image, sector: Sector) -> Bool {
+  every at in 0..before.sector_size { after.byte(sector, at) == before.byte(sector, at) }
+}
+
+// Whether these are the saved document's sectors up to its last, with zeros for any others.
+pub spec fn is_saved_image(blocks: Blocks, image: [u8]) -> Bool {
+  count = image.size / blocks.sector_size
+  image.size == count * blocks.sector_size
+    and 0 < count <= 1 << 32
+    and blocks.ledger.owner(u32(count - 1)) == saved
+    and (every sector: Sector { sector < count or blocks.ledger.owner(sector) != saved })
+    and every at, byte in image { byte == blocks.saved_byte(at) }
+}
+
+spec fn Blocks.saved_byte(self, at: Int) -> u8 {
+  sector = Sector.of(at / @sector_size) else return 0
+  if @ledger.owner(sector) == saved { @image().byte(sector, at % @sector_size) } else { 0 }
 }

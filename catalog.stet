@@ -3,9 +3,11 @@
 // Sector 0 has a header, which leads to a table with one record for each saved entry. The table is
 // a stream like any other. So an outermost commit writes its records to the draft's own sectors,
 // and the header is the only saved sector that's ever overwritten. Numbers are little-endian.
-import ./blocks { Blocks, Damaged, Loader, SectorSize, Tree }
+import ./blocks {
+  Blocks, Damaged, Loader, SectorSize, Tree, is_anothers, keeps_sector, spares_others,
+}
 import ./directory { Contents, Directory, Entry, EntryId, Level, top }
-import ./ledger { Owner }
+import ./ledger { Owner, Sector }
 
 // The header is this, the sector size in 4 bytes, and the table's tree.
 const magic = "DRAFTS01"
@@ -45,7 +47,17 @@ pub fn Catalog.new(edit blocks: Blocks) -> Catalog {
 
 // Records the entries that an outermost draft changed. The draft has to be committed next.
 pub fn Catalog.save(edit self, edit blocks: Blocks, entries: Directory, draft: Level) {
+  // Of the sectors that others hold, only the header is written to.
+  claim every sector: Sector {
+    if is_anothers(old blocks, sector, draft.owner) or is_anothers(blocks, sector, draft.owner) {
+      blocks.ledger.owner(sector) == (old blocks).ledger.owner(sector)
+        and (sector == 0 or keeps_sector(old blocks, blocks, sector))
+    }
+  }
+
   for id in entries.changed_by(draft.owner) {
+    invariant spares_others(old blocks, blocks, draft.owner)
+
     if @positions.get(id) is some(position) {
       name = name_tree(@record(blocks, position))
       if name.size > max_inline_name { _ = blocks.resize(draft.owner, name, 0) }

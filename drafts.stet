@@ -6,11 +6,11 @@
 pub module
 
 import system
-import ./blocks { Blocks, Tree }
+import ./blocks { Blocks, Tree, keeps_holdings, spares_others }
 import ./catalog { Catalog }
 import ./directory { Contents, Directory, Entry, EntryId, Level, top }
-import ./ledger { Owner, saved }
-import ./levels { Levels }
+import ./ledger { Owner, Sector, saved }
+import ./levels { Levels, lists }
 
 // A power of two, from 32 to 65,536 bytes.
 pub type SectorSize = blocks.SectorSize
@@ -22,6 +22,14 @@ pub type Document { blocks: Blocks, entries: Directory, levels: Levels, catalog:
   // A call that's refused changes nothing.
   claim every pub method {
     if fails { identical(self, old self) }
+  }
+
+  // Only a commit can change the saved sectors. `saved_bytes_stay_the_same` goes on from here.
+  claim every pub method except [commit] { keeps_holdings(old @blocks, @blocks, saved) }
+
+  // Every sector is free, saved or owned by an open draft.
+  claim every sector: Sector {
+    if @blocks.ledger.owner(sector) is some(owner) { @levels.is_open(owner) }
   }
 
   // A handle whose draft has been closed never works again.
@@ -112,6 +120,12 @@ pub fn Document.root(self) -> Folder {
 pub fn Document.open_draft(edit self, folder: Folder) -> Draft fails Problem {
   claim (fails :closed) == (old self).is_closed(folder.handle)
 
+  // No sector is taken, and no byte is written.
+  claim @blocks.image() == (old @blocks).image()
+  claim every sector: Sector {
+    @blocks.ledger.owner(sector) == (old @blocks).ledger.owner(sector)
+  }
+
   parent = @level_to_draft(folder.handle)
   id = folder.handle.id
   if @levels.has_draft_under(parent, id) { fail :busy }
@@ -129,6 +143,9 @@ pub fn Document.open_draft(edit self, folder: Folder) -> Draft fails Problem {
 pub fn Document.commit(edit self, draft: Draft) fails Problem {
   claim (fails :closed) == (old self).is_closed(draft.root.handle)
   claim if succeeds { closes(old self, self, draft) }
+  claim if (old @levels).parent_of(draft.root.handle.owner) != saved {
+    keeps_holdings(old @blocks, @blocks, saved)
+  }
 
   level = @level_of(draft.root.handle)
   if @levels.has_inner_drafts(level) { fail :inner_draft_open }
@@ -144,7 +161,25 @@ pub fn Document.cancel(edit self, draft: Draft) fails Problem {
   claim (fails :closed) == (old self).is_closed(draft.root.handle)
   claim if succeeds { closes(old self, self, draft) }
 
-  for level in @levels.close(@entries, @level_of(draft.root.handle)) {
+  // It frees the sectors of the drafts that it closes, and no others.
+  claim @blocks.image() == (old @blocks).image()
+  claim if succeeds {
+    every sector: Sector {
+      before = (old @blocks).ledger.owner(sector)
+      is_closed = before is some(owner) and (old @levels).is_within(owner, draft.root.handle.owner)
+      @blocks.ledger.owner(sector) == if is_closed { none } else { before }
+    }
+  }
+
+  closed = @levels.close(@entries, @level_of(draft.root.handle))
+  for done, level in closed {
+    invariant @blocks.image() == (old @blocks).image()
+    invariant every sector: Sector {
+      before = (old @blocks).ledger.owner(sector)
+      @blocks.ledger.owner(sector)
+        == if before is some(owner) and lists(closed[..done], owner) { none } else { before }
+    }
+
     @entries.cancel(level)
     @blocks.cancel(level.owner)
   }
@@ -386,6 +421,12 @@ fn Document.level_to_draft(self, handle: Handle) -> Level fails Problem {
 fn Document.level_to_change(self, handle: Handle) -> Level fails Problem {
   if @level_of(handle).owner == saved { fail :read_only }
   @level_to_draft(handle)
+}
+
+// The saved bytes depend only on the saved sectors.
+pub proof fn saved_bytes_stay_the_same(before: Document, after: Document) {
+  require keeps_holdings(before.blocks, after.blocks, saved)
+  claim if before.saved_bytes() returns was and after.saved_bytes() returns now { now == was }
 }
 
 // The claims above are written in these terms.

@@ -2,6 +2,8 @@
 import ./directory { Directory, EntryId, Level, top }
 import ./ledger { Owner, saved }
 
+part proofs/levels
+
 type OpenLevel {
   serial: Int,  // An owner's number is reused, but a serial never is.
   depth: Size,
@@ -69,6 +71,16 @@ pub fn Levels.parent(self, draft: Level) -> Level {
 }
 
 pub fn Levels.has_inner_drafts(self, level: Level) -> Bool {
+  claim result == any owner: Owner {
+    owner != saved and @is_open(owner) and @parent_of(owner) == level.owner
+  }
+
+  claim every owner: Owner {
+    result or owner == level.owner or not @is_within(owner, level.owner)
+  } by {
+    is_within_an_inner_draft(self, owner, level.owner)
+  }
+
   not @state(level.owner).inner.is_empty()
 }
 
@@ -201,22 +213,6 @@ fn Levels.inner_drafts(self, level: Level) -> List<Level> {
   claim has_no_repeats(result)
 
   @state(level.owner).inner.map((_, owner) => Level { owner, depth: level.depth + 1 })
-}
-
-proof fn found_by_way_of_parents(levels: Levels, found: [Level], draft: Owner, owner: Owner) {
-  require lists(found, draft)
-  require every each: Owner {
-    if levels.is_open(each) and each != saved and lists(found, levels.parent_of(each)) {
-      lists(found, each)
-    }
-  }
-
-  decreases levels.depth_of(owner)
-  claim if levels.is_within(owner, draft) { lists(found, owner) }
-
-  if levels.is_open(owner) and owner != saved {
-    found_by_way_of_parents(levels, found, draft, levels.parent_of(owner))
-  }
 }
 
 // Changes the count of each folder from this one up to the level's root.
