@@ -114,11 +114,15 @@ pub fn Directory.is_within(self, level: Level, id: EntryId, outer: EntryId) -> B
 fn Entry.is_at(self, folder: EntryId, name: Str) -> Bool { @parent == folder and @name == name }
 
 pub fn Directory.add(edit self, level: Level, take entry: Entry) -> EntryId {
+  claim every depth: Size { (old self).seen(result, depth) is none }
+  claim sets_entry(old self, self, level, result, entry)
+
   id = @vacant.pop() else {
     @slots.push(Slot { serial: 0 })
     u32.of(@slots.size - 1) else panic("a document has at most 2^32 entries")
   }
 
+  if not @slots[id].versions.is_empty() { panic("only an unused slot is vacant") }
   while @loaded_serials.swap_remove(@next_serial) { @next_serial += 1 }
   @slots[id].serial = @next_serial
   @next_serial += 1
@@ -128,6 +132,8 @@ pub fn Directory.add(edit self, level: Level, take entry: Entry) -> EntryId {
 
 // Replaces an entry, or removes it. The levels above still see it as it was.
 pub fn Directory.set(edit self, level: Level, id: EntryId, take entry: Entry?) {
+  claim sets_entry(old self, self, level, id, entry) and @serial(id) == (old self).serial(id)
+
   if entry is some(placed) {
     @slots[placed.parent].children.get_or_insert(placed.name, []).push_unique(id)
   }
@@ -138,6 +144,10 @@ pub fn Directory.set(edit self, level: Level, id: EntryId, take entry: Entry?) {
 
 // Records where a stream's bytes now are. It's a quicker `set`, as the name stays the same.
 pub fn Directory.set_tree(edit self, level: Level, id: EntryId, tree: Tree) {
+  claim (old self).seen(id, level.depth) is some(entry)
+    and sets_entry(old self, self, level, id, Entry { ..entry, contents: :stream(tree) })
+  claim @serial(id) == (old self).serial(id)
+
   if edit @slots[id].versions.changed_at(level.depth) is some(entry) {
     entry.contents = :stream(tree)
     return
@@ -148,15 +158,61 @@ pub fn Directory.set_tree(edit self, level: Level, id: EntryId, tree: Tree) {
   @note_change(level, id)
 }
 
+// Makes a draft's versions of the entries that it changed its parent's.
 pub fn Directory.commit(edit self, draft: Level, parent: Level) {
-  for id in replace(edit @changed[draft.owner], Set()) {
-    @forget(id, @slots[id].versions.fold(draft.depth))
-    @note_change(parent, id)
+  proved require parent.depth == draft.depth - 1
+  claim every id: EntryId {
+    if (old self).has_changed(draft.owner, id) {
+      folds_entry(old self, self, id, draft, parent)
+    } else {
+      leaves_entry(old self, self, id, draft.owner)
+    }
+  }
+
+  changed = replace(edit @changed[draft.owner], Set())
+  for id in changed {
+    invariant every each: EntryId {
+      if changed.has(each) and not _rest.has(each) {
+        folds_entry(old self, self, each, draft, parent)
+      } else {
+        leaves_entry(old self, self, each, draft.owner)
+      }
+    }
+
+    @fold(id, draft, parent)
   }
 }
 
+fn Directory.fold(edit self, id: EntryId, draft: Level, parent: Level) {
+  proved require parent.depth == draft.depth - 1
+  claim folds_entry(old self, self, id, draft, parent)
+  claim every other: EntryId { other == id or leaves_entry(old self, self, other, none) }
+
+  @forget(id, @slots[id].versions.fold(draft.depth))
+  @note_change(parent, id)
+}
+
+// Throws away a draft's versions of the entries that it changed.
 pub fn Directory.cancel(edit self, draft: Level) {
-  for id in replace(edit @changed[draft.owner], Set()) {
+  proved require draft.depth > 0
+  claim every id: EntryId {
+    if (old self).has_changed(draft.owner, id) {
+      discards_entry(old self, self, id, draft)
+    } else {
+      leaves_entry(old self, self, id, draft.owner)
+    }
+  }
+
+  changed = replace(edit @changed[draft.owner], Set())
+  for id in changed {
+    invariant every each: EntryId {
+      if changed.has(each) and not _rest.has(each) {
+        discards_entry(old self, self, each, draft)
+      } else {
+        leaves_entry(old self, self, each, draft.owner)
+      }
+    }
+
     @forget(id, @slots[id].versions.discard(draft.depth))
     if @slots[id].versions.is_empty() { @vacant.push(id) }
   }
@@ -173,10 +229,120 @@ fn Directory.note_change(edit self, level: Level, id: EntryId) {
 
 // A version of an entry is gone, so its folder forgets that name unless another version has it.
 fn Directory.forget(edit self, id: EntryId, version: Entry?) {
+  claim identical(@changed, old @changed) and @slots.size == old @slots.size
+  claim every at, slot in @slots {
+    slot.serial == (old @slots)[at].serial and identical(slot.versions, (old @slots)[at].versions)
+  }
+
   gone = version else return
   if @slots[id].versions.any(entry => entry.is_at(gone.parent, gone.name)) { return }
   edit children = @slots[gone.parent].children
   edit ids = children[gone.name]
   ids.remove(ids.find_last(id) else panic("each version is listed in its folder"))
   if ids.is_empty() { children.swap_remove(gone.name) }
+}
+
+// Claims are written in these terms.
+
+// An entry, as the levels at this depth see it.
+pub spec fn Directory.seen(self, id: EntryId, depth: Size) -> Entry? {
+  if id < @slots.size { @slots[id].versions.get(depth) } else { none }
+}
+
+// Whether a level at this depth has set or removed an entry.
+pub spec fn Directory.has_version(self, id: EntryId, depth: Int) -> Bool {
+  id < @slots.size and @slots[id].versions.has_layer(depth)
+}
+
+// Whether an entry is on the list that a draft's commit or cancel will go through.
+pub spec fn Directory.has_changed(self, draft: Owner, id: EntryId) -> Bool {
+  draft < @changed.size and @changed[draft].has(id)
+}
+
+// Whether the levels at this depth see the same entry as before, so that its handles still work.
+pub spec fn keeps_entry(before: Directory, after: Directory, id: EntryId, depth: Size) -> Bool {
+  after.seen(id, depth) == before.seen(id, depth)
+    and (before.seen(id, depth) is none or after.serial(id) == before.serial(id))
+}
+
+// Whether the levels above this depth see all that they did, and nothing else.
+pub spec fn keeps_above(before: Directory, after: Directory, depth: Int) -> Bool {
+  every id: EntryId {
+    every above: Size { above >= depth or keeps_entry(before, after, id, above) }
+  }
+}
+
+// Whether the only change is that a level now sees this entry, and will commit or cancel it.
+pub spec fn sets_entry(
+  before: Directory,
+  after: Directory,
+  level: Level,
+  id: EntryId,
+  entry: Entry?,
+) -> Bool {
+  after.seen(id, level.depth) == entry
+    and keeps_above(before, after, level.depth)
+    and (every other: EntryId { other == id or leaves_entry(before, after, other, none) })
+    and tracks_versions(before, after, id, level, none)
+}
+
+// Whether the parent now sees an entry as the draft did, and the draft's version is gone.
+pub spec fn folds_entry(
+  before: Directory,
+  after: Directory,
+  id: EntryId,
+  draft: Level,
+  parent: Level,
+) -> Bool {
+  after.seen(id, parent.depth) == before.seen(id, draft.depth)
+    and after.serial(id) == before.serial(id)
+    and (every above: Size {
+      above >= parent.depth or keeps_entry(before, after, id, above)
+    })
+    and not after.has_version(id, draft.depth)
+    and tracks_versions(before, after, id, parent, draft.owner)
+}
+
+// Whether the draft's version of an entry is gone, and the others are as they were.
+pub spec fn discards_entry(before: Directory, after: Directory, id: EntryId, draft: Level) -> Bool {
+  (every above: Size {
+    above >= draft.depth or keeps_entry(before, after, id, above)
+  })
+    and (every depth: Size {
+      after.has_version(id, depth) == (depth != draft.depth and before.has_version(id, depth))
+    })
+    and keeps_listed(before, after, id, draft.owner)
+}
+
+// Whether every level sees an entry as it did.
+pub spec fn leaves_entry(before: Directory, after: Directory, id: EntryId, closed: Owner?) -> Bool {
+  (every depth: Size {
+    keeps_entry(before, after, id, depth)
+      and after.has_version(id, depth) == before.has_version(id, depth)
+  }) and keeps_listed(before, after, id, closed)
+}
+
+// Whether an entry's only new version is this level's, and each version is still on a list.
+spec fn tracks_versions(
+  before: Directory,
+  after: Directory,
+  id: EntryId,
+  level: Level,
+  closed: Owner?,
+) -> Bool {
+  every depth: Size {
+    if after.has_version(id, depth) {
+      keeps_listed(before, after, id, closed)
+        and (before.has_version(id, depth)
+          or (depth == level.depth
+            and (level.owner == saved or after.has_changed(level.owner, id))))
+    }
+  }
+}
+
+// Whether the drafts that had an entry on their lists still do, unless they've been closed.
+spec fn keeps_listed(before: Directory, after: Directory, id: EntryId, closed: Owner?) -> Bool {
+  every draft: Owner {
+    if draft != closed and before.has_changed(draft, id) { after.has_changed(draft, id) }
+  }
 }

@@ -56,6 +56,10 @@ pub fn Layers.set(edit self, depth: Size, take value: T?) -> T? {
     identical(@get(level), if level < depth { (old self).get(level) } else { old value })
   }
 
+  claim every level: Size {
+    level == depth or @has_layer(level) == (old self).has_layer(level)
+  }
+
   previous = @discard(depth)
   if value is not none or not @layers.is_empty() { @layers.push(Layer { depth, value }) }
   previous
@@ -71,6 +75,10 @@ pub fn Layers.discard(edit self, depth: Size) -> T? {
     }
   }
 
+  claim every level: Size {
+    @has_layer(level) == (level != depth and (old self).has_layer(level))
+  }
+
   if @is_changed_at(depth) { @layers.remove(@layers.size - 1).value } else { none }
 }
 
@@ -82,6 +90,14 @@ pub fn Layers.fold(edit self, depth: Size) -> T? {
     identical(@get(level), (old self).get(if level < depth - 1 { level } else { depth }))
   }
 
+  claim every level: Size {
+    level >= depth - 1 or @has_layer(level) == (old self).has_layer(level)
+  }
+
   value = @discard(depth)
   @set(depth - 1, value)
+}
+
+pub spec fn Layers.has_layer(self, depth: Int) -> Bool {
+  any layer in @layers { layer.depth == depth }
 }
