@@ -147,6 +147,8 @@ pub fn load(image: [u8]) -> (Blocks, Directory, Catalog) fails Damaged {
 }
 
 fn decode_table(edit loader: Loader, table: [u8]) -> Directory fails Damaged {
+  claim if succeeds { result.is_all_saved() }
+
   if table.size % record_size != 0 { fail Damaged { reason: "a record is cut short" } }
   var ids = Map<u64, EntryId>(), loaded = List<(u64, Entry)>()
   ids[0] = top

@@ -45,13 +45,19 @@ pub fn Directory.new() -> Directory {
 // Starts with saved entries and their serials, which get the ids from 1 up. Returns none unless
 // they form one tree, in which only folders hold entries and no two in a folder have the same name.
 pub fn Directory.of_saved(take loaded: List<(u64, Entry)>) -> Directory? {
+  claim if result is some(built) { built.is_all_saved() }
+
   var directory = Directory.new()
   for (serial, _) in loaded {
+    invariant directory.is_all_saved()
+
     directory.slots.push(Slot { serial })
     directory.loaded_serials.add(serial)
   }
 
   for position, (_, entry) in take loaded {
+    invariant directory.is_all_saved()
+
     if directory.slots[entry.parent].children.has(entry.name) { return none }
     directory.set(saved_level, u32(position + 1), entry)
   }
@@ -252,6 +258,12 @@ pub spec fn Directory.seen(self, id: EntryId, depth: Size) -> Entry? {
 // Whether a level at this depth has set or removed an entry.
 pub spec fn Directory.has_version(self, id: EntryId, depth: Int) -> Bool {
   id < @slots.size and @slots[id].versions.has_layer(depth)
+}
+
+pub spec fn Directory.is_all_saved(self) -> Bool {
+  every id: EntryId {
+    every depth: Size { depth == 0 or not @has_version(id, depth) }
+  }
 }
 
 // Whether an entry is on the list that a draft's commit or cancel will go through.

@@ -6,11 +6,11 @@
 pub module
 
 import system
-import ./blocks { Blocks, Tree, keeps_holdings, spares_others }
+import ./blocks { Blocks, Tree, is_freed_by_commit, keeps_holdings, spares_others }
 import ./catalog { Catalog }
-import ./directory { Contents, Directory, Entry, EntryId, Level, top }
+import ./directory { Contents, Directory, Entry, EntryId, Level, keeps_above, keeps_entry, top }
 import ./ledger { Owner, Sector, saved }
-import ./levels { Levels, lists }
+import ./levels { Levels, keeps_level, lists }
 
 // A power of two, from 32 to 65,536 bytes.
 pub type SectorSize = blocks.SectorSize
@@ -24,8 +24,11 @@ pub type Document { blocks: Blocks, entries: Directory, levels: Levels, catalog:
     if fails { identical(self, old self) }
   }
 
-  // Only a commit can change the saved sectors. `saved_bytes_stay_the_same` goes on from here.
-  claim every pub method except [commit] { keeps_holdings(old @blocks, @blocks, saved) }
+  // Only a commit can change the saved document. See also `saved_bytes_stay_the_same`.
+  claim every pub method except [commit] { keeps_saved(old self, self) }
+
+  // Each draft's version of an entry is on an open draft's list, so none outlives its draft.
+  claim lists_every_version(@levels, @entries)
 
   // Every sector is free, saved or owned by an open draft.
   claim every sector: Sector {
@@ -126,6 +129,13 @@ pub fn Document.open_draft(edit self, folder: Folder) -> Draft fails Problem {
     @blocks.ledger.owner(sector) == (old @blocks).ledger.owner(sector)
   }
 
+  claim every id: EntryId {
+    every depth: Size { keeps_entry(old @entries, @entries, id, depth) }
+  }
+
+  // It starts a draft inside the handle's, and leaves the others open.
+  claim if succeeds { opens(old self, self, folder.handle, result) }
+
   parent = @level_to_draft(folder.handle)
   id = folder.handle.id
   if @levels.has_draft_under(parent, id) { fail :busy }
@@ -143,8 +153,10 @@ pub fn Document.open_draft(edit self, folder: Folder) -> Draft fails Problem {
 pub fn Document.commit(edit self, draft: Draft) fails Problem {
   claim (fails :closed) == (old self).is_closed(draft.root.handle)
   claim if succeeds { closes(old self, self, draft) }
-  claim if (old @levels).parent_of(draft.root.handle.owner) != saved {
-    keeps_holdings(old @blocks, @blocks, saved)
+  claim if (old @levels).parent_of(draft.root.handle.owner) != saved { keeps_saved(old self, self) }
+  claim if succeeds { hands_up_entries(old self, self, draft.root.handle.owner) }
+  claim if succeeds and (old @levels).parent_of(draft.root.handle.owner) != saved {
+    hands_up_sectors(old self, self, draft.root.handle.owner)
   }
 
   level = @level_of(draft.root.handle)
@@ -161,6 +173,9 @@ pub fn Document.cancel(edit self, draft: Draft) fails Problem {
   claim (fails :closed) == (old self).is_closed(draft.root.handle)
   claim if succeeds { closes(old self, self, draft) }
 
+  // The levels above it see just what they did.
+  claim keeps_above(old @entries, @entries, (old @levels).depth_of(draft.root.handle.owner))
+
   // It frees the sectors of the drafts that it closes, and no others.
   claim @blocks.image() == (old @blocks).image()
   claim if succeeds {
@@ -173,6 +188,18 @@ pub fn Document.cancel(edit self, draft: Draft) fails Problem {
 
   closed = @levels.close(@entries, @level_of(draft.root.handle))
   for done, level in closed {
+    invariant keeps_above(old @entries, @entries, (old @levels).depth_of(draft.root.handle.owner))
+    invariant every id: EntryId {
+      every depth: Size {
+        if depth > 0 and @entries.has_version(id, depth) {
+          any owner: Owner {
+            is_listed_by(old @levels, @entries, id, depth, owner)
+              and not lists(closed[..done], owner)
+          }
+        }
+      }
+    }
+
     invariant @blocks.image() == (old @blocks).image()
     invariant every sector: Sector {
       before = (old @blocks).ledger.owner(sector)
@@ -233,12 +260,14 @@ pub fn Document.stream(self, parent: Folder, name: Str) -> Stream fails Problem 
 
 pub fn Document.create_folder(edit self, parent: Folder, name: Str) -> Folder fails Problem {
   claim (fails :closed) == (old self).is_closed(parent.handle)
+  claim changes_only_its_draft(old self, self, parent.handle)
 
   Folder { handle: @create(parent, name, :folder) }
 }
 
 pub fn Document.create_stream(edit self, parent: Folder, name: Str) -> Stream fails Problem {
   claim (fails :closed) == (old self).is_closed(parent.handle)
+  claim changes_only_its_draft(old self, self, parent.handle)
 
   Stream { handle: @create(parent, name, :stream(Tree {})) }
 }
@@ -246,11 +275,16 @@ pub fn Document.create_stream(edit self, parent: Folder, name: Str) -> Stream fa
 // Removes a stream, or a folder and all that's in it.
 pub fn Document.remove(edit self, parent: Folder, name: Str) fails Problem {
   claim (fails :closed) == (old self).is_closed(parent.handle)
+  claim changes_only_its_draft(old self, self, parent.handle)
 
   level = @level_to_change(parent.handle)
   var doomed: List<EntryId> = [@child(level, parent, name)]
   if @levels.has_draft_under(level, doomed[0]) { fail :busy }
   while doomed.pop() is some(id) {
+    invariant spares_others(old @blocks, @blocks, level.owner)
+    invariant keeps_above(old @entries, @entries, level.depth)
+      and lists_every_version(@levels, @entries)
+
     match @entries.entry(level, id).contents {
       :folder => doomed.append(@entries.children(level, id))
       :stream(tree) => _ = @blocks.resize(level.owner, tree, 0)
@@ -262,6 +296,7 @@ pub fn Document.remove(edit self, parent: Folder, name: Str) fails Problem {
 
 pub fn Document.rename(edit self, parent: Folder, name: Str, new_name: Str) fails Problem {
   claim (fails :closed) == (old self).is_closed(parent.handle)
+  claim changes_only_its_draft(old self, self, parent.handle)
 
   @move(parent, name, parent, new_name)
 }
@@ -269,6 +304,7 @@ pub fn Document.rename(edit self, parent: Folder, name: Str, new_name: Str) fail
 // Moves a stream or a folder within one draft. It copies no contents, and its handles keep working.
 pub fn Document.move(edit self, from: Folder, name: Str, to: Folder, new_name: Str) fails Problem {
   claim if (old self).is_closed(from.handle) { fails :closed }
+  claim changes_only_its_draft(old self, self, from.handle)
   claim if (old self).is_closed(to.handle) { fails }
 
   level = @level_to_change(from.handle)
@@ -317,6 +353,7 @@ pub fn Document.read_all(
 // Writes at the offset `at`. If that's past the end of the stream, the gap reads as zeros.
 pub fn Document.write(edit self, stream: Stream, at: Size, data: [u8]) fails Problem {
   claim (fails :closed) == (old self).is_closed(stream.handle)
+  claim changes_only_its_draft(old self, self, stream.handle)
 
   level = @level_to_change(stream.handle)
   if at + data.size > blocks.max_size { fail :too_large(blocks.max_size) }
@@ -326,6 +363,7 @@ pub fn Document.write(edit self, stream: Stream, at: Size, data: [u8]) fails Pro
 
 pub fn Document.append(edit self, stream: Stream, data: [u8]) fails Problem {
   claim (fails :closed) == (old self).is_closed(stream.handle)
+  claim changes_only_its_draft(old self, self, stream.handle)
 
   @write(stream, @size(stream), data)
 }
@@ -333,6 +371,7 @@ pub fn Document.append(edit self, stream: Stream, data: [u8]) fails Problem {
 // Replaces all of a stream's contents.
 pub fn Document.write_all(edit self, stream: Stream, data: [u8]) fails Problem {
   claim (fails :closed) == (old self).is_closed(stream.handle)
+  claim changes_only_its_draft(old self, self, stream.handle)
 
   level = @level_to_change(stream.handle)
   emptied = @blocks.resize(level.owner, @tree(level, stream), 0)
@@ -342,6 +381,7 @@ pub fn Document.write_all(edit self, stream: Stream, data: [u8]) fails Problem {
 // Cuts a stream short, or pads it with zeros.
 pub fn Document.resize(edit self, stream: Stream, size: Size) fails Problem {
   claim (fails :closed) == (old self).is_closed(stream.handle)
+  claim changes_only_its_draft(old self, self, stream.handle)
 
   level = @level_to_change(stream.handle)
   tree = @blocks.resize(level.owner, @tree(level, stream), size)
@@ -425,7 +465,7 @@ fn Document.level_to_change(self, handle: Handle) -> Level fails Problem {
 
 // The saved bytes depend only on the saved sectors.
 pub proof fn saved_bytes_stay_the_same(before: Document, after: Document) {
-  require keeps_holdings(before.blocks, after.blocks, saved)
+  require keeps_saved(before, after)
   claim if before.saved_bytes() returns was and after.saved_bytes() returns now { now == was }
 }
 
@@ -452,4 +492,85 @@ spec fn closes(before: Document, after: Document, draft: Draft) -> Bool {
       }
     }
   }
+}
+
+spec fn opens(before: Document, after: Document, folder: Handle, draft: Draft) -> Bool {
+  root = draft.root.handle
+  not before.levels.is_open(root.owner)
+    and not after.is_closed(root)
+    and after.levels.parent_of(root.owner) == folder.owner
+    and root.id == folder.id
+    and root.entry_serial == folder.entry_serial
+    and every other: Owner {
+      other == root.owner or keeps_level(before.levels, after.levels, other)
+    }
+}
+
+// Whether the saved document has the same sectors and the same entries.
+spec fn keeps_saved(before: Document, after: Document) -> Bool {
+  keeps_holdings(before.blocks, after.blocks, saved)
+    and keeps_above(before.entries, after.entries, 1)
+}
+
+// Whether no other level's sectors have changed, nor any entry that the levels above see.
+spec fn changes_only_its_draft(before: Document, after: Document, handle: Handle) -> Bool {
+  identical(after.levels, before.levels)
+    and spares_others(before.blocks, after.blocks, handle.owner)
+    and keeps_above(before.entries, after.entries, before.levels.depth_of(handle.owner))
+}
+
+// Whether a draft's parent now sees each entry as the draft did, and the levels above it see no
+// change. An entry that another draft at the same depth has changed stays as the parent had it.
+spec fn hands_up_entries(before: Document, after: Document, draft: Owner) -> Bool {
+  depth = Size(before.levels.depth_of(draft))
+  depth > 0 and keeps_above(before.entries, after.entries, depth - 1) and every id: EntryId {
+    is_a_neighbors = any other: Owner {
+      is_listed_by(before.levels, before.entries, id, depth, other)
+    }
+
+    if is_a_neighbors and not before.entries.has_changed(draft, id) {
+      keeps_entry(before.entries, after.entries, id, depth - 1)
+        and keeps_entry(before.entries, after.entries, id, depth)
+    } else {
+      after.entries.seen(id, depth - 1) == before.entries.seen(id, depth)
+        and (before.entries.seen(id, depth) is none
+          or after.entries.serial(id) == before.entries.serial(id))
+    }
+  }
+}
+
+// Whether a draft's sectors are now its parent's, and only those that they replaced were freed.
+spec fn hands_up_sectors(before: Document, after: Document, draft: Owner) -> Bool {
+  parent = before.levels.parent_of(draft)
+  after.blocks.image() == before.blocks.image() and every sector: Sector {
+    owner = before.blocks.ledger.owner(sector)
+    after.blocks.ledger.owner(sector)
+      == if owner == draft {
+        some(parent)
+      } else if is_freed_by_commit(before.blocks, sector, draft, parent) {
+        none
+      } else {
+        owner
+      }
+  }
+}
+
+spec fn lists_every_version(levels: Levels, entries: Directory) -> Bool {
+  every id: EntryId {
+    every depth: Size {
+      if depth > 0 and entries.has_version(id, depth) {
+        any owner: Owner { is_listed_by(levels, entries, id, depth, owner) }
+      }
+    }
+  }
+}
+
+spec fn is_listed_by(
+  levels: Levels,
+  entries: Directory,
+  id: EntryId,
+  depth: Size,
+  draft: Owner,
+) -> Bool {
+  levels.is_open(draft) and levels.depth_of(draft) == depth and entries.has_changed(draft, id)
 }
