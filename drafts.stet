@@ -6,11 +6,13 @@
 pub module
 
 import system
-import ./blocks { Blocks, Tree, is_freed_by_commit, keeps_holdings, spares_others }
+import ./blocks { Blocks, Tree, is_freed_by_commit, keeps_holdings, keeps_sector, spares_others }
 import ./catalog { Catalog }
 import ./directory { Contents, Directory, Entry, EntryId, Level, keeps_above, keeps_entry, top }
 import ./ledger { Owner, Sector, saved }
 import ./levels { Levels, keeps_level, lists }
+
+part drafts_terms, proofs/laws
 
 // A power of two, from 32 to 65,536 bytes.
 pub type SectorSize = blocks.SectorSize
@@ -461,116 +463,4 @@ fn Document.level_to_draft(self, handle: Handle) -> Level fails Problem {
 fn Document.level_to_change(self, handle: Handle) -> Level fails Problem {
   if @level_of(handle).owner == saved { fail :read_only }
   @level_to_draft(handle)
-}
-
-// The saved bytes depend only on the saved sectors.
-pub proof fn saved_bytes_stay_the_same(before: Document, after: Document) {
-  require keeps_saved(before, after)
-  claim if before.saved_bytes() returns was and after.saved_bytes() returns now { now == was }
-}
-
-// The claims above are written in these terms.
-
-// Whether no open level is the one that a handle belongs to.
-spec fn Document.is_closed(self, handle: Handle) -> Bool {
-  not @levels.is_open(handle.owner) or @levels.serial_of(handle.owner) != handle.level_serial
-}
-
-// Whether a handle is closed, and isn't one that a later draft could be given.
-spec fn Document.has_expired(self, handle: Handle) -> Bool {
-  @levels.has_expired(handle.owner, handle.level_serial)
-}
-
-// Whether the handles of a draft and of those inside it have all expired, and no others have.
-spec fn closes(before: Document, after: Document, draft: Draft) -> Bool {
-  every handle: Handle {
-    if not before.is_closed(handle) {
-      if before.levels.is_within(handle.owner, draft.root.handle.owner) {
-        after.has_expired(handle)
-      } else {
-        not after.is_closed(handle)
-      }
-    }
-  }
-}
-
-spec fn opens(before: Document, after: Document, folder: Handle, draft: Draft) -> Bool {
-  root = draft.root.handle
-  not before.levels.is_open(root.owner)
-    and not after.is_closed(root)
-    and after.levels.parent_of(root.owner) == folder.owner
-    and root.id == folder.id
-    and root.entry_serial == folder.entry_serial
-    and every other: Owner {
-      other == root.owner or keeps_level(before.levels, after.levels, other)
-    }
-}
-
-// Whether the saved document has the same sectors and the same entries.
-spec fn keeps_saved(before: Document, after: Document) -> Bool {
-  keeps_holdings(before.blocks, after.blocks, saved)
-    and keeps_above(before.entries, after.entries, 1)
-}
-
-// Whether no other level's sectors have changed, nor any entry that the levels above see.
-spec fn changes_only_its_draft(before: Document, after: Document, handle: Handle) -> Bool {
-  identical(after.levels, before.levels)
-    and spares_others(before.blocks, after.blocks, handle.owner)
-    and keeps_above(before.entries, after.entries, before.levels.depth_of(handle.owner))
-}
-
-// Whether a draft's parent now sees each entry as the draft did, and the levels above it see no
-// change. An entry that another draft at the same depth has changed stays as the parent had it.
-spec fn hands_up_entries(before: Document, after: Document, draft: Owner) -> Bool {
-  depth = Size(before.levels.depth_of(draft))
-  depth > 0 and keeps_above(before.entries, after.entries, depth - 1) and every id: EntryId {
-    is_a_neighbors = any other: Owner {
-      is_listed_by(before.levels, before.entries, id, depth, other)
-    }
-
-    if is_a_neighbors and not before.entries.has_changed(draft, id) {
-      keeps_entry(before.entries, after.entries, id, depth - 1)
-        and keeps_entry(before.entries, after.entries, id, depth)
-    } else {
-      after.entries.seen(id, depth - 1) == before.entries.seen(id, depth)
-        and (before.entries.seen(id, depth) is none
-          or after.entries.serial(id) == before.entries.serial(id))
-    }
-  }
-}
-
-// Whether a draft's sectors are now its parent's, and only those that they replaced were freed.
-spec fn hands_up_sectors(before: Document, after: Document, draft: Owner) -> Bool {
-  parent = before.levels.parent_of(draft)
-  after.blocks.image() == before.blocks.image() and every sector: Sector {
-    owner = before.blocks.ledger.owner(sector)
-    after.blocks.ledger.owner(sector)
-      == if owner == draft {
-        some(parent)
-      } else if is_freed_by_commit(before.blocks, sector, draft, parent) {
-        none
-      } else {
-        owner
-      }
-  }
-}
-
-spec fn lists_every_version(levels: Levels, entries: Directory) -> Bool {
-  every id: EntryId {
-    every depth: Size {
-      if depth > 0 and entries.has_version(id, depth) {
-        any owner: Owner { is_listed_by(levels, entries, id, depth, owner) }
-      }
-    }
-  }
-}
-
-spec fn is_listed_by(
-  levels: Levels,
-  entries: Directory,
-  id: EntryId,
-  depth: Size,
-  draft: Owner,
-) -> Bool {
-  levels.is_open(draft) and levels.depth_of(draft) == depth and entries.has_changed(draft, id)
 }

@@ -1,0 +1,184 @@
+// Rules about several calls on a Document. Nothing calls these, and they're only here to be proved.
+part of drafts
+
+// The saved bytes depend only on the saved sectors.
+pub proof fn saved_bytes_stay_the_same(before: Document, after: Document) {
+  require keeps_saved(before, after)
+  claim if before.saved_bytes() returns was and after.saved_bytes() returns now { now == was }
+}
+
+// Each call that can change a Document.
+type Call =
+  | open_draft(Folder)
+  | commit(Draft)
+  | cancel(Draft)
+  | create_folder(Folder, Text)
+  | create_stream(Folder, Text)
+  | remove(Folder, Text)
+  | rename(Folder, Text, Text)
+  | move(Folder, Text, Folder, Text)
+  | write(Stream, Size, List<u8>)
+  | append(Stream, List<u8>)
+  | write_all(Stream, List<u8>)
+  | resize(Stream, Size)
+
+// Opens a draft, makes any calls in it and in drafts inside it, and cancels it.
+fn try_and_cancel(edit document: Document, folder: Folder, calls: [Call]) fails Problem {
+  // Each sector is free or has the owner that it had, and those that are held have the same bytes.
+  claim if succeeds {
+    every sector: Sector {
+      document.blocks.ledger.owner(sector) == (old document).blocks.ledger.owner(sector)
+        and (document.blocks.ledger.owner(sector) is none
+          or keeps_sector((old document).blocks, document.blocks, sector))
+    }
+  }
+
+  // The same drafts are open, and the parent and the levels above it see the same entries.
+  claim if succeeds {
+    every owner: Owner { keeps_level((old document).levels, document.levels, owner) }
+  }
+
+  claim keeps_above(
+    (old document).entries,
+    document.entries,
+    (old document).levels.depth_of(folder.handle.owner) + 1,
+  )
+
+  spec start = document
+  draft = document.open_draft(folder)
+  for call in calls {
+    invariant is_trying(start, document, folder, draft)
+
+    // A serial that's at least the draft's belongs to it, or to one that was opened after it.
+    if call.handle().level_serial < draft.root.handle.level_serial { continue }
+    if call is :commit(other) | :cancel(other)
+        and other.root.handle.owner == draft.root.handle.owner {
+      continue
+    }
+
+    make_call(edit document, call, proof_only(start), folder, draft) catch _ {}
+  }
+
+  prove every owner: Owner {
+    document.levels.is_within(owner, draft.root.handle.owner) == is_new(start, document, owner)
+  } by {
+    new_drafts_are_within(start, document, folder, draft, owner)
+  }
+
+  document.cancel(draft)
+}
+
+fn Call.handle(self) -> Handle {
+  match self {
+    :commit(draft) | :cancel(draft) => draft.root.handle
+    :open_draft(folder)
+      | :create_folder(folder, _)
+      | :create_stream(folder, _)
+      | :remove(folder, _)
+      | :rename(folder, _, _)
+      | :move(folder, _, _, _) => folder.handle
+    :write(stream, _, _) | :append(stream, _) | :write_all(stream, _) | :resize(stream, _) =>
+      stream.handle
+  }
+}
+
+fn make_call(
+  edit document: Document,
+  call: Call,
+  start: ProofOnly<Document>,
+  folder: Folder,
+  draft: Draft,
+) fails Problem {
+  proved require is_trying(start, document, folder, draft)
+  proved require call.handle().level_serial >= draft.root.handle.level_serial
+  proved require if call is :commit(other) | :cancel(other) {
+    other.root.handle.owner != draft.root.handle.owner
+  }
+
+  claim is_trying(start, document, folder, draft)
+
+  spec acting = call.handle().owner
+  prove every owner: Owner {
+    if is_new(start, document, acting) and document.levels.is_within(owner, acting) {
+      is_new(start, document, owner)
+    }
+  } by {
+    within_new_is_new(start, document, folder, draft, owner, acting)
+  }
+
+  match call {
+    :open_draft(inner) => _ = document.open_draft(inner)
+    :commit(inner) => document.commit(inner)
+    :cancel(inner) => document.cancel(inner)
+    :create_folder(parent, name) => _ = document.create_folder(parent, name)
+    :create_stream(parent, name) => _ = document.create_stream(parent, name)
+    :remove(parent, name) => document.remove(parent, name)
+    :rename(parent, name, new_name) => document.rename(parent, name, new_name)
+    :move(from, name, to, new_name) => document.move(from, name, to, new_name)
+    :write(stream, at, data) => document.write(stream, at, data)
+    :append(stream, data) => document.append(stream, data)
+    :write_all(stream, data) => document.write_all(stream, data)
+    :resize(stream, size) => document.resize(stream, size)
+  }
+}
+
+spec fn is_new(start: Document, now: Document, owner: Owner) -> Bool {
+  now.levels.is_open(owner) and not start.levels.is_open(owner)
+}
+
+// Whether a draft of the folder is open, and all that has changed since the start is inside it.
+spec fn is_trying(start: Document, now: Document, folder: Folder, draft: Draft) -> Bool {
+  root = draft.root.handle
+  depth = start.levels.depth_of(folder.handle.owner) + 1
+  not now.is_closed(root)
+    and is_new(start, now, root.owner)
+    and start.levels.is_open(folder.handle.owner)
+    and now.levels.parent_of(root.owner) == folder.handle.owner
+    and keeps_above(start.entries, now.entries, depth)
+    and (every owner: Owner {
+      if start.levels.is_open(owner) {
+        keeps_level(start.levels, now.levels, owner)
+          and start.levels.serial_of(owner) < root.level_serial
+          and keeps_holdings(start.blocks, now.blocks, owner)
+      } else if now.levels.is_open(owner) and owner != root.owner {
+        is_new(start, now, now.levels.parent_of(owner)) and now.levels.depth_of(owner) > depth
+      } else {
+        true
+      }
+    })
+}
+
+proof fn new_drafts_are_within(
+  start: Document,
+  now: Document,
+  folder: Folder,
+  draft: Draft,
+  owner: Owner,
+) {
+  require is_trying(start, now, folder, draft)
+  decreases now.levels.depth_of(owner)
+  claim now.levels.is_within(owner, draft.root.handle.owner) == is_new(start, now, owner)
+
+  if now.levels.is_open(owner) and owner != saved {
+    new_drafts_are_within(start, now, folder, draft, now.levels.parent_of(owner))
+  }
+}
+
+proof fn within_new_is_new(
+  start: Document,
+  now: Document,
+  folder: Folder,
+  draft: Draft,
+  owner: Owner,
+  outer: Owner,
+) {
+  require is_trying(start, now, folder, draft)
+  decreases now.levels.depth_of(owner)
+  claim if is_new(start, now, outer) and now.levels.is_within(owner, outer) {
+    is_new(start, now, owner)
+  }
+
+  if now.levels.is_open(owner) and owner != saved {
+    within_new_is_new(start, now, folder, draft, now.levels.parent_of(owner), outer)
+  }
+}
