@@ -9,7 +9,7 @@
 import bitset { BitSet }
 import ./ledger { Ledger, Owner, Sector, saved }
 
-part blocks_loader
+part blocks_loader, blocks_terms, proofs/offsets
 
 pub type SectorSize = Int where 32 <= it <= 65_536 and it.is_power_of_two()
 
@@ -139,11 +139,14 @@ pub fn Blocks.cancel(edit self, draft: Owner) {
 // Fills `out` from a stream, starting at the offset `at`.
 pub fn Blocks.read(self, tree: Tree, at: Size, edit out: [u8]) {
   require at + out.size <= tree.size
+  claim every i, byte in out { byte == @image().byte_at(tree, at + i) }
 
   if not out.is_empty() { @read_under(tree.root, @height(tree.size), at, edit out) }
 }
 
 pub fn Blocks.read_all(self, tree: Tree) -> List<u8> {
+  claim result.size == tree.size and every at, byte in result { byte == @image().byte_at(tree, at) }
+
   var bytes = List.filled(tree.size, u8(0))
   @read(tree, 0, edit bytes)
   bytes
@@ -151,6 +154,8 @@ pub fn Blocks.read_all(self, tree: Tree) -> List<u8> {
 
 fn Blocks.read_under(self, sector: Sector, height: Size, at: Int, edit out: [u8]) {
   decreases height
+  proved require 0 <= at and at + out.size <= min(span(@sector_size, height), max_size)
+  claim every i, byte in out { byte == @image().byte_under(sector, height, at + i) }
 
   if sector == hole { return out.fill(0) }
   if height == 0 {
@@ -160,6 +165,8 @@ fn Blocks.read_under(self, sector: Sector, height: Size, at: Int, edit out: [u8]
 
   var done = 0
   while done < out.size {
+    invariant every i in 0..done { out[i] == @image().byte_under(sector, height, at + i) }
+
     part = @part(height, at + done, out.size - done)
     child = @link(sector, part.slot)
     @read_under(child, height - 1, part.at, edit out[done..done + part.size])
@@ -330,24 +337,43 @@ data Part { slot: Int, at: Int, size: Int }
 
 // Returns the first piece of a range under a sector at this height.
 fn Blocks.part(self, height: Size, at: Int, size: Int) -> Part {
+  claim if at >= 0 and height > 0 { is_first_part(@sector_size, height, at, size, result) }
+
   bits = @span_bits(height - 1)
+  proof if at >= 0 { offsets_in_one_child(@sector_size, height, at) }
   within_child = at & ((1 << bits) - 1)
   Part { slot: at >> bits, at: within_child, size: min(size, (1 << bits) - within_child) }
 }
 
 // A sector at this height has 2 to the power of this many bytes under it. A leaf's height is 0.
-fn Blocks.span_bits(self, height: Size) -> Int { @sector_bits() + height * (@sector_bits() - 2) }
+fn Blocks.span_bits(self, height: Size) -> Int {
+  claim result >= 5 and 1 << result == span(@sector_size, height) by {
+    span_is_a_shift(@sector_size, @sector_bits(), height)
+  }
+
+  @sector_bits() + height * (@sector_bits() - 2)
+}
 
 fn Blocks.height(self, size: Size) -> Size {
+  claim result == height_for(@sector_size, size) by {
+    height_from_bits(@sector_size, @sector_bits(), size, result)
+  }
+
   if size <= @sector_size { return 0 }
   (Int(u64(size - 1).bit_width()) - @sector_bits()).ceil_div(@sector_bits() - 2)
 }
 
-fn Blocks.sector_bits(self) -> Int { u64(@sector_size).trailing_zeros() }
+fn Blocks.sector_bits(self) -> Int {
+  claim 5 <= result <= 16 and 1 << result == @sector_size
+
+  u64(@sector_size).trailing_zeros()
+}
 
 fn Blocks.start(self, sector: Sector) -> Int { Int(sector) * @sector_size }
 
 fn Blocks.link(self, sector: Sector, slot: Int) -> Sector {
+  claim if 0 <= slot < fanout(@sector_size) { result == @image().link(sector, slot) }
+
   @bytes.load_le32(@start(sector) + slot * link_size)
 }
 
@@ -374,85 +400,4 @@ fn Blocks.clear_from(edit self, sector: Sector, at: Int) {
   claim changes_only(old self, self, sector)
 
   @bytes[@start(sector) + at..@start(sector) + @sector_size].fill(0)
-}
-
-// How many times a draft has stopped using a sector that a level above it owns.
-pub spec fn Blocks.times_replaced(self, draft: Owner, sector: Sector) -> Int {
-  if draft < @replaced.size { @replaced[draft].count_of(sector) } else { 0 }
-}
-
-pub spec fn is_freed_by_commit(
-  blocks: Blocks,
-  sector: Sector,
-  draft: Owner,
-  parent: Owner,
-) -> Bool {
-  blocks.ledger.owner(sector) == parent and blocks.times_replaced(draft, sector) > 0
-}
-
-// Whether a sector is held by the saved document, or by a draft other than this one.
-pub spec fn is_anothers(blocks: Blocks, sector: Sector, draft: Owner) -> Bool {
-  blocks.ledger.owner(sector) is some(owner) and owner != draft
-}
-
-// Whether all but this draft hold just the sectors that they did, with the same bytes.
-pub spec fn spares_others(before: Blocks, after: Blocks, draft: Owner) -> Bool {
-  after.sector_size == before.sector_size
-    and after.bytes.size >= before.bytes.size
-    and every sector: Sector {
-      if is_anothers(before, sector, draft) or is_anothers(after, sector, draft) {
-        keeps_sector(before, after, sector)
-      }
-    }
-}
-
-// Whether an owner holds just the sectors that it did, with the same bytes.
-pub spec fn keeps_holdings(before: Blocks, after: Blocks, owner: Owner) -> Bool {
-  after.sector_size == before.sector_size and every sector: Sector {
-    if before.ledger.owner(sector) == owner or after.ledger.owner(sector) == owner {
-      keeps_sector(before, after, sector)
-    }
-  }
-}
-
-pub spec fn keeps_sector(before: Blocks, after: Blocks, sector: Sector) -> Bool {
-  after.ledger.owner(sector) == before.ledger.owner(sector)
-    and same_bytes(before.image(), after.image(), sector)
-}
-
-pub spec fn changes_only(before: Blocks, after: Blocks, sector: Sector) -> Bool {
-  identical(after, Blocks { ..before, bytes: after.bytes })
-    and after.bytes.size == before.bytes.size
-    and every other: Sector {
-      other == sector or same_bytes(before.image(), after.image(), other)
-    }
-}
-
-// What's in the sectors, whoever holds them.
-pub spec data Image { sector_size: SectorSize, bytes: List<u8> }
-
-pub spec fn Blocks.image(self) -> Image { Image { sector_size: @sector_size, bytes: @bytes } }
-
-// A sector that hasn't been added yet is all zeros, as it will be when it is.
-pub spec fn Image.byte(self, sector: Sector, at: Int) -> u8 {
-  @bytes.get(sector * @sector_size + at) else 0
-}
-
-pub spec fn same_bytes(before: Image, after: Image, sector: Sector) -> Bool {
-  every at in 0..before.sector_size { after.byte(sector, at) == before.byte(sector, at) }
-}
-
-// Whether these are the saved document's sectors up to its last, with zeros for any others.
-pub spec fn is_saved_image(blocks: Blocks, image: [u8]) -> Bool {
-  count = image.size / blocks.sector_size
-  image.size == count * blocks.sector_size
-    and 0 < count <= 1 << 32
-    and blocks.ledger.owner(u32(count - 1)) == saved
-    and (every sector: Sector { sector < count or blocks.ledger.owner(sector) != saved })
-    and every at, byte in image { byte == blocks.saved_byte(at) }
-}
-
-spec fn Blocks.saved_byte(self, at: Int) -> u8 {
-  sector = Sector.of(at / @sector_size) else return 0
-  if @ledger.owner(sector) == saved { @image().byte(sector, at % @sector_size) } else { 0 }
 }
