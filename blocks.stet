@@ -9,7 +9,7 @@
 import bitset { BitSet }
 import ./ledger { Ledger, Owner, Sector, saved }
 
-part blocks_loader, blocks_terms, proofs/offsets
+part blocks_loader, blocks_terms, proofs/offsets, proofs/trees
 
 pub type SectorSize = Int where 32 <= it <= 65_536 and it.is_power_of_two()
 
@@ -178,6 +178,17 @@ fn Blocks.read_under(self, sector: Sector, height: Size, at: Int, edit out: [u8]
 pub fn Blocks.write(edit self, draft: Owner, tree: Tree, at: Size, data: [u8]) -> Tree {
   require at + data.size <= max_size
   claim spares_others(old self, self, draft)
+  claim result.size == if data.is_empty() { tree.size } else { max(tree.size, at + data.size) }
+  claim if (old self).is_sound(tree) {
+    replaces(old self, self, draft, tree, result) and every offset: Size {
+      @image().byte_at(result, offset)
+        == if at <= offset < at + data.size {
+          data[offset - at]
+        } else {
+          (old self).image().byte_at(tree, offset)
+        }
+    }
+  }
 
   if data.is_empty() { return tree }
   grown = @grow(draft, tree, max(tree.size, at + data.size))
@@ -192,8 +203,14 @@ fn Blocks.write_under(
   at: Int,
   data: [u8],
 ) -> Sector {
+  spec is_sound = (old self).holds_tree(sector, height)
+
+  proved require 0 <= at and at + data.size <= min(span(@sector_size, height), max_size)
   decreases height
   claim spares_others(old self, self, draft)
+  claim if is_sound {
+    writes(old self, self, draft, sector, result, height, at, data)
+  }
 
   if height == 0 {
     own = if data.size == @sector_size { @own_unfilled(draft, sector) } else { @own(draft, sector) }
@@ -202,12 +219,26 @@ fn Blocks.write_under(
   }
 
   own = @own(draft, sector)
+  proof a_copy_is_the_same_tree(old self, self, draft, sector, own, height)
   var done = 0
   while done < data.size {
+    invariant done <= data.size and spares_others(old self, self, draft)
+    invariant not is_anothers(old self, own, draft)
+    invariant if is_sound { @ledger.owner(own) == draft }
+    invariant if is_sound {
+      own != hole and writes(old self, self, draft, sector, own, height, at, data[..done])
+    }
+
+    spec before = self
     part = @part(height, at + done, data.size - done)
     child = @link(own, part.slot)
     written = @write_under(draft, child, height - 1, part.at, data[done..done + part.size])
+    spec below = self
     @set_link(own, part.slot, written)
+    proof if is_sound {
+      relink(before, below, self, draft, own, height, part.slot, written)
+    }
+
     done += part.size
   }
 
@@ -238,13 +269,32 @@ pub fn Blocks.resize(edit self, draft: Owner, tree: Tree, size: Size) -> Tree {
 }
 
 fn Blocks.grow(edit self, draft: Owner, tree: Tree, size: Size) -> Tree {
-  claim spares_others(old self, self, draft)
+  spec is_sound = (old self).is_sound(tree)
+
+  proved require size >= tree.size
+  claim spares_others(old self, self, draft) and result.size == size
+  claim if is_sound {
+    replaces(old self, self, draft, tree, result) and every at: Size {
+      @image().byte_at(result, at) == (old self).image().byte_at(tree, at)
+    }
+  }
 
   if tree.root == hole or size == tree.size { return Tree { ..tree, size } }
   var root = tree.root
-  for _ in @height(tree.size)..@height(size) {
+  for height in @height(tree.size)..@height(size) {
+    invariant spares_others(old self, self, draft)
+    invariant if is_sound {
+      reworks(old self, self, draft, tree.root, height_for(@sector_size, tree.size), root, height)
+        and every at: Size {
+          @image().byte_under(root, height, at) == (old self).image().byte_at(tree, at)
+        }
+    }
+
+    spec before = self
     above = @own(draft, hole)
+    spec added = self
     @set_link(above, 0, root)
+    proof if is_sound { raise(before, added, self, draft, root, height, above) }
     root = above
   }
 
@@ -303,6 +353,8 @@ fn Blocks.drop_sector(edit self, level: Owner, sector: Sector) {
 fn Blocks.own(edit self, draft: Owner, sector: Sector) -> Sector {
   claim spares_others(old self, self, draft)
   claim @ledger.owner(result) == draft
+  claim takes_over(old self, self, draft, sector, result)
+    and is_a_copy((old self).image(), sector, @image(), result)
 
   own = @own_unfilled(draft, sector)
   if sector == hole { @clear_from(own, 0) } else if own != sector { @copy_sector(sector, own) }
@@ -314,6 +366,8 @@ fn Blocks.own(edit self, draft: Owner, sector: Sector) -> Sector {
 fn Blocks.own_unfilled(edit self, draft: Owner, sector: Sector) -> Sector {
   claim spares_others(old self, self, draft)
   claim @ledger.owner(result) == draft
+  claim takes_over(old self, self, draft, sector, result)
+  claim every each: Sector { same_bytes((old self).image(), @image(), each) }
 
   if sector != hole {
     if @ledger.owner(sector) == draft { return sector }
@@ -326,6 +380,10 @@ fn Blocks.own_unfilled(edit self, draft: Owner, sector: Sector) -> Sector {
 fn Blocks.allocate(edit self, owner: Owner) -> Sector {
   claim spares_others(old self, self, owner)
   claim (old @ledger).owner(result) is none and @ledger.owner(result) == owner
+  claim every each: Sector {
+    same_bytes((old self).image(), @image(), each)
+      and (each == result or @ledger.owner(each) == (old @ledger).owner(each))
+  }
 
   sector = @ledger.allocate(owner)
   @bytes.grow_to(@start(sector) + @sector_size, 0)
@@ -378,12 +436,18 @@ fn Blocks.link(self, sector: Sector, slot: Int) -> Sector {
 }
 
 fn Blocks.set_link(edit self, sector: Sector, slot: Int, child: Sector) {
+  claim sets_link(old self, self, sector, slot, child)
+
   @overwrite(sector, slot * link_size, child.le_bytes())
 }
 
 fn Blocks.overwrite(edit self, sector: Sector, at: Int, data: [u8]) {
   require 0 <= at, at + data.size <= @sector_size
   claim changes_only(old self, self, sector)
+  claim every i in 0..@sector_size {
+    @image().byte(sector, i)
+      == if at <= i < at + data.size { data[i - at] } else { (old self).image().byte(sector, i) }
+  }
 
   to = @start(sector) + at
   @bytes[to..to + data.size].copy_from(data)
@@ -391,6 +455,7 @@ fn Blocks.overwrite(edit self, sector: Sector, at: Int, data: [u8]) {
 
 fn Blocks.copy_sector(edit self, from: Sector, to: Sector) {
   claim changes_only(old self, self, to)
+  claim every at in 0..@sector_size { @image().byte(to, at) == (old self).image().byte(from, at) }
 
   @bytes.copy_items(@start(from), @start(to), @sector_size)
 }
@@ -398,6 +463,9 @@ fn Blocks.copy_sector(edit self, from: Sector, to: Sector) {
 fn Blocks.clear_from(edit self, sector: Sector, at: Int) {
   require 0 <= at
   claim changes_only(old self, self, sector)
+  claim every i in 0..@sector_size {
+    @image().byte(sector, i) == if i < at { (old self).image().byte(sector, i) } else { 0 }
+  }
 
   @bytes[@start(sector) + at..@start(sector) + @sector_size].fill(0)
 }

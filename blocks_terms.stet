@@ -177,6 +177,7 @@ spec fn Image.link(self, sector: Sector, slot: Int) -> Sector {
 
 spec fn Image.byte_under(self, sector: Sector, height: Size, at: Int) -> u8 {
   decreases height
+  claim at < span(@sector_size, height) or result == 0
 
   if sector == hole { return 0 }
   if height == 0 {
@@ -190,4 +191,163 @@ spec fn Image.byte_under(self, sector: Sector, height: Size, at: Int) -> u8 {
 // What a stream holds at an offset.
 pub spec fn Image.byte_at(self, tree: Tree, at: Int) -> u8 {
   @byte_under(tree.root, height_for(@sector_size, tree.size), at)
+}
+
+// Whether `other` is this sector, or is anywhere under it.
+spec fn Image.reaches(self, sector: Sector, height: Size, other: Sector) -> Bool {
+  decreases height
+  claim other != hole or not result
+
+  sector != hole
+    and (other == sector
+      or (height > 0 and any slot in 0..fanout(@sector_size) {
+        @reaches(@link(sector, slot), height - 1, other)
+      }))
+}
+
+// Whether there's just one way down to each sector under this one.
+spec fn Image.is_tree(self, sector: Sector, height: Size) -> Bool {
+  decreases height
+
+  if sector == hole or height == 0 { return true }
+  every slot in 0..fanout(@sector_size) {
+    child = @link(sector, slot)
+    @is_tree(child, height - 1)
+      and not @reaches(child, height - 1, sector)
+      and every earlier in 0..slot {
+        every other: Sector {
+          not (@reaches(child, height - 1, other)
+            and @reaches(@link(sector, earlier), height - 1, other))
+        }
+      }
+  }
+}
+
+// Whether this is a tree, and neither the header nor any of the tree's sectors is free.
+spec fn Blocks.holds_tree(self, root: Sector, height: Size) -> Bool {
+  @image().is_tree(root, height) and @ledger.owner(hole) is not none and every sector: Sector {
+    if @image().reaches(root, height, sector) { @ledger.owner(sector) is not none }
+  }
+}
+
+// Whether a stream's tree has no sector twice, none that's free, and only zeros past its end.
+pub spec fn Blocks.is_sound(self, tree: Tree) -> Bool {
+  @holds_tree(tree.root, height_for(@sector_size, tree.size))
+    and every at: Size { at < tree.size or @image().byte_at(tree, at) == 0 }
+}
+
+// Whether a draft has turned one stream into another that's sound, as `reworks` says.
+pub spec fn replaces(before: Blocks, after: Blocks, draft: Owner, was: Tree, now: Tree) -> Bool {
+  size = before.sector_size
+  after.is_sound(now)
+    and reworks(
+      before,
+      after,
+      draft,
+      was.root,
+      height_for(size, was.size),
+      now.root,
+      height_for(size, now.size),
+    )
+}
+
+// Whether a draft has turned one tree into another, and has accounted for every sector.
+spec fn reworks(
+  before: Blocks,
+  after: Blocks,
+  draft: Owner,
+  old_root: Sector,
+  old_height: Size,
+  new_root: Sector,
+  new_height: Size,
+) -> Bool {
+  after.sector_size == before.sector_size
+    and after.holds_tree(new_root, new_height)
+    and every sector: Sector {
+      accounts_for(
+        before,
+        after,
+        draft,
+        sector,
+        before.image().reaches(old_root, old_height, sector),
+        after.image().reaches(new_root, new_height, sector),
+      )
+    }
+}
+
+// What has to become of a sector, given whether the tree used it and whether it does now.
+spec fn accounts_for(
+  before: Blocks,
+  after: Blocks,
+  draft: Owner,
+  sector: Sector,
+  was_used: Bool,
+  is_used: Bool,
+) -> Bool {
+  owner = before.ledger.owner(sector)
+  newly_replaced = after.times_replaced(draft, sector) - before.times_replaced(draft, sector)
+  if was_used and owner != draft {
+    // It's another level's, so it's left for the commit to free if it's no longer used.
+    after.ledger.owner(sector) == owner and newly_replaced == Int(not is_used)
+  } else if was_used or owner is none {
+    // It's the draft's if it's used, and otherwise it's free.
+    after.ledger.owner(sector) == (if is_used { some(draft) } else { none }) and newly_replaced == 0
+  } else {
+    // It belongs to some other stream.
+    not is_used and keeps_sector(before, after, sector) and newly_replaced == 0
+  }
+}
+
+// Whether the new tree holds what the old one did, with `data` at the offset `at`.
+spec fn writes(
+  before: Blocks,
+  after: Blocks,
+  draft: Owner,
+  was: Sector,
+  now: Sector,
+  height: Size,
+  at: Int,
+  data: [u8],
+) -> Bool {
+  reworks(before, after, draft, was, height, now, height) and every offset: Size {
+    after.image().byte_under(now, height, offset)
+      == if at <= offset < at + data.size {
+        data[offset - at]
+      } else {
+        before.image().byte_under(was, height, offset)
+      }
+  }
+}
+
+// Whether the draft uses `own` in place of a sector. That's the same one if it already owned it.
+spec fn takes_over(
+  before: Blocks,
+  after: Blocks,
+  draft: Owner,
+  sector: Sector,
+  own: Sector,
+) -> Bool {
+  is_kept = sector != hole and before.ledger.owner(sector) == draft
+  after.sector_size == before.sector_size
+    and after.ledger.owner(own) == draft
+    and (if is_kept { own == sector } else { before.ledger.owner(own) is none })
+    and every other: Sector {
+      (other == own or keeps_sector(before, after, other))
+        and after.times_replaced(draft, other)
+          == before.times_replaced(draft, other)
+            + Int(other == sector and sector != hole and not is_kept)
+    }
+}
+
+spec fn is_a_copy(before: Image, sector: Sector, after: Image, own: Sector) -> Bool {
+  every at in 0..before.sector_size {
+    after.byte(own, at) == if sector == hole { 0 } else { before.byte(sector, at) }
+  }
+}
+
+spec fn sets_link(before: Blocks, after: Blocks, sector: Sector, slot: Int, child: Sector) -> Bool {
+  changes_only(before, after, sector) and every each in 0..fanout(before.sector_size) {
+    after.image().link(sector, each)
+      == if each == slot { child } else { before.image().link(sector, each) }
+  }
 }
