@@ -247,7 +247,15 @@ fn Blocks.write_under(
 
 // Returns the stream cut short, or padded with zeros. A size of 0 gives up all of its sectors.
 pub fn Blocks.resize(edit self, draft: Owner, tree: Tree, size: Size) -> Tree {
-  claim spares_others(old self, self, draft)
+  spec is_sound = (old self).is_sound(tree)
+
+  claim spares_others(old self, self, draft) and result.size == size
+  claim if is_sound {
+    replaces(old self, self, draft, tree, result) and every at: Size {
+      @image().byte_at(result, at)
+        == if at < size { (old self).image().byte_at(tree, at) } else { 0 }
+    }
+  }
 
   if size >= tree.size { return @grow(draft, tree, size) }
   if size == 0 {
@@ -258,10 +266,32 @@ pub fn Blocks.resize(edit self, draft: Owner, tree: Tree, size: Size) -> Tree {
   // Each level that's no longer needed has all that's kept under its first child.
   var root = tree.root
   for height in reverse @height(size) + 1..@height(tree.size) + 1 {
+    invariant spares_others(old self, self, draft) and @image() == (old self).image()
+    invariant if is_sound {
+      reworks(
+        old self,
+        self,
+        draft,
+        tree.root,
+        height_for(@sector_size, tree.size),
+        root,
+        height - 1,
+      )
+        and every at in 0..size {
+          @image().byte_under(root, height - 1, at) == @image().byte_at(tree, at)
+        }
+    }
+
     if root == hole { break }
+    spec before = self
     first = @link(root, 0)
     @drop_children(draft, root, height, 1)
     @drop_sector(draft, root)
+    proof span_grows(@sector_size, height_for(@sector_size, size), height - 1)
+    prove if is_sound {
+      reworks(before, self, draft, root, height, first, height - 1)
+    }
+
     root = first
   }
 
@@ -303,28 +333,57 @@ fn Blocks.grow(edit self, draft: Owner, tree: Tree, size: Size) -> Tree {
 
 // Zeroes all but the first `keep` bytes under a sector.
 fn Blocks.cut_under(edit self, draft: Owner, sector: Sector, height: Size, keep: Int) -> Sector {
+  spec is_sound = (old self).holds_tree(sector, height)
+
+  proved require 0 < keep <= max_size
   decreases height
   claim spares_others(old self, self, draft)
+  claim if is_sound {
+    reworks(old self, self, draft, sector, height, result, height) and every at: Size {
+      @image().byte_under(result, height, at)
+        == if at < keep { (old self).image().byte_under(sector, height, at) } else { 0 }
+    }
+  }
 
   if sector == hole or u64(keep).bit_width() > @span_bits(height) { return sector }
+  prove keep < span(@sector_size, height)
   own = @own(draft, sector)
+  proof a_copy_is_the_same_tree(old self, self, draft, sector, own, height)
   if height == 0 {
     @clear_from(own, keep)
     return own
   }
 
   last = @part(height, keep - 1, 1)
+  spec whole = self
   @drop_children(draft, own, height, last.slot + 1)
+  spec dropped = self
   @clear_from(own, (last.slot + 1) * link_size)
+  proof if is_sound {
+    prune(whole, dropped, self, draft, own, height, last.slot + 1)
+  }
+
+  spec pruned = self
+  prove if is_sound { @holds_tree(@image().link(own, last.slot), height - 1) }
   cut = @cut_under(draft, @link(own, last.slot), height - 1, last.at + 1)
+  spec below = self
   @set_link(own, last.slot, cut)
+  proof if is_sound {
+    relink(pruned, below, self, draft, own, height, last.slot, cut)
+  }
+
   own
 }
 
 // allow(deep-input): each round goes down a level, and the tallest tree has 18.
 fn Blocks.drop_under(edit self, draft: Owner, sector: Sector, height: Size) {
   claim terminates
-  claim spares_others(old self, self, draft)
+  claim spares_others(old self, self, draft) and @image() == (old self).image()
+  claim if @image().is_tree(sector, height) {
+    every each: Sector {
+      drops(old self, self, draft, each, @image().reaches(sector, height, each))
+    }
+  }
 
   if sector == hole { return }
   if height > 0 { @drop_children(draft, sector, height, 0) }
@@ -333,9 +392,18 @@ fn Blocks.drop_under(edit self, draft: Owner, sector: Sector, height: Size) {
 
 // allow(deep-input): each round goes down a level, and the tallest tree has 18.
 fn Blocks.drop_children(edit self, draft: Owner, sector: Sector, height: Size, first_slot: Int) {
-  claim spares_others(old self, self, draft)
+  proved require height > 0 and 0 <= first_slot <= fanout(@sector_size)
+  claim spares_others(old self, self, draft) and @image() == (old self).image()
+  claim if sector != hole and @image().is_tree(sector, height) {
+    drops_children(old self, self, draft, sector, height, first_slot, fanout(@sector_size))
+  }
 
   for slot in first_slot..@sector_size / link_size {
+    invariant spares_others(old self, self, draft) and @image() == (old self).image()
+    invariant if sector != hole and @image().is_tree(sector, height) {
+      drops_children(old self, self, draft, sector, height, first_slot, slot)
+    }
+
     @drop_under(draft, @link(sector, slot), height - 1)
   }
 }
@@ -462,10 +530,7 @@ fn Blocks.copy_sector(edit self, from: Sector, to: Sector) {
 
 fn Blocks.clear_from(edit self, sector: Sector, at: Int) {
   require 0 <= at
-  claim changes_only(old self, self, sector)
-  claim every i in 0..@sector_size {
-    @image().byte(sector, i) == if i < at { (old self).image().byte(sector, i) } else { 0 }
-  }
+  claim clears_from(old self, self, sector, at)
 
   @bytes[@start(sector) + at..@start(sector) + @sector_size].fill(0)
 }

@@ -230,9 +230,11 @@ spec fn Blocks.holds_tree(self, root: Sector, height: Size) -> Bool {
   }
 }
 
-// Whether a stream's tree has no sector twice, none that's free, and only zeros past its end.
+// Whether a stream's tree has no sector twice, none that's free, and only zeros past its end. An
+// empty stream has no sectors.
 pub spec fn Blocks.is_sound(self, tree: Tree) -> Bool {
   @holds_tree(tree.root, height_for(@sector_size, tree.size))
+    and (tree.size > 0 or tree.root == hole)
     and every at: Size { at < tree.size or @image().byte_at(tree, at) == 0 }
 }
 
@@ -349,5 +351,43 @@ spec fn sets_link(before: Blocks, after: Blocks, sector: Sector, slot: Int, chil
   changes_only(before, after, sector) and every each in 0..fanout(before.sector_size) {
     after.image().link(sector, each)
       == if each == slot { child } else { before.image().link(sector, each) }
+  }
+}
+
+spec fn clears_from(before: Blocks, after: Blocks, sector: Sector, first: Int) -> Bool {
+  changes_only(before, after, sector) and every at in 0..before.sector_size {
+    after.image().byte(sector, at) == if at < first { before.image().byte(sector, at) } else { 0 }
+  }
+}
+
+// A sector that's dropped is freed if it's the draft's own, and is otherwise listed as replaced.
+spec fn drops(
+  before: Blocks,
+  after: Blocks,
+  draft: Owner,
+  sector: Sector,
+  is_dropped: Bool,
+) -> Bool {
+  owner = before.ledger.owner(sector)
+  after.ledger.owner(sector) == (if is_dropped and owner == draft { none } else { owner })
+    and after.times_replaced(draft, sector)
+      == before.times_replaced(draft, sector) + Int(is_dropped and owner != draft)
+}
+
+// Whether the sectors that have been dropped are just those under a range of one sector's children.
+spec fn drops_children(
+  before: Blocks,
+  after: Blocks,
+  draft: Owner,
+  parent: Sector,
+  height: Size,
+  first: Int,
+  end: Int,
+) -> Bool {
+  image = before.image()
+  height > 0 and every sector: Sector {
+    drops(before, after, draft, sector, any slot in first..end {
+      image.reaches(image.link(parent, slot), height - 1, sector)
+    })
   }
 }

@@ -164,3 +164,49 @@ proof fn raise(
       == (sector == above or before.image().reaches(root, height, sector))
   }
 }
+
+// The children from a slot on have been dropped, and the links to them cleared.
+proof fn prune(
+  before: Blocks,
+  dropped: Blocks,
+  after: Blocks,
+  draft: Owner,
+  own: Sector,
+  height: Size,
+  first: Int,
+) {
+  require height > 0, own != hole, 0 <= first <= fanout(before.sector_size)
+  require before.holds_tree(own, height), before.ledger.owner(own) == draft
+  require dropped.image() == before.image(),
+    drops_children(before, dropped, draft, own, height, first, fanout(before.sector_size))
+  require clears_from(dropped, after, own, first * link_size)
+  claim reworks(before, after, draft, own, height, own, height) and after.ledger.owner(own) == draft
+  claim every at: Size {
+    after.image().byte_under(own, height, at)
+      == if slot_at(before.sector_size, height, at) < first {
+        before.image().byte_under(own, height, at)
+      } else {
+        0
+      }
+  }
+
+  was = before.image()
+  now = after.image()
+  prove every slot: Int {
+    now.link(own, slot) == if slot < first { was.link(own, slot) } else { hole }
+  }
+
+  prove every slot in 0..first { same_tree(was, now, was.link(own, slot), height - 1) } by {
+    untouched(was, now, was.link(own, slot), height - 1)
+  }
+
+  prove every sector: Sector {
+    is_dropped = any slot in first..fanout(before.sector_size) {
+      was.reaches(was.link(own, slot), height - 1, sector)
+    }
+
+    now.reaches(own, height, sector) == (was.reaches(own, height, sector) and not is_dropped)
+  }
+
+  prove now.is_tree(own, height)
+}
