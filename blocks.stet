@@ -30,6 +30,7 @@ pub type Blocks {
   // For each draft, the sectors that it has stopped using, but which a level above it still owns.
   replaced: List<List<Sector>>,
 }
+  claim every list in @replaced { not list.has(hole) }
 
 pub fn Blocks.new(sector_size: SectorSize) -> Blocks {
   var blocks = Blocks { sector_size, ledger: Ledger.new(), bytes: [], replaced: [[]] }
@@ -410,6 +411,8 @@ fn Blocks.drop_children(edit self, draft: Owner, sector: Sector, height: Size, f
 
 // A level has stopped using a sector. If a level above owns it, it has to outlive a cancel.
 fn Blocks.drop_sector(edit self, level: Owner, sector: Sector) {
+  proved require sector != hole
+
   if @ledger.owner(sector) == level {
     @ledger.release(sector)
   } else {
@@ -452,6 +455,9 @@ fn Blocks.allocate(edit self, owner: Owner) -> Sector {
     same_bytes((old self).image(), @image(), each)
       and (each == result or @ledger.owner(each) == (old @ledger).owner(each))
   }
+
+  claim @ledger.sector_count() == max((old @ledger).sector_count(), result + 1)
+    and result <= (old @ledger).sector_count()
 
   sector = @ledger.allocate(owner)
   @bytes.grow_to(@start(sector) + @sector_size, 0)

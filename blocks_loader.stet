@@ -9,13 +9,23 @@ Damaged is Shown {
 
 // Saved sectors that are being loaded. Each tree in them has to be adopted before it's used.
 pub type Loader { pub readonly blocks: Blocks, adopted: BitSet }
+  claim @blocks.is_all_saved() and @adopted.has(0)
 
 pub fn Loader.new(sector_size: SectorSize, image: [u8]) -> Loader fails Damaged {
   require not image.is_empty()
 
   if image.size % sector_size != 0 { fail Damaged { reason: "it ends partway through a sector" } }
   var blocks = Blocks { sector_size, ledger: Ledger.new(), bytes: copy image, replaced: [[]] }
-  for _ in 0..image.size / sector_size { _ = blocks.allocate(saved) }
+  for count in 0..image.size / sector_size {
+    invariant every sector: Sector {
+      blocks.ledger.owner(sector) == if sector < count { some(saved) } else { none }
+    }
+
+    invariant blocks.ledger.sector_count() == count
+
+    _ = blocks.allocate(saved)
+  }
+
   Loader { blocks, adopted: BitSet.of([0]) }
 }
 
@@ -69,6 +79,8 @@ fn Loader.adopt_under(edit self, sector: Sector, height: Size, size: Int) -> Siz
 
 // Frees every sector that wasn't adopted.
 pub fn Loader.finish(take self) -> Blocks {
+  claim result.is_all_saved()
+
   Loader { blocks: loaded, adopted } = take self
   var blocks = loaded
   for sector in 0..blocks.ledger.sector_count() {

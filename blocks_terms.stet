@@ -391,3 +391,36 @@ spec fn drops_children(
     })
   }
 }
+
+pub spec fn Image.bytes_of(self, tree: Tree) -> [u8] {
+  claim result.size == tree.size and every at, byte in result { byte == @byte_at(tree, at) }
+
+  range_list(0, tree.size).map(at => @byte_at(tree, at))
+}
+
+pub spec fn Blocks.uses(self, tree: Tree, sector: Sector) -> Bool {
+  @image().reaches(tree.root, height_for(@sector_size, tree.size), sector)
+}
+
+// If a stream was sound, whether a draft has replaced it with one that holds these bytes.
+pub spec fn rewrites_tree(
+  before: Blocks,
+  after: Blocks,
+  draft: Owner,
+  was: Tree,
+  now: Tree,
+  bytes: [u8],
+) -> Bool {
+  not before.is_sound(was)
+    or (replaces(before, after, draft, was, now) and after.image().bytes_of(now) == bytes)
+}
+
+// Whether a stream is still sound, and holds the same bytes.
+pub spec fn keeps_stream(before: Blocks, after: Blocks, tree: Tree) -> Bool {
+  after.is_sound(tree) and after.image().bytes_of(tree) == before.image().bytes_of(tree)
+}
+
+// Whether the header is saved, and no draft owns a sector.
+pub spec fn Blocks.is_all_saved(self) -> Bool {
+  @ledger.owner(hole) == saved and every sector: Sector { not is_anothers(self, sector, saved) }
+}

@@ -6,7 +6,9 @@
 pub module
 
 import system
-import ./blocks { Blocks, Tree, is_freed_by_commit, keeps_holdings, keeps_sector, spares_others }
+import ./blocks {
+  Blocks, Tree, rewrites_tree, is_freed_by_commit, keeps_holdings, keeps_sector, spares_others,
+}
 import ./catalog { Catalog }
 import ./directory { Contents, Directory, Entry, EntryId, Level, keeps_above, keeps_entry, top }
 import ./ledger { Owner, Sector, saved }
@@ -31,6 +33,9 @@ pub type Document { blocks: Blocks, entries: Directory, levels: Levels, catalog:
 
   // Each draft's version of an entry is on an open draft's list, so none outlives its draft.
   claim lists_every_version(@levels, @entries)
+
+  // The header's sector is never freed.
+  claim @blocks.ledger.owner(blocks.hole) == saved
 
   // Every sector is free, saved or owned by an open draft.
   claim every sector: Sector {
@@ -270,6 +275,7 @@ pub fn Document.create_folder(edit self, parent: Folder, name: Str) -> Folder fa
 pub fn Document.create_stream(edit self, parent: Folder, name: Str) -> Stream fails Problem {
   claim (fails :closed) == (old self).is_closed(parent.handle)
   claim changes_only_its_draft(old self, self, parent.handle)
+  claim if succeeds { @is_sound(result) and @bytes_of(result).is_empty() }
 
   Stream { handle: @create(parent, name, :stream(Tree {})) }
 }
@@ -322,6 +328,8 @@ pub fn Document.move(edit self, from: Folder, name: Str, to: Folder, new_name: S
 
 pub fn Document.size(self, stream: Stream) -> Size fails Problem {
   claim (fails :closed) == @is_closed(stream.handle)
+  claim succeeds == @has_stream(stream)
+  claim if succeeds { result == @bytes_of(stream).size }
 
   @tree(@level_of(stream.handle), stream).size
 }
@@ -330,6 +338,11 @@ pub fn Document.size(self, stream: Stream) -> Size fails Problem {
 pub fn Document.read(self, stream: Stream, at: Size, edit buffer: [u8]) -> Size fails Problem {
   claim (fails :closed) == @is_closed(stream.handle)
   claim if fails { buffer == old buffer }
+  claim succeeds == @has_stream(stream)
+  claim if succeeds {
+    rest = @bytes_of(stream)[min(at, @bytes_of(stream).size)..]
+    result == min(buffer.size, rest.size) and buffer == rest[..result] + (old buffer)[result..]
+  }
 
   tree = @tree(@level_of(stream.handle), stream)
   if at >= tree.size { return 0 }
@@ -346,6 +359,8 @@ pub fn Document.read_all(
   limit: Size = system.default_decode_limit,
 ) -> List<u8> fails Problem {
   claim (fails :closed) == @is_closed(stream.handle)
+  claim succeeds == (@has_stream(stream) and @bytes_of(stream).size <= limit)
+  claim if succeeds { result == @bytes_of(stream) }
 
   tree = @tree(@level_of(stream.handle), stream)
   if tree.size > limit { fail :too_large(limit) }
@@ -356,6 +371,10 @@ pub fn Document.read_all(
 pub fn Document.write(edit self, stream: Stream, at: Size, data: [u8]) fails Problem {
   claim (fails :closed) == (old self).is_closed(stream.handle)
   claim changes_only_its_draft(old self, self, stream.handle)
+  claim if fails :too_large(_) { at + data.size > 1 << 56 }
+  claim if succeeds {
+    rewrites(old self, self, stream, overwritten((old self).bytes_of(stream), at, data))
+  }
 
   level = @level_to_change(stream.handle)
   if at + data.size > blocks.max_size { fail :too_large(blocks.max_size) }
@@ -366,6 +385,9 @@ pub fn Document.write(edit self, stream: Stream, at: Size, data: [u8]) fails Pro
 pub fn Document.append(edit self, stream: Stream, data: [u8]) fails Problem {
   claim (fails :closed) == (old self).is_closed(stream.handle)
   claim changes_only_its_draft(old self, self, stream.handle)
+  claim if succeeds {
+    rewrites(old self, self, stream, (old self).bytes_of(stream) + data)
+  }
 
   @write(stream, @size(stream), data)
 }
@@ -374,6 +396,7 @@ pub fn Document.append(edit self, stream: Stream, data: [u8]) fails Problem {
 pub fn Document.write_all(edit self, stream: Stream, data: [u8]) fails Problem {
   claim (fails :closed) == (old self).is_closed(stream.handle)
   claim changes_only_its_draft(old self, self, stream.handle)
+  claim if succeeds { rewrites(old self, self, stream, data) }
 
   level = @level_to_change(stream.handle)
   emptied = @blocks.resize(level.owner, @tree(level, stream), 0)
@@ -384,6 +407,9 @@ pub fn Document.write_all(edit self, stream: Stream, data: [u8]) fails Problem {
 pub fn Document.resize(edit self, stream: Stream, size: Size) fails Problem {
   claim (fails :closed) == (old self).is_closed(stream.handle)
   claim changes_only_its_draft(old self, self, stream.handle)
+  claim if succeeds {
+    rewrites(old self, self, stream, resized((old self).bytes_of(stream), size))
+  }
 
   level = @level_to_change(stream.handle)
   tree = @blocks.resize(level.owner, @tree(level, stream), size)

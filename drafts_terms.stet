@@ -107,3 +107,56 @@ spec fn is_listed_by(
 ) -> Bool {
   levels.is_open(draft) and levels.depth_of(draft) == depth and entries.has_changed(draft, id)
 }
+
+// Returns none unless the handle works.
+spec fn Document.tree_of(self, stream: Stream) -> Tree? {
+  handle = stream.handle
+  if @is_closed(handle) { return none }
+  entry = try @entries.seen(handle.id, Size(@levels.depth_of(handle.owner)))
+  if entry.contents is :stream(tree) and @entries.serial(handle.id) == handle.entry_serial {
+    tree
+  } else {
+    none
+  }
+}
+
+spec fn Document.has_stream(self, stream: Stream) -> Bool { @tree_of(stream) is not none }
+
+// What a stream holds.
+spec fn Document.bytes_of(self, stream: Stream) -> [u8] {
+  @blocks.image().bytes_of(@tree_of(stream) else Tree {})
+}
+
+spec fn Document.is_sound(self, stream: Stream) -> Bool {
+  @tree_of(stream) is some(tree) and @blocks.is_sound(tree)
+}
+
+spec fn Document.uses(self, stream: Stream, sector: Sector) -> Bool {
+  @tree_of(stream) is some(tree) and @blocks.uses(tree, sector)
+}
+
+// Whether a stream that was sound still is and now holds these bytes, and no other entry changed.
+spec fn rewrites(before: Document, after: Document, stream: Stream, bytes: [u8]) -> Bool {
+  before.tree_of(stream) is some(was)
+    and after.tree_of(stream) is some(now)
+    and rewrites_tree(before.blocks, after.blocks, stream.handle.owner, was, now, bytes)
+    and every other: EntryId {
+      every depth: Size {
+        other == stream.handle.id or keeps_entry(before.entries, after.entries, other, depth)
+      }
+    }
+}
+
+spec fn overwritten(bytes: [u8], at: Size, data: [u8]) -> [u8] {
+  if data.is_empty() { return bytes }
+  padded = resized(bytes, max(bytes.size, at + data.size))
+  padded[..at] + data + padded[at + data.size..]
+}
+
+spec fn resized(bytes: [u8], size: Int) -> [u8] {
+  if 0 <= size <= bytes.size {
+    bytes[..size]
+  } else {
+    bytes + repeated_byte(0, max(size - bytes.size, 0))
+  }
+}

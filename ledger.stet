@@ -57,6 +57,8 @@ pub fn Ledger.add_owner(edit self) -> Owner {
 pub fn Ledger.allocate(edit self, owner: Owner) -> Sector {
   claim (old self).owner(result) is none and @owner(result) == owner
   claim every other: Sector { other == result or @owner(other) == (old self).owner(other) }
+  claim @sector_count() == max((old self).sector_count(), result + 1)
+    and result <= (old self).sector_count()
 
   sector = @free.take_lowest() else {
     @holdings.push(none)

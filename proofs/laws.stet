@@ -7,6 +7,32 @@ pub proof fn saved_bytes_stay_the_same(before: Document, after: Document) {
   claim if before.saved_bytes() returns was and after.saved_bytes() returns now { now == was }
 }
 
+// Rewriting one stream leaves another's bytes alone, unless they share one of the draft's sectors.
+pub proof fn other_streams_are_spared(
+  before: Document,
+  after: Document,
+  stream: Stream,
+  bytes: [u8],
+  other: Stream,
+) {
+  require rewrites(before, after, stream, bytes),
+    changes_only_its_draft(before, after, stream.handle)
+  require before.is_sound(stream), before.is_sound(other)
+  require other.handle.id != stream.handle.id
+    or before.levels.depth_of(other.handle.owner) < before.levels.depth_of(stream.handle.owner)
+  require every sector: Sector {
+    not (before.uses(stream, sector)
+      and before.uses(other, sector)
+      and before.blocks.ledger.owner(sector) == stream.handle.owner)
+  }
+
+  claim after.is_sound(other) and after.bytes_of(other) == before.bytes_of(other)
+
+  if before.tree_of(other) is some(tree) {
+    blocks.a_stream_needs_only_its_sectors(before.blocks, after.blocks, tree)
+  }
+}
+
 // Each call that can change a Document.
 type Call =
   | open_draft(Folder)
@@ -43,6 +69,20 @@ fn try_and_cancel(edit document: Document, folder: Folder, calls: [Call]) fails 
     document.entries,
     (old document).levels.depth_of(folder.handle.owner) + 1,
   )
+
+  // So each sound stream that they see holds the same bytes.
+  claim every stream: Stream {
+    if succeeds
+        and (old document).is_sound(stream)
+        and (old document).levels.depth_of(stream.handle.owner)
+          <= (old document).levels.depth_of(folder.handle.owner) {
+      document.is_sound(stream) and document.bytes_of(stream) == (old document).bytes_of(stream)
+    }
+  } by {
+    if (old document).tree_of(stream) is some(tree) {
+      blocks.a_stream_needs_only_its_sectors((old document).blocks, document.blocks, tree)
+    }
+  }
 
   spec start = document
   draft = document.open_draft(folder)

@@ -210,3 +210,16 @@ proof fn prune(
 
   prove now.is_tree(own, height)
 }
+
+pub proof fn a_stream_needs_only_its_sectors(before: Blocks, after: Blocks, tree: Tree) {
+  require before.is_sound(tree),
+    after.sector_size == before.sector_size,
+    after.ledger.owner(hole) is not none
+  require every sector: Sector {
+    if before.uses(tree, sector) { keeps_sector(before, after, sector) }
+  }
+
+  claim keeps_stream(before, after, tree)
+
+  untouched(before.image(), after.image(), tree.root, height_for(before.sector_size, tree.size))
+}
