@@ -97,6 +97,10 @@ pub fn Directory.entry(self, level: Level, id: EntryId) -> read Entry {
 }
 
 pub fn Directory.find(self, level: Level, folder: EntryId, name: Str) -> EntryId? {
+  claim if result is some(id) {
+    @seen(id, level.depth) is some(entry) and entry.parent == folder and entry.name == name
+  }
+
   for id in reverse try @slots[folder].children.get(name) {
     if @get(level, id) is some(entry) and entry.is_at(folder, name) { return id }
   }

@@ -7,7 +7,7 @@ pub module
 
 import system
 import ./blocks {
-  Blocks, Tree, rewrites_tree, is_freed_by_commit, keeps_holdings, keeps_sector, spares_others,
+  Blocks, Tree, is_freed_by_commit, keeps_holdings, keeps_sector, rewrites_tree, spares_others,
 }
 import ./catalog { Catalog }
 import ./directory { Contents, Directory, Entry, EntryId, Level, keeps_above, keeps_entry, top }
@@ -159,11 +159,21 @@ pub fn Document.open_draft(edit self, folder: Folder) -> Draft fails Problem {
 // Closes a draft, and gives its changes to its parent. If that's the document, they're saved.
 pub fn Document.commit(edit self, draft: Draft) fails Problem {
   claim (fails :closed) == (old self).is_closed(draft.root.handle)
+  claim succeeds
+    == ((old self).works(draft.root.handle)
+      and not (old @levels).has_drafts_in(draft.root.handle.owner))
   claim if succeeds { closes(old self, self, draft) }
   claim if (old @levels).parent_of(draft.root.handle.owner) != saved { keeps_saved(old self, self) }
   claim if succeeds { hands_up_entries(old self, self, draft.root.handle.owner) }
   claim if succeeds and (old @levels).parent_of(draft.root.handle.owner) != saved {
     hands_up_sectors(old self, self, draft.root.handle.owner)
+  }
+
+  // Even an outermost commit leaves the other drafts' sectors alone.
+  claim every other: Owner {
+    other == draft.root.handle.owner
+      or other == (old @levels).parent_of(draft.root.handle.owner)
+      or keeps_holdings(old @blocks, @blocks, other)
   }
 
   level = @level_of(draft.root.handle)
@@ -178,10 +188,11 @@ pub fn Document.commit(edit self, draft: Draft) fails Problem {
 // Closes a draft and any that are open inside it, and throws away all that was done in them.
 pub fn Document.cancel(edit self, draft: Draft) fails Problem {
   claim (fails :closed) == (old self).is_closed(draft.root.handle)
+  claim succeeds == (old self).works(draft.root.handle)
   claim if succeeds { closes(old self, self, draft) }
 
   // The levels above it see just what they did.
-  claim keeps_above(old @entries, @entries, (old @levels).depth_of(draft.root.handle.owner))
+  claim keeps_above(old @entries, @entries, (old self).depth_of(draft.root.handle))
 
   // It frees the sectors of the drafts that it closes, and no others.
   claim @blocks.image() == (old @blocks).image()
@@ -195,7 +206,7 @@ pub fn Document.cancel(edit self, draft: Draft) fails Problem {
 
   closed = @levels.close(@entries, @level_of(draft.root.handle))
   for done, level in closed {
-    invariant keeps_above(old @entries, @entries, (old @levels).depth_of(draft.root.handle.owner))
+    invariant keeps_above(old @entries, @entries, (old self).depth_of(draft.root.handle))
     invariant every id: EntryId {
       every depth: Size {
         if depth > 0 and @entries.has_version(id, depth) {
@@ -249,6 +260,7 @@ pub fn Document.kind(self, folder: Folder, name: Str) -> Kind? fails Problem {
 
 pub fn Document.folder(self, parent: Folder, name: Str) -> Folder fails Problem {
   claim (fails :closed) == @is_closed(parent.handle)
+  claim if succeeds { @leads_to(result.handle, parent, name, :folder) }
 
   level = @level_of(parent.handle)
   id = @child(level, parent, name)
@@ -258,6 +270,7 @@ pub fn Document.folder(self, parent: Folder, name: Str) -> Folder fails Problem 
 
 pub fn Document.stream(self, parent: Folder, name: Str) -> Stream fails Problem {
   claim (fails :closed) == @is_closed(parent.handle)
+  claim if succeeds { @leads_to(result.handle, parent, name, :stream) }
 
   level = @level_of(parent.handle)
   id = @child(level, parent, name)
@@ -268,6 +281,9 @@ pub fn Document.stream(self, parent: Folder, name: Str) -> Stream fails Problem 
 pub fn Document.create_folder(edit self, parent: Folder, name: Str) -> Folder fails Problem {
   claim (fails :closed) == (old self).is_closed(parent.handle)
   claim changes_only_its_draft(old self, self, parent.handle)
+  claim if succeeds {
+    creates(old self, self, result.handle, parent, name, :folder)
+  }
 
   Folder { handle: @create(parent, name, :folder) }
 }
@@ -276,6 +292,9 @@ pub fn Document.create_stream(edit self, parent: Folder, name: Str) -> Stream fa
   claim (fails :closed) == (old self).is_closed(parent.handle)
   claim changes_only_its_draft(old self, self, parent.handle)
   claim if succeeds { @is_sound(result) and @bytes_of(result).is_empty() }
+  claim if succeeds {
+    creates(old self, self, result.handle, parent, name, :stream)
+  }
 
   Stream { handle: @create(parent, name, :stream(Tree {})) }
 }
@@ -305,6 +324,7 @@ pub fn Document.remove(edit self, parent: Folder, name: Str) fails Problem {
 pub fn Document.rename(edit self, parent: Folder, name: Str, new_name: Str) fails Problem {
   claim (fails :closed) == (old self).is_closed(parent.handle)
   claim changes_only_its_draft(old self, self, parent.handle)
+  claim if succeeds { moves(old self, self, parent, name, parent, new_name) }
 
   @move(parent, name, parent, new_name)
 }
@@ -312,8 +332,9 @@ pub fn Document.rename(edit self, parent: Folder, name: Str, new_name: Str) fail
 // Moves a stream or a folder within one draft. It copies no contents, and its handles keep working.
 pub fn Document.move(edit self, from: Folder, name: Str, to: Folder, new_name: Str) fails Problem {
   claim if (old self).is_closed(from.handle) { fails :closed }
-  claim changes_only_its_draft(old self, self, from.handle)
   claim if (old self).is_closed(to.handle) { fails }
+  claim changes_only_its_draft(old self, self, from.handle)
+  claim if succeeds { moves(old self, self, from, name, to, new_name) }
 
   level = @level_to_change(from.handle)
   if @level_to_change(to.handle) != level { fail :different_drafts }

@@ -49,7 +49,7 @@ spec fn keeps_saved(before: Document, after: Document) -> Bool {
 spec fn changes_only_its_draft(before: Document, after: Document, handle: Handle) -> Bool {
   identical(after.levels, before.levels)
     and spares_others(before.blocks, after.blocks, handle.owner)
-    and keeps_above(before.entries, after.entries, before.levels.depth_of(handle.owner))
+    and keeps_above(before.entries, after.entries, before.depth_of(handle))
 }
 
 // Whether a draft's parent now sees each entry as the draft did, and the levels above it see no
@@ -108,16 +108,75 @@ spec fn is_listed_by(
   levels.is_open(draft) and levels.depth_of(draft) == depth and entries.has_changed(draft, id)
 }
 
-// Returns none unless the handle works.
-spec fn Document.tree_of(self, stream: Stream) -> Tree? {
-  handle = stream.handle
+spec fn Document.depth_of(self, handle: Handle) -> Size { Size(@levels.depth_of(handle.owner)) }
+
+// Returns none if the handle's draft is closed, or its entry has been removed.
+spec fn Document.entry_of(self, handle: Handle) -> Entry? {
   if @is_closed(handle) { return none }
-  entry = try @entries.seen(handle.id, Size(@levels.depth_of(handle.owner)))
-  if entry.contents is :stream(tree) and @entries.serial(handle.id) == handle.entry_serial {
-    tree
-  } else {
-    none
+  entry = try @entries.seen(handle.id, @depth_of(handle))
+  if @entries.serial(handle.id) == handle.entry_serial { entry } else { none }
+}
+
+spec fn Document.works(self, handle: Handle) -> Bool { @entry_of(handle) is not none }
+
+// Whether a handle is to what has this name in a folder, and closes when the folder's does.
+spec fn Document.leads_to(self, handle: Handle, folder: Folder, name: Str, kind: Kind) -> Bool {
+  handle.owner == folder.handle.owner
+    and handle.level_serial == folder.handle.level_serial
+    and @entry_of(handle) is some(entry)
+    and entry.parent == folder.handle.id
+    and entry.name == name
+    and (entry.contents is :folder) == (kind is :folder)
+}
+
+// Whether a handle is to a new entry, and nothing else has changed.
+spec fn creates(
+  before: Document,
+  after: Document,
+  handle: Handle,
+  folder: Folder,
+  name: Str,
+  kind: Kind,
+) -> Bool {
+  after.leads_to(handle, folder, name, kind)
+    and (every depth: Size { before.entries.seen(handle.id, depth) is none })
+    and keeps_other_entries(before, after, handle.id)
+    and identical(after.blocks, before.blocks)
+}
+
+// Whether one entry has a new place and the same contents, and nothing else has changed.
+spec fn moves(
+  before: Document,
+  after: Document,
+  from: Folder,
+  name: Str,
+  to: Folder,
+  new_name: Str,
+) -> Bool {
+  depth = before.depth_of(from.handle)
+  identical(after.blocks, before.blocks) and any id: EntryId {
+    before.entries.seen(id, depth) is some(was)
+      and was.parent == from.handle.id
+      and was.name == name
+      and after.entries.seen(id, depth) is some(now)
+      and now.parent == to.handle.id
+      and now.name == new_name
+      and now.contents == was.contents
+      and after.entries.serial(id) == before.entries.serial(id)
+      and keeps_other_entries(before, after, id)
   }
+}
+
+spec fn keeps_other_entries(before: Document, after: Document, id: EntryId) -> Bool {
+  every other: EntryId {
+    every depth: Size {
+      other == id or keeps_entry(before.entries, after.entries, other, depth)
+    }
+  }
+}
+
+spec fn Document.tree_of(self, stream: Stream) -> Tree? {
+  if (try @entry_of(stream.handle)).contents is :stream(tree) { tree } else { none }
 }
 
 spec fn Document.has_stream(self, stream: Stream) -> Bool { @tree_of(stream) is not none }
@@ -140,11 +199,7 @@ spec fn rewrites(before: Document, after: Document, stream: Stream, bytes: [u8])
   before.tree_of(stream) is some(was)
     and after.tree_of(stream) is some(now)
     and rewrites_tree(before.blocks, after.blocks, stream.handle.owner, was, now, bytes)
-    and every other: EntryId {
-      every depth: Size {
-        other == stream.handle.id or keeps_entry(before.entries, after.entries, other, depth)
-      }
-    }
+    and keeps_other_entries(before, after, stream.handle.id)
 }
 
 spec fn overwritten(bytes: [u8], at: Size, data: [u8]) -> [u8] {

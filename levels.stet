@@ -71,10 +71,7 @@ pub fn Levels.parent(self, draft: Level) -> Level {
 }
 
 pub fn Levels.has_inner_drafts(self, level: Level) -> Bool {
-  claim result == any owner: Owner {
-    owner != saved and @is_open(owner) and @parent_of(owner) == level.owner
-  }
-
+  claim result == @has_drafts_in(level.owner)
   claim every owner: Owner {
     result or owner == level.owner or not @is_within(owner, level.owner)
   } by {
@@ -255,6 +252,12 @@ pub spec fn Levels.has(self, level: Level) -> Bool {
 
 pub spec fn Levels.has_draft_of(self, owner: Owner, folder: EntryId) -> Bool {
   @level(owner) is some(level) and level.inner.has(folder)
+}
+
+pub spec fn Levels.has_drafts_in(self, parent: Owner) -> Bool {
+  any owner: Owner {
+    owner != saved and @is_open(owner) and @parent_of(owner) == parent
+  }
 }
 
 // Whether a level is open, and is this draft or is nested in it at any depth.

@@ -19,7 +19,7 @@ pub proof fn other_streams_are_spared(
     changes_only_its_draft(before, after, stream.handle)
   require before.is_sound(stream), before.is_sound(other)
   require other.handle.id != stream.handle.id
-    or before.levels.depth_of(other.handle.owner) < before.levels.depth_of(stream.handle.owner)
+    or before.depth_of(other.handle) < before.depth_of(stream.handle)
   require every sector: Sector {
     not (before.uses(stream, sector)
       and before.uses(other, sector)
@@ -67,15 +67,14 @@ fn try_and_cancel(edit document: Document, folder: Folder, calls: [Call]) fails 
   claim keeps_above(
     (old document).entries,
     document.entries,
-    (old document).levels.depth_of(folder.handle.owner) + 1,
+    (old document).depth_of(folder.handle) + 1,
   )
 
   // So each sound stream that they see holds the same bytes.
   claim every stream: Stream {
     if succeeds
         and (old document).is_sound(stream)
-        and (old document).levels.depth_of(stream.handle.owner)
-          <= (old document).levels.depth_of(folder.handle.owner) {
+        and (old document).depth_of(stream.handle) <= (old document).depth_of(folder.handle) {
       document.is_sound(stream) and document.bytes_of(stream) == (old document).bytes_of(stream)
     }
   } by {
@@ -169,7 +168,7 @@ spec fn is_new(start: Document, now: Document, owner: Owner) -> Bool {
 // Whether a draft of the folder is open, and all that has changed since the start is inside it.
 spec fn is_trying(start: Document, now: Document, folder: Folder, draft: Draft) -> Bool {
   root = draft.root.handle
-  depth = start.levels.depth_of(folder.handle.owner) + 1
+  depth = start.depth_of(folder.handle) + 1
   not now.is_closed(root)
     and is_new(start, now, root.owner)
     and start.levels.is_open(folder.handle.owner)

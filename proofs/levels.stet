@@ -19,11 +19,7 @@ proof fn found_by_way_of_parents(levels: Levels, found: [Level], draft: Owner, o
 
 proof fn is_within_an_inner_draft(levels: Levels, owner: Owner, draft: Owner) {
   decreases levels.depth_of(owner)
-  claim if owner != draft and levels.is_within(owner, draft) {
-    any inner: Owner {
-      inner != saved and levels.is_open(inner) and levels.parent_of(inner) == draft
-    }
-  }
+  claim if owner != draft and levels.is_within(owner, draft) { levels.has_drafts_in(draft) }
 
   if levels.is_open(owner) and owner != saved {
     is_within_an_inner_draft(levels, levels.parent_of(owner), draft)
