@@ -206,6 +206,23 @@ fn Document.sectors_of(self, tree: Tree) -> List<u32> {
   }
 }
 
+// Follows a stream's last byte down its tree, and expects only zeros after it at each level.
+fn Document.expect_zeros_past_the_end(self, tree: Tree) {
+  if tree.size == 0 { expect tree.root == 0 }
+  var sector = tree.root, last = tree.size - 1, span = Int(@sector_size())
+  while span < tree.size { span *= @sector_size() / 4 }
+  while sector != 0 {
+    bytes = @blocks.sector(sector)
+    is_leaf = span == @sector_size()
+    span /= if is_leaf { span } else { @sector_size() / 4 }
+    slot = last / span
+    rest = bytes[(slot + 1) * if is_leaf { 1 } else { 4 }..]
+    expect rest == List.filled(rest.size, u8(0))
+    sector = if is_leaf { 0 } else { bytes.load_le32(slot * 4) }
+    last %= span
+  }
+}
+
 // Returns the saved table's tree, and those of the names that are too long for its records.
 fn Document.catalog_trees(self) -> List<Tree> {
   table = @blocks.read_all(@catalog.table)
@@ -217,7 +234,8 @@ fn Document.catalog_trees(self) -> List<Tree> {
 }
 
 // Walks all that each open level can see. A sector has to be owned by the outermost level that uses
-// it, and has to be free if none does. The drafts are given with each one after its parent.
+// it, and has to be free if none does. Each stream has to be sound, as the claims about its bytes
+// assume. The drafts are given with each one after its parent.
 fn Document.audit(self, drafts: [Draft]) {
   var owners = List<Owner?>.filled(@blocks.ledger.sector_count(), none), entries = Set<EntryId>()
   owners[0] = saved
@@ -230,6 +248,7 @@ fn Document.audit(self, drafts: [Draft]) {
       entries.add(id)
       waiting.append(@entries.children(level, id))
       :stream(tree) = @entries.entry(level, id).contents else continue
+      @expect_zeros_past_the_end(tree)
       for sector in @sectors_of(tree) {
         expect used.add(sector)
         if owners[sector] is none { owners[sector] = level.owner }
@@ -238,7 +257,13 @@ fn Document.audit(self, drafts: [Draft]) {
   }
 
   for sector, owner in owners { expect @blocks.ledger.owner(u32(sector)) == owner }
-  expect @usage().free == owners.count(owner => owner is none)
+  free = owners.count(owner => owner is none)
+  kept = owners.count(owner => owner == saved)
+  expect @usage() == Usage { free, saved: kept, drafted: owners.size - free - kept }
+  for draft in drafts.filter(draft => @is_open(draft)) {
+    expect @sectors_owned(draft) == owners.count(owner => owner == draft.root.handle.owner)
+  }
+
   expect @entries.count() == entries.size
 }
 
