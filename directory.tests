@@ -51,3 +51,56 @@ test "a slot is reused, with a new serial, once no level has its entry" {
   expect directory.holds_nothing()
   expect directory.add(outer, folder("Advent")) == id and directory.serial(id) == 2
 }
+
+const names: List<Text> = ["", "a", "A", "w".repeat(88)]
+
+type Name = Int where 0 <= it < 4
+type Step = open | commit | cancel | add(Name) | rename(Name, Name) | remove(Name)
+
+fn level_at(depth: Size) -> Level { Level { owner: u32(depth), depth } }
+
+test "a folder lists just the names that some level has, and each finds its own" (
+  steps: List<Step>,
+) {
+  var directory = Directory.new(), copies: List<Map<Text, EntryId>> = [Map()]
+  for step in steps {
+    level = level_at(copies.size - 1)
+    var held = copy copies[level.depth]
+    match step {
+      :open => {
+        directory.add_owner()
+        copies.push(held)
+      }
+      :commit => if level.depth > 0 {
+        directory.commit(level, level_at(level.depth - 1))
+        copies.remove(level.depth - 1)
+      }
+      :cancel => if level.depth > 0 {
+        directory.cancel(level)
+        copies.pop()
+      }
+      :add(name) => if not held.has(names[name]) {
+        copies[level.depth][names[name]] = directory.add(level, folder(names[name]))
+      }
+      :rename(from, to) => if not held.has(names[to])
+          and held.swap_remove(names[from]) is some(id) {
+        directory.set(level, id, folder(names[to]))
+        held[names[to]] = id
+        copies[level.depth] = held
+      }
+      :remove(name) => if copies[level.depth].swap_remove(names[name]) is some(id) {
+        directory.set(level, id, none)
+      }
+    }
+
+    for name in names {
+      for depth, each in copies {
+        expect directory.find(level_at(depth), top, name) == each.get(name)
+      }
+
+      wanted = Set.of(copies.filter_map(each => each.get(name))).keys().sorted()
+      listed = directory.slots[top].children.get(name).map(ids => ids.sorted())
+      expect listed == if wanted.is_empty() { none } else { some(wanted) }
+    }
+  }
+}

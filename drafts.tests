@@ -109,6 +109,27 @@ test "a moved folder keeps its handles, and a cancel moves it back" {
   expect document.names(document.folder(book.root, "Advent")) == ["Veni", "Wachet"]
 }
 
+test "a name is any text, and names are compared and sorted byte for byte" {
+  var document = Document.new()
+  book = document.open_draft(document.root())
+  sorted: List<Text> = ["", " ", "..", "Z", "a", "a\0", "a/b", "e\u{301}", "z", "\u{e9}"]
+  for name in reverse sorted {
+    document.write_all(document.create_stream(book.root, name), name)
+  }
+
+  expect document.names(book.root) == sorted
+
+  document.rename(book.root, "a", "A")
+  expect document.kind(book.root, "a") is none
+  document.rename(book.root, "A", "a")
+  document.commit(book)
+  loaded = Document.load(document.saved_bytes())
+  expect loaded.names(loaded.root()) == sorted
+  for name in sorted {
+    expect loaded.read_all(loaded.stream(loaded.root(), name)) == name.bytes
+  }
+}
+
 test "a stream is written, read, padded and cut" {
   var document = hymnal(), buffer = [u8(9); 4]
   book = document.open_draft(document.root())
