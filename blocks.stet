@@ -59,16 +59,10 @@ pub fn Blocks.saved_bytes(self) -> List<u8> {
   claim is_saved_image(self, result)
 
   var count = @ledger.sector_count(), image = List<u8>()
-  while @ledger.owner(u32(count - 1)) != saved {
-    invariant every sector: Sector { sector < count or @ledger.owner(sector) != saved }
-
-    count -= 1
-  }
-
+  while @ledger.owner(u32(count - 1)) != saved { count -= 1 }
   image.reserve_exact(count * @sector_size)
   for number in 0..count {
     invariant image.size == number * @sector_size
-    invariant every at, byte in image { byte == @saved_byte(at) }
 
     sector = u32(number)
     if @ledger.owner(sector) == saved {
@@ -166,8 +160,6 @@ fn Blocks.read_under(self, sector: Sector, height: Size, at: Int, edit out: [u8]
 
   var done = 0
   while done < out.size {
-    invariant every i in 0..done { out[i] == @image().byte_under(sector, height, at + i) }
-
     part = @part(height, at + done, out.size - done)
     child = @link(sector, part.slot)
     @read_under(child, height - 1, part.at, edit out[done..done + part.size])
@@ -223,8 +215,6 @@ fn Blocks.write_under(
   proof a_copy_is_the_same_tree(old self, self, draft, sector, own, height)
   var done = 0
   while done < data.size {
-    invariant done <= data.size and spares_others(old self, self, draft)
-    invariant not is_anothers(old self, own, draft)
     invariant if is_sound { @ledger.owner(own) == draft }
     invariant if is_sound {
       own != hole and writes(old self, self, draft, sector, own, height, at, data[..done])
@@ -347,7 +337,6 @@ fn Blocks.cut_under(edit self, draft: Owner, sector: Sector, height: Size, keep:
   }
 
   if sector == hole or u64(keep).bit_width() > @span_bits(height) { return sector }
-  prove keep < span(@sector_size, height)
   own = @own(draft, sector)
   proof a_copy_is_the_same_tree(old self, self, draft, sector, own, height)
   if height == 0 {
@@ -400,7 +389,6 @@ fn Blocks.drop_children(edit self, draft: Owner, sector: Sector, height: Size, f
   }
 
   for slot in first_slot..@sector_size / link_size {
-    invariant spares_others(old self, self, draft) and @image() == (old self).image()
     invariant if sector != hole and @image().is_tree(sector, height) {
       drops_children(old self, self, draft, sector, height, first_slot, slot)
     }

@@ -17,10 +17,6 @@ pub fn Loader.new(sector_size: SectorSize, image: [u8]) -> Loader fails Damaged 
   if image.size % sector_size != 0 { fail Damaged { reason: "it ends partway through a sector" } }
   var blocks = Blocks { sector_size, ledger: Ledger.new(), bytes: copy image, replaced: [[]] }
   for count in 0..image.size / sector_size {
-    invariant every sector: Sector {
-      blocks.ledger.owner(sector) == if sector < count { some(saved) } else { none }
-    }
-
     invariant blocks.ledger.sector_count() == count
 
     _ = blocks.allocate(saved)

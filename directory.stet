@@ -49,15 +49,11 @@ pub fn Directory.of_saved(take loaded: List<(u64, Entry)>) -> Directory? {
 
   var directory = Directory.new()
   for (serial, _) in loaded {
-    invariant directory.is_all_saved()
-
     directory.slots.push(Slot { serial })
     directory.loaded_serials.add(serial)
   }
 
   for position, (_, entry) in take loaded {
-    invariant directory.is_all_saved()
-
     if directory.slots[entry.parent].children.has(entry.name) { return none }
     directory.set(saved_level, u32(position + 1), entry)
   }

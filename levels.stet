@@ -93,8 +93,6 @@ pub fn Levels.access(self, entries: Directory, level: Level, id: EntryId) -> Acc
   state = @state(level.owner)
   var at = id
   loop {
-    invariant at == id or not state.inner.has(id)
-
     if state.inner.has(at) { return :in_inner_draft }
     if at == state.root { return :allowed }
 
@@ -152,7 +150,6 @@ pub fn Levels.close(edit self, entries: Directory, draft: Level) -> List<Level> 
   count_draft(edit above.drafts_under, entries, parent, above.root, folder, -1)
   spec detached = @levels
   for done, level in closed {
-    invariant @levels.size == detached.size
     invariant @vacant == old @vacant + closed[..done].map(each => each.owner)
     invariant every i in 0..done { @levels[closed[i].owner] is none }
     invariant every owner: Owner {

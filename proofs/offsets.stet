@@ -9,8 +9,6 @@ proof fn span_is_a_shift(sector_size: SectorSize, bits: Int, height: Int) {
   if height > 0 {
     span_is_a_shift(sector_size, bits, height - 1)
     shift_of_sum(bits + (height - 1) * (bits - 2), bits - 2)
-    prove 1 << (bits - 2) == fanout(sector_size)
-    unfold span(sector_size, height)
   }
 }
 
@@ -19,10 +17,7 @@ proof fn span_grows(sector_size: SectorSize, low: Int, high: Int) {
   decreases high
   claim span(sector_size, low) <= span(sector_size, high)
 
-  if low < high {
-    span_grows(sector_size, low, high - 1)
-    unfold span(sector_size, high)
-  }
+  if low < high { span_grows(sector_size, low, high - 1) }
 }
 
 proof fn height_from_bits(sector_size: SectorSize, bits: Int, size: Size, height: Size) {
@@ -37,13 +32,8 @@ proof fn height_from_bits(sector_size: SectorSize, bits: Int, size: Size, height
   claim height == height_for(sector_size, size)
 
   if size > sector_size {
-    width = Int(u64(size - 1).bit_width())
-    prove 1 << (width - 1) < size <= 1 << width
-    prove width > bits
-    prove height > 0 and bits + (height - 1) * (bits - 2) < width <= bits + height * (bits - 2)
     span_is_a_shift(sector_size, bits, height)
     span_is_a_shift(sector_size, bits, height - 1)
-    prove span(sector_size, height - 1) < size <= span(sector_size, height)
     if height_for(sector_size, size) < height {
       span_grows(sector_size, height_for(sector_size, size), height - 1)
     }
