@@ -45,6 +45,7 @@ pub spec fn keeps_sector(before: Blocks, after: Blocks, sector: Sector) -> Bool 
     and same_bytes(before.image(), after.image(), sector)
 }
 
+// Whether nothing has changed but one sector's bytes.
 pub spec fn changes_only(before: Blocks, after: Blocks, sector: Sector) -> Bool {
   identical(after, Blocks { ..before, bytes: after.bytes })
     and after.bytes.size == before.bytes.size
@@ -137,6 +138,7 @@ spec fn offset_in_child(sector_size: SectorSize, height: Int, at: Int) -> Int {
   at % span(sector_size, height - 1)
 }
 
+// Whether `part` is as much of a range as lies under the child that it starts in.
 spec fn is_first_part(
   sector_size: SectorSize,
   height: Int,
@@ -160,6 +162,7 @@ spec fn child_starts_at(sector_size: SectorSize, height: Int, slot: Int, start: 
   }
 }
 
+// A child's number is four bytes, lowest first.
 spec fn Image.link(self, sector: Sector, slot: Int) -> Sector {
   opaque
 
@@ -175,6 +178,7 @@ spec fn Image.link(self, sector: Sector, slot: Int) -> Sector {
   )
 }
 
+// Follows an offset down to its leaf. All that's under a hole, or past the last child, is zero.
 spec fn Image.byte_under(self, sector: Sector, height: Size, at: Int) -> u8 {
   decreases height
   claim at < span(@sector_size, height) or result == 0

@@ -326,7 +326,7 @@ pub spec fn discards_entry(before: Directory, after: Directory, id: EntryId, dra
     and keeps_listed(before, after, id, draft.owner)
 }
 
-// Whether every level sees an entry as it did.
+// Whether every level sees an entry as it did. Only `closed` may have stopped listing it.
 pub spec fn leaves_entry(before: Directory, after: Directory, id: EntryId, closed: Owner?) -> Bool {
   (every depth: Size {
     keeps_entry(before, after, id, depth)

@@ -32,7 +32,7 @@ pub type Document { blocks: Blocks, entries: Directory, levels: Levels, catalog:
   claim every pub method except [commit] { keeps_saved(old self, self) }
 
   // Each draft's version of an entry is on an open draft's list, so none outlives its draft.
-  claim lists_every_version(@levels, @entries)
+  claim lists_every_version(@levels, @entries, [])
 
   // The header's sector is never freed.
   claim @blocks.ledger.owner(blocks.hole) == saved
@@ -207,17 +207,7 @@ pub fn Document.cancel(edit self, draft: Draft) fails Problem {
   closed = @levels.close(@entries, @level_of(draft.root.handle))
   for done, level in closed {
     invariant keeps_above(old @entries, @entries, (old self).depth_of(draft.root.handle))
-    invariant every id: EntryId {
-      every depth: Size {
-        if depth > 0 and @entries.has_version(id, depth) {
-          any owner: Owner {
-            is_listed_by(old @levels, @entries, id, depth, owner)
-              and not lists(closed[..done], owner)
-          }
-        }
-      }
-    }
-
+    invariant lists_every_version(old @levels, @entries, closed[..done])
     invariant @blocks.image() == (old @blocks).image()
     invariant every sector: Sector {
       before = (old @blocks).ledger.owner(sector)
@@ -228,6 +218,9 @@ pub fn Document.cancel(edit self, draft: Draft) fails Problem {
     @entries.cancel(level)
     @blocks.cancel(level.owner)
   }
+
+  // The drafts that weren't closed are the ones that are still open.
+  proof still_listed(old @levels, @levels, @entries, closed)
 }
 
 pub fn Document.is_open(self, draft: Draft) -> Bool {
@@ -310,7 +303,7 @@ pub fn Document.remove(edit self, parent: Folder, name: Str) fails Problem {
   while doomed.pop() is some(id) {
     invariant spares_others(old @blocks, @blocks, level.owner)
     invariant keeps_above(old @entries, @entries, level.depth)
-      and lists_every_version(@levels, @entries)
+      and lists_every_version(@levels, @entries, [])
 
     match @entries.entry(level, id).contents {
       :folder => doomed.append(@entries.children(level, id))

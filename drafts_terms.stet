@@ -57,11 +57,11 @@ spec fn changes_only_its_draft(before: Document, after: Document, handle: Handle
 spec fn hands_up_entries(before: Document, after: Document, draft: Owner) -> Bool {
   depth = Size(before.levels.depth_of(draft))
   depth > 0 and keeps_above(before.entries, after.entries, depth - 1) and every id: EntryId {
-    is_a_neighbors = any other: Owner {
+    is_listed = any other: Owner {
       is_listed_by(before.levels, before.entries, id, depth, other)
     }
 
-    if is_a_neighbors and not before.entries.has_changed(draft, id) {
+    if is_listed and not before.entries.has_changed(draft, id) {
       keeps_entry(before.entries, after.entries, id, depth - 1)
         and keeps_entry(before.entries, after.entries, id, depth)
     } else {
@@ -88,11 +88,15 @@ spec fn hands_up_sectors(before: Document, after: Document, draft: Owner) -> Boo
   }
 }
 
-spec fn lists_every_version(levels: Levels, entries: Directory) -> Bool {
+// Whether each version of an entry, but for a saved one, is on the list of an open draft at its
+// depth. The drafts that are being closed don't count.
+spec fn lists_every_version(levels: Levels, entries: Directory, closing: [Level]) -> Bool {
   every id: EntryId {
     every depth: Size {
       if depth > 0 and entries.has_version(id, depth) {
-        any owner: Owner { is_listed_by(levels, entries, id, depth, owner) }
+        any owner: Owner {
+          is_listed_by(levels, entries, id, depth, owner) and not lists(closing, owner)
+        }
       }
     }
   }
@@ -202,6 +206,7 @@ spec fn rewrites(before: Document, after: Document, stream: Stream, bytes: [u8])
     and keeps_other_entries(before, after, stream.handle.id)
 }
 
+// Writing no bytes doesn't grow a stream.
 spec fn overwritten(bytes: [u8], at: Size, data: [u8]) -> [u8] {
   if data.is_empty() { return bytes }
   padded = resized(bytes, max(bytes.size, at + data.size))

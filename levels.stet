@@ -293,6 +293,7 @@ pub spec fn keeps_level(before: Levels, after: Levels, owner: Owner) -> Bool {
     and after.parent_of(owner) == before.parent_of(owner)
 }
 
+// Whether each level that wasn't open before has a serial that had never been given out.
 pub spec fn revives_none(before: Levels, after: Levels) -> Bool {
   after.next_serial >= before.next_serial and every owner: Owner {
     keeps_level(before, after, owner)

@@ -1,4 +1,4 @@
-// Rules about several calls on a Document. Nothing calls these, and they're only here to be proved.
+// Rules about several calls on a Document. They're only here to be proved.
 part of drafts
 
 // The saved bytes depend only on the saved sectors.
@@ -220,4 +220,10 @@ proof fn within_new_is_new(
   if now.levels.is_open(owner) and owner != saved {
     within_new_is_new(start, now, folder, draft, now.levels.parent_of(owner), outer)
   }
+}
+
+proof fn still_listed(before: Levels, after: Levels, entries: Directory, closed: [Level]) {
+  require lists_every_version(before, entries, closed)
+  require every owner: Owner { lists(closed, owner) or keeps_level(before, after, owner) }
+  claim lists_every_version(after, entries, [])
 }
