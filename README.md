@@ -54,19 +54,35 @@ A stream is a tree of sectors. A draft copies a sector, and those above it in th
 test/scale.stet times large documents. On one machine, with a stream of 256 MiB, opening and canceling a draft took 0.1 µs, and opening one, writing a few bytes and saving took 1.5 µs. It also runs 100,000 hymns, 100,000 drafts side by side and 100,000 nested drafts, each in a second or two.
 
 ## What's proved
-These hold for every call that returns.
-- A sector that the saved document or another draft holds is never changed or freed when a draft writes, resizes or empties a stream, or when a cancel frees the draft's own sectors.
-- Every sector is free, or has exactly one owner. A sector that's handed out was free, which is checked on every call.
-- After a cancel, a draft owns no sectors. After a commit, its parent owns them all, and no other level's have changed hands.
-- For a single directory entry, a level's change is hidden from the levels above it. Folding it gives the parent what the draft saw, and discarding it gives back what the parent saw.
+These are claims on a Document's own calls, in drafts.stet and proofs/laws.stet. They hold at every sector size, for every call that returns or is refused. An *entry* is a folder or a stream: its name, the folder that it's in, and where its bytes are.
+
+1. **A cancel restores the parent.** Open a draft, make any calls in it and in drafts inside it, commit any of those, and cancel it. The same drafts are then open as before, and the parent sees the same entries. Each sector is free again or has the owner and the bytes that it had. The proof doesn't cover calls in other drafts in between, though the next rule covers each of those alone.
+2. **A draft's changes stay in it until the commit.** Creating, removing, moving, writing and resizing change no entry that a level above sees, and no sector of any other level. A commit gives the parent each entry as the draft saw it, apart from any that only another open draft at the same depth has changed. The levels above the parent see no change. An inner draft's commit changes no bytes, gives the parent all of the draft's sectors, and frees exactly those of the parent's that are listed as replaced. No commit touches the sectors of a third level.
+3. **Only an outermost commit changes the saved document,** whether that's its entries, its sectors or what `saved_bytes` returns.
+4. **A closed handle never works again.** A cancel closes the draft and all that are beneath it, and no others. Every call on one of their handles is then refused, whatever is opened later, and `is_open` is false. A handle that's reached through a folder closes when that folder's does.
+5. **Every sector is free, saved or owned by one open draft.** A cancel frees all that the drafts which it closes own, and no others.
+6. **Opening a draft** takes no sector, writes to none and changes no entry.
+7. **A refused call changes nothing,** not even the buffer that was given to `read`.
+
+Of streams and folders:
+- `size`, `read` and `read_all` return what the stream holds. They're refused only if the handle doesn't lead to a stream any more, or the stream is over the `limit`.
+- A new stream is empty and *sound*, which means that it uses no sector twice and none that's free, and has only zeros past its end.
+- After `write`, `append`, `write_all` or `resize`, a sound stream is still sound, and holds exactly the bytes that a plain list would. Each sector that the call takes is in the stream. One that the stream stops using is freed if it's the draft's, and is otherwise listed as replaced, and the draft lists no others. Another sound stream keeps its bytes, unless the two share a sector that the draft owns.
+- `folder`, `stream` and the calls that create them return a handle to an entry of that name and kind, in that folder. A move changes one entry's name and folder, and nothing else.
+- If the handle to a draft's top folder works, a cancel is accepted, and so is a commit unless an inner draft is open.
 
 ## What's only tested
-Those proofs are about the parts. That a Document calls them with the right draft, sectors and entries is only tested, and so is the rest of this list. Most of it runs on random sessions, beside a model that copies each draft in full.
-- Streams and folders hold what was put in them, after any mix of commits and cancels.
-- Handles beneath a closed draft stop working.
-- No sector is leaked: each is owned by the outermost level that uses it, and is free if none does.
-- Only an outermost commit changes the saved bytes, and they load as the same document.
-- Opening a draft takes no sectors and changes none, and a refused call changes nothing.
-- Damaged bytes are refused, or else load as a sound document. There are no checksums, so damage to a stream's contents or a name can go unnoticed.
+Most of this runs on random sessions, beside a model that copies each draft in full, with an audit of every sector. They make every call, at every sector size.
+- **Streams stay sound and apart.** The proofs above keep a stream sound through its own edits, and through the cancel in rule 1. That every stream is sound after a commit, a removal or a load, and shares no sector with another, is only tested. So it's only tested that a commit never frees a sector which some other stream uses, and that each sector which is owned is in use.
+- **Drafts stay apart.** Two drafts never overlap, so drafts side by side don't see each other's changes, and a parent can't change what's being drafted.
+- **Names.** `list`, `kind` and a lookup miss no entry, no name is used twice in a folder, and no folder is moved into itself. `remove` removes all that's under the name and nothing else, and gives up its sectors.
+- **Valid calls are accepted,** and the others are refused for the right reason, apart from the cases above.
+- **Saving and loading.** An outermost commit saves the draft's bytes and frees what they replace, and the saved bytes load as the same document.
+- **Damaged bytes** are refused, or else load as a sound document. There are no checksums, so damage to a stream's contents or a name can go unnoticed.
+- `usage` and `sectors_owned` count correctly, and another document's handles can't damage this one.
 
-Indexes and sums that aren't proved safe are checked at run time.
+## What's checked at run time
+It isn't proved that a call never panics, or that it ends. The proofs rely on these checks, each of which panics if it fails.
+- A sector that's handed out was free, and a slot that's given to a new entry was unused.
+- A level never changes an entry that a deeper draft has changed.
+- Indexes and sums that aren't proved safe are in range.
