@@ -389,6 +389,7 @@ fn Blocks.drop_children(edit self, draft: Owner, sector: Sector, height: Size, f
   }
 
   for slot in first_slot..@sector_size / link_size {
+    // The children share no sectors, so none is dropped twice.
     invariant if sector != hole and @image().is_tree(sector, height) {
       drops_children(old self, self, draft, sector, height, first_slot, slot)
     }
