@@ -1,4 +1,5 @@
-// Checks that a change takes about as long under many nested drafts as under a few.
+// Checks that a change, and its commit or cancel, take about as long under many nested drafts as
+// under a few. It tries each kind of change, under drafts that have all made each kind.
 import drafts { Document, Folder }
 
 const few = 10
@@ -7,52 +8,88 @@ const many = 50_000
 // Work that grew in step with the depth would be hundreds of times slower.
 const most_slowdown = 10
 
-type Change = rename | replace
+type Change =
+  | write
+  | append_and_cut
+  | write_all
+  | rename
+  | move
+  | replace
+  | create_folder
+  | create_stream
 
-// A document with one stream, and its innermost draft.
-type Editor { document: Document, root: Folder, name: Text = "words", names_used: Int = 0 }
+type Ending = commit | cancel
+
+// Where the stream that's being changed is.
+data Place { section: Text, name: Text }
+
+// `root` is the innermost draft's.
+type Editor { document: Document, root: Folder, place: Place, names_used: Int = 0 }
 
 // Opens drafts inside each other, and makes the same change in each.
 fn Editor.nested(depth: Size, change: Change) -> Editor {
   var document = Document.new(32)
   book = document.open_draft(document.root())
-  _ = document.create_stream(book.root, "words")
-  var editor = Editor { document, root: book.root }
+  _ = document.create_folder(book.root, "Lent")
+  _ = document.create_stream(document.create_folder(book.root, "Advent"), "words")
+  var editor = Editor {
+    document,
+    root: book.root,
+    place: Place { section: "Advent", name: "words" },
+  }
+
   for _ in 0..depth {
     editor.root = editor.document.open_draft(editor.root).root
-    editor.name = editor.make(change, editor.root)
+    editor.place = editor.make(change, editor.root)
   }
 
   editor
 }
 
-// Returns the stream's name afterward.
-fn Editor.make(edit self, change: Change, folder: Folder) -> Text {
+// Returns where the stream is afterward.
+fn Editor.make(edit self, change: Change, root: Folder) -> Place {
   @names_used += 1
   new_name = "words {@names_used}"
+  var place = @place
+  folder = @document.folder(root, place.section)
+  stream = @document.stream(folder, place.name)
   match change {
+    :write => @document.write(stream, 2, "come")
+    :append_and_cut => {
+      @document.append(stream, "amen")
+      @document.resize(stream, 2)
+    }
+    :write_all => @document.write_all(stream, "O come")
     :rename => {
-      @document.rename(folder, @name, new_name)
-      return new_name
+      @document.rename(folder, place.name, new_name)
+      place.name = new_name
+    }
+    :move => {
+      place.section = if place.section == "Advent" { "Lent" } else { "Advent" }
+      @document.move(folder, place.name, @document.folder(root, place.section), place.name)
     }
     :replace => {
-      @document.remove(folder, @name)
-      _ = @document.create_stream(folder, @name)
+      @document.remove(folder, place.name)
+      _ = @document.create_stream(folder, place.name)
     }
+    :create_folder => _ = @document.create_folder(folder, new_name)
+    :create_stream => _ = @document.create_stream(folder, new_name)
   }
 
-  @name
+  place
 }
 
-// Times a change in one more draft, and its cancel. The best of many tries leaves out any pause.
-fn Editor.time(edit self, change: Change) -> Duration {
+// Times a change in a further draft, and then undoes it. The best try leaves out any pause.
+fn Editor.time(edit self, change: Change, ending: Ending) -> Duration {
   var best = 1h
   for _ in 0..20 {
     start = Clock.monotonic()
     for _ in 0..100 {
-      draft = @document.open_draft(@root)
-      _ = @make(change, draft.root)
-      @document.cancel(draft)
+      outer = @document.open_draft(@root)
+      inner = @document.open_draft(outer.root)
+      _ = @make(change, inner.root)
+      if ending is :commit { @document.commit(inner) }
+      @document.cancel(outer)
     }
 
     best = min(best, Clock.monotonic() - start)
@@ -63,12 +100,17 @@ fn Editor.time(edit self, change: Change) -> Duration {
 
 fn main() -> u8 {
   var status: u8 = 0
-  for change in Change.all {
-    var shallow = Editor.nested(few, change), deep = Editor.nested(many, change)
-    (usual, taken) = (shallow.time(change), deep.time(change))
-    if taken > usual * most_slowdown {
-      Log.line("{change.name}: {taken} under {many} drafts, but {usual} under {few}")
-      status = 1
+  for earlier in Change.all {
+    var shallow = Editor.nested(few, earlier), deep = Editor.nested(many, earlier)
+    for change in Change.all {
+      for ending in Ending.all {
+        (usual, taken) = (shallow.time(change, ending), deep.time(change, ending))
+        if taken > usual * most_slowdown {
+          times = "{taken} under {many} drafts that {earlier.name}, but {usual} under {few}"
+          Log.line("{change.name} and {ending.name}: {times}")
+          status = 1
+        }
+      }
     }
   }
 
