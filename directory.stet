@@ -20,12 +20,16 @@ pub data Level { owner: Owner, depth: Size }
 
 const saved_level = Level { owner: saved, depth: 0 }
 
+// One of an entry's versions, by its position among the entry's layers. Unlike its depth, that
+// stays the same through a commit, unless the parent had a version too.
+data Version { id: EntryId, position: Size }
+
 type Slot {
   serial: u64,  // A slot is reused, but a serial never is.
   versions: Layers<Entry> = Layers.new(),
 
-  // For each name in this folder, the entries that have that name at some level.
-  children: Map<Text, List<EntryId>> = Map(),
+  // For each name in this folder, the versions that have that name. The deepest is last.
+  children: Map<Text, List<Version>> = Map(),
 }
 
 pub type Directory {
@@ -97,11 +101,14 @@ pub fn Directory.find(self, level: Level, folder: EntryId, name: Str) -> EntryId
     @seen(id, level.depth) is some(entry) and entry.parent == folder and entry.name == name
   }
 
-  for id in reverse try @slots[folder].children.get(name) {
-    if @get(level, id) is some(entry) and entry.is_at(folder, name) { return id }
-  }
+  // Only the last entry that was given the name can have it, and it may have left since.
+  named = try @slots[folder].children.get(name)
+  id = (try named.get(named.partition_point(version => @depth_of(version) <= level.depth) - 1)).id
+  if (try @get(level, id)).is_at(folder, name) { id } else { none }
+}
 
-  none
+fn Directory.depth_of(self, version: Version) -> Size {
+  @slots[version.id].versions.depth_at(version.position)
 }
 
 // Returns what's in a folder, in no particular order.
@@ -140,11 +147,14 @@ pub fn Directory.add(edit self, level: Level, take entry: Entry) -> EntryId {
 pub fn Directory.set(edit self, level: Level, id: EntryId, take entry: Entry?) {
   claim sets_entry(old self, self, level, id, entry) and @serial(id) == (old self).serial(id)
 
+  previous = @slots[id].versions.discard(level.depth)
+  version = Version { id, position: @slots[id].versions.count() }
+  @forget(version, previous)
   if entry is some(placed) {
-    @slots[placed.parent].children.get_or_insert(placed.name, []).push_unique(id)
+    @slots[placed.parent].children.get_or_insert(placed.name, []).push(version)
   }
 
-  @forget(id, @slots[id].versions.set(level.depth, entry))
+  _ = @slots[id].versions.set(level.depth, entry)
   @note_change(level, id)
 }
 
@@ -159,9 +169,7 @@ pub fn Directory.set_tree(edit self, level: Level, id: EntryId, tree: Tree) {
     return
   }
 
-  entry = Entry { ..@entry(level, id), contents: :stream(tree) }
-  _ = @slots[id].versions.set(level.depth, entry)
-  @note_change(level, id)
+  @set(level, id, Entry { ..@entry(level, id), contents: :stream(tree) })
 }
 
 // Makes a draft's versions of the entries that it changed its parent's.
@@ -193,9 +201,26 @@ fn Directory.fold(edit self, id: EntryId, draft: Level, parent: Level) {
   proved require parent.depth == draft.depth - 1
   claim folds_entry(old self, self, id, draft, parent)
   claim every other: EntryId { other == id or leaves_entry(old self, self, other, none) }
+  claim @slots.size == old @slots.size
+    and every at, slot in @slots { slot.serial == (old @slots)[at].serial }
 
-  @forget(id, @slots[id].versions.fold(draft.depth))
+  count = @slots[id].versions.count()
+  if @slots[id].versions.fold(draft.depth) is some(overwritten) {
+    version = Version { id, position: count - 2 }
+    @forget(version, overwritten)
+    @renumber(version, parent)
+  }
+
   @note_change(parent, id)
+}
+
+// A draft's version has taken the position of its parent's. It's still the last to have its name.
+fn Directory.renumber(edit self, version: Version, parent: Level) {
+  claim changes_only_names(old self, self)
+
+  entry = @get(parent, version.id) else return
+  edit named = @slots[entry.parent].children[entry.name]
+  named[named.size - 1] = version
 }
 
 // Throws away a draft's versions of the entries that it changed.
@@ -219,7 +244,8 @@ pub fn Directory.cancel(edit self, draft: Level) {
       }
     }
 
-    @forget(id, @slots[id].versions.discard(draft.depth))
+    discarded = @slots[id].versions.discard(draft.depth)
+    @forget(Version { id, position: @slots[id].versions.count() }, discarded)
     if @slots[id].versions.is_empty() { @vacant.push(id) }
   }
 }
@@ -233,19 +259,15 @@ fn Directory.note_change(edit self, level: Level, id: EntryId) {
   }
 }
 
-// A version of an entry is gone, so its folder forgets that name unless another version has it.
-fn Directory.forget(edit self, id: EntryId, version: Entry?) {
-  claim identical(@changed, old @changed) and @slots.size == old @slots.size
-  claim every at, slot in @slots {
-    slot.serial == (old @slots)[at].serial and identical(slot.versions, (old @slots)[at].versions)
-  }
+// A version of an entry is gone, so its folder forgets it, and its name too if no other has that.
+fn Directory.forget(edit self, version: Version, entry: Entry?) {
+  claim changes_only_names(old self, self)
 
-  gone = version else return
-  if @slots[id].versions.any(entry => entry.is_at(gone.parent, gone.name)) { return }
+  gone = entry else return
   edit children = @slots[gone.parent].children
-  edit ids = children[gone.name]
-  ids.remove(ids.find_last(id) else panic("each version is listed in its folder"))
-  if ids.is_empty() { children.swap_remove(gone.name) }
+  edit named = children[gone.name]
+  named.remove(named.find_last(version) else panic("each version is listed in its folder"))
+  if named.is_empty() { children.swap_remove(gone.name) }
 }
 
 // Claims are written in these terms.
@@ -269,6 +291,15 @@ pub spec fn Directory.is_all_saved(self) -> Bool {
 // Whether an entry is on the list that a draft's commit or cancel will go through.
 pub spec fn Directory.has_changed(self, draft: Owner, id: EntryId) -> Bool {
   draft < @changed.size and @changed[draft].has(id)
+}
+
+// Whether nothing has changed in the slots or the drafts' lists, apart from the index of names.
+spec fn changes_only_names(before: Directory, after: Directory) -> Bool {
+  identical(after.changed, before.changed)
+    and after.slots.size == before.slots.size
+    and every at, slot in after.slots {
+      slot.serial == before.slots[at].serial and identical(slot.versions, before.slots[at].versions)
+    }
 }
 
 // Whether the levels at this depth see the same entry as before, so that its handles still work.
@@ -306,7 +337,8 @@ pub spec fn folds_entry(
   draft: Level,
   parent: Level,
 ) -> Bool {
-  after.seen(id, parent.depth) == before.seen(id, draft.depth)
+  id < after.slots.size
+    and after.seen(id, parent.depth) == before.seen(id, draft.depth)
     and after.serial(id) == before.serial(id)
     and (every above: Size {
       above >= parent.depth or keeps_entry(before, after, id, above)

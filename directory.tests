@@ -30,6 +30,22 @@ test "one name can stand for a different entry at each level" {
   expect directory.holds_nothing()
 }
 
+test "a name passes from one entry to another, whichever of them a commit comes to first" {
+  var directory = with_two_drafts()
+  first = directory.add(outer, folder("Advent"))
+  second = directory.add(outer, folder("Lent"))
+  directory.set(inner, each(first, second), folder("Easter"))
+  directory.set(inner, first, folder("Christmas"))
+  directory.set(inner, second, folder("Advent"))
+  directory.commit(inner, outer)
+  expect directory.find(outer, top, "Advent") == second
+  expect directory.find(outer, top, "Christmas") == first
+    and directory.children(outer, top).size == 2
+
+  directory.cancel(outer)
+  expect directory.holds_nothing()
+}
+
 test "a stream's new tree reaches the parent only by a commit" {
   var directory = with_two_drafts()
   id = directory.add(outer, Entry { parent: top, name: "words", contents: :stream(Tree {}) })
@@ -98,9 +114,14 @@ test "a folder lists just the names that some level has, and each finds its own"
         expect directory.find(level_at(depth), top, name) == each.get(name)
       }
 
-      wanted = Set.of(copies.filter_map(each => each.get(name))).keys().sorted()
-      listed = directory.slots[top].children.get(name).map(ids => ids.sorted())
-      expect listed == if wanted.is_empty() { none } else { some(wanted) }
+      wanted = Set.of(copies.filter_map(each => each.get(name)))
+      named = directory.slots[top].children.get(name) else []
+      expect Set.of(named.map(version => version.id)) == wanted
+      expect directory.slots[top].children.has(name) == not wanted.is_empty()
+
+      // No version is listed twice, or once it's gone.
+      depths = named.map(version => directory.depth_of(version))
+      expect depths.is_sorted() and Set.of(depths).size == depths.size
     }
   }
 }

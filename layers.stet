@@ -14,6 +14,11 @@ pub fn Layers.new() -> Layers<T> { Layers { layers: [] } }
 
 pub fn Layers.is_empty(self) -> Bool { @layers.is_empty() }
 
+pub fn Layers.count(self) -> Size { @layers.size }
+
+// Positions count from the outermost layer.
+pub fn Layers.depth_at(self, position: Size) -> Size { @layers[position].depth }
+
 // Returns what the level at this depth sees.
 pub fn Layers.get(self, depth: Size) -> read T? {
   // Most reads are by the deepest level, which needs no search.
@@ -36,15 +41,6 @@ pub fn Layers.is_changed_at(self, depth: Size) -> Bool { @layers.last()?.depth =
 // Returns the value to change in place, if the deepest change is at this depth.
 pub fn Layers.changed_at(self, depth: Size) -> edit T? {
   if @is_changed_at(depth) { try @layers[@layers.size - 1].value } else { none }
-}
-
-// Whether any level sees a value that passes the test.
-pub fn Layers.any(self, matches: fn(T) -> Bool) -> Bool {
-  for layer in reverse @layers {
-    if layer.value is some(value) and matches(value) { return true }
-  }
-
-  false
 }
 
 // Changes what a level sees, and returns the value that it had set before, if there was one. A

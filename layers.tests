@@ -22,6 +22,5 @@ test "each level sees what it would in a copy of its own" (steps: List<Step>) {
 
     for level, value in copies { expect layers.get(level) == value }
     expect layers.is_empty() == copies.all(value => value is none)
-    expect layers.any(value => value == 0) == copies.has(0)
   }
 }
