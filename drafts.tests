@@ -1,3 +1,4 @@
+import random
 import ./tests/sessions { Session }
 
 fn Document.names(self, folder: Folder) -> List<Text> { @list(folder).map(item => item.name) }
@@ -326,7 +327,7 @@ test "a refused call changes nothing, and opening a draft changes no sector" (se
   }
 }
 
-test "handles from another document never damage this one" (seed: u64) {
+test "handles from another document never leave this one unsound" (seed: u64) {
   set_time_limit(120s)
   var ours = Session.new(seed), theirs = Session.new(seed +% 1)
   for _ in 0..60 {
@@ -344,4 +345,44 @@ test "handles from another document never damage this one" (seed: u64) {
 
     document.audit(ours.drafts.values())
   }
+}
+
+// Another document's handle can match any open level, and any entry of either kind.
+fn Document.any_handle(self, level: Handle, edit rng: random.Rng) -> Handle {
+  if rng.below(3) == 0 { return level }
+  id = u32(rng.below(@entries.count()))
+  Handle { ..level, id, entry_serial: @entries.serial(id) }
+}
+
+test "a handle that matches the wrong entry can't make any call panic or leak" (seed: u64) {
+  set_time_limit(120s)
+  names: List<Text> = ["", "a", "b", "w".repeat(88)]
+  var document = Document.new(32), drafts = List<Draft>(), rng = random.new(seed)
+  for _ in 0..600 {
+    drafts.retain(draft => document.is_open(draft))
+    level = rng.choice([document.root()] + drafts.map(draft => draft.root))?.handle
+      else panic("the saved document is always there")
+    handle = document.any_handle(level, edit rng)
+    (folder, stream) = (Folder { handle }, Stream { handle })
+    other = Folder { handle: document.any_handle(level, edit rng) }
+    (name, new_name) = (names[rng.below(names.size)], names[rng.below(names.size)])
+    {
+      match rng.below(30) {
+        0..=3 => drafts.push(document.open_draft(folder))
+        4..=6 => if level.owner != saved { document.commit(Draft { root: folder }) }
+        7 => if level.owner != saved { document.cancel(Draft { root: folder }) }
+        8..=14 => _ = document.create_folder(folder, name)
+        15..=18 => _ = document.create_stream(folder, name)
+        19 => document.remove(folder, name)
+        20..=24 => document.move(folder, name, other, new_name)
+        25..=27 => document.write(stream, rng.below(300), "amen")
+        28 => document.resize(stream, rng.below(300))
+        else => _ = document.list(folder)
+      }
+    } catch _ {}
+
+    document.audit(drafts)
+  }
+
+  expect Document.load(document.saved_bytes()).usage().saved == document.usage().saved
 }
