@@ -6,6 +6,12 @@ SPEC.md doesn't settle these. Each has the answer that loses no work.
 - **May a parent change a folder that's open as a draft, or may two drafts overlap?** No. The parent can read what it held there, but is refused any change to it, so a commit never has a conflict. Drafts of separate folders can be open side by side.
 - **Do handles work after their draft is committed?** No. A commit closes the draft, as a cancel does.
 
+These can hurt a user, and changing them has a price, so they're for the owner to decide.
+- **Should a Document refuse another's handles?** Today it often accepts them. After `hymnal = Document.load(hymnal.saved_bytes())`, a canceled draft's handle can overwrite a stream in a new draft, or cancel that draft. Refusing them takes an id for each Document, which has to be random or come from the caller.
+- **Should the saved bytes have checksums?** Today one damaged bit can change a stream's contents unnoticed, or turn an empty stream into a terabyte of zeros, which `read_all` runs out of memory on unless it's given a `limit`. Checksums would change the format.
+- **Should the saved bytes be compacted?** Today, saving a few words while another draft holds 100 MiB gives a file of over 100 MiB, even once that draft is canceled. Compacting would renumber sectors whenever the bytes are exported.
+- **Do tens of thousands of nested drafts have to commit quickly?** Today, if each changed something different, committing them all takes time that grows with the square of their number. Avoiding that means redesigning how entries and sectors record their level.
+
 ## What must always hold
 1. Canceling a draft gives me back exactly what its parent held, even if inner drafts were committed to it.
 2. Committing a draft gives its parent exactly what I saw in the draft, and until then the parent sees none of it.

@@ -43,15 +43,21 @@ All of these are on a `Document`. A call that's refused fails with a `Problem`, 
 | Count sectors | `usage()`, `sectors_owned(draft)` and `sector_size()` |
 
 - **Every change is made in a draft.** The saved document's own handles fail with `:read_only`.
-- **A handle belongs to the draft that it was reached through,** and shows what that draft sees. Once the draft is committed or canceled, it fails with `:closed`. Use a handle only with the Document that it came from, since it may match something unrelated in another.
+- **A handle belongs to the draft that it was reached through,** and shows what that draft sees. Once the draft is committed or canceled, it fails with `:closed`.
+- **Use a handle only with the Document that it came from.** Another Document often accepts it, even if its draft was canceled, and then reads, overwrites, commits or cancels something unrelated. So drop your handles when you replace a Document with one that's loaded, or with an earlier copy.
 - **While a folder is open as a draft,** its parent still reads what it held there. It fails with `:busy` if it tries to change that, to move or remove a folder above it, or to open a draft that overlaps it. Drafts of separate folders can be open side by side.
 - **A draft can't be committed until those inside it are closed.** Canceling it cancels them too.
-- **Gaps in a stream take no sectors,** so a small document can hold a huge stream. If the document came from someone else, give `read_all` a `limit`.
+- **Gaps in a stream take no sectors,** so a small document can hold a huge stream. If the document came from someone else or may be damaged, give `read_all` a `limit`, since running out of memory ends the program.
 
 ## How it works
 A stream is a tree of sectors. A draft copies a sector, and those above it in the tree, when it first writes there. It also keeps its own version of each directory entry that it changes. A commit hands these to the parent and frees what they replace, and a cancel frees them, so both take time in proportion to the draft's changes. catalog.stet describes the saved format.
 
-test/scale.stet times large documents. On one machine, with a stream of 256 MiB, opening and canceling a draft took 0.1 µs, and opening one, writing a few bytes and saving took 1.5 µs. It also runs 100,000 hymns, 100,000 drafts side by side and 100,000 nested drafts, each in a second or two.
+test/depth.stet checks that a change takes about as long under 50,000 drafts as under 10. These do take longer as a document gets deeper:
+- A draft's changes include those that were committed to it, so each level hands them up again. Committing 10,000 nested drafts that each changed a different stream takes about a second, and 100,000 take over two minutes.
+- Listing or removing a folder looks at every name that it has in any open draft.
+- A change, or opening or closing a draft, may look at each folder above the one that it's in.
+
+test/scale.stet times large documents. On one machine, with a stream of 256 MiB, opening and canceling a draft took 0.1 µs, and opening one, writing a few bytes and saving took 1.5 µs. It also runs 100,000 hymns, 100,000 drafts side by side and 100,000 nested drafts that rewrite one stream, each in a second or two.
 
 ## What's proved
 These are claims on a Document's own calls, in drafts.stet and proofs/laws.stet. They hold at every sector size, for every call that returns or is refused. An *entry* is a folder or a stream: its name, the folder that it's in, and where its bytes are.
@@ -59,7 +65,7 @@ These are claims on a Document's own calls, in drafts.stet and proofs/laws.stet.
 1. **A cancel restores the parent.** Open a draft, make any calls in it and in drafts inside it, commit any of those, and cancel it. The same drafts are then open as before, and the parent sees the same entries. Each sector is free again or has the owner and the bytes that it had. The proof doesn't cover calls in other drafts in between, though the next rule covers each of those alone.
 2. **A draft's changes stay in it until the commit.** Creating, removing, moving, writing and resizing change no entry that a level above sees, and no sector of any other level. A commit gives the parent each entry as the draft saw it, apart from any that only another open draft at the same depth has changed. The levels above the parent see no change. An inner draft's commit changes no bytes, gives the parent all of the draft's sectors, and frees exactly those of the parent's that are listed as replaced. No commit touches the sectors of a third level.
 3. **Only an outermost commit changes the saved document,** whether that's its entries, its sectors or what `saved_bytes` returns.
-4. **A closed handle never works again.** A cancel closes the draft and all that are beneath it, and no others. Every call on one of their handles is then refused, whatever is opened later, and `is_open` is false. A handle that's reached through a folder closes when that folder's does.
+4. **A closed handle never works again.** A cancel closes the draft and all that are beneath it, and no others. That Document then refuses every call on one of their handles, whatever is opened later, and `is_open` is false. A handle that's reached through a folder closes when that folder's does.
 5. **Every sector is free, saved or owned by one open draft.** A cancel frees all that the drafts which it closes own, and no others.
 6. **Opening a draft** takes no sector, writes to none and changes no entry.
 7. **A refused call changes nothing,** not even the buffer that was given to `read`.
@@ -75,11 +81,12 @@ Of streams and folders:
 Most of this runs on random sessions, beside a model that copies each draft in full, with an audit of every sector. They make every call, at every sector size.
 - **Streams stay sound and apart.** The proofs above keep a stream sound through its own edits, and through the cancel in rule 1. That every stream is sound after a commit, a removal or a load, and shares no sector with another, is only tested. So it's only tested that a commit never frees a sector which some other stream uses, and that each sector which is owned is in use.
 - **Drafts stay apart.** Two drafts never overlap, so drafts side by side don't see each other's changes, and a parent can't change what's being drafted.
-- **Names.** `list`, `kind` and a lookup miss no entry, no name is used twice in a folder, and no folder is moved into itself. `remove` removes all that's under the name and nothing else, and gives up its sectors.
+- **Names.** The proofs say which entries a level has, but finding them by name uses an index. So it's only tested that `list` and `kind` are right and that a lookup misses nothing, even after a cancel or a commit. No name is used twice in a folder, and no folder is moved into itself. `remove` removes all that's under the name and nothing else, and gives up its sectors.
 - **Valid calls are accepted,** and the others are refused for the right reason, apart from the cases above.
 - **Saving and loading.** An outermost commit saves the draft's bytes and frees what they replace, and the saved bytes load as the same document.
-- **Damaged bytes** are refused, or else load as a sound document. There are no checksums, so damage to a stream's contents or a name can go unnoticed.
-- `usage` and `sectors_owned` count correctly, and another document's handles can't damage this one.
+- **Damaged bytes** are refused, or else load as a sound document. There are no checksums, so damage to a name, or to a stream's contents or size, can go unnoticed.
+- `usage` and `sectors_owned` count correctly.
+- Another document's handle can't cause a panic or a leak, though it can change the wrong thing.
 
 ## What's checked at run time
 It isn't proved that a call never panics, or that it ends. The proofs rely on these checks, each of which panics if it fails.
