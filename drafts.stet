@@ -72,10 +72,11 @@ pub data Item { name: Text, kind: Kind }
 pub data Usage { free: Size, saved: Size, drafted: Size }
 
 pub type Problem =
-  | closed     // The handle's draft was committed or canceled.
-  | removed    // The handle's folder or stream was removed.
-  | read_only  // The handle is of the saved document, and not of a draft.
-  | busy       // Another draft has this open.
+  | other_document  // The handle came from another Document. This comes before any other reason.
+  | closed          // The handle's draft was committed or canceled.
+  | removed         // The handle's folder or stream was removed.
+  | read_only       // The handle is of the saved document, and not of a draft.
+  | busy            // Another draft has this open.
   | inner_draft_open
   | not_found(Text)
   | already_exists(Text)
@@ -88,6 +89,7 @@ pub type Problem =
 Problem is Shown {
   fn text(self) -> Text {
     match self {
+      :other_document => "the handle belongs to another document"
       :closed => "the draft has been committed or canceled"
       :removed => "the folder or stream has been removed"
       :read_only => "the saved document can only be changed through a draft"

@@ -137,3 +137,51 @@ test "no change is made through the saved document's handles, or under an inner 
   expect_no_folder_change(document, section.root, lent.root, :busy)
   expect_no_stream_change(document, words, :busy)
 }
+
+test "a canceled draft's handles can't touch a document that's loaded in its place" {
+  var document = Document.new()
+  book = document.open_draft(document.root())
+  document.write_all(document.create_stream(book.root, "words"), "O come")
+  document.commit(book)
+  bytes = document.saved_bytes()
+
+  document = Document.load(bytes)
+  canceled = document.open_draft(document.root())
+  old_words = document.stream(canceled.root, "words")
+  document.cancel(canceled)
+  expect document.write_all(old_words, "Amen") fails :closed
+
+  document = Document.load(bytes)
+  draft = document.open_draft(document.root())
+  words = document.stream(draft.root, "words")
+  document.write_all(words, "Rejoice")
+  expect document.write_all(old_words, "Amen") fails :other_document
+  expect document.commit(canceled) fails :other_document
+  expect document.cancel(canceled) fails :other_document
+  expect not document.is_open(canceled)
+  expect document.is_open(draft) and document.read_all(words) == "Rejoice".bytes
+}
+
+fn draft_amen(edit document: Document) -> (Draft, Folder, Stream) {
+  draft = document.open_draft(document.root())
+  advent = document.create_folder(draft.root, "Advent")
+  words = document.create_stream(draft.root, "words")
+  document.write_all(words, "Amen")
+  (draft, advent, words)
+}
+
+test "two documents that are made alike refuse each other's handles, and save the same bytes" {
+  var ours = Document.new(), theirs = Document.new(), buffer = [u8(9); 4]
+  (our_draft, _, _) = draft_amen(edit ours)
+  (their_draft, their_advent, their_words) = draft_amen(edit theirs)
+  expect ours.list(theirs.root()) fails :other_document
+  expect ours.open_draft(theirs.root()) fails :other_document
+  expect ours.create_stream(theirs.root(), "notes") fails :other_document
+  expect ours.read(their_words, 0, edit buffer) fails :other_document
+  expect buffer == [9, 9, 9, 9]
+  expect ours.move(our_draft.root, "words", their_advent, "words") fails :other_document
+
+  ours.commit(our_draft)
+  theirs.commit(their_draft)
+  expect ours.saved_bytes() == theirs.saved_bytes()
+}
