@@ -185,3 +185,40 @@ test "two documents that are made alike refuse each other's handles, and save th
   theirs.commit(their_draft)
   expect ours.saved_bytes() == theirs.saved_bytes()
 }
+
+data Handles { draft: Draft, folder: Folder, stream: Stream }
+
+// The state of some handles in their own document.
+type State = usable | read_only | busy | removed | closed
+
+// Makes the same calls in any hymnal, so only their document tells the handles apart.
+fn handles_in_state(edit document: Document, state: State) -> Handles {
+  draft = document.open_draft(document.root())
+  folder = document.folder(if state is :read_only { document.root() } else { draft.root }, "Advent")
+  stream = document.stream(folder, "words")
+  match state {
+    :usable | :read_only => {}
+    :busy => _ = document.open_draft(folder)
+    :removed => document.remove(draft.root, "Advent")
+    :closed => document.cancel(draft)
+  }
+
+  Handles { draft, folder, stream }
+}
+
+fn new_or_loaded_hymnal() -> Document {
+  if each(false, true) { Document.load(hymnal().saved_bytes()) } else { hymnal() }
+}
+
+test "every call refuses another document's handles, before it finds any other reason" {
+  var ours = new_or_loaded_hymnal(), theirs = new_or_loaded_hymnal()
+  own = handles_in_state(edit ours, each(State.all))
+  other = handles_in_state(edit theirs, each(State.all))
+  expect not ours.is_open(other.draft)
+  expect_dead(ours, other.folder, other.stream, own.folder, :other_document)
+  expect_refused(ours, :other_document, (edit it) => it.commit(other.draft))
+  expect_refused(ours, :other_document, (edit it) => it.cancel(other.draft))
+  expect_refused(ours, :other_document, (edit it) => { _ = it.sectors_owned(other.draft) })
+  expect_refused(ours, :other_document, (edit it) => it.write(other.stream, 1 << 56, "amen"))
+  expect ours.read_all(other.stream, limit: 0) fails :other_document
+}

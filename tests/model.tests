@@ -7,14 +7,32 @@ pub data Node { parent: Int, name: Text, bytes: List<u8>? }
 
 pub data Copy { parent: Int, root: Int, is_open: Bool, nodes: Map<Int, Node> }
 
-// Neither number is ever reused. Level 0 is the saved document, and node 0 is its top folder.
+// Neither number is ever reused. Node 0 is the top folder.
 pub data Place { level: Int, node: Int }
 
-pub data Model { levels: List<Copy>, node_count: Int, saves: Int = 0 }
+// `saved` is the saved document's level. Those before it belong to earlier documents.
+pub data Model { levels: List<Copy>, saved: Int = 0, node_count: Int, saves: Int = 0 }
 
 pub fn Model.new() -> Model {
   nodes = Map.of_pairs([(0, Node { parent: -1, name: "", bytes: none })])
   Model { levels: [Copy { parent: -1, root: 0, is_open: true, nodes }], node_count: 1 }
+}
+
+// Goes on as a different document, which has what this one saved.
+pub fn Model.reload(edit self) {
+  loaded = copy @levels[@saved]
+  for edit level in @levels { level.is_open = false }
+  @saved = @levels.size
+  @levels.push(loaded)
+}
+
+fn Model.check_document(self, level: Int) fails Problem {
+  if level < @saved { fail :other_document }
+}
+
+pub fn Model.check_open(self, level: Int) fails Problem {
+  @check_document(level)
+  if not @levels[level].is_open { fail :closed }
 }
 
 // Whether a node is the folder itself, or anywhere inside it.
@@ -27,7 +45,7 @@ fn Model.inner_roots(self, level: Int) -> List<Int> {
 }
 
 pub fn Model.node(self, place: Place) -> Node fails Problem {
-  if not @levels[place.level].is_open { fail :closed }
+  @check_open(place.level)
   @levels[place.level].nodes.get(place.node) else fail :removed
 }
 
@@ -41,7 +59,7 @@ fn Model.holds_a_draft(self, place: Place) -> Bool {
 
 pub fn Model.check_changeable(self, place: Place) fails Problem {
   _ = @node(place)
-  if place.level == 0 { fail :read_only }
+  if place.level == @saved { fail :read_only }
   if @is_in_a_draft(place) { fail :busy }
 }
 
@@ -76,6 +94,7 @@ pub fn Model.remove(edit self, folder: Place, name: Str) fails Problem {
 }
 
 pub fn Model.move(edit self, from: Place, name: Str, to: Place, new_name: Str) fails Problem {
+  @check_document(to.level)
   @check_changeable(from)
   @check_changeable(to)
   if from.level != to.level { fail :different_drafts }
@@ -135,17 +154,17 @@ pub fn Model.open_draft(edit self, folder: Place) fails Problem {
 }
 
 pub fn Model.commit(edit self, level: Int) fails Problem {
+  @check_open(level)
   draft = copy @levels[level]
-  if not draft.is_open { fail :closed }
   if not @inner_roots(level).is_empty() { fail :inner_draft_open }
   @remove_within(Place { level: draft.parent, node: draft.root })
   for id, node in draft.nodes { @levels[draft.parent].nodes[id] = node }
   @levels[level].is_open = false
-  if draft.parent == 0 { @saves += 1 }
+  if draft.parent == @saved { @saves += 1 }
 }
 
 pub fn Model.cancel(edit self, level: Int) fails Problem {
-  if not @levels[level].is_open { fail :closed }
+  @check_open(level)
   @levels[level].is_open = false
 
   // A draft comes after its parent in the list.

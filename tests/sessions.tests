@@ -31,13 +31,11 @@ pub fn Session.new(seed: u64, sector_size: SectorSize = 32) -> Session {
   }
 }
 
-// Goes on with a document that's loaded from the saved bytes, as after a restart.
+// Goes on with a document that's loaded from the saved bytes. The old one's handles are kept too.
 pub fn Session.reload(edit self) {
   @document = Document.load(@document.saved_bytes())
-  for edit level in @model.levels[1..] { level.is_open = false }
-  @drafts.clear()
-  @streams.clear()
-  @folders = Map.of_pairs([(Place { level: 0, node: 0 }, @document.root())])
+  @model.reload()
+  @folders[Place { level: @model.saved, node: 0 }] = @document.root()
   @collect_handles()
 }
 
@@ -74,7 +72,9 @@ pub fn Session.step(edit self) -> Problem? {
   got
 }
 
-fn Session.has_drafts(self) -> Bool { @model.levels[1..].any(level => level.is_open) }
+fn Session.has_drafts(self) -> Bool {
+  @model.levels[@model.saved + 1..].any(level => level.is_open)
+}
 
 // Usually picks a place that can be changed, so that most steps do something.
 fn Session.pick(edit self, places: [Place]) -> Place {
@@ -85,11 +85,11 @@ fn Session.pick(edit self, places: [Place]) -> Place {
 
 fn Session.open_draft(edit self, chosen: Place) -> (Problem?, Problem?) {
   // Drafts of the saved document's folders would be rare without this.
-  in_document = @model.levels[0].nodes.filter((_, node) => node.bytes is none).keys()
+  in_document = @model.levels[@model.saved].nodes.filter((_, node) => node.bytes is none).keys()
   place = if @has_drafts() and @rng.below(4) > 0 {
     chosen
   } else {
-    Place { level: 0, node: in_document[@rng.below(in_document.size)] }
+    Place { level: @model.saved, node: in_document[@rng.below(in_document.size)] }
   }
 
   level = @model.levels.size
@@ -186,10 +186,9 @@ fn Session.collect_handles(edit self) {
 
 pub fn Session.expect_agreement(edit self) {
   for level, draft in @drafts {
-    is_open = @model.levels[level].is_open
-    expect @document.is_open(draft) == is_open
-    problem = refusal(() => { _ = @document.sectors_owned(draft) })
-    expect problem == if is_open { none } else { some(Problem.closed) }
+    problem = refusal(() => @model.check_open(level))
+    expect @document.is_open(draft) == (problem is none)
+    expect refusal(() => { _ = @document.sectors_owned(draft) }) == problem
   }
 
   name = names[@rng.below(names.size)]
@@ -242,6 +241,15 @@ test "every handle shows what it would if each draft were a full copy" (seed: u6
   var session = Session.new(seed)
   for _ in 0..200 {
     _ = session.step()
+    session.expect_agreement()
+  }
+}
+
+test "no handle from before a load reads or changes anything after it" (seed: u64) {
+  set_time_limit(120s)
+  var session = Session.new(seed)
+  for step in 1..150 {
+    if step % 30 == 0 { session.reload() } else { _ = session.step() }
     session.expect_agreement()
   }
 }
