@@ -7,7 +7,6 @@ SPEC.md doesn't settle these. Each has the answer that loses no work.
 - **Do handles work after their draft is committed?** No. A commit closes the draft, as a cancel does.
 
 These can hurt a user, and changing them has a price, so they're for the owner to decide.
-- **Should a Document refuse another's handles?** Today it often accepts them. After `hymnal = Document.load(hymnal.saved_bytes())`, a canceled draft's handle can overwrite a stream in a new draft, or cancel that draft. Refusing them takes an id for each Document, which has to be random or come from the caller.
 - **Should the saved bytes have checksums?** Today one damaged bit can change a stream's contents unnoticed, or turn an empty stream into a terabyte of zeros, which `read_all` runs out of memory on unless it's given a `limit`. Checksums would change the format.
 - **Should the saved bytes be compacted?** Today, saving a few words while another draft holds 100 MiB gives a file of over 100 MiB, even once that draft is canceled. Compacting would renumber sectors whenever the bytes are exported.
 - **Do tens of thousands of nested drafts have to commit quickly?** Today, if each changed something different, committing them all takes time that grows with the square of their number. Avoiding that means redesigning how entries and sectors record their level.
@@ -20,6 +19,7 @@ These can hurt a user, and changing them has a price, so they're for the owner t
 5. Every sector is free, saved or owned by one open draft, and none is leaked.
 6. Opening a draft copies no contents.
 7. A call that's refused changes nothing.
+8. A handle never reads or changes anything in a Document other than its own.
 
 ## Other rules
 - A name is any text, even an empty one, and names are compared byte for byte. There are no paths, so `/` isn't special.

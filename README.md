@@ -1,7 +1,7 @@
 # drafts
 A small file system inside one document. The document is made of simulated blocks, called sectors, and holds folders and streams of bytes. Any folder can be opened as a draft, and so can a folder in a draft. A draft is then committed to its parent, or canceled. Only the outermost commit changes the saved document.
 
-Add it to a program with `stet add DIR local/drafts`, where DIR is this folder.
+Add it to a program with `stet add DIR local/drafts`, where DIR is this folder. Then put `may use Random` below its entry in your package.stet, since each Document draws a random id. The id is never saved, so the same calls always give the same saved bytes.
 
 ```stet
 import local/drafts { Document }
@@ -44,7 +44,8 @@ All of these are on a `Document`. A call that's refused fails with a `Problem`, 
 
 - **Every change is made in a draft.** The saved document's own handles fail with `:read_only`.
 - **A handle belongs to the draft that it was reached through,** and shows what that draft sees. Once the draft is committed or canceled, it fails with `:closed`.
-- **Use a handle only with the Document that it came from.** Another Document often accepts it, even if its draft was canceled, and then reads, overwrites, commits or cancels something unrelated. So drop your handles when you replace a Document with one that's loaded, or with an earlier copy.
+- **A handle only works with the Document that it came from.** Each Document from `new` or `load` is a different one, even if it's from the same bytes. Any other fails with `:other_document`, before any other reason, and its `is_open` is false.
+- **A copy of a Document counts as the same one,** whether you wrote `copy` or just stored it in a second place. Once the two differ, a handle that one gives out may read, overwrite, commit or cancel something unrelated in the other. So drop your handles when you go back to an earlier copy.
 - **While a folder is open as a draft,** its parent still reads what it held there. It fails with `:busy` if it tries to change that, to move or remove a folder above it, or to open a draft that overlaps it. Drafts of separate folders can be open side by side.
 - **A draft can't be committed until those inside it are closed.** Canceling it cancels them too.
 - **Gaps in a stream take no sectors,** so a small document can hold a huge stream. If the document came from someone else or may be damaged, give `read_all` a `limit`, since running out of memory ends the program.
@@ -69,6 +70,7 @@ These are claims on a Document's own calls, in drafts.stet and proofs/laws.stet.
 5. **Every sector is free, saved or owned by one open draft.** A cancel frees all that the drafts which it closes own, and no others.
 6. **Opening a draft** takes no sector, writes to none and changes no entry.
 7. **A refused call changes nothing,** not even the buffer that was given to `read`.
+8. **Another Document's handle reads and changes nothing.** A call fails with `:other_document` exactly when one of its handles has another id, and `is_open` is then false. A Document's id never changes, and every handle that it gives out has it. That two Documents get different ids is only tested, and rests on 122 random bits.
 
 Of streams and folders:
 - `size`, `read` and `read_all` return what the stream holds. They're refused only if the handle doesn't lead to a stream any more, or the stream is over the `limit`.
@@ -86,7 +88,7 @@ Most of this runs on random sessions, beside a model that copies each draft in f
 - **Saving and loading.** An outermost commit saves the draft's bytes and frees what they replace, and the saved bytes load as the same document.
 - **Damaged bytes** are refused, or else load as a sound document. There are no checksums, so damage to a name, or to a stream's contents or size, can go unnoticed.
 - `usage` and `sectors_owned` count correctly.
-- Another document's handle can't cause a panic or a leak, though it can change the wrong thing.
+- A handle from a copy of the Document can't cause a panic or a leak, though it can change the wrong thing.
 
 ## What's checked at run time
 It isn't proved that a call never panics, or that it ends. The proofs rely on these checks, each of which panics if it fails.

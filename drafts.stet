@@ -6,6 +6,7 @@
 pub module
 
 import system
+import uuid { Uuid }
 import ./blocks {
   Blocks, Tree, is_freed_by_commit, keeps_holdings, keeps_sector, rewrites_tree, spares_others,
 }
@@ -22,7 +23,11 @@ pub type SectorSize = blocks.SectorSize
 // Why bytes couldn't be loaded.
 pub type Damaged = blocks.Damaged
 
-pub type Document { blocks: Blocks, entries: Directory, levels: Levels, catalog: Catalog }
+// The id tells this Document's handles from any other's. It's random, and is never saved.
+pub type Document { id: Uuid, blocks: Blocks, entries: Directory, levels: Levels, catalog: Catalog }
+  // No call makes another Document's handle this one's, or the other way around.
+  claim every pub method { @id == old @id }
+
   // A call that's refused changes nothing.
   claim every pub method {
     if fails { identical(self, old self) }
@@ -50,10 +55,10 @@ pub type Document { blocks: Blocks, entries: Directory, levels: Levels, catalog:
   }
 
 // An entry, as one level sees it. The serials tell it from whatever takes its place later.
-type Handle { owner: Owner, level_serial: Int, id: EntryId, entry_serial: u64 }
+type Handle { document: Uuid, owner: Owner, level_serial: Int, id: EntryId, entry_serial: u64 }
 
 // Handles are plain values, which can be copied and compared, and needn't be closed. Each belongs
-// to the draft that it was reached through, and is only for the Document that it came from.
+// to the draft that it was reached through, and only the Document that it came from accepts it.
 pub type Folder { handle: Handle }
 pub type Stream { handle: Handle }
 
@@ -106,17 +111,20 @@ Problem is Shown {
   }
 }
 
-pub fn Document.new(sector_size: SectorSize = 512) -> Document {
+pub fn Document.new(sector_size: SectorSize = 512) -> Document uses Random.bytes {
   var sectors = Blocks.new(sector_size)
   empty = Catalog.new(edit sectors)
-  Document { blocks: sectors, entries: Directory.new(), levels: Levels.new(), catalog: empty }
+  entries = Directory.new()
+  Document { id: new_id(), blocks: sectors, entries, levels: Levels.new(), catalog: empty }
 }
 
 // Loads what `saved_bytes` returned. Its structure is checked, but a stream has no checksum.
-pub fn Document.load(bytes: [u8]) -> Document fails Damaged {
+pub fn Document.load(bytes: [u8]) -> Document fails Damaged uses Random.bytes {
   (sectors, entries, loaded) = catalog.load(bytes)
-  Document { blocks: sectors, entries, levels: Levels.new(), catalog: loaded }
+  Document { id: new_id(), blocks: sectors, entries, levels: Levels.new(), catalog: loaded }
 }
+
+fn new_id() -> Uuid { uuid.v4(Random.bytes(16)) }
 
 // The saved document, as bytes to keep in a file. Nothing from a draft that's open or was canceled
 // is in them, and they stay the same until an outermost draft is committed.
@@ -124,12 +132,17 @@ pub fn Document.saved_bytes(self) -> List<u8> { @blocks.saved_bytes() }
 
 // The top folder of the saved document. You can read through it, or open it as a draft.
 pub fn Document.root(self) -> Folder {
-  Folder { handle: Handle { owner: saved, level_serial: 0, id: top, entry_serial: 0 } }
+  claim not @is_foreign(result.handle)
+
+  Folder {
+    handle: Handle { document: @id, owner: saved, level_serial: 0, id: top, entry_serial: 0 },
+  }
 }
 
 // Starts a draft of a folder, inside the draft that the handle belongs to, if any. Until the new
 // draft is closed, its parent can read what it held in that folder, but can't change it.
 pub fn Document.open_draft(edit self, folder: Folder) -> Draft fails Problem {
+  claim (fails :other_document) == (old self).is_foreign(folder.handle)
   claim (fails :closed) == (old self).is_closed(folder.handle)
 
   // No sector is taken, and no byte is written.
@@ -160,6 +173,7 @@ pub fn Document.open_draft(edit self, folder: Folder) -> Draft fails Problem {
 
 // Closes a draft, and gives its changes to its parent. If that's the document, they're saved.
 pub fn Document.commit(edit self, draft: Draft) fails Problem {
+  claim (fails :other_document) == (old self).is_foreign(draft.root.handle)
   claim (fails :closed) == (old self).is_closed(draft.root.handle)
   claim succeeds
     == ((old self).works(draft.root.handle)
@@ -189,6 +203,7 @@ pub fn Document.commit(edit self, draft: Draft) fails Problem {
 
 // Closes a draft and any that are open inside it, and throws away all that was done in them.
 pub fn Document.cancel(edit self, draft: Draft) fails Problem {
+  claim (fails :other_document) == (old self).is_foreign(draft.root.handle)
   claim (fails :closed) == (old self).is_closed(draft.root.handle)
   claim succeeds == (old self).works(draft.root.handle)
   claim if succeeds { closes(old self, self, draft) }
@@ -226,13 +241,15 @@ pub fn Document.cancel(edit self, draft: Draft) fails Problem {
 }
 
 pub fn Document.is_open(self, draft: Draft) -> Bool {
-  claim result == not @is_closed(draft.root.handle)
+  claim result == not (@is_foreign(draft.root.handle) or @is_closed(draft.root.handle))
 
-  @levels.find(draft.root.handle.owner, draft.root.handle.level_serial) is not none
+  handle = draft.root.handle
+  handle.document == @id and @levels.find(handle.owner, handle.level_serial) is not none
 }
 
 // Returns what's in a folder, sorted by the bytes of the names.
 pub fn Document.list(self, folder: Folder) -> List<Item> fails Problem {
+  claim (fails :other_document) == @is_foreign(folder.handle)
   claim (fails :closed) == @is_closed(folder.handle)
 
   level = @level_of(folder.handle)
@@ -247,6 +264,7 @@ pub fn Document.list(self, folder: Folder) -> List<Item> fails Problem {
 
 // Returns none if the folder has nothing of that name.
 pub fn Document.kind(self, folder: Folder, name: Str) -> Kind? fails Problem {
+  claim (fails :other_document) == @is_foreign(folder.handle)
   claim (fails :closed) == @is_closed(folder.handle)
 
   level = @level_of(folder.handle)
@@ -254,6 +272,7 @@ pub fn Document.kind(self, folder: Folder, name: Str) -> Kind? fails Problem {
 }
 
 pub fn Document.folder(self, parent: Folder, name: Str) -> Folder fails Problem {
+  claim (fails :other_document) == @is_foreign(parent.handle)
   claim (fails :closed) == @is_closed(parent.handle)
   claim if succeeds { @leads_to(result.handle, parent, name, :folder) }
 
@@ -264,6 +283,7 @@ pub fn Document.folder(self, parent: Folder, name: Str) -> Folder fails Problem 
 }
 
 pub fn Document.stream(self, parent: Folder, name: Str) -> Stream fails Problem {
+  claim (fails :other_document) == @is_foreign(parent.handle)
   claim (fails :closed) == @is_closed(parent.handle)
   claim if succeeds { @leads_to(result.handle, parent, name, :stream) }
 
@@ -274,6 +294,7 @@ pub fn Document.stream(self, parent: Folder, name: Str) -> Stream fails Problem 
 }
 
 pub fn Document.create_folder(edit self, parent: Folder, name: Str) -> Folder fails Problem {
+  claim (fails :other_document) == (old self).is_foreign(parent.handle)
   claim (fails :closed) == (old self).is_closed(parent.handle)
   claim changes_only_its_draft(old self, self, parent.handle)
   claim if succeeds {
@@ -284,6 +305,7 @@ pub fn Document.create_folder(edit self, parent: Folder, name: Str) -> Folder fa
 }
 
 pub fn Document.create_stream(edit self, parent: Folder, name: Str) -> Stream fails Problem {
+  claim (fails :other_document) == (old self).is_foreign(parent.handle)
   claim (fails :closed) == (old self).is_closed(parent.handle)
   claim changes_only_its_draft(old self, self, parent.handle)
   claim if succeeds { @is_sound(result) and @bytes_of(result).is_empty() }
@@ -296,6 +318,7 @@ pub fn Document.create_stream(edit self, parent: Folder, name: Str) -> Stream fa
 
 // Removes a stream, or a folder and all that's in it.
 pub fn Document.remove(edit self, parent: Folder, name: Str) fails Problem {
+  claim (fails :other_document) == (old self).is_foreign(parent.handle)
   claim (fails :closed) == (old self).is_closed(parent.handle)
   claim changes_only_its_draft(old self, self, parent.handle)
 
@@ -317,6 +340,7 @@ pub fn Document.remove(edit self, parent: Folder, name: Str) fails Problem {
 }
 
 pub fn Document.rename(edit self, parent: Folder, name: Str, new_name: Str) fails Problem {
+  claim (fails :other_document) == (old self).is_foreign(parent.handle)
   claim (fails :closed) == (old self).is_closed(parent.handle)
   claim changes_only_its_draft(old self, self, parent.handle)
   claim if succeeds { moves(old self, self, parent, name, parent, new_name) }
@@ -326,11 +350,17 @@ pub fn Document.rename(edit self, parent: Folder, name: Str, new_name: Str) fail
 
 // Moves a stream or a folder within one draft. It copies no contents, and its handles keep working.
 pub fn Document.move(edit self, from: Folder, name: Str, to: Folder, new_name: Str) fails Problem {
-  claim if (old self).is_closed(from.handle) { fails :closed }
+  claim (fails :other_document)
+    == ((old self).is_foreign(from.handle) or (old self).is_foreign(to.handle))
+  claim if (old self).is_closed(from.handle) and not (old self).is_foreign(to.handle) {
+    fails :closed
+  }
+
   claim if (old self).is_closed(to.handle) { fails }
   claim changes_only_its_draft(old self, self, from.handle)
   claim if succeeds { moves(old self, self, from, name, to, new_name) }
 
+  @check_document(to.handle)  // This reason comes before any that `from` has.
   level = @level_to_change(from.handle)
   if @level_to_change(to.handle) != level { fail :different_drafts }
   id = @child(level, from, name)
@@ -343,6 +373,7 @@ pub fn Document.move(edit self, from: Folder, name: Str, to: Folder, new_name: S
 }
 
 pub fn Document.size(self, stream: Stream) -> Size fails Problem {
+  claim (fails :other_document) == @is_foreign(stream.handle)
   claim (fails :closed) == @is_closed(stream.handle)
   claim succeeds == @has_stream(stream)
   claim if succeeds { result == @bytes_of(stream).size }
@@ -352,6 +383,7 @@ pub fn Document.size(self, stream: Stream) -> Size fails Problem {
 
 // Fills a buffer from the offset `at`, or as much of it as the stream can. Returns the bytes read.
 pub fn Document.read(self, stream: Stream, at: Size, edit buffer: [u8]) -> Size fails Problem {
+  claim (fails :other_document) == @is_foreign(stream.handle)
   claim (fails :closed) == @is_closed(stream.handle)
   claim if fails { buffer == old buffer }
   claim succeeds == @has_stream(stream)
@@ -374,6 +406,7 @@ pub fn Document.read_all(
   stream: Stream,
   limit: Size = system.default_decode_limit,
 ) -> List<u8> fails Problem {
+  claim (fails :other_document) == @is_foreign(stream.handle)
   claim (fails :closed) == @is_closed(stream.handle)
   claim succeeds == (@has_stream(stream) and @bytes_of(stream).size <= limit)
   claim if succeeds { result == @bytes_of(stream) }
@@ -385,6 +418,7 @@ pub fn Document.read_all(
 
 // Writes at the offset `at`. If that's past the end of the stream, the gap reads as zeros.
 pub fn Document.write(edit self, stream: Stream, at: Size, data: [u8]) fails Problem {
+  claim (fails :other_document) == (old self).is_foreign(stream.handle)
   claim (fails :closed) == (old self).is_closed(stream.handle)
   claim changes_only_its_draft(old self, self, stream.handle)
   claim if fails :too_large(_) { at + data.size > 1 << 56 }
@@ -399,6 +433,7 @@ pub fn Document.write(edit self, stream: Stream, at: Size, data: [u8]) fails Pro
 }
 
 pub fn Document.append(edit self, stream: Stream, data: [u8]) fails Problem {
+  claim (fails :other_document) == (old self).is_foreign(stream.handle)
   claim (fails :closed) == (old self).is_closed(stream.handle)
   claim changes_only_its_draft(old self, self, stream.handle)
   claim if succeeds {
@@ -410,6 +445,7 @@ pub fn Document.append(edit self, stream: Stream, data: [u8]) fails Problem {
 
 // Replaces all of a stream's contents.
 pub fn Document.write_all(edit self, stream: Stream, data: [u8]) fails Problem {
+  claim (fails :other_document) == (old self).is_foreign(stream.handle)
   claim (fails :closed) == (old self).is_closed(stream.handle)
   claim changes_only_its_draft(old self, self, stream.handle)
   claim if succeeds { rewrites(old self, self, stream, data) }
@@ -421,6 +457,7 @@ pub fn Document.write_all(edit self, stream: Stream, data: [u8]) fails Problem {
 
 // Cuts a stream short, or pads it with zeros.
 pub fn Document.resize(edit self, stream: Stream, size: Size) fails Problem {
+  claim (fails :other_document) == (old self).is_foreign(stream.handle)
   claim (fails :closed) == (old self).is_closed(stream.handle)
   claim changes_only_its_draft(old self, self, stream.handle)
   claim if succeeds {
@@ -443,13 +480,14 @@ pub fn Document.usage(self) -> Usage {
 // Counts the sectors that a draft has written or been given by commits. Those of the drafts that
 // are still open inside it aren't included.
 pub fn Document.sectors_owned(self, draft: Draft) -> Size fails Problem {
+  claim (fails :other_document) == @is_foreign(draft.root.handle)
   claim (fails :closed) == @is_closed(draft.root.handle)
 
   @blocks.ledger.count_owned(@level_of(draft.root.handle).owner)
 }
 
 fn Document.tree(self, level: Level, stream: Stream) -> Tree fails Problem {
-  // Only another document's handle could lead to a folder.
+  // Only a handle from a copy of this Document could lead to a folder.
   :stream(tree) = @entries.entry(level, stream.handle.id).contents else fail :removed
   tree
 }
@@ -463,7 +501,7 @@ fn Document.create(edit self, parent: Folder, name: Str, contents: Contents) -> 
 
 // Fails unless a folder can be given an entry of this name.
 fn Document.check_room(self, level: Level, folder: Folder, name: Str) fails Problem {
-  // Only another document's handle could lead to a stream.
+  // Only a handle from a copy of this Document could lead to a stream.
   if @entries.entry(level, folder.handle.id).contents is not :folder { fail :removed }
   if @entries.find(level, folder.handle.id, name) is not none { fail :already_exists(name) }
 }
@@ -484,8 +522,13 @@ fn kind_of(contents: Contents) -> Kind {
   }
 }
 
+fn Document.check_document(self, handle: Handle) fails Problem {
+  if handle.document != @id { fail :other_document }
+}
+
 // Every use of a handle starts here. Returns its level, if that's still open and has the entry.
 fn Document.level_of(self, handle: Handle) -> Level fails Problem {
+  @check_document(handle)
   level = @levels.find(handle.owner, handle.level_serial) else fail :closed
   if not @entries.has(level, handle.id, handle.entry_serial) { fail :removed }
   level

@@ -209,8 +209,17 @@ test "opening a draft takes no sectors, and a cancel frees those that it took" {
   expect document.size(music) fails :closed
 }
 
-test "another document's handle can't change what's outside the draft that it matches" {
-  var ours = hymnal(), theirs = hymnal()
+test "a copy of a document accepts its handles" {
+  var document = hymnal()
+  book = document.open_draft(document.root())
+  var copied = copy document
+  copied.remove(book.root, "Lent")
+  expect copied.is_open(book) and copied.names(book.root) == ["Advent"]
+  expect document.names(book.root) == ["Advent", "Lent"]
+}
+
+test "a copy's handle can't change what's outside the draft that it matches" {
+  var ours = hymnal(), theirs = copy ours
   _ = ours.draft_of(ours.root(), "Lent")
   their_advent = theirs.folder(theirs.open_draft(theirs.root()).root, "Advent")
   expect ours.remove(their_advent, "Veni") fails :removed
@@ -327,9 +336,9 @@ test "a refused call changes nothing, and opening a draft changes no sector" (se
   }
 }
 
-test "handles from another document never leave this one unsound" (seed: u64) {
+test "handles from a copy of a document never leave it unsound" (seed: u64) {
   set_time_limit(120s)
-  var ours = Session.new(seed), theirs = Session.new(seed +% 1)
+  var ours = Session.new(seed), theirs = Session { ..ours, rng: random.new(seed +% 1) }
   for _ in 0..60 {
     _ = ours.step()
     _ = theirs.step()
@@ -347,7 +356,7 @@ test "handles from another document never leave this one unsound" (seed: u64) {
   }
 }
 
-// Another document's handle can match any open level, and any entry of either kind.
+// A copy's handle can match any open level, and any entry of either kind.
 fn Document.any_handle(self, level: Handle, edit rng: random.Rng) -> Handle {
   if rng.below(3) == 0 { return level }
   id = u32(rng.below(@entries.count()))

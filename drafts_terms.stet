@@ -1,9 +1,13 @@
 // The terms that a Document's claims are written in. None of this is compiled.
 part of drafts
 
-// Whether no open level is the one that a handle belongs to.
+spec fn Document.is_foreign(self, handle: Handle) -> Bool { handle.document != @id }
+
+// Whether a handle is this Document's, and no open level is the one that it belongs to.
 spec fn Document.is_closed(self, handle: Handle) -> Bool {
-  not @levels.is_open(handle.owner) or @levels.serial_of(handle.owner) != handle.level_serial
+  not @is_foreign(handle)
+    and (not @levels.is_open(handle.owner)
+      or @levels.serial_of(handle.owner) != handle.level_serial)
 }
 
 // Whether a handle is closed, and isn't one that a later draft could be given.
@@ -28,6 +32,7 @@ spec fn closes(before: Document, after: Document, draft: Draft) -> Bool {
 spec fn opens(before: Document, after: Document, folder: Handle, draft: Draft) -> Bool {
   root = draft.root.handle
   not before.levels.is_open(root.owner)
+    and not after.is_foreign(root)
     and not after.is_closed(root)
     and after.levels.parent_of(root.owner) == folder.owner
     and root.id == folder.id
@@ -114,9 +119,9 @@ spec fn is_listed_by(
 
 spec fn Document.depth_of(self, handle: Handle) -> Size { Size(@levels.depth_of(handle.owner)) }
 
-// Returns none if the handle's draft is closed, or its entry has been removed.
+// Returns none if the handle is foreign, its draft is closed, or its entry has been removed.
 spec fn Document.entry_of(self, handle: Handle) -> Entry? {
-  if @is_closed(handle) { return none }
+  if @is_foreign(handle) or @is_closed(handle) { return none }
   entry = try @entries.seen(handle.id, @depth_of(handle))
   if @entries.serial(handle.id) == handle.entry_serial { entry } else { none }
 }

@@ -86,7 +86,7 @@ pub fn Levels.has_draft_under(self, level: Level, id: EntryId) -> Bool {
   @state(level.owner).drafts_under.has(id)
 }
 
-// An entry can only be outside the level's folder if its handle came from another document.
+// An entry can only be outside the level's folder if its handle came from a copy of the document.
 pub fn Levels.access(self, entries: Directory, level: Level, id: EntryId) -> Access {
   claim if result is :allowed { not @has_draft_of(level.owner, id) }
 

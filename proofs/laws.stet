@@ -169,7 +169,9 @@ spec fn is_new(start: Document, now: Document, owner: Owner) -> Bool {
 spec fn is_trying(start: Document, now: Document, folder: Folder, draft: Draft) -> Bool {
   root = draft.root.handle
   depth = start.depth_of(folder.handle) + 1
-  not now.is_closed(root)
+  now.id == start.id
+    and not now.is_foreign(root)
+    and not now.is_closed(root)
     and is_new(start, now, root.owner)
     and start.levels.is_open(folder.handle.owner)
     and now.levels.parent_of(root.owner) == folder.handle.owner
