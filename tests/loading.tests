@@ -45,6 +45,15 @@ test "the format is as it was" {
   expect document.saved_bytes() == sample_bytes()
 }
 
+test "once an old document is loaded, its saved bytes are protected with no commit" {
+  var bytes = Document.load(sample_bytes()).saved_bytes()
+  document = Document.load(bytes)
+  words = document.stream(document.folder(document.root(), "Advent"), long_name)
+  expect document.read_all(words) == "a".repeat(130).bytes and document.saved_bytes() == bytes
+  bytes[2 * 128] = 'b'
+  expect Document.load(bytes) fails Damaged { .. }
+}
+
 test reason {
   changed([(0, 'X')])                   => "it isn't in this format"
   sample_bytes()[..20]                  => "its header isn't valid"
