@@ -7,6 +7,27 @@ pub proof fn saved_bytes_stay_the_same(before: Document, after: Document) {
   claim if before.saved_bytes() returns was and after.saved_bytes() returns now { now == was }
 }
 
+// Saved bytes never load with any one of them changed.
+fn loads_with_a_byte_changed(document: Document, at: Size, byte: u8) -> Bool {
+  claim not result
+
+  var bytes = document.saved_bytes()
+  if at >= bytes.size or bytes[at] == byte { return false }
+  bytes[at] = byte
+  _ = Document.load(bytes) catch _ { return false }
+  true
+}
+
+// Nor do they load if they're cut short.
+fn loads_cut_short(document: Document, size: Size) -> Bool {
+  claim not result
+
+  bytes = document.saved_bytes()
+  if size >= bytes.size { return false }
+  _ = Document.load(bytes[..size]) catch _ { return false }
+  true
+}
+
 // Rewriting one stream leaves another's bytes alone, unless they share one of the draft's sectors.
 pub proof fn other_streams_are_spared(
   before: Document,
