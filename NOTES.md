@@ -7,7 +7,6 @@ SPEC.md doesn't settle these. Each has the answer that loses no work.
 - **Do handles work after their draft is committed?** No. A commit closes the draft, as a cancel does.
 
 These can hurt a user, and changing them has a price, so they're for the owner to decide.
-- **Should the saved bytes have checksums?** Today one damaged bit can change a stream's contents unnoticed, or turn an empty stream into a terabyte of zeros, which `read_all` runs out of memory on unless it's given a `limit`. Checksums would change the format.
 - **Should the saved bytes be compacted?** Today, saving a few words while another draft holds 100 MiB gives a file of over 100 MiB, even once that draft is canceled. Compacting would renumber sectors whenever the bytes are exported.
 - **Do tens of thousands of nested drafts have to commit quickly?** Today, if each changed something different, committing them all takes time that grows with the square of their number. Avoiding that means redesigning how entries and sectors record their level.
 
@@ -20,6 +19,7 @@ These can hurt a user, and changing them has a price, so they're for the owner t
 6. Opening a draft copies no contents.
 7. A call that's refused changes nothing.
 8. A handle never reads or changes anything in a Document other than its own.
+9. Bytes that this version saved, with one byte damaged, never load as a different document.
 
 ## Other rules
 - A name is any text, even an empty one, and names are compared byte for byte. There are no paths, so `/` isn't special.
@@ -28,4 +28,5 @@ These can hurt a user, and changing them has a price, so they're for the owner t
 - A draft's own top folder can be opened as a draft again, which gives a point to roll back to.
 - Writing no bytes doesn't grow a stream, wherever they're written. A read past the end reads nothing.
 - A document is kept in memory, and grows as it needs to. The format allows 2^32 sectors, and streams of 2^56 bytes. A sector size is a power of two from 32 to 65,536.
-- The lowest free sector is used first. The saved bytes end at the last saved sector, and have zeros for the sectors before it that aren't saved. Nothing compacts them.
+- `load` refuses saved bytes that have anything added after them, unless they're in the first format.
+- The lowest free sector is used first. The saved bytes run to the last saved sector, with zeros for the sectors before it that aren't saved, and then end with a checksum of 4 bytes. Nothing compacts them.

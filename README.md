@@ -48,10 +48,12 @@ All of these are on a `Document`. A call that's refused fails with a `Problem`, 
 - **A copy of a Document counts as the same one,** whether you wrote `copy` or just stored it in a second place. Once the two differ, a handle that one gives out may read, overwrite, commit or cancel something unrelated in the other. So drop your handles when you go back to an earlier copy.
 - **While a folder is open as a draft,** its parent still reads what it held there. It fails with `:busy` if it tries to change that, to move or remove a folder above it, or to open a draft that overlaps it. Drafts of separate folders can be open side by side.
 - **A draft can't be committed until those inside it are closed.** Canceling it cancels them too.
-- **Gaps in a stream take no sectors,** so a small document can hold a huge stream. If the document came from someone else or may be damaged, give `read_all` a `limit`, since running out of memory ends the program.
+- **Damaged bytes fail with `Damaged`.** The saved bytes hold their own size and a CRC-32, so that's certain if one byte is changed or they're cut short. Other accidents get through about once in 2^32. A checksum doesn't stop forgery, so `load` checks the structure too.
+- **Bytes in the first format still load.** They start with `DRAFTS01` and have no checksum, so damage to a name, or to a stream's contents or size, can go unnoticed. `saved_bytes` always gives the current format, even with no commit, and versions from before the checksum can't load that.
+- **Gaps in a stream take no sectors,** so a small document can hold a huge stream. If the document came from someone else or is in the first format, give `read_all` a `limit`, since running out of memory ends the program.
 
 ## How it works
-A stream is a tree of sectors. A draft copies a sector, and those above it in the tree, when it first writes there. It also keeps its own version of each directory entry that it changes. A commit hands these to the parent and frees what they replace, and a cancel frees them, so both take time in proportion to the draft's changes. catalog.stet describes the saved format.
+A stream is a tree of sectors. A draft copies a sector, and those above it in the tree, when it first writes there. It also keeps its own version of each directory entry that it changes. A commit hands these to the parent and frees what they replace, and a cancel frees them, so both take time in proportion to the draft's changes. catalog.stet and seal.stet describe the saved format. The checksum is worked out by `saved_bytes` and `load`, so a commit pays nothing for it.
 
 test/depth.stet checks that a change takes about as long under 50,000 drafts as under 10. These do take longer as a document gets deeper:
 - A draft's changes include those that were committed to it, so each level hands them up again. Committing 10,000 nested drafts that each changed a different stream takes about a second, and 100,000 take over two minutes.
@@ -71,6 +73,7 @@ These are claims on a Document's own calls, in drafts.stet and proofs/laws.stet.
 6. **Opening a draft** takes no sector, writes to none and changes no entry.
 7. **A refused call changes nothing,** not even the buffer that was given to `read`.
 8. **Another Document's handle reads and changes nothing.** A call fails with `:other_document` exactly when one of its handles has another id, and `is_open` is then false. A Document's id never changes, and every handle that it gives out has it. That two Documents get different ids is only tested, and rests on 122 random bits.
+9. **Saved bytes never load if one of them is changed, or they're cut short.** That covers every byte that `saved_bytes` returns, the header's and the checksum's included. That undamaged bytes do load is only tested.
 
 Of streams and folders:
 - `size`, `read` and `read_all` return what the stream holds. They're refused only if the handle doesn't lead to a stream any more, or the stream is over the `limit`.
@@ -86,7 +89,7 @@ Most of this runs on random sessions, beside a model that copies each draft in f
 - **Names.** The proofs say which entries a level has, but finding them by name uses an index. So it's only tested that `list` and `kind` are right and that a lookup misses nothing, even after a cancel or a commit. No name is used twice in a folder, and no folder is moved into itself. `remove` removes all that's under the name and nothing else, and gives up its sectors.
 - **Valid calls are accepted,** and the others are refused for the right reason, apart from the cases above.
 - **Saving and loading.** An outermost commit saves the draft's bytes and frees what they replace, and the saved bytes load as the same document.
-- **Damaged bytes** are refused, or else load as a sound document. There are no checksums, so damage to a name, or to a stream's contents or size, can go unnoticed.
+- **Other damage.** Bytes with several changed, or with sectors zeroed, swapped, lost or left from an earlier save, are refused. Forged bytes, and damaged ones in the first format, are refused or else load as a sound document.
 - `usage` and `sectors_owned` count correctly.
 - A handle from a copy of the Document can't cause a panic or a leak, though it can change the wrong thing.
 

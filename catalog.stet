@@ -9,8 +9,8 @@ import ./blocks {
 import ./directory { Contents, Directory, Entry, EntryId, Level, top }
 import ./ledger { Owner, Sector }
 
-// The header is this, the sector size in 4 bytes, and the table's tree.
-const magic = "DRAFTS01"
+// The header has the sector size in 4 bytes, and the table's tree. The 8 bytes on each side of
+// those are for seal.stet.
 const sector_size_at = 8
 const table_at = 12
 const header_size = 24
@@ -97,7 +97,6 @@ fn Catalog.remove(edit self, edit blocks: Blocks, draft: Owner, id: EntryId) {
 
 fn Catalog.write_header(self, edit blocks: Blocks) {
   var header = [u8(0); header_size]
-  header[..magic.size].copy_from(magic)
   header.store_le32(sector_size_at, u32(blocks.sector_size))
   store_tree(edit header, table_at, @table)
   blocks.write_header(header)
@@ -132,9 +131,8 @@ fn encode(
   record
 }
 
-// Reads and checks a saved document.
+// Reads a saved document's sectors and checks their structure, since a checksum can be forged.
 pub fn load(image: [u8]) -> (Blocks, Directory, Catalog) fails Damaged {
-  if not image.starts_with(magic) { fail Damaged { reason: "it isn't in this format" } }
   table = load_tree(image, table_at) else fail Damaged { reason: "its header isn't valid" }
   sector_size = SectorSize.of(image.load_le32(sector_size_at))
     else fail Damaged { reason: "its sector size isn't valid" }

@@ -14,6 +14,7 @@ import ./catalog { Catalog }
 import ./directory { Contents, Directory, Entry, EntryId, Level, keeps_above, keeps_entry, top }
 import ./ledger { Owner, Sector, saved }
 import ./levels { Levels, keeps_level, lists }
+import ./seal { is_accepted, is_sealed }
 
 part drafts_terms, proofs/laws
 
@@ -118,9 +119,12 @@ pub fn Document.new(sector_size: SectorSize = 512) -> Document uses Random.bytes
   Document { id: new_id(), blocks: sectors, entries, levels: Levels.new(), catalog: empty }
 }
 
-// Loads what `saved_bytes` returned. Its structure is checked, but a stream has no checksum.
+// Loads what `saved_bytes` returned, and refuses it if it's damaged. Bytes in the first format have
+// no checksum, so only their structure is checked.
 pub fn Document.load(bytes: [u8]) -> Document fails Damaged uses Random.bytes {
-  (sectors, entries, loaded) = catalog.load(bytes)
+  claim if succeeds { is_accepted(bytes) }
+
+  (sectors, entries, loaded) = catalog.load(seal.unseal(bytes))
   Document { id: new_id(), blocks: sectors, entries, levels: Levels.new(), catalog: loaded }
 }
 
@@ -128,7 +132,11 @@ fn new_id() -> Uuid { uuid.v4(Random.bytes(16)) }
 
 // The saved document, as bytes to keep in a file. Nothing from a draft that's open or was canceled
 // is in them, and they stay the same until an outermost draft is committed.
-pub fn Document.saved_bytes(self) -> List<u8> { @blocks.saved_bytes() }
+pub fn Document.saved_bytes(self) -> List<u8> {
+  claim is_sealed(result)
+
+  seal.seal(@blocks.saved_bytes())
+}
 
 // The top folder of the saved document. You can read through it, or open it as a draft.
 pub fn Document.root(self) -> Folder {

@@ -13,6 +13,7 @@ fn loads_with_a_byte_changed(document: Document, at: Size, byte: u8) -> Bool {
 
   var bytes = document.saved_bytes()
   if at >= bytes.size or bytes[at] == byte { return false }
+  proof seal.a_change_breaks_the_seal(bytes, at, byte)
   bytes[at] = byte
   _ = Document.load(bytes) catch _ { return false }
   true

@@ -1,8 +1,10 @@
+import crc
 import ../drafts { Damaged, Document, Folder, Usage }
 
 const long_name = "n".repeat(88)
 
 // A folder that holds one stream, put together by hand so that a change to the format is noticed.
+// It's in the first format, which has no seal.
 fn sample_bytes() -> List<u8> {
   concat([
     padded(concat(["DRAFTS01", u32(128).le_bytes(), tree(256, 6)])),
@@ -24,6 +26,12 @@ fn record(serial: u64, parent: u64, contents: [u8], kind: u8, name: [u8]) -> Lis
   concat([serial.le_bytes(), parent.le_bytes(), contents, [kind], name])
 }
 
+// Returns the same sectors in the current format. The seal is right whatever they hold.
+fn sealed(sectors: [u8]) -> List<u8> {
+  body = concat(["Nested-2", sectors[8..24], u64(sectors.size + 4).le_bytes(), sectors[32..]])
+  concat([body, crc.crc32(0, body).le_bytes()])
+}
+
 const folder_record = 4 * 128
 const stream_record = 7 * 128
 
@@ -33,16 +41,25 @@ fn changed(changes: [(Int, u8)]) -> List<u8> {
   bytes
 }
 
-fn reason(bytes: [u8]) -> Text {
+fn refusal(bytes: [u8]) -> Text {
   _ = Document.load(bytes) catch damage { return damage.reason }
   "it loaded"
 }
 
-test "the format is as it was" {
-  document = Document.load(sample_bytes())
+// Why bytes in the first format are refused. Forging a seal for them mustn't change that.
+fn reason(bytes: [u8]) -> Text {
+  if bytes.starts_with("DRAFTS01") and bytes.size >= 32 {
+    expect refusal(sealed(bytes)) == refusal(bytes)
+  }
+
+  refusal(bytes)
+}
+
+test "both formats load, and the sealed one is saved" {
+  document = Document.load(each(sample_bytes(), sealed(sample_bytes())))
   words = document.stream(document.folder(document.root(), "Advent"), long_name)
   expect document.read_all(words) == "a".repeat(130).bytes and document.sector_size() == 128
-  expect document.saved_bytes() == sample_bytes()
+  expect document.saved_bytes() == sealed(sample_bytes())
 }
 
 test "once an old document is loaded, its saved bytes are protected with no commit" {
@@ -78,6 +95,20 @@ test reason {
   changed([(folder_record + 28, 2)])    => "its folders don't form a tree"
 }
 
+test refusal {
+  sealed(sample_bytes())[..20]                      => "it isn't the size that was saved"
+  sealed(sample_bytes())[..1024]                    => "it isn't the size that was saved"
+  sealed(sample_bytes())[..1024] + [0, 0, 0, 0]     => "its checksum doesn't match"
+
+  // Even with all of the first format's mark, sealed bytes don't pass as that.
+  concat(["DRAFTS01", sealed(sample_bytes())[8..]]) => "it ends partway through a sector"
+}
+
+test "the first format's header may hold anything where the size now goes" {
+  bytes = changed([(each(24..32), 0xff)])
+  expect Document.load(bytes).saved_bytes() == sealed(sample_bytes())
+}
+
 test "two entries of one name in a folder are refused" {
   bytes = changed([(folder_record + 29, 0), (stream_record + 29, 0), (stream_record + 8, 0)])
   expect reason(bytes) == "its folders don't form a tree"
@@ -109,13 +140,15 @@ fn edit_and_remove_all(edit document: Document, folder: Folder) {
   }
 }
 
-test "with any byte damaged, a document is either refused or sound" {
+test "with any byte forged, a document in either format is refused or sound" {
   set_time_limit(120s)
+  is_sealed = each(false, true)
   sound = sample_bytes()
   for at in 0..sound.size {
     for byte in [u8(0), 1, 2, 5, 7, 0x80, 0xff] {
       var bytes = copy sound
       bytes[at] = byte
+      if is_sealed { bytes = sealed(bytes) }
       var document = Document.load(bytes) catch Damaged(_) { continue }
       book = document.open_draft(document.root())
       edit_and_remove_all(edit document, book.root)

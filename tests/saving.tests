@@ -25,6 +25,21 @@ test "a loaded document has what was saved, and can be edited further" (seed: u6
   }
 }
 
+test "a draft that's open or canceled leaves no trace in the saved bytes or their seal" {
+  var document = Document.new()
+  book = document.open_draft(document.root())
+  document.write_all(document.create_stream(book.root, "words"), "O come")
+  document.commit(book)
+  before = document.saved_bytes()
+  draft = document.open_draft(document.root())
+  document.write_all(document.stream(draft.root, "words"), "x".repeat(5000))
+  expect document.saved_bytes() == before
+  document.cancel(draft)
+  expect document.saved_bytes() == before
+  loaded = Document.load(before)
+  expect loaded.read_all(loaded.stream(loaded.root(), "words")) == "O come".bytes
+}
+
 test "nothing that was canceled, cut off or is still being drafted gets into the saved bytes" {
   var document = Document.new()
   book = document.open_draft(document.root())
