@@ -1,14 +1,7 @@
 # Notes
 
 ## Open questions
-SPEC.md doesn't settle these. Each has the answer that loses no work.
-- **May a draft be committed while a draft inside it is open?** No, the commit is refused. It would otherwise have to drop the inner work, or save work that nobody committed.
-- **May a parent change a folder that's open as a draft, or may two drafts overlap?** No. The parent can read what it held there, but is refused any change to it, so a commit never has a conflict. Drafts of separate folders can be open side by side.
-- **Do handles work after their draft is committed?** No. A commit closes the draft, as a cancel does.
-
-These can hurt a user, and changing them has a price, so they're for the owner to decide.
-- **Should the saved bytes be compacted?** Today, saving a few words while another draft holds 100 MiB gives a file of over 100 MiB, even once that draft is canceled. Compacting would renumber sectors whenever the bytes are exported.
-- **Do tens of thousands of nested drafts have to commit quickly?** Today, if each changed something different, committing them all takes time that grows with the square of their number. Avoiding that means redesigning how entries and sectors record their level.
+None.
 
 ## What must always hold
 1. Canceling a draft gives me back exactly what its parent held, even if inner drafts were committed to it.
@@ -22,6 +15,9 @@ These can hurt a user, and changing them has a price, so they're for the owner t
 9. Bytes that this version saved, with one byte damaged, never load as a different document.
 
 ## Other rules
+- A draft can't be committed while a draft inside it is open, so no inner work is dropped, or saved without a commit.
+- A parent can read what it held in a folder that's open as a draft, but can't change it, and two drafts can't overlap. So a commit never has a conflict. Drafts of separate folders can be open side by side.
+- A commit closes the draft, as a cancel does, and its handles stop working.
 - A name is any text, even an empty one, and names are compared byte for byte. There are no paths, so `/` isn't special.
 - Removing a folder removes all that's in it. Handles to those entries fail with `:removed`, even if the names are used again.
 - A move stays within one draft, and never replaces what already has the new name. Handles follow what's moved.
@@ -29,4 +25,4 @@ These can hurt a user, and changing them has a price, so they're for the owner t
 - Writing no bytes doesn't grow a stream, wherever they're written. A read past the end reads nothing.
 - A document is kept in memory, and grows as it needs to. The format allows 2^32 sectors, and streams of 2^56 bytes. A sector size is a power of two from 32 to 65,536.
 - `load` refuses saved bytes that have anything added after them, unless they're in the first format.
-- The lowest free sector is used first. The saved bytes run to the last saved sector, with zeros for the sectors before it that aren't saved, and then end with a checksum of 4 bytes. Nothing compacts them.
+- The lowest free sector is used first. The saved bytes run to the last saved sector, with zeros for the sectors before it that aren't saved, and then end with a checksum of 4 bytes.

@@ -50,6 +50,7 @@ All of these are on a `Document`. A call that's refused fails with a `Problem`, 
 - **A draft can't be committed until those inside it are closed.** Canceling it cancels them too.
 - **Damaged bytes fail with `Damaged`.** The saved bytes hold their own size and a CRC-32, so that's certain if one byte is changed or they're cut short. Other accidents get through about once in 2^32. A checksum doesn't stop forgery, so `load` checks the structure too.
 - **Bytes in the first format still load.** They start with `DRAFTS01` and have no checksum, so damage to a name, or to a stream's contents or size, can go unnoticed. `saved_bytes` always gives the current format, even with no commit, and versions from before the checksum can't load that.
+- **Saved bytes aren't compacted.** Sectors keep their places, so saving a few words while another draft holds 100 MiB gives over 100 MiB of bytes, even once that draft is canceled.
 - **Gaps in a stream take no sectors,** so a small document can hold a huge stream. If the document came from someone else or is in the first format, give `read_all` a `limit`, since running out of memory ends the program.
 
 ## How it works
