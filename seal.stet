@@ -67,12 +67,5 @@ pub proof fn a_change_breaks_the_seal(bytes: [u8], at: Size, byte: u8) {
   changed = bytes.with_item_at(at, byte)
   end = bytes.size - checksum_size
   prove not changed.starts_with(unsealed_mark)
-  if at < end {
-    crc.crc32_shows_change(0, bytes[..end], at, byte)
-    prove changed[..end] == bytes[..end].with_item_at(at, byte)
-    prove changed.load_le32(end) == bytes.load_le32(end)
-  } else {
-    prove changed[..end] == bytes[..end]
-    prove changed.load_le32(end) != bytes.load_le32(end)
-  }
+  if at < end { crc.crc32_shows_change(0, bytes[..end], at, byte) }
 }
