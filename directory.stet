@@ -21,7 +21,7 @@ pub data Level { owner: Owner, depth: Size }
 const saved_level = Level { owner: saved, depth: 0 }
 
 // One of an entry's versions, by its position among the entry's layers. Unlike its depth, that
-// stays the same through a commit, unless the parent had a version too.
+// stays the same through a commit, unless that overwrites one of the entry's other versions.
 data Version { id: EntryId, position: Size }
 
 type Slot {
@@ -172,7 +172,8 @@ pub fn Directory.set_tree(edit self, level: Level, id: EntryId, tree: Tree) {
   @set(level, id, Entry { ..@entry(level, id), contents: :stream(tree) })
 }
 
-// Makes a draft's versions of the entries that it changed its parent's.
+// Makes a draft's versions of the entries that it changed its parent's. Drafts inside it keep
+// theirs.
 pub fn Directory.commit(edit self, draft: Level, parent: Level) {
   proved require parent.depth == draft.depth - 1
   claim every id: EntryId {
@@ -204,23 +205,35 @@ fn Directory.fold(edit self, id: EntryId, draft: Level, parent: Level) {
   claim @slots.size == old @slots.size
     and every at, slot in @slots { slot.serial == (old @slots)[at].serial }
 
-  count = @slots[id].versions.count()
+  count = @slots[id].versions.count_through(draft.depth)
   if @slots[id].versions.fold(draft.depth) is some(overwritten) {
-    version = Version { id, position: count - 2 }
-    @forget(version, overwritten)
-    @renumber(version, parent)
+    @forget(Version { id, position: count - 2 }, overwritten)
+    for position in count - 2..@slots[id].versions.count() { @renumber(Version { id, position }) }
   }
 
   @note_change(parent, id)
 }
 
-// A draft's version has taken the position of its parent's. It's still the last to have its name.
-fn Directory.renumber(edit self, version: Version, parent: Level) {
+// A version has moved to this position from the next, where its folder still lists it. The entry's
+// earlier versions have been renumbered already.
+fn Directory.renumber(edit self, version: Version) {
   claim changes_only_names(old self, self)
 
-  entry = @get(parent, version.id) else return
-  edit named = @slots[entry.parent].children[entry.name]
-  named[named.size - 1] = version
+  depth = @depth_of(version)
+  entry = @slots[version.id].versions.get(depth) else return
+  folder = entry.parent
+  name = @slots[folder].children.position(entry.name) else panic("each version is listed")
+
+  // The entry's later versions aren't where they're listed yet, so their depths can't be asked for.
+  at = @slots[folder].children.value_at(name).partition_point(other => {
+    if other.id == version.id {
+      other.position <= version.position
+    } else {
+      @depth_of(other) <= depth
+    }
+  })
+
+  @slots[folder].children.value_at(name)[at] = version
 }
 
 // Throws away a draft's versions of the entries that it changed.
@@ -329,7 +342,8 @@ pub spec fn sets_entry(
     and tracks_versions(before, after, id, level, none)
 }
 
-// Whether the parent now sees an entry as the draft did, and the draft's version is gone.
+// Whether the parent now sees an entry as the draft did, and the draft's version is gone. Every
+// other level sees it as before.
 pub spec fn folds_entry(
   before: Directory,
   after: Directory,
@@ -340,8 +354,8 @@ pub spec fn folds_entry(
   id < after.slots.size
     and after.seen(id, parent.depth) == before.seen(id, draft.depth)
     and after.serial(id) == before.serial(id)
-    and (every above: Size {
-      above >= parent.depth or keeps_entry(before, after, id, above)
+    and (every other: Size {
+      other == parent.depth or keeps_entry(before, after, id, other)
     })
     and not after.has_version(id, draft.depth)
     and tracks_versions(before, after, id, parent, draft.owner)

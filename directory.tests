@@ -46,6 +46,23 @@ test "a name passes from one entry to another, whichever of them a commit comes 
   expect directory.holds_nothing()
 }
 
+test "a draft's version is handed up from under an inner draft's, which keeps its name" {
+  var directory = with_two_drafts()
+  id = directory.add(saved_level, folder("Advent"))
+  (outer_name, inner_name) = (each("Advent", "Lent"), each("Advent", "Lent", "Easter"))
+  directory.set(outer, id, folder(outer_name))
+  directory.set(inner, id, folder(inner_name))
+  directory.commit(outer, saved_level)
+  for level in [saved_level, outer, inner] {
+    name = if level == inner { inner_name } else { outer_name }
+    expect directory.find(level, top, name) == id and directory.children(level, top) == [id]
+  }
+
+  directory.cancel(inner)
+  directory.set(saved_level, id, none)
+  expect directory.holds_nothing()
+}
+
 test "a stream's new tree reaches the parent only by a commit" {
   var directory = with_two_drafts()
   id = directory.add(outer, Entry { parent: top, name: "words", contents: :stream(Tree {}) })
@@ -71,7 +88,7 @@ test "a slot is reused, with a new serial, once no level has its entry" {
 const names: List<Text> = ["", "a", "A", "w".repeat(88)]
 
 type Name = Int where 0 <= it < 4
-type Step = open | commit | cancel | add(Name) | rename(Name, Name) | remove(Name)
+type Step = open | commit | apply(u8) | cancel | add(Name) | rename(Name, Name) | remove(Name)
 
 fn level_at(depth: Size) -> Level { Level { owner: u32(depth), depth } }
 
@@ -90,6 +107,11 @@ test "a folder lists just the names that some level has, and each finds its own"
       :commit => if level.depth > 0 {
         directory.commit(level, level_at(level.depth - 1))
         copies.remove(level.depth - 1)
+      }
+      :apply(pick) => if level.depth > 0 {
+        applied = 1 + Int(pick) % level.depth
+        directory.commit(level_at(applied), level_at(applied - 1))
+        copies[applied - 1] = copies[applied]
       }
       :cancel => if level.depth > 0 {
         directory.cancel(level)

@@ -10,6 +10,9 @@ pub type Layers<T: Owned> { layers: List<Layer<T>> }
     every i in 0..j { @layers[i].depth < @layers[j].depth }
   }
 
+  // A removal only has a layer if a level above it has the value.
+  claim @layers.is_empty() or @layers[0].value is not none
+
 pub fn Layers.new() -> Layers<T> { Layers { layers: [] } }
 
 pub fn Layers.is_empty(self) -> Bool { @layers.is_empty() }
@@ -19,14 +22,16 @@ pub fn Layers.count(self) -> Size { @layers.size }
 // Positions count from the outermost layer.
 pub fn Layers.depth_at(self, position: Size) -> Size { @layers[position].depth }
 
+// Counts the layers of the level at this depth and of those above it.
+pub fn Layers.count_through(self, depth: Size) -> Size {
+  // Most calls are for the deepest level, which needs no search.
+  if @ends_by(depth) { return @layers.size }
+  @layers.partition_point(layer => layer.depth <= depth)
+}
+
 // Returns what the level at this depth sees.
 pub fn Layers.get(self, depth: Size) -> read T? {
-  // Most reads are by the deepest level, which needs no search.
-  var count = @layers.size
-  if count > 0 and @layers[count - 1].depth > depth {
-    count = @layers.partition_point(layer => layer.depth <= depth)
-  }
-
+  count = @count_through(depth)
   if count == 0 { none } else { try @layers[count - 1].value }
 }
 
@@ -36,7 +41,7 @@ fn Layers.ends_by(self, depth: Int) -> Bool {
 }
 
 // Whether the deepest change is at this depth.
-pub fn Layers.is_changed_at(self, depth: Size) -> Bool { @layers.last()?.depth == depth }
+fn Layers.is_changed_at(self, depth: Size) -> Bool { @layers.last()?.depth == depth }
 
 // Returns the value to change in place, if the deepest change is at this depth.
 pub fn Layers.changed_at(self, depth: Size) -> edit T? {
@@ -79,19 +84,28 @@ pub fn Layers.discard(edit self, depth: Size) -> T? {
 }
 
 // Makes a level's change its parent's, and returns the value of the parent's that it overwrites.
+// Deeper levels may have changes too, which they keep.
 pub fn Layers.fold(edit self, depth: Size) -> T? {
-  require depth > 0, @is_changed_at(depth)
-  claim @ends_by(depth - 1)
+  require depth > 0
   claim every level: Size {
-    identical(@get(level), (old self).get(if level < depth - 1 { level } else { depth }))
+    identical(@get(level), (old self).get(if level == depth - 1 { depth } else { level }))
   }
 
   claim every level: Size {
     level >= depth - 1 or @has_layer(level) == (old self).has_layer(level)
   }
 
-  value = @discard(depth)
-  @set(depth - 1, value)
+  claim every level: Size {
+    if level >= depth and @has_layer(level) { level > depth and (old self).has_layer(level) }
+  }
+
+  position = @count_through(depth) - 1
+  if @layers[position].depth != depth { panic("only a level that made a change folds it") }
+  overwrites = position > 0 and @layers[position - 1].depth == depth - 1
+  @layers[position].depth = depth - 1
+  previous = if overwrites { @layers.remove(position - 1).value } else { none }
+  @layers.remove_range(0, @layers.find_where(layer => layer.value is not none) else @layers.size)
+  previous
 }
 
 pub spec fn Layers.has_layer(self, depth: Int) -> Bool {

@@ -1,4 +1,6 @@
-type Step = open | set(u8?) | commit | cancel
+type Step = open | set(u8?) | commit | apply(u8) | cancel
+
+fn Layers.is_set_by(self, depth: Size) -> Bool { @layers.any(layer => layer.depth == depth) }
 
 test "each level sees what it would in a copy of its own" (steps: List<Step>) {
   var layers = Layers<u8>.new(), copies: List<u8?> = [none]
@@ -11,8 +13,13 @@ test "each level sees what it would in a copy of its own" (steps: List<Step>) {
         copies[depth] = value
       }
       :commit => if depth > 0 {
-        if layers.is_changed_at(depth) { _ = layers.fold(depth) }
+        if layers.is_set_by(depth) { _ = layers.fold(depth) }
         copies.remove(depth - 1)
+      }
+      :apply(pick) => if depth > 0 {
+        applied = 1 + Int(pick) % depth
+        if layers.is_set_by(applied) { _ = layers.fold(applied) }
+        copies[applied - 1] = copies[applied]
       }
       :cancel => if depth > 0 {
         _ = layers.discard(depth)
@@ -23,4 +30,10 @@ test "each level sees what it would in a copy of its own" (steps: List<Step>) {
     for level, value in copies { expect layers.get(level) == value }
     expect layers.is_empty() == copies.all(value => value is none)
   }
+}
+
+test "a removal that's handed up leaves no layer, even if a deeper level repeated it" {
+  var layers = Layers<u8>.new()
+  for depth, value in [some(u8(7)), none, none] { _ = layers.set(depth, value) }
+  expect layers.fold(1) == 7 and layers.is_empty()
 }
