@@ -45,7 +45,7 @@ pub fn Catalog.new(edit blocks: Blocks) -> Catalog {
   catalog
 }
 
-// Records the entries that an outermost draft changed. The draft has to be committed next.
+// Records the entries that an outermost draft changed. The draft has to hand them up next.
 pub fn Catalog.save(edit self, edit blocks: Blocks, entries: Directory, draft: Level) {
   // Of the sectors that others hold, only the header is written to.
   claim every sector: Sector {

@@ -1,5 +1,6 @@
 // A small file system inside a document. Any folder can be opened as a draft, and so can a folder
-// in a draft. A draft is then committed to its parent, or canceled.
+// in a draft. A draft is then committed to its parent, or canceled. Until then, it can be applied
+// to its parent, and stay open.
 //
 // Every change is made in a draft. A call that fails changes nothing.
 
@@ -34,8 +35,8 @@ pub type Document { id: Uuid, blocks: Blocks, entries: Directory, levels: Levels
     if fails { identical(self, old self) }
   }
 
-  // Only a commit can change the saved document. See also `saved_bytes_stay_the_same`.
-  claim every pub method except [commit] { keeps_saved(old self, self) }
+  // Only a commit or an apply can change the saved document. See also `saved_bytes_stay_the_same`.
+  claim every pub method except [commit, apply] { keeps_saved(old self, self) }
 
   // Each draft's version of an entry is on an open draft's list, so none outlives its draft.
   claim lists_every_version(@levels, @entries, [])
@@ -130,8 +131,8 @@ pub fn Document.load(bytes: [u8]) -> Document fails Damaged uses Random.bytes {
 
 fn new_id() -> Uuid { uuid.v4(Random.bytes(16)) }
 
-// The saved document, as bytes to keep in a file. Nothing from a draft that's open or was canceled
-// is in them, and they stay the same until an outermost draft is committed.
+// The saved document, as bytes to keep in a file. They stay the same until an outermost draft is
+// committed or applied, and have nothing else that was done in a draft.
 pub fn Document.saved_bytes(self) -> List<u8> {
   claim is_sealed(result)
 
@@ -179,6 +180,51 @@ pub fn Document.open_draft(edit self, folder: Folder) -> Draft fails Problem {
   Draft { root: Folder { handle } }
 }
 
+// Gives a draft's changes to its parent. If that's the document, they're saved. The draft stays
+// open, and so do any inside it, whose work stays theirs.
+pub fn Document.apply(edit self, draft: Draft) fails Problem {
+  spec owner = draft.root.handle.owner
+
+  claim (fails :other_document) == (old self).is_foreign(draft.root.handle)
+  claim (fails :closed) == (old self).is_closed(draft.root.handle)
+  claim succeeds == (old self).is_open(draft)
+  claim identical(@levels, old @levels)
+  claim if @levels.parent_of(owner) != saved { keeps_saved(old self, self) }
+  claim if succeeds { hands_up_entries(old self, self, owner) }
+  claim if succeeds and @levels.parent_of(owner) != saved {
+    hands_up_sectors(old self, self, owner)
+  }
+
+  // Only the parent sees a change in any entry.
+  claim every id: EntryId {
+    every depth: Size {
+      depth == @levels.depth_of(owner) - 1 or keeps_entry(old @entries, @entries, id, depth)
+    }
+  }
+
+  // Even an outermost apply leaves the other drafts' sectors alone.
+  claim every other: Owner {
+    other == owner
+      or other == @levels.parent_of(owner)
+      or keeps_holdings(old @blocks, @blocks, other)
+  }
+
+  // The draft is left with nothing to hand up or to cancel.
+  claim if succeeds {
+    every id: EntryId { not @entries.has_changed(owner, id) }
+  }
+
+  claim if succeeds {
+    every sector: Sector { @blocks.ledger.owner(sector) != owner }
+  }
+
+  level = @open_level_of(draft.root.handle)
+  parent = @levels.parent(level)
+  if parent.owner == saved { @catalog.save(edit @blocks, @entries, level) }
+  @entries.commit(level, parent)
+  @blocks.commit(level.owner, parent.owner)
+}
+
 // Closes a draft, and gives its changes to its parent. If that's the document, they're saved.
 pub fn Document.commit(edit self, draft: Draft) fails Problem {
   claim (fails :other_document) == (old self).is_foreign(draft.root.handle)
@@ -202,14 +248,12 @@ pub fn Document.commit(edit self, draft: Draft) fails Problem {
 
   level = @level_of(draft.root.handle)
   if @levels.has_inner_drafts(level) { fail :inner_draft_open }
-  parent = @levels.parent(level)
+  @apply(draft)
   _ = @levels.close(@entries, level)
-  if parent.owner == saved { @catalog.save(edit @blocks, @entries, level) }
-  @entries.commit(level, parent)
-  @blocks.commit(level.owner, parent.owner)
 }
 
-// Closes a draft and any that are open inside it, and throws away all that was done in them.
+// Closes a draft and any that are open inside it, and throws away all that was done in them
+// and hasn't been applied to its parent.
 pub fn Document.cancel(edit self, draft: Draft) fails Problem {
   claim (fails :other_document) == (old self).is_foreign(draft.root.handle)
   claim (fails :closed) == (old self).is_closed(draft.root.handle)
@@ -485,8 +529,8 @@ pub fn Document.usage(self) -> Usage {
   Usage { free, saved: kept, drafted: @blocks.ledger.sector_count() - free - kept }
 }
 
-// Counts the sectors that a draft has written or been given by commits. Those of the drafts that
-// are still open inside it aren't included.
+// Counts the sectors that a draft has written or been given since its last apply. Those of the
+// drafts that are still open inside it aren't included.
 pub fn Document.sectors_owned(self, draft: Draft) -> Size fails Problem {
   claim (fails :other_document) == @is_foreign(draft.root.handle)
   claim (fails :closed) == @is_closed(draft.root.handle)
@@ -534,10 +578,15 @@ fn Document.check_document(self, handle: Handle) fails Problem {
   if handle.document != @id { fail :other_document }
 }
 
-// Every use of a handle starts here. Returns its level, if that's still open and has the entry.
-fn Document.level_of(self, handle: Handle) -> Level fails Problem {
+// Every use of a handle starts here. Returns its level, if that's still open.
+fn Document.open_level_of(self, handle: Handle) -> Level fails Problem {
   @check_document(handle)
-  level = @levels.find(handle.owner, handle.level_serial) else fail :closed
+  @levels.find(handle.owner, handle.level_serial) else fail :closed
+}
+
+// The same, if the level has the entry.
+fn Document.level_of(self, handle: Handle) -> Level fails Problem {
+  level = @open_level_of(handle)
   if not @entries.has(level, handle.id, handle.entry_serial) { fail :removed }
   level
 }

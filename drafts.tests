@@ -376,7 +376,7 @@ test "a handle that matches the wrong entry can't make any call panic or leak" (
     other = Folder { handle: document.any_handle(level, edit rng) }
     (name, new_name) = (names[rng.below(names.size)], names[rng.below(names.size)])
     {
-      match rng.below(30) {
+      match rng.below(32) {
         0..=3 => drafts.push(document.open_draft(folder))
         4..=6 => if level.owner != saved { document.commit(Draft { root: folder }) }
         7 => if level.owner != saved { document.cancel(Draft { root: folder }) }
@@ -386,6 +386,7 @@ test "a handle that matches the wrong entry can't make any call panic or leak" (
         20..=24 => document.move(folder, name, other, new_name)
         25..=27 => document.write(stream, rng.below(300), "amen")
         28 => document.resize(stream, rng.below(300))
+        29..=30 => if level.owner != saved { document.apply(Draft { root: folder }) }
         else => _ = document.list(folder)
       }
     } catch _ {}

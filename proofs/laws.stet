@@ -58,6 +58,7 @@ pub proof fn other_streams_are_spared(
 // Each call that can change a Document.
 type Call =
   | open_draft(Folder)
+  | apply(Draft)
   | commit(Draft)
   | cancel(Draft)
   | create_folder(Folder, Text)
@@ -70,7 +71,8 @@ type Call =
   | write_all(Stream, List<u8>)
   | resize(Stream, Size)
 
-// Opens a draft, makes any calls in it and in drafts inside it, and cancels it.
+// Opens a draft, makes any calls in it and in drafts inside it, and cancels it. The draft itself is
+// never applied.
 fn try_and_cancel(edit document: Document, folder: Folder, calls: [Call]) fails Problem {
   // Each sector is free or has the owner that it had, and those that are held have the same bytes.
   claim if succeeds {
@@ -112,7 +114,7 @@ fn try_and_cancel(edit document: Document, folder: Folder, calls: [Call]) fails 
 
     // A serial that's at least the draft's belongs to it, or to one that was opened after it.
     if call.handle().level_serial < draft.root.handle.level_serial { continue }
-    if call is :commit(other) | :cancel(other)
+    if call is :apply(other) | :commit(other) | :cancel(other)
         and other.root.handle.owner == draft.root.handle.owner {
       continue
     }
@@ -131,7 +133,7 @@ fn try_and_cancel(edit document: Document, folder: Folder, calls: [Call]) fails 
 
 fn Call.handle(self) -> Handle {
   match self {
-    :commit(draft) | :cancel(draft) => draft.root.handle
+    :apply(draft) | :commit(draft) | :cancel(draft) => draft.root.handle
     :open_draft(folder)
       | :create_folder(folder, _)
       | :create_stream(folder, _)
@@ -152,7 +154,7 @@ fn make_call(
 ) fails Problem {
   proved require is_trying(start, document, folder, draft)
   proved require call.handle().level_serial >= draft.root.handle.level_serial
-  proved require if call is :commit(other) | :cancel(other) {
+  proved require if call is :apply(other) | :commit(other) | :cancel(other) {
     other.root.handle.owner != draft.root.handle.owner
   }
 
@@ -169,6 +171,7 @@ fn make_call(
 
   match call {
     :open_draft(inner) => _ = document.open_draft(inner)
+    :apply(inner) => document.apply(inner)
     :commit(inner) => document.commit(inner)
     :cancel(inner) => document.cancel(inner)
     :create_folder(parent, name) => _ = document.create_folder(parent, name)

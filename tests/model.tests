@@ -1,5 +1,5 @@
-// A slow and obvious document. Opening a draft copies all of its folder, a commit copies it back,
-// and a cancel just forgets it. It uses only the package's names for answers.
+// A slow and obvious document. Opening a draft copies all of its folder, a commit or an apply
+// copies it back, and a cancel just forgets it. It uses only the package's names for answers.
 import ../drafts { Item, Problem }
 
 // A folder has no bytes.
@@ -153,14 +153,19 @@ pub fn Model.open_draft(edit self, folder: Place) fails Problem {
   @levels.push(Copy { parent: folder.level, root: folder.node, is_open: true, nodes })
 }
 
-pub fn Model.commit(edit self, level: Int) fails Problem {
+pub fn Model.apply(edit self, level: Int) fails Problem {
   @check_open(level)
   draft = copy @levels[level]
-  if not @inner_roots(level).is_empty() { fail :inner_draft_open }
   @remove_within(Place { level: draft.parent, node: draft.root })
   for id, node in draft.nodes { @levels[draft.parent].nodes[id] = node }
-  @levels[level].is_open = false
   if draft.parent == @saved { @saves += 1 }
+}
+
+pub fn Model.commit(edit self, level: Int) fails Problem {
+  @check_open(level)
+  if not @inner_roots(level).is_empty() { fail :inner_draft_open }
+  @apply(level)
+  @levels[level].is_open = false
 }
 
 pub fn Model.cancel(edit self, level: Int) fails Problem {

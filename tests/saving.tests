@@ -1,7 +1,7 @@
 import ../drafts { Document, Usage }
 import ./sessions { Session }
 
-test "only an outermost commit changes the saved bytes" (seed: u64) {
+test "only an outermost commit or apply changes the saved bytes" (seed: u64) {
   set_time_limit(120s)
   var session = Session.new(seed)
   for _ in 0..200 {

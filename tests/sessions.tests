@@ -49,7 +49,7 @@ pub fn Session.step(edit self) -> Problem? {
   name = names[@rng.below(names.size)]
   place = @pick(@folders.keys())
   folder = @folders[place]
-  (got, wanted) = match @rng.below(28) {
+  (got, wanted) = match @rng.below(30) {
     _ if not @has_drafts() => @open_draft(place)
     0..=2 => (
       refusal(() => { _ = @document.create_folder(folder, name) }),
@@ -64,6 +64,7 @@ pub fn Session.step(edit self) -> Problem? {
     9..=12 => @close_draft()
     13..=15 => @move(place, name)
     16 => @rename(place, name)
+    17..=18 => @apply()
     else => @change_stream()
   }
 
@@ -102,10 +103,20 @@ fn Session.open_draft(edit self, chosen: Place) -> (Problem?, Problem?) {
   (got, refusal(() => @model.open_draft(place)))
 }
 
+// Picks any open draft half the time, as those with others open inside them matter most here.
+fn Session.apply(edit self) -> (Problem?, Problem?) {
+  open = @drafts.keys().filter(each => @model.levels[each].is_open)
+  level = if @rng.below(2) == 0 { open[@rng.below(open.size)] } else { @pick_draft() }
+  (refusal(() => @document.apply(@drafts[level])), refusal(() => @model.apply(level)))
+}
+
+fn Session.pick_draft(edit self) -> Int {
+  @pick(@drafts.map((each, _) => Place { level: each, node: @model.levels[each].root })).level
+}
+
 fn Session.close_draft(edit self) -> (Problem?, Problem?) {
   if @drafts.is_empty() { return (none, none) }
-  level =
-    @pick(@drafts.map((each, _) => Place { level: each, node: @model.levels[each].root })).level
+  level = @pick_draft()
   draft = @drafts[level]
   if @rng.below(5) == 0 {
     (refusal(() => @document.cancel(draft)), refusal(() => @model.cancel(level)))

@@ -1,0 +1,37 @@
+// The hymnal that the tests of changes, apply and revert start from.
+import ../drafts { Document, Draft, Folder, Stream }
+
+pub const music = "m".repeat(2000)
+
+// Returns a saved document with Advent/Veni/music, Advent/Veni/words and Advent/Wake/words, and a
+// draft of Advent.
+pub fn open_section() -> (Document, Draft) {
+  var document = Document.new(512)
+  book = document.open_draft(document.root())
+  advent = document.create_folder(book.root, "Advent")
+  veni = document.create_folder(advent, "Veni")
+  document.write_all(document.create_stream(veni, "music"), music)
+  document.write_all(document.create_stream(veni, "words"), "O come")
+  wake = document.create_folder(advent, "Wake")
+  document.write_all(document.create_stream(wake, "words"), "Wake, awake")
+  document.commit(book)
+  section = document.open_draft(document.folder(document.root(), "Advent"))
+  (document, section)
+}
+
+// These tests write a path with slashes.
+pub fn stream_at(document: Document, top: Folder, path: Str) -> Stream {
+  (name, rest) = path.cut('/')
+  below = rest else return document.stream(top, name)
+  stream_at(document, document.folder(top, name), below)
+}
+
+pub fn text_of(document: Document, stream: Stream) -> Text {
+  document.read_all(stream).utf8_lossy()
+}
+
+// Returns what the saved bytes load with.
+pub fn saved_text(document: Document, path: Str) -> Text {
+  loaded = Document.load(document.saved_bytes())
+  text_of(loaded, stream_at(loaded, loaded.root(), path))
+}
