@@ -167,6 +167,40 @@ fn Blocks.read_under(self, sector: Sector, height: Size, at: Int, edit out: [u8]
   }
 }
 
+// Whether two streams hold the same bytes. It skips the sectors and the gaps that they share.
+pub fn Blocks.are_equal(self, first: Tree, second: Tree) -> Bool {
+  claim result == (@image().bytes_of(first) == @image().bytes_of(second))
+
+  first.size == second.size
+    and @are_equal_under(first.root, second.root, @height(first.size), first.size)
+}
+
+// Compares the first `size` bytes under two sectors.
+fn Blocks.are_equal_under(self, first: Sector, second: Sector, height: Size, size: Int) -> Bool {
+  decreases height
+  proved require 0 <= size <= min(span(@sector_size, height), max_size)
+  claim result == every at in 0..size {
+    @image().byte_under(first, height, at) == @image().byte_under(second, height, at)
+  }
+
+  if first == second { return true }
+  if height == 0 {
+    if first == hole { return @sector(second)[..size].all(byte => byte == 0) }
+    if second == hole { return @sector(first)[..size].all(byte => byte == 0) }
+    return @sector(first)[..size] == @sector(second)[..size]
+  }
+
+  var done = 0
+  while done < size {
+    part = @part(height, done, size - done)
+    (left, right) = (@child(first, part.slot), @child(second, part.slot))
+    if not @are_equal_under(left, right, height - 1, part.size) { return false }
+    done += part.size
+  }
+
+  true
+}
+
 // Returns the stream with `data` written at the offset `at`. It grows if it has to.
 pub fn Blocks.write(edit self, draft: Owner, tree: Tree, at: Size, data: [u8]) -> Tree {
   require at + data.size <= max_size
@@ -496,6 +530,11 @@ fn Blocks.link(self, sector: Sector, slot: Int) -> Sector {
   claim if 0 <= slot < fanout(@sector_size) { result == @image().link(sector, slot) }
 
   @bytes.load_le32(@start(sector) + slot * link_size)
+}
+
+// The same, for a sector that may be a hole.
+fn Blocks.child(self, sector: Sector, slot: Int) -> Sector {
+  if sector == hole { hole } else { @link(sector, slot) }
 }
 
 fn Blocks.set_link(edit self, sector: Sector, slot: Int, child: Sector) {

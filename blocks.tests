@@ -43,6 +43,7 @@ test "a draft's edits match a list's, and leave its parent's alone" (
   var inner_tree = tree, inner_model = copy model
   apply(edit blocks, inner, edit inner_tree, edit inner_model, second)
   expect contents(blocks, tree) == model
+  expect blocks.are_equal(tree, inner_tree) == (model == inner_model)
   if commits {
     blocks.commit(inner, outer)
     (tree, model) = (inner_tree, inner_model)
@@ -61,6 +62,26 @@ test "a cut on or beside any boundary leaves zeros behind it" {
   draft = blocks.add_owner()
   fill = List.filled_by(8, i => Edit.write(i * 300, 300))
   apply(edit blocks, draft, edit tree, edit model, fill + [:resize(size), :resize(2500)])
+}
+
+test "streams are equal unless a byte differs, whether their zeros are written or are gaps" {
+  var blocks = Blocks.new(32)
+  draft = blocks.add_owner()
+  size = each(1, 32, 33, 256, 300, 2049)
+  gap = blocks.resize(draft, Tree {}, size)
+  var written = blocks.write(draft, Tree {}, 0, List.filled(size, u8(0)))
+  expect blocks.are_equal(gap, written) and blocks.are_equal(written, gap)
+  expect not blocks.are_equal(gap, blocks.resize(draft, Tree {}, size + 1))
+  for at in 0..size {
+    written = blocks.write(draft, written, at, [1])
+    expect not blocks.are_equal(gap, written) and not blocks.are_equal(written, gap)
+    for byte in [u8(1), 2] {
+      sparse = blocks.write(draft, gap, at, [byte])
+      expect blocks.are_equal(sparse, written) == (byte == 1)
+    }
+
+    written = blocks.write(draft, written, at, [0])
+  }
 }
 
 test "changing a byte copies one sector for each level of the tree" {
