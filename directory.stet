@@ -124,6 +124,22 @@ pub fn Directory.is_within(self, level: Level, id: EntryId, outer: EntryId) -> B
   at == outer
 }
 
+// Returns the names that lead from the folder `outer` down to an entry, if the level has that
+// entry.
+pub fn Directory.path(self, level: Level, id: EntryId, outer: EntryId) -> List<Text>? {
+  if @get(level, id) is none { return none }
+  var names = List<Text>(), at = id
+  while at != outer {
+    if at == top { panic("the entry is inside the folder") }
+    entry = @entry(level, at)
+    names.push(entry.name)
+    at = entry.parent
+  }
+
+  names.reverse()
+  names
+}
+
 fn Entry.is_at(self, folder: EntryId, name: Str) -> Bool { @parent == folder and @name == name }
 
 pub fn Directory.add(edit self, level: Level, take entry: Entry) -> EntryId {

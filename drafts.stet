@@ -75,6 +75,15 @@ Draft is Equal
 pub type Kind = folder | stream
 pub data Item { name: Text, kind: Kind }
 
+// How an entry differs between a draft and its parent. A path is the names below the draft's
+// folder.
+pub data Change {
+  kind: Kind,
+  before: List<Text>?,  // Its path in the parent, or none if it was added.
+  after: List<Text>?,   // Its path in the draft, or none if it was removed.
+  edited: Bool,         // Whether it's a stream that's in both, with different bytes.
+}
+
 // How many sectors are in each state. Those that a draft has replaced still count as its parent's.
 pub data Usage { free: Size, saved: Size, drafted: Size }
 
@@ -178,6 +187,20 @@ pub fn Document.open_draft(edit self, folder: Folder) -> Draft fails Problem {
   draft = @levels.open(@entries, parent, id)
   handle = Handle { ..folder.handle, owner: draft.owner, level_serial: @levels.serial(draft) }
   Draft { root: Folder { handle } }
+}
+
+// Lists the entries that a draft has added, removed, renamed, moved or given different bytes. Only
+// the net result counts, and what just travels along in a folder isn't listed. They're sorted by
+// their paths in the draft, or in the parent for a removal, which comes first in a tie.
+pub fn Document.changes(self, draft: Draft) -> List<Change> fails Problem {
+  claim (fails :other_document) == @is_foreign(draft.root.handle)
+  claim (fails :closed) == @is_closed(draft.root.handle)
+  claim succeeds == @is_open(draft)
+
+  level = @open_level_of(draft.root.handle)
+  var changes = @entries.changed_by(level.owner).filter_map(id => @change_to(level, id))
+  changes.sort_by(change => (change.path(), change.after is not none))
+  changes
 }
 
 // Gives a draft's changes to its parent. If that's the document, they're saved. The draft stays
@@ -536,6 +559,29 @@ pub fn Document.sectors_owned(self, draft: Draft) -> Size fails Problem {
   claim (fails :closed) == @is_closed(draft.root.handle)
 
   @blocks.ledger.count_owned(@level_of(draft.root.handle).owner)
+}
+
+// Returns none if the draft has left the entry as its parent has it.
+fn Document.change_to(self, draft: Level, id: EntryId) -> Change? {
+  parent = @levels.parent(draft)
+  was = @entries.get(parent, id)
+  now = @entries.get(draft, id)
+  edited = was?.contents is :stream(old_tree)
+    and now?.contents is :stream(new_tree)
+    and not @blocks.are_equal(old_tree, new_tree)
+  if not edited and was?.parent == now?.parent and was?.name == now?.name { return none }
+  root = @levels.root(draft)
+  Change {
+    kind: kind_of(try (now?.contents else was?.contents)),
+    before: @entries.path(parent, id, root),
+    after: @entries.path(draft, id, root),
+    edited,
+  }
+}
+
+// Where a change is listed.
+fn Change.path(self) -> [Text] {
+  @after else @before else panic("one of the levels has the entry")
 }
 
 fn Document.tree(self, level: Level, stream: Stream) -> Tree fails Problem {

@@ -66,6 +66,9 @@ pub fn Levels.find(self, owner: Owner, serial: Int) -> Level? {
 
 pub fn Levels.serial(self, level: Level) -> Int { @state(level.owner).serial }
 
+// Returns the folder that the level is a draft of.
+pub fn Levels.root(self, level: Level) -> EntryId { @state(level.owner).root }
+
 pub fn Levels.parent(self, draft: Level) -> Level {
   Level { owner: @state(draft.owner).parent, depth: draft.depth - 1 }
 }

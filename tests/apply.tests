@@ -1,4 +1,4 @@
-import ./editor { open_section, saved_text, stream_at, text_of }
+import ./editor { change, open_section, saved_text, stream_at, text_of }
 
 test "one hymn is saved while another stays open, and every handle keeps working" {
   var (document, section) = open_section()
@@ -9,8 +9,11 @@ test "one hymn is saved while another stays open, and every handle keeps working
   wake_words = document.stream(wake.root, "words")
   document.write_all(veni_words, "Rejoice")
   document.write_all(wake_words, "Sleepers")
+  expect document.changes(section).is_empty()
 
   document.apply(veni)
+  expect document.changes(veni).is_empty()
+  expect document.changes(section) == [change(:stream, "Veni/words", "Veni/words", edited: true)]
   expect document.saved_bytes() == at_start
 
   document.apply(section)

@@ -1,5 +1,5 @@
 // The hymnal that the tests of changes, apply and revert start from.
-import ../drafts { Document, Draft, Folder, Stream }
+import ../drafts { Change, Document, Draft, Folder, Kind, Stream }
 
 pub const music = "m".repeat(2000)
 
@@ -25,6 +25,12 @@ pub fn stream_at(document: Document, top: Folder, path: Str) -> Stream {
   below = rest else return document.stream(top, name)
   stream_at(document, document.folder(top, name), below)
 }
+
+pub fn change(kind: Kind, before: Str?, after: Str?, edited: Bool = false) -> Change {
+  Change { kind, before: names_in(before), after: names_in(after), edited }
+}
+
+fn names_in(path: Str?) -> List<Text>? { (try path).split('/').map(name => copy name) }
 
 pub fn text_of(document: Document, stream: Stream) -> Text {
   document.read_all(stream).utf8_lossy()

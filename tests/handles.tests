@@ -100,6 +100,7 @@ test "every call on a closed draft's handles fails, even once new drafts have ta
 
   expect not document.is_open(draft)
   expect_dead(document, draft.root, words, lent.root, :closed)
+  expect_refused(document, :closed, (edit it) => { _ = it.changes(draft) })
   expect_refused(document, :closed, (edit it) => it.apply(draft))
   expect_refused(document, :closed, (edit it) => it.commit(draft))
   expect_refused(document, :closed, (edit it) => it.cancel(draft))
@@ -217,6 +218,7 @@ test "every call refuses another document's handles, before it finds any other r
   other = handles_in_state(edit theirs, each(State.all))
   expect not ours.is_open(other.draft)
   expect_dead(ours, other.folder, other.stream, own.folder, :other_document)
+  expect_refused(ours, :other_document, (edit it) => { _ = it.changes(other.draft) })
   expect_refused(ours, :other_document, (edit it) => it.apply(other.draft))
   expect_refused(ours, :other_document, (edit it) => it.commit(other.draft))
   expect_refused(ours, :other_document, (edit it) => it.cancel(other.draft))

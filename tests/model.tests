@@ -1,6 +1,6 @@
 // A slow and obvious document. Opening a draft copies all of its folder, a commit or an apply
 // copies it back, and a cancel just forgets it. It uses only the package's names for answers.
-import ../drafts { Item, Problem }
+import ../drafts { Change, Item, Problem }
 
 // A folder has no bytes.
 pub data Node { parent: Int, name: Text, bytes: List<u8>? }
@@ -151,6 +151,40 @@ pub fn Model.open_draft(edit self, folder: Place) fails Problem {
   parent = @levels[folder.level]
   nodes = parent.nodes.filter((id, _) => parent.is_within(id, folder.node))
   @levels.push(Copy { parent: folder.level, root: folder.node, is_open: true, nodes })
+}
+
+// Returns none unless the node is inside the folder.
+fn Copy.path(self, node: Int, folder: Int) -> List<Text>? {
+  if node == folder { return List<Text>() }
+  found = try @nodes.get(node)
+  (try @path(found.parent, folder)) + [found.name]
+}
+
+// Compares every node that there has ever been.
+pub fn Model.changes(self, level: Int) -> List<Change> fails Problem {
+  @check_open(level)
+  draft = @levels[level]
+  parent = @levels[draft.parent]
+  var removals = List<Change>(), others = List<Change>()
+  for id in 0..@node_count {
+    (before, after) = (parent.path(id, draft.root), draft.path(id, draft.root))
+    if before is none and after is none { continue }
+    node = if after is none { parent.nodes[id] } else { draft.nodes[id] }
+    is_in_both = before is not none and after is not none
+    if is_in_both and node == parent.nodes[id] { continue }
+    edited = is_in_both and node.bytes != parent.nodes[id].bytes
+    change = Change {
+      kind: if node.bytes is none { :folder } else { :stream },
+      before,
+      after,
+      edited,
+    }
+
+    if after is none { removals.push(change) } else { others.push(change) }
+  }
+
+  // The sort is stable, and no name in these tests has a zero byte.
+  (removals + others).sorted_by(change => (change.after else change.before else []).join("\0"))
 }
 
 pub fn Model.apply(edit self, level: Int) fails Problem {

@@ -200,6 +200,8 @@ pub fn Session.expect_agreement(edit self) {
     problem = refusal(() => @model.check_open(level))
     expect @document.is_open(draft) == (problem is none)
     expect refusal(() => { _ = @document.sectors_owned(draft) }) == problem
+    expect refusal(() => { _ = @document.changes(draft) }) == problem
+    if problem is none { expect @document.changes(draft) == @model.changes(level) }
   }
 
   name = names[@rng.below(names.size)]
