@@ -323,6 +323,76 @@ pub fn Blocks.resize(edit self, draft: Owner, tree: Tree, size: Size) -> Tree {
   Tree { size, root: @cut_under(draft, root, @height(size), size) }
 }
 
+// Undoes all that a draft has done to a stream, so that it can go back to its parent's `original`.
+pub fn Blocks.revert(edit self, draft: Owner, tree: Tree, original: Tree) {
+  claim @image() == (old self).image() and spares_others(old self, self, draft)
+
+  // Only this stream's sectors are freed, and only the original's stop being listed as replaced.
+  claim every sector: Sector {
+    frees_at_most(old self, self, draft, sector, (old self).uses(tree, sector))
+      and (@times_replaced(draft, sector) == (old self).times_replaced(draft, sector)
+        or (@times_replaced(draft, sector) == 0 and @uses(original, sector)))
+  }
+
+  var shared = Set<Sector>(), restored = Set<Sector>()
+  @release_under(draft, tree.root, @height(tree.size), edit shared)
+  @collect_under(original.root, @height(original.size), shared, edit restored)
+
+  // If these stayed on the list, the draft's commit would free them while they're in use.
+  if not restored.is_empty() { @replaced[draft].retain(sector => not restored.has(sector)) }
+}
+
+// Frees the draft's own sectors, which are at the top of a tree. The first sector on each way down
+// that's another level's is added to `shared`, and the draft has changed nothing under it.
+fn Blocks.release_under(
+  edit self,
+  draft: Owner,
+  sector: Sector,
+  height: Size,
+  edit shared: Set<Sector>,
+) {
+  decreases height
+  claim @image() == (old self).image() and identical(@replaced, old @replaced)
+  claim every each: Sector {
+    frees_at_most(old self, self, draft, each, @image().reaches(sector, height, each))
+  }
+
+  if sector == hole { return }
+  if @ledger.owner(sector) != draft {
+    shared.add(sector)
+    return
+  }
+
+  @ledger.release(sector)
+  if height == 0 { return }
+  for slot in 0..@sector_size / link_size {
+    @release_under(draft, @link(sector, slot), height - 1, edit shared)
+  }
+}
+
+// Adds a tree's sectors to `found`, apart from those that are in `skipped` or under one that is.
+fn Blocks.collect_under(
+  self,
+  sector: Sector,
+  height: Size,
+  skipped: Set<Sector>,
+  edit found: Set<Sector>,
+) {
+  decreases height
+  claim every each: Sector {
+    if found.has(each) {
+      (old found).has(each) or @image().reaches(sector, height, each)
+    }
+  }
+
+  if sector == hole or skipped.has(sector) { return }
+  found.add(sector)
+  if height == 0 { return }
+  for slot in 0..@sector_size / link_size {
+    @collect_under(@link(sector, slot), height - 1, skipped, edit found)
+  }
+}
+
 fn Blocks.grow(edit self, draft: Owner, tree: Tree, size: Size) -> Tree {
   spec is_sound = (old self).is_sound(tree)
 

@@ -56,6 +56,27 @@ test "a draft's edits match a list's, and leave its parent's alone" (
   expect blocks.ledger.count_owned(outer) == 0 and blocks.ledger.count_owned(inner) == 0
 }
 
+test "a revert frees a stream's sectors and keeps the original's, whatever the draft did" (
+  first: List<Edit>,
+  second: List<Edit>,
+  others: List<Edit>,
+) {
+  var blocks = Blocks.new(32), original = Tree {}, model = List<u8>()
+  var other = Tree {}, other_model = List<u8>()
+  outer = blocks.add_owner()
+  inner = blocks.add_owner()
+  apply(edit blocks, outer, edit original, edit model, first)
+  apply(edit blocks, outer, edit other, edit other_model, first)
+  apply(edit blocks, inner, edit other, edit other_model, others)
+  before = (blocks.ledger.count_owned(inner), copy blocks.replaced[inner])
+
+  var tree = copy original, edited = copy model
+  apply(edit blocks, inner, edit tree, edit edited, second)
+  blocks.revert(inner, tree, original)
+  expect (blocks.ledger.count_owned(inner), copy blocks.replaced[inner]) == before
+  expect contents(blocks, original) == model and contents(blocks, other) == other_model
+}
+
 test "a cut on or beside any boundary leaves zeros behind it" {
   size = each(32, 64, 256, 512, 2048) + each(-1, 0, 1)
   var blocks = Blocks.new(32), tree = Tree {}, model = List<u8>()

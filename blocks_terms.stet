@@ -378,6 +378,19 @@ spec fn drops(
       == before.times_replaced(draft, sector) + Int(is_dropped and owner != draft)
 }
 
+// Whether a sector has the owner that it had, unless it was the draft's, in use, and is now free.
+pub spec fn frees_at_most(
+  before: Blocks,
+  after: Blocks,
+  draft: Owner,
+  sector: Sector,
+  was_used: Bool,
+) -> Bool {
+  owner = before.ledger.owner(sector)
+  after.ledger.owner(sector) == owner
+    or (was_used and owner == draft and after.ledger.owner(sector) is none)
+}
+
 // Whether the sectors that have been dropped are just those under a range of one sector's children.
 spec fn drops_children(
   before: Blocks,

@@ -9,7 +9,8 @@ pub module
 import system
 import uuid { Uuid }
 import ./blocks {
-  Blocks, Tree, is_freed_by_commit, keeps_holdings, keeps_sector, rewrites_tree, spares_others,
+  Blocks, Tree, frees_at_most, is_freed_by_commit, keeps_holdings, keeps_sector, rewrites_tree,
+  spares_others,
 }
 import ./catalog { Catalog }
 import ./directory { Contents, Directory, Entry, EntryId, Level, keeps_above, keeps_entry, top }
@@ -101,6 +102,7 @@ pub type Problem =
   | into_itself
   | different_drafts
   | too_large(Size)  // This holds the limit, in bytes.
+  | not_in_parent    // The draft's parent doesn't have the stream.
 
 Problem is Shown {
   fn text(self) -> Text {
@@ -118,6 +120,7 @@ Problem is Shown {
       :into_itself => "a folder can't be moved into itself"
       :different_drafts => "the two folders aren't in the same draft"
       :too_large(limit) => "the stream is over the limit of {limit} bytes"
+      :not_in_parent => "the draft's parent doesn't have that stream"
     }
   }
 }
@@ -542,6 +545,24 @@ pub fn Document.resize(edit self, stream: Stream, size: Size) fails Problem {
   level = @level_to_change(stream.handle)
   tree = @blocks.resize(level.owner, @tree(level, stream), size)
   @entries.set_tree(level, stream.handle.id, tree)
+}
+
+// Gives a stream back the bytes that its draft's parent holds for it, without copying them. It
+// keeps its name and its folder.
+pub fn Document.revert(edit self, stream: Stream) fails Problem {
+  claim (fails :other_document) == (old self).is_foreign(stream.handle)
+  claim (fails :closed) == (old self).is_closed(stream.handle)
+  claim changes_only_its_draft(old self, self, stream.handle)
+  claim if fails :not_in_parent { (old self).tree_in_parent(stream) is none }
+  claim if succeeds { reverts(old self, self, stream) }
+
+  level = @level_to_change(stream.handle)
+  tree = @tree(level, stream)
+  :stream(original) =
+    @entries.get(@levels.parent(level), stream.handle.id)?.contents else fail :not_in_parent
+  if tree == original { return }
+  @blocks.revert(level.owner, tree, original)
+  @entries.set_tree(level, stream.handle.id, original)
 }
 
 pub fn Document.sector_size(self) -> SectorSize { @blocks.sector_size }

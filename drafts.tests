@@ -376,7 +376,7 @@ test "a handle that matches the wrong entry can't make any call panic or leak" (
     other = Folder { handle: document.any_handle(level, edit rng) }
     (name, new_name) = (names[rng.below(names.size)], names[rng.below(names.size)])
     {
-      match rng.below(33) {
+      match rng.below(34) {
         0..=3 => drafts.push(document.open_draft(folder))
         4..=6 => if level.owner != saved { document.commit(Draft { root: folder }) }
         7 => if level.owner != saved { document.cancel(Draft { root: folder }) }
@@ -388,6 +388,7 @@ test "a handle that matches the wrong entry can't make any call panic or leak" (
         28 => document.resize(stream, rng.below(300))
         29..=30 => if level.owner != saved { document.apply(Draft { root: folder }) }
         31 => if level.owner != saved { _ = document.changes(Draft { root: folder }) }
+        32 => document.revert(stream)
         else => _ = document.list(folder)
       }
     } catch _ {}

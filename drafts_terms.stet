@@ -211,6 +211,31 @@ spec fn rewrites(before: Document, after: Document, stream: Stream, bytes: [u8])
     and keeps_other_entries(before, after, stream.handle.id)
 }
 
+// Where the parent of a handle's draft has that stream's bytes, if it has the stream.
+spec fn Document.tree_in_parent(self, stream: Stream) -> Tree? {
+  entry = try @entries.seen(stream.handle.id, try Size.of(@depth_of(stream.handle) - 1))
+  if entry.contents is :stream(tree) { tree } else { none }
+}
+
+// Whether a stream now has its parent's very sectors, and is still where it was. No byte of any
+// sector has changed, nor has any other entry, and only this stream's sectors have been freed.
+spec fn reverts(before: Document, after: Document, stream: Stream) -> Bool {
+  before.tree_in_parent(stream) is some(original)
+    and before.entry_of(stream.handle) is some(was)
+    and after.entry_of(stream.handle) == Entry { ..was, contents: :stream(original) }
+    and after.blocks.image() == before.blocks.image()
+    and keeps_other_entries(before, after, stream.handle.id)
+    and every sector: Sector {
+      frees_at_most(
+        before.blocks,
+        after.blocks,
+        stream.handle.owner,
+        sector,
+        before.uses(stream, sector),
+      )
+    }
+}
+
 // Writing no bytes doesn't grow a stream.
 spec fn overwritten(bytes: [u8], at: Size, data: [u8]) -> [u8] {
   if data.is_empty() { return bytes }

@@ -70,6 +70,7 @@ type Call =
   | append(Stream, List<u8>)
   | write_all(Stream, List<u8>)
   | resize(Stream, Size)
+  | revert(Stream)
 
 // Opens a draft, makes any calls in it and in drafts inside it, and cancels it. The draft itself is
 // never applied.
@@ -140,8 +141,11 @@ fn Call.handle(self) -> Handle {
       | :remove(folder, _)
       | :rename(folder, _, _)
       | :move(folder, _, _, _) => folder.handle
-    :write(stream, _, _) | :append(stream, _) | :write_all(stream, _) | :resize(stream, _) =>
-      stream.handle
+    :write(stream, _, _)
+      | :append(stream, _)
+      | :write_all(stream, _)
+      | :resize(stream, _)
+      | :revert(stream) => stream.handle
   }
 }
 
@@ -183,6 +187,7 @@ fn make_call(
     :append(stream, data) => document.append(stream, data)
     :write_all(stream, data) => document.write_all(stream, data)
     :resize(stream, size) => document.resize(stream, size)
+    :revert(stream) => document.revert(stream)
   }
 }
 

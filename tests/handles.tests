@@ -29,6 +29,8 @@ fn expect_no_stream_change(document: Document, stream: Stream, reason: Problem) 
   for size in [0, 6, 1000] {
     expect_refused(document, reason, (edit it) => it.resize(stream, size))
   }
+
+  expect_refused(document, reason, (edit it) => it.revert(stream))
 }
 
 fn expect_dead(document: Document, folder: Folder, stream: Stream, live: Folder, reason: Problem) {

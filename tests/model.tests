@@ -139,6 +139,12 @@ pub fn Model.resize(edit self, stream: Place, size: Size) fails Problem {
   })
 }
 
+pub fn Model.revert(edit self, stream: Place) fails Problem {
+  @check_changeable(stream)
+  original = @levels[@levels[stream.level].parent].nodes.get(stream.node) else fail :not_in_parent
+  @levels[stream.level].nodes[stream.node].bytes = original.bytes
+}
+
 fn Model.edit_bytes(edit self, stream: Place, change: fn(edit List<u8>)) fails Problem {
   @check_changeable(stream)
   edit bytes = @levels[stream.level].nodes[stream.node].bytes else panic("it's a stream")

@@ -160,7 +160,7 @@ fn Session.change_stream(edit self) -> (Problem?, Problem?) {
   is_too_far = not data.is_empty() and @rng.below(20) == 0
   at = @offset()
   write_at = if is_too_far { largest_size + 1 - data.size } else { at }
-  match @rng.below(12) {
+  match @rng.below(14) {
     0..=2 => (refusal(() => @document.resize(stream, at)), refusal(() => @model.resize(place, at)))
     3 => (
       refusal(() => @document.write_all(stream, data)),
@@ -168,6 +168,7 @@ fn Session.change_stream(edit self) -> (Problem?, Problem?) {
     )
     4..=5 =>
       (refusal(() => @document.append(stream, data)), refusal(() => @model.append(place, data)))
+    6..=7 => (refusal(() => @document.revert(stream)), refusal(() => @model.revert(place)))
     else => (
       refusal(() => @document.write(stream, write_at, data)),
       refusal(() => @model.write(place, write_at, data)),
