@@ -1,9 +1,10 @@
 // The random sessions' streams are short. These are mostly gaps, and reach the largest size.
 import random
 import ../drafts { Document, Draft, Folder }
+import ./editor { change, open_section }
 import ./model { largest_size }
 
-// A stream's size, and the bytes that were written. All the others are zero.
+// A stream's size, and those of its bytes that aren't zero.
 data Sparse { size: Size = 0, bytes: Map<Int, u8> = Map() }
 
 const run = 5
@@ -49,7 +50,7 @@ test "a stream of any size keeps its bytes through drafts and loads, and leaks n
     stream = document.stream(open[depth - 1].root, "music")
     at = offset(edit rng, used)
     used.push(at)
-    match rng.below(10) {
+    match rng.below(13) {
       0 => {
         document.cancel(open.remove(depth - 1))
         copies.remove(depth)
@@ -62,6 +63,20 @@ test "a stream of any size keeps its bytes through drafts and loads, and leaks n
         document.resize(stream, at)
         copies[depth].size = at
         copies[depth].bytes.retain((kept, _) => kept < at)
+      }
+      5 => {
+        applied = rng.below(depth)
+        document.apply(open[applied])
+        copies[applied] = copies[applied + 1]
+      }
+      6 => {
+        document.revert(stream)
+        copies[depth] = copies[depth - 1]
+      }
+      7 => {
+        document.write(stream, at, [u8(0); run])
+        copies[depth].size = max(copies[depth].size, at + run)
+        for i in 0..run { copies[depth].bytes.swap_remove(at + i) }
       }
       else => {
         byte = u8(1 + rng.below(255))
@@ -81,5 +96,25 @@ test "a stream of any size keeps its bytes through drafts and loads, and leaks n
     for level, root in [document.root()] + open.map(draft => draft.root) {
       expect_same(document, root, copies[level], used.last_items(20))
     }
+
+    for level, draft in open {
+      edited = change(:stream, "music", "music", edited: true)
+      expect document.changes(draft)
+        == if copies[level + 1] == copies[level] { [] } else { [edited] }
+    }
   }
+}
+
+test "a gap of any length equals zeros, and is skipped by changes, apply and revert" {
+  var (document, section) = open_section()
+  rests = document.create_stream(section.root, "rests")
+  document.resize(rests, 1 << 56)
+  document.apply(section)
+  document.write(rests, 1 << 55, [0])
+  expect document.changes(section).is_empty()
+
+  document.write(rests, 1 << 55, [1])
+  expect document.changes(section) == [change(:stream, "rests", "rests", edited: true)]
+  document.revert(rests)
+  expect document.changes(section).is_empty() and document.sectors_owned(section) == 0
 }

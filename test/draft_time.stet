@@ -1,0 +1,99 @@
+// Checks that changes, apply and revert take about as long beside much that they don't touch as
+// beside a little.
+import drafts { Change, Document, Draft, Stream }
+
+const few = 100
+const many = 100_000
+const rounds = 10_000
+
+// Work that grew in step with what's untouched would be hundreds of times slower.
+const most_slowdown = 5
+
+// What there's a little or a lot of.
+type Bulk =
+  | hymns         // They were added to the draft, and applied.
+  | sectors       // They're in the stream that's being edited.
+  | inner_drafts  // They're open side by side, and each has edited a hymn.
+  | inner_work    // One inner draft has edited every hymn.
+
+type Ending = apply | revert
+
+// `words` is Advent/Veni/words, in a draft of Advent.
+type Editor { document: Document, section: Draft, words: Stream }
+
+fn Editor.new(bulk: Bulk, count: Size) -> Editor {
+  var document = Document.new()
+  book = document.open_draft(document.root())
+  veni = document.create_folder(document.create_folder(book.root, "Advent"), "Veni")
+  document.write_all(document.create_stream(veni, "words"), "O come")
+  document.commit(book)
+
+  section = document.open_draft(document.folder(document.root(), "Advent"))
+  words = document.stream(document.folder(section.root, "Veni"), "words")
+  var editor = Editor { document, section, words }
+  editor.add(bulk, count)
+  editor.document.apply(section)
+  editor
+}
+
+fn Editor.add(edit self, bulk: Bulk, count: Size) {
+  if bulk is :sectors { return @document.append(@words, "la".repeat(count * 256)) }
+  var shelf = if bulk is :hymns {
+    @section.root
+  } else {
+    @document.create_folder(@section.root, "More")
+  }
+
+  for number in 0..count {
+    hymn = @document.create_folder(shelf, "Hymn {number}")
+    @document.write_all(@document.create_stream(hymn, "words"), "words {number}")
+  }
+
+  if bulk is :hymns { return }
+  if bulk is :inner_work { shelf = @document.open_draft(shelf).root }
+  for number in 0..count {
+    var hymn = @document.folder(shelf, "Hymn {number}")
+    if bulk is :inner_drafts { hymn = @document.open_draft(hymn).root }
+    @document.append(@document.stream(hymn, "words"), " amen")
+  }
+}
+
+// Times rounds of overwriting a byte with a different one, listing that change and ending it. The
+// best try leaves out any pause.
+fn Editor.time(edit self, ending: Ending) -> Duration {
+  path: List<Text> = ["Veni", "words"]
+  expected = [Change { kind: :stream, before: path, after: path, edited: true }]
+  saved = @document.usage().saved
+  var best = 1h, byte = [u8(0)]
+  for _ in 0..5 {
+    start = Clock.monotonic()
+    for _ in 0..rounds {
+      _ = @document.read(@words, 2, edit byte)
+      @document.write(@words, 2, [byte[0] ^ 1])
+      if @document.changes(@section) != expected { panic("a round has one change") }
+      match ending {
+        :apply => @document.apply(@section)
+        :revert => @document.revert(@words)
+      }
+    }
+
+    best = min(best, Clock.monotonic() - start)
+    if @document.usage().saved != saved { panic("the count of saved sectors stays the same") }
+  }
+
+  best
+}
+
+fn main() -> u8 {
+  var status: u8 = 0
+  for bulk in Bulk.all {
+    var small = Editor.new(bulk, few), large = Editor.new(bulk, many)
+    for ending in Ending.all {
+      (usual, taken) = (small.time(ending), large.time(ending))
+      Console.print("{ending.name}: {taken} with {many} {bulk.name}, and {usual} with {few}")
+      if taken > usual * most_slowdown { status = 1 }
+    }
+  }
+
+  status
+}
