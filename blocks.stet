@@ -334,63 +334,59 @@ pub fn Blocks.revert(edit self, draft: Owner, tree: Tree, original: Tree) {
         or (@times_replaced(draft, sector) == 0 and @uses(original, sector)))
   }
 
-  var shared = Set<Sector>(), restored = Set<Sector>()
-  @release_under(draft, tree.root, @height(tree.size), edit shared)
-  @collect_under(original.root, @height(original.size), shared, edit restored)
+  var restored = Set<Sector>()
+  @revert_under(draft, @top(tree), @top(original), edit restored)
 
   // If these stayed on the list, the draft's commit would free them while they're in use.
   if not restored.is_empty() { @replaced[draft].retain(sector => not restored.has(sector)) }
 }
 
-// Frees the draft's own sectors, which are at the top of a tree. The first sector on each way down
-// that's another level's is added to `shared`, and the draft has changed nothing under it.
-fn Blocks.release_under(
-  edit self,
-  draft: Owner,
-  sector: Sector,
-  height: Size,
-  edit shared: Set<Sector>,
-) {
-  decreases height
+// Goes down two trees together, as far as they differ. There, the sectors under `now` are the
+// draft's and are freed, and those under `was` are added to `restored`.
+fn Blocks.revert_under(edit self, draft: Owner, now: Node, was: Node, edit restored: Set<Sector>) {
+  decreases max(now.height, was.height)
   claim @image() == (old self).image() and identical(@replaced, old @replaced)
   claim every each: Sector {
-    frees_at_most(old self, self, draft, each, @image().reaches(sector, height, each))
+    frees_at_most(old self, self, draft, each, @image().reaches(now.sector, now.height, each))
+      and (not restored.has(each)
+        or (old restored).has(each)
+        or @image().reaches(was.sector, was.height, each))
   }
 
-  if sector == hole { return }
-  if @ledger.owner(sector) != draft {
-    shared.add(sector)
-    return
+  if now.sector == was.sector { return }
+  height = max(now.height, was.height)
+  if was.height == height and was.sector != hole { restored.add(was.sector) }
+  if now.height == height and now.sector != hole {
+    if @ledger.owner(now.sector) != draft {
+      panic("a draft owns each sector that its parent lacks")
+    }
+
+    @ledger.release(now.sector)
   }
 
-  @ledger.release(sector)
   if height == 0 { return }
   for slot in 0..@sector_size / link_size {
-    @release_under(draft, @link(sector, slot), height - 1, edit shared)
+    (now_below, was_below) = (@below(now, height, slot), @below(was, height, slot))
+    if now_below.sector != was_below.sector {
+      @revert_under(draft, now_below, was_below, edit restored)
+    }
   }
 }
 
-// Adds a tree's sectors to `found`, apart from those that are in `skipped` or under one that is.
-fn Blocks.collect_under(
-  self,
-  sector: Sector,
-  height: Size,
-  skipped: Set<Sector>,
-  edit found: Set<Sector>,
-) {
-  decreases height
-  claim every each: Sector {
-    if found.has(each) {
-      (old found).has(each) or @image().reaches(sector, height, each)
-    }
+// A sector of a tree, or a hole.
+data Node { sector: Sector, height: Size }
+
+fn Blocks.top(self, tree: Tree) -> Node { Node { sector: tree.root, height: @height(tree.size) } }
+
+// Steps down from a height to one child. A tree that isn't that tall lies all under the first.
+fn Blocks.below(self, node: Node, height: Size, slot: Int) -> Node {
+  proved require height > 0
+
+  if node.height < height {
+    return if slot == 0 { node } else { Node { sector: hole, height: 0 } }
   }
 
-  if sector == hole or skipped.has(sector) { return }
-  found.add(sector)
-  if height == 0 { return }
-  for slot in 0..@sector_size / link_size {
-    @collect_under(@link(sector, slot), height - 1, skipped, edit found)
-  }
+  Node { sector: @child(node.sector, slot), height: height - 1 }
 }
 
 fn Blocks.grow(edit self, draft: Owner, tree: Tree, size: Size) -> Tree {
