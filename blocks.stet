@@ -192,8 +192,21 @@ fn Blocks.are_equal_under(self, first: Sector, second: Sector, height: Size, siz
 
   var done = 0
   while done < size {
+    invariant done == size or offset_in_child(@sector_size, height, done) == 0
+    invariant every at in 0..done {
+      @image().byte_under(first, height, at) == @image().byte_under(second, height, at)
+    }
+
     part = @part(height, done, size - done)
     (left, right) = (@child(first, part.slot), @child(second, part.slot))
+    proof a_child_has_a_run(@image(), first, left, height, part.slot, done)
+    proof a_child_has_a_run(@image(), second, right, height, part.slot, done)
+    prove every at in done..done + part.size {
+      @image().byte_under(first, height, at) == @image().byte_under(left, height - 1, at - done)
+        and @image().byte_under(second, height, at)
+          == @image().byte_under(right, height - 1, at - done)
+    }
+
     if not @are_equal_under(left, right, height - 1, part.size) { return false }
     done += part.size
   }
@@ -343,6 +356,7 @@ pub fn Blocks.revert(edit self, draft: Owner, tree: Tree, original: Tree) {
 
 // Goes down two trees together, as far as they differ. There, the sectors under `now` are the
 // draft's and are freed, and those under `was` are added to `restored`.
+// allow(deep-input): each round goes down a level, and the tallest tree has 18.
 fn Blocks.revert_under(edit self, draft: Owner, now: Node, was: Node, edit restored: Set<Sector>) {
   decreases max(now.height, was.height)
   claim @image() == (old self).image() and identical(@replaced, old @replaced)

@@ -193,6 +193,10 @@ pub fn Directory.set_tree(edit self, level: Level, id: EntryId, tree: Tree) {
 pub fn Directory.commit(edit self, draft: Level, parent: Level) {
   proved require parent.depth == draft.depth - 1
   claim every id: EntryId {
+    draft.owner == parent.owner or not @has_changed(draft.owner, id)
+  }
+
+  claim every id: EntryId {
     if (old self).has_changed(draft.owner, id) {
       folds_entry(old self, self, id, draft, parent)
     } else {
@@ -202,6 +206,10 @@ pub fn Directory.commit(edit self, draft: Level, parent: Level) {
 
   changed = replace(edit @changed[draft.owner], Set())
   for id in changed {
+    invariant every each: EntryId {
+      draft.owner == parent.owner or not @has_changed(draft.owner, each)
+    }
+
     invariant every each: EntryId {
       if changed.has(each) and not _rest.has(each) {
         folds_entry(old self, self, each, draft, parent)

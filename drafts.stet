@@ -228,6 +228,13 @@ pub fn Document.apply(edit self, draft: Draft) fails Problem {
     }
   }
 
+  // So unless the apply saves, each stream holds what it did for the draft and those inside it.
+  claim every stream: Stream {
+    if @levels.parent_of(owner) != saved and @depth_of(stream.handle) >= @levels.depth_of(owner) {
+      @bytes_of(stream) == (old self).bytes_of(stream)
+    }
+  }
+
   // Even an outermost apply leaves the other drafts' sectors alone.
   claim every other: Owner {
     other == owner
@@ -555,6 +562,20 @@ pub fn Document.revert(edit self, stream: Stream) fails Problem {
   claim changes_only_its_draft(old self, self, stream.handle)
   claim if fails :not_in_parent { (old self).tree_in_parent(stream) is none }
   claim if succeeds { reverts(old self, self, stream) }
+
+  // It reads the same through the draft as through the parent, and no other stream reads
+  // differently.
+  claim every other: Stream {
+    if succeeds and other.handle.id != stream.handle.id {
+      @bytes_of(other) == (old self).bytes_of(other)
+    } else if succeeds
+        and @works(other.handle)
+        and other.handle.owner == @levels.parent_of(stream.handle.owner) {
+      @bytes_of(stream) == (old self).bytes_of(other)
+    } else {
+      true
+    }
+  }
 
   level = @level_to_change(stream.handle)
   tree = @tree(level, stream)

@@ -49,3 +49,19 @@ proof fn offsets_in_one_child(sector_size: SectorSize, height: Int, at: Int) {
     at - offset_in_child(sector_size, height, at),
   )
 }
+
+// The bytes under a child are those under its parent, from where the child starts.
+proof fn a_child_has_a_run(
+  image: Image,
+  sector: Sector,
+  child: Sector,
+  height: Size,
+  slot: Int,
+  start: Size,
+) {
+  require height > 0, child_starts_at(image.sector_size, height, slot, start)
+  require child == if sector == hole { hole } else { image.link(sector, slot) }
+  claim every at in 0..min(span(image.sector_size, height - 1), max_size - start) {
+    image.byte_under(child, height - 1, at) == image.byte_under(sector, height, start + at)
+  }
+}
