@@ -127,9 +127,16 @@ pub fn Directory.is_within(self, level: Level, id: EntryId, outer: EntryId) -> B
 // Returns the names that lead from the folder `outer` down to an entry, if the level has that
 // entry.
 pub fn Directory.path(self, level: Level, id: EntryId, outer: EntryId) -> List<Text>? {
+  claim @is_path(result, id, level.depth, outer)
+
   if @get(level, id) is none { return none }
   var names = List<Text>(), at = id
   while at != outer {
+    invariant at == @above(id, level.depth, names.size)
+    invariant every steps, name in names {
+      @is_step(name, @above(id, level.depth, steps), level.depth, outer)
+    }
+
     if at == top { panic("the entry is inside the folder") }
     entry = @entry(level, at)
     names.push(entry.name)
@@ -312,6 +319,31 @@ fn Directory.forget(edit self, version: Version, entry: Entry?) {
 // An entry, as the levels at this depth see it.
 pub spec fn Directory.seen(self, id: EntryId, depth: Size) -> Entry? {
   if id < @slots.size { @slots[id].versions.get(depth) } else { none }
+}
+
+// The folder that's so many steps above an entry.
+spec fn Directory.above(self, id: EntryId, depth: Size, steps: Int) -> EntryId {
+  if steps <= 0 { id } else { @seen(@above(id, depth, steps - 1), depth)?.parent else top }
+}
+
+// Whether these are the names from `outer` down to an entry, or none if the level doesn't have it.
+pub spec fn Directory.is_path(
+  self,
+  path: List<Text>?,
+  id: EntryId,
+  depth: Size,
+  outer: EntryId,
+) -> Bool {
+  names = path else return @seen(id, depth) is none
+  @seen(id, depth) is not none
+    and @above(id, depth, names.size) == outer
+    and every at, name in names {
+      @is_step(name, @above(id, depth, names.size - 1 - at), depth, outer)
+    }
+}
+
+spec fn Directory.is_step(self, name: Str, id: EntryId, depth: Size, outer: EntryId) -> Bool {
+  id != outer and @seen(id, depth) is some(entry) and entry.name == name
 }
 
 // Whether a level at this depth has set or removed an entry.

@@ -199,10 +199,12 @@ pub fn Document.changes(self, draft: Draft) -> List<Change> fails Problem {
   claim (fails :other_document) == @is_foreign(draft.root.handle)
   claim (fails :closed) == @is_closed(draft.root.handle)
   claim succeeds == @is_open(draft)
+  claim if succeeds {
+    @are_the_differences(result, draft.root.handle.owner) and are_in_order(result)
+  }
 
-  level = @open_level_of(draft.root.handle)
-  var changes = @entries.changed_by(level.owner).filter_map(id => @change_to(level, id))
-  changes.sort_by(change => (change.path(), change.after is not none))
+  var changes = @unsorted_changes(@open_level_of(draft.root.handle))
+  sort(edit changes)
   changes
 }
 
@@ -603,8 +605,38 @@ pub fn Document.sectors_owned(self, draft: Draft) -> Size fails Problem {
   @blocks.ledger.count_owned(@level_of(draft.root.handle).owner)
 }
 
+fn Document.unsorted_changes(self, draft: Level) -> List<Change> {
+  proved require @levels.has(draft) and draft.owner != saved
+  claim @are_the_differences(result, draft.owner)
+
+  ids = @entries.changed_by(draft.owner).keys()
+  var changes = List<Change>()
+  for done, id in ids {
+    invariant every change in changes { @is_a_difference(change, draft.owner) }
+    invariant every each in ids[..done] {
+      if @differs(draft.owner, each) { @is_among(changes, draft.owner, each) }
+    }
+
+    invariant changes.size == ids[..done].count(each => @differs(draft.owner, each))
+
+    if @change_to(draft, id) is some(change) { changes.push(change) }
+  }
+
+  prove every id: EntryId {
+    if @differs(draft.owner, id) and not @is_another_drafts(draft.owner, id) {
+      @entries.has_changed(draft.owner, id)
+    }
+  }
+
+  changes
+}
+
 // Returns none if the draft has left the entry as its parent has it.
 fn Document.change_to(self, draft: Level, id: EntryId) -> Change? {
+  proved require @levels.has(draft) and draft.owner != saved
+  claim (result is not none) == @differs(draft.owner, id)
+  claim if result is some(change) { @describes(change, draft.owner, id) }
+
   parent = @levels.parent(draft)
   was = @entries.get(parent, id)
   now = @entries.get(draft, id)
@@ -619,6 +651,16 @@ fn Document.change_to(self, draft: Level, id: EntryId) -> Change? {
     after: @entries.path(draft, id, root),
     edited,
   }
+}
+
+fn sort(edit changes: [Change]) {
+  claim is_permutation(changes, old changes) and are_in_order(changes)
+
+  changes.sort_with(comes_before)
+}
+
+fn comes_before(first: Change, second: Change) -> Bool {
+  (first.path(), first.after is not none) < (second.path(), second.after is not none)
 }
 
 // Where a change is listed.

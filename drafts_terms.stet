@@ -211,6 +211,77 @@ spec fn rewrites(before: Document, after: Document, stream: Stream, bytes: [u8])
     and keeps_other_entries(before, after, stream.handle.id)
 }
 
+// An entry as a draft's parent sees it, and as the draft does.
+spec fn Document.versions(self, draft: Owner, id: EntryId) -> (Entry?, Entry?) {
+  depth = @levels.depth_of(draft)
+  (@entries.seen(id, Size(max(depth - 1, 0))), @entries.seen(id, Size(depth)))
+}
+
+// Whether an entry was added or removed, has another name or folder, or has different bytes.
+spec fn Document.differs(self, draft: Owner, id: EntryId) -> Bool {
+  match @versions(draft, id) {
+    (none, none) => false
+    (some(was), some(now)) =>
+      was.name != now.name or was.parent != now.parent or @is_edited(draft, id)
+    else => true
+  }
+}
+
+spec fn Document.is_edited(self, draft: Owner, id: EntryId) -> Bool {
+  @versions(draft, id) is (some(was), some(now))
+    and was.contents is :stream(before)
+    and now.contents is :stream(after)
+    and @blocks.image().bytes_of(before) != @blocks.image().bytes_of(after)
+}
+
+// Whether a change has an entry's kind and its two paths, and says whether its bytes differ.
+spec fn Document.describes(self, change: Change, draft: Owner, id: EntryId) -> Bool {
+  (was, now) = @versions(draft, id)
+  depth = @levels.depth_of(draft)
+  root = @levels.root_of(draft)
+  depth > 0
+    and (now else was) is some(entry)
+    and (change.kind is :folder) == (entry.contents is :folder)
+    and @entries.is_path(change.before, id, Size(depth - 1), root)
+    and @entries.is_path(change.after, id, Size(depth), root)
+    and change.edited == @is_edited(draft, id)
+}
+
+// Whether only some other open draft at the same depth has changed an entry.
+spec fn Document.is_another_drafts(self, draft: Owner, id: EntryId) -> Bool {
+  not @entries.has_changed(draft, id) and any other: Owner {
+    is_listed_by(@levels, @entries, id, Size(@levels.depth_of(draft)), other)
+  }
+}
+
+spec fn Document.is_a_difference(self, change: Change, draft: Owner) -> Bool {
+  any id: EntryId { @differs(draft, id) and @describes(change, draft, id) }
+}
+
+spec fn Document.is_among(self, changes: [Change], draft: Owner, id: EntryId) -> Bool {
+  any change in changes { @describes(change, draft, id) }
+}
+
+// Whether each change is a real difference, each difference is listed, and none is listed twice.
+spec fn Document.are_the_differences(self, changes: [Change], draft: Owner) -> Bool {
+  (every change in changes { @is_a_difference(change, draft) })
+    and (every id: EntryId {
+      if @differs(draft, id) and not @is_another_drafts(draft, id) { @is_among(changes, draft, id) }
+    })
+    and changes.size == @entries.changed_by(draft).keys().count(id => @differs(draft, id))
+}
+
+spec fn are_in_order(changes: [Change]) -> Bool {
+  every at in 1..changes.size { is_in_order(changes[at - 1], changes[at]) }
+}
+
+// Changes go by their paths in the draft, or in the parent for a removal, which is first in a tie.
+spec fn is_in_order(first: Change, second: Change) -> Bool {
+  earlier = first.after else first.before else []
+  later = second.after else second.before else []
+  earlier < later or (earlier == later and (first.after is none or second.after is not none))
+}
+
 // Where the parent of a handle's draft has that stream's bytes, if it has the stream.
 spec fn Document.tree_in_parent(self, stream: Stream) -> Tree? {
   entry = try @entries.seen(stream.handle.id, try Size.of(@depth_of(stream.handle) - 1))

@@ -245,6 +245,7 @@ pub spec fn Levels.is_open(self, owner: Owner) -> Bool { @level(owner) is not no
 pub spec fn Levels.serial_of(self, owner: Owner) -> Int { @level(owner)?.serial else -1 }
 pub spec fn Levels.depth_of(self, owner: Owner) -> Int { @level(owner)?.depth else 0 }
 pub spec fn Levels.parent_of(self, owner: Owner) -> Owner { @level(owner)?.parent else saved }
+pub spec fn Levels.root_of(self, owner: Owner) -> EntryId { @level(owner)?.root else top }
 
 pub spec fn Levels.has(self, level: Level) -> Bool {
   @is_open(level.owner) and @depth_of(level.owner) == level.depth
