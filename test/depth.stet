@@ -1,5 +1,5 @@
-// Checks that a change, and its commit or cancel, take about as long under many nested drafts as
-// under a few. It tries each kind of change, under drafts that have all made each kind.
+// Checks that a change, and its commit, apply or cancel, take about as long under many nested
+// drafts as under a few. It tries each kind of change, under drafts that have all made each kind.
 import drafts { Document, Folder }
 
 const few = 10
@@ -12,13 +12,14 @@ type Change =
   | write
   | append_and_cut
   | write_all
+  | write_and_revert
   | rename
   | move
   | replace
   | create_folder
   | create_stream
 
-type Ending = commit | cancel
+type Ending = commit | list_and_apply | cancel
 
 // Where the stream that's being changed is.
 data Place { section: Text, name: Text }
@@ -60,6 +61,10 @@ fn Editor.make(edit self, change: Change, root: Folder) -> Place {
       @document.resize(stream, 2)
     }
     :write_all => @document.write_all(stream, "O come")
+    :write_and_revert => {
+      @document.write(stream, 2, "come")
+      @document.revert(stream)
+    }
     :rename => {
       @document.rename(folder, place.name, new_name)
       place.name = new_name
@@ -88,7 +93,15 @@ fn Editor.time(edit self, change: Change, ending: Ending) -> Duration {
       outer = @document.open_draft(@root)
       inner = @document.open_draft(outer.root)
       _ = @make(change, inner.root)
-      if ending is :commit { @document.commit(inner) }
+      match ending {
+        :commit => @document.commit(inner)
+        :list_and_apply => {
+          _ = @document.changes(inner)
+          @document.apply(inner)
+        }
+        :cancel => {}
+      }
+
       @document.cancel(outer)
     }
 

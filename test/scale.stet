@@ -50,6 +50,16 @@ fn one_large_stream(size: Size) {
     }
   })
 
+  third = document.open_draft(document.root())
+  rewritten = document.stream(third.root, "music")
+  for at in 0..size by mebibyte { document.write(rewritten, at, chunk) }
+  timed("  list no changes, once it's all rewritten with the same bytes", () => {
+    check(document.changes(third).is_empty(), "the net result")
+  })
+
+  timed("  revert that", () => document.revert(rewritten))
+  check(document.sectors_owned(third) == 0, "the revert")
+  document.commit(third)
   timed("  open, write 8 bytes and save, 100,000 times", () => {
     for _ in 0..100_000 {
       draft = document.open_draft(document.root())
@@ -76,6 +86,7 @@ fn many_hymns(count: Size) {
     }
   })
 
+  timed("  list the changes", () => check(document.changes(book).size == count * 4, "the changes"))
   timed("  commit them", () => document.commit(book))
   section = document.open_draft(document.root())
   var open = List<Draft>()
@@ -92,6 +103,21 @@ fn many_hymns(count: Size) {
     document.commit(section)
   })
 
+  revision = document.open_draft(document.root())
+  for number in 0..count {
+    open[number] = document.open_draft(document.folder(revision.root, "Hymn {number}"))
+    document.append(document.stream(open[number].root, "notes"), " revised")
+  }
+
+  timed("  with each open and edited again, apply and save each", () => {
+    for hymn in open {
+      document.apply(hymn)
+      document.apply(revision)
+    }
+  })
+
+  check(document.usage().drafted == 0, "the applies")
+  document.cancel(revision)
   timed("  export, load and list them", () => {
     loaded = Document.load(document.saved_bytes())
     words = loaded.stream(loaded.folder(loaded.root(), "Hymn 7"), "words")
@@ -128,6 +154,8 @@ fn deep_drafts(depth: Size) {
     }
   })
 
+  timed("  apply one near the top", () => document.apply(open[2]))
+  check(document.read_all(document.stream(open[1].root, "words")).to_int() == 2, "the apply")
   timed("  commit the inner half, and cancel the rest at once", () => {
     for level in reverse depth / 2..depth { document.commit(open[level]) }
     document.cancel(open[1])
