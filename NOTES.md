@@ -1,7 +1,7 @@
 # Notes
 
 ## Open questions
-None.
+1. May an apply's time grow with the number of drafts inside it that changed the same entry? The ticket neither allows nor forbids it. Today it does: about 10 ms for an entry that 100,000 nested drafts have each rewritten. Avoiding that would take a different store for an entry's versions.
 
 ## What must always hold
 1. Canceling a draft gives me back exactly what its parent held, even if inner drafts were committed or applied to it. If I applied the draft, that's what the parent held after the last apply.
