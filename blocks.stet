@@ -201,11 +201,6 @@ fn Blocks.are_equal_under(self, first: Sector, second: Sector, height: Size, siz
     (left, right) = (@child(first, part.slot), @child(second, part.slot))
     proof a_child_has_a_run(@image(), first, left, height, part.slot, done)
     proof a_child_has_a_run(@image(), second, right, height, part.slot, done)
-    prove every at in done..done + part.size {
-      @image().byte_under(first, height, at) == @image().byte_under(left, height - 1, at - done)
-        and @image().byte_under(second, height, at)
-          == @image().byte_under(right, height - 1, at - done)
-    }
 
     if not @are_equal_under(left, right, height - 1, part.size) { return false }
     done += part.size

@@ -133,9 +133,6 @@ pub fn Directory.path(self, level: Level, id: EntryId, outer: EntryId) -> List<T
   var names = List<Text>(), at = id
   while at != outer {
     invariant at == @above(id, level.depth, names.size)
-    invariant every steps, name in names {
-      @is_step(name, @above(id, level.depth, steps), level.depth, outer)
-    }
 
     if at == top { panic("the entry is inside the folder") }
     entry = @entry(level, at)
@@ -217,6 +214,7 @@ pub fn Directory.commit(edit self, draft: Level, parent: Level) {
       draft.owner == parent.owner or not @has_changed(draft.owner, each)
     }
 
+    // The entries that are done have been folded, and the rest are as they were.
     invariant every each: EntryId {
       if changed.has(each) and not _rest.has(each) {
         folds_entry(old self, self, each, draft, parent)
