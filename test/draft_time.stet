@@ -60,7 +60,7 @@ fn Editor.add(edit self, bulk: Bulk, count: Size) {
 
 // Times rounds of overwriting a byte with a different one, listing that change and ending it. The
 // best try leaves out any pause.
-fn Editor.time(edit self, ending: Ending) -> Duration {
+fn Editor.time(edit self, bulk: Bulk, ending: Ending) -> Duration {
   path: List<Text> = ["Veni", "words"]
   expected = [Change { kind: :stream, before: path, after: path, edited: true }]
   saved = @document.usage().saved
@@ -75,13 +75,20 @@ fn Editor.time(edit self, ending: Ending) -> Duration {
         :apply => @document.apply(@section)
         :revert => @document.revert(@words)
       }
+
+      // Counting sectors looks at every draft, so with many of those it's left until the end.
+      if bulk is not :inner_drafts { @check_saved(saved) }
     }
 
     best = min(best, Clock.monotonic() - start)
-    if @document.usage().saved != saved { panic("the count of saved sectors stays the same") }
+    @check_saved(saved)
   }
 
   best
+}
+
+fn Editor.check_saved(self, count: Size) {
+  if @document.usage().saved != count { panic("the count of saved sectors stays the same") }
 }
 
 fn main() -> u8 {
@@ -89,7 +96,7 @@ fn main() -> u8 {
   for bulk in Bulk.all {
     var small = Editor.new(bulk, few), large = Editor.new(bulk, many)
     for ending in Ending.all {
-      (usual, taken) = (small.time(ending), large.time(ending))
+      (usual, taken) = (small.time(bulk, ending), large.time(bulk, ending))
       Console.print("{ending.name}: {taken} with {many} {bulk.name}, and {usual} with {few}")
       if taken > usual * most_slowdown { status = 1 }
     }
