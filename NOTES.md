@@ -1,7 +1,7 @@
 # Notes
 
 ## Open questions
-1. May an apply's time grow with the number of drafts inside it that changed the same entry? The ticket neither allows nor forbids it. Today it does: about 10 ms for an entry that 100,000 nested drafts have each rewritten. Avoiding that would take a different store for an entry's versions.
+1. What should `restore` do with a removed folder if the draft moved something out of it first, and still has that elsewhere? Moving it back would break rule 14, leaving it out would break rule 13, and a copy would be a different entry. So today the restore is refused with `:not_removed`, though the ticket only gives that for the named entry itself. It's accepted once the draft has removed what it moved out, which loses any edits to that.
 
 ## What must always hold
 1. Canceling a draft gives me back exactly what its parent held, even if inner drafts were committed or applied to it. If I applied the draft, that's what the parent held after the last apply.
@@ -16,6 +16,8 @@
 10. `changes` shows every difference between a draft and its parent, and nothing else.
 11. An apply gives the parent exactly what I see in the draft, and changes nothing that I see in it or in any draft inside it.
 12. A revert gives me exactly the parent's bytes, and changes no other stream.
+13. A restore gives me exactly what the parent holds under that name.
+14. A restore changes nothing else that I see in the draft.
 
 ## Other rules
 - A draft can't be committed while a draft inside it is open, so no inner work is dropped, or saved without a commit. It can be applied, and the inner work then stays where it is.
@@ -23,7 +25,8 @@
 - A commit closes the draft, as a cancel does, and its handles stop working.
 - `changes` goes by which folder an entry is in, and not by that folder's path. So an entry that's moved to a new folder which took the old one's name is listed, with the same path before and after.
 - A name is any text, even an empty one, and names are compared byte for byte. There are no paths, so `/` isn't special.
-- Removing a folder removes all that's in it. Handles to those entries fail with `:removed`, even if the names are used again.
+- Removing a folder removes all that's in it. Handles to those entries fail with `:removed`, even if the names are used again, until the entries are restored.
+- A restore doesn't revive the handles of an inner draft that removed the entry, applied that and is still open. The entry comes back outside that draft's folder, so they go on failing with `:removed`.
 - A move stays within one draft, and never replaces what already has the new name. Handles follow what's moved.
 - A draft's own top folder can be opened as a draft again, which gives a point to roll back to.
 - Writing no bytes doesn't grow a stream, wherever they're written. A read past the end reads nothing.
