@@ -344,9 +344,29 @@ pub fn Blocks.revert(edit self, draft: Owner, tree: Tree, original: Tree) {
 
   var restored = Set<Sector>()
   @revert_under(draft, @top(tree), @top(original), edit restored)
+  @use_again(draft, restored)
+}
 
-  // If these stayed on the list, the draft's commit would free them while they're in use.
-  if not restored.is_empty() { @replaced[draft].retain(sector => not restored.has(sector)) }
+// Lets a draft use its parent's streams again, once it has given up all of their sectors.
+pub fn Blocks.restore(edit self, draft: Owner, originals: [Tree]) {
+  var restored = Set<Sector>()
+  for tree in originals { @collect_under(tree.root, @height(tree.size), edit restored) }
+  @use_again(draft, restored)
+}
+
+// If these stayed listed as replaced, the draft's commit would free them while they're in use.
+fn Blocks.use_again(edit self, draft: Owner, sectors: Set<Sector>) {
+  if not sectors.is_empty() { @replaced[draft].retain(sector => not sectors.has(sector)) }
+}
+
+// allow(deep-input): each round goes down a level, and the tallest tree has 18.
+fn Blocks.collect_under(self, sector: Sector, height: Size, edit found: Set<Sector>) {
+  if sector == hole { return }
+  found.add(sector)
+  if height == 0 { return }
+  for slot in 0..@sector_size / link_size {
+    @collect_under(@link(sector, slot), height - 1, edit found)
+  }
 }
 
 // Goes down two trees together, as far as they differ. There, the sectors under `now` are the

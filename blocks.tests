@@ -77,6 +77,38 @@ test "a revert frees a stream's sectors and keeps the original's, whatever the d
   expect contents(blocks, original) == model and contents(blocks, other) == other_model
 }
 
+test "a restore leaves nothing of its streams for a commit to free, whatever the draft did" (
+  first: List<Edit>,
+  second: List<Edit>,
+) {
+  var blocks = Blocks.new(32), originals = List<Tree>(), model = List<u8>()
+  outer = blocks.add_owner()
+  inner = blocks.add_owner()
+  for _ in 0..3 {
+    var tree = Tree {}
+    model.clear()
+    apply(edit blocks, outer, edit tree, edit model, first)
+    originals.push(tree)
+  }
+
+  sectors_each = blocks.ledger.count_owned(outer) / 3
+  for original in originals {
+    var tree = copy original, edited = copy model
+    apply(edit blocks, inner, edit tree, edit edited, second)
+    _ = blocks.resize(inner, tree, 0)
+  }
+
+  blocks.restore(inner, originals[1..])
+  blocks.commit(inner, outer)
+  expect blocks.ledger.count_owned(outer) == 2 * sectors_each
+  for original in originals[1..] {
+    expect contents(blocks, original) == model
+    _ = blocks.resize(outer, original, 0)
+  }
+
+  expect blocks.ledger.count_owned(outer) == 0
+}
+
 test "a cut on or beside any boundary leaves zeros behind it" {
   size = each(32, 64, 256, 512, 2048) + each(-1, 0, 1)
   var blocks = Blocks.new(32), tree = Tree {}, model = List<u8>()
