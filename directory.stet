@@ -116,6 +116,24 @@ pub fn Directory.children(self, level: Level, folder: EntryId) -> List<EntryId> 
   @slots[folder].children.filter_map((name, _) => @find(level, folder, name))
 }
 
+// Returns an entry of the parent's and all that the parent has inside it, or none if the draft
+// still has any of those.
+pub fn Directory.all_removed(self, draft: Level, parent: Level, id: EntryId) -> List<EntryId>? {
+  var found: List<EntryId> = [id], done = 0
+  while done < found.size {
+    if @get(draft, found[done]) is not none { return none }
+    found.append(@children(parent, found[done]))
+    done += 1
+  }
+
+  found
+}
+
+// Returns the trees of those entries that are streams.
+pub fn Directory.trees(self, level: Level, ids: [EntryId]) -> List<Tree> {
+  ids.filter_map(id => if @entry(level, id).contents is :stream(tree) { tree } else { none })
+}
+
 // Whether an entry is `outer` itself, or anywhere inside it.
 pub fn Directory.is_within(self, level: Level, id: EntryId, outer: EntryId) -> Bool {
   if @slots[outer].children.is_empty() { return id == outer }
@@ -190,6 +208,11 @@ pub fn Directory.set_tree(edit self, level: Level, id: EntryId, tree: Tree) {
   }
 
   @set(level, id, Entry { ..@entry(level, id), contents: :stream(tree) })
+}
+
+// Gives a draft these entries as its parent has them.
+pub fn Directory.restore(edit self, draft: Level, parent: Level, ids: [EntryId]) {
+  for id in ids { @set(draft, id, @entry(parent, id)) }
 }
 
 // Makes a draft's versions of the entries that it changed its parent's. Drafts inside it keep

@@ -102,7 +102,8 @@ pub type Problem =
   | into_itself
   | different_drafts
   | too_large(Size)  // This holds the limit, in bytes.
-  | not_in_parent    // The draft's parent doesn't have the stream.
+  | not_in_parent    // The draft's parent doesn't have the folder or stream.
+  | not_removed      // The draft still has the entry, or something that its parent has inside it.
 
 Problem is Shown {
   fn text(self) -> Text {
@@ -120,7 +121,8 @@ Problem is Shown {
       :into_itself => "a folder can't be moved into itself"
       :different_drafts => "the two folders aren't in the same draft"
       :too_large(limit) => "the stream is over the limit of {limit} bytes"
-      :not_in_parent => "the draft's parent doesn't have that stream"
+      :not_in_parent => "the draft's parent doesn't have that folder or stream"
+      :not_removed => "that, or something in it, has only been renamed or moved"
     }
   }
 }
@@ -424,6 +426,24 @@ pub fn Document.remove(edit self, parent: Folder, name: Str) fails Problem {
 
     @entries.set(level, id, none)
   }
+}
+
+// Brings back the stream or folder that the draft's parent has under this name in the same folder,
+// without copying any contents. A folder comes back with all that the parent has in it.
+pub fn Document.restore(edit self, folder: Folder, name: Str) fails Problem {
+  claim (fails :other_document) == (old self).is_foreign(folder.handle)
+  claim (fails :closed) == (old self).is_closed(folder.handle)
+  claim changes_only_its_draft(old self, self, folder.handle)
+
+  level = @level_to_change(folder.handle)
+  parent = @levels.parent(level)
+  id = @entries.find(parent, folder.handle.id, name) else fail :not_in_parent
+  @check_room(level, folder, name)
+
+  // What the draft has moved out of the folder can't be both in it and where the draft put it.
+  removed = @entries.all_removed(level, parent, id) else fail :not_removed
+  @blocks.restore(level.owner, @entries.trees(parent, removed))
+  @entries.restore(level, parent, removed)
 }
 
 pub fn Document.rename(edit self, parent: Folder, name: Str, new_name: Str) fails Problem {

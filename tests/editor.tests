@@ -1,4 +1,4 @@
-// The hymnal that the tests of changes, apply and revert start from.
+// The hymnal that the tests of changes, apply, revert and restore start from.
 import ../drafts { Change, Document, Draft, Folder, Kind, Stream }
 
 pub const music = "m".repeat(2000)

@@ -13,6 +13,7 @@ fn expect_no_folder_change(document: Document, folder: Folder, other: Folder, re
   expect_refused(document, reason, (edit it) => { _ = it.create_folder(folder, name) })
   expect_refused(document, reason, (edit it) => { _ = it.create_stream(folder, name) })
   expect_refused(document, reason, (edit it) => it.remove(folder, name))
+  expect_refused(document, reason, (edit it) => it.restore(folder, name))
   expect_refused(document, reason, (edit it) => it.rename(folder, name, name))
   expect_refused(document, reason, (edit it) => it.rename(folder, name, "new"))
   expect_refused(document, reason, (edit it) => it.move(folder, name, other, "new"))

@@ -1,0 +1,128 @@
+import ../drafts { Document, Item }
+import ./editor { change, music, open_section, saved_text, stream_at, text_of }
+
+test "a removed hymn comes back with its handles, and the draft's other work stays" {
+  var (document, section) = open_section()
+  expect document.usage().saved == 11
+  tune = stream_at(document, section.root, "Veni/music")
+  document.append(stream_at(document, section.root, "Wake/words"), "!")
+  document.remove(section.root, "Veni")
+  expect document.read_all(tune) fails :removed
+
+  document.restore(section.root, "Veni")
+  expect text_of(document, tune) == music
+  expect text_of(document, stream_at(document, section.root, "Veni/words")) == "O come"
+  expect document.changes(section) == [change(:stream, "Wake/words", "Wake/words", edited: true)]
+  expect document.sectors_owned(section) == 1
+
+  document.commit(section)
+  expect saved_text(document, "Advent/Veni/music") == music
+  expect saved_text(document, "Advent/Veni/words") == "O come"
+  expect saved_text(document, "Advent/Wake/words") == "Wake, awake!"
+  expect document.usage().saved == 11
+}
+
+test "what the draft had written or put in a folder before removing it stays gone" {
+  var (document, section) = open_section()
+  veni = document.folder(section.root, "Veni")
+  words = document.stream(veni, "words")
+  document.write_all(words, "Rejoice")
+  notes = document.create_stream(veni, "notes")
+  document.write_all(notes, "new")
+  document.remove(section.root, "Veni")
+  document.restore(section.root, "Veni")
+  expect document.list(veni)
+    == [Item { name: "music", kind: :stream }, Item { name: "words", kind: :stream }]
+  expect text_of(document, words) == "O come"
+  expect document.read_all(notes) fails :removed
+  expect document.changes(section).is_empty() and document.sectors_owned(section) == 0
+}
+
+test "a stream comes back in its own folder, even if that has been renamed" {
+  var (document, section) = open_section()
+  document.remove(document.folder(section.root, "Veni"), "music")
+  document.rename(section.root, "Veni", "Emmanuel")
+  document.restore(document.folder(section.root, "Emmanuel"), "music")
+  expect text_of(document, stream_at(document, section.root, "Emmanuel/music")) == music
+  expect document.changes(section) == [change(:folder, "Veni", "Emmanuel")]
+}
+
+test "a restore gives what the parent holds now, and undoes an inner draft's removal" {
+  var (document, section) = open_section()
+  section_veni = document.folder(section.root, "Veni")
+  saved_veni = document.folder(document.folder(document.root(), "Advent"), "Veni")
+  veni = document.open_draft(section_veni)
+  words = document.stream(veni.root, "words")
+  document.write_all(words, "Rejoice")
+  document.apply(veni)
+  document.remove(veni.root, "words")
+  document.restore(veni.root, "words")
+  expect text_of(document, words) == "Rejoice"
+
+  document.remove(veni.root, "words")
+  expect document.restore(section_veni, "words") fails :busy
+  expect document.restore(saved_veni, "words") fails :read_only
+  if each(false, true) {
+    document.commit(veni)
+  } else {
+    document.apply(veni)
+    document.cancel(veni)
+  }
+
+  document.restore(section_veni, "words")
+  expect text_of(document, document.stream(section_veni, "words")) == "O come"
+  expect document.changes(section).is_empty() and document.sectors_owned(section) == 0
+}
+
+test "a restore is refused unless the parent has the entry, its name is free and it was removed" {
+  var (document, section) = open_section()
+  expect document.restore(section.root, "Gloria") fails :not_in_parent
+  expect document.restore(section.root, "Veni") fails :already_exists("Veni")
+  document.rename(section.root, "Veni", "Emmanuel")
+  expect document.restore(section.root, "Veni") fails :not_removed
+  expect document.restore(section.root, "Emmanuel") fails :not_in_parent
+
+  document.remove(section.root, "Wake")
+  new_wake = document.create_folder(section.root, "Wake")
+  expect document.restore(section.root, "Wake") fails :already_exists("Wake")
+  expect document.restore(new_wake, "words") fails :not_in_parent
+  document.remove(section.root, "Wake")
+  document.restore(section.root, "Wake")
+  expect text_of(document, stream_at(document, section.root, "Wake/words")) == "Wake, awake"
+
+  document.remove(section.root, "Wake")
+  document.apply(section)
+  expect document.restore(section.root, "Wake") fails :not_in_parent
+}
+
+test "a folder isn't restored while the draft has something from it somewhere else" {
+  var (document, section) = open_section()
+  wake = document.folder(section.root, "Wake")
+  tune = stream_at(document, section.root, "Veni/music")
+  document.move(document.folder(section.root, "Veni"), "music", wake, "tune")
+  document.append(tune, "!")
+  document.remove(section.root, "Veni")
+  before = copy document
+  expect document.restore(section.root, "Veni") fails :not_removed
+  expect document == before
+
+  document.remove(wake, "tune")
+  document.restore(section.root, "Veni")
+  expect stream_at(document, section.root, "Veni/music") == tune
+    and text_of(document, tune) == music
+  expect document.changes(section).is_empty() and document.sectors_owned(section) == 0
+}
+
+test "what was moved into a folder and removed with it is restored where the parent has it" {
+  var (document, section) = open_section()
+  veni = document.folder(section.root, "Veni")
+  document.move(section.root, "Wake", veni, "Sleepers")
+  document.remove(section.root, "Veni")
+  document.restore(section.root, "Veni")
+  expect document.changes(section)
+    == [change(:folder, "Wake", none), change(:stream, "Wake/words", none)]
+  expect document.restore(veni, "Sleepers") fails :not_in_parent
+
+  document.restore(section.root, "Wake")
+  expect document.changes(section).is_empty()
+}
