@@ -15,7 +15,7 @@ import ./blocks {
 import ./catalog { Catalog }
 import ./directory { Contents, Directory, Entry, EntryId, Level, keeps_above, keeps_entry, top }
 import ./ledger { Owner, Sector, saved }
-import ./levels { Levels, keeps_level, lists }
+import ./levels { Levels, changes_only_losses, keeps_level, lists }
 import ./seal { is_accepted, is_sealed }
 
 part drafts_terms, proofs/laws
@@ -218,7 +218,7 @@ pub fn Document.apply(edit self, draft: Draft) fails Problem {
   claim (fails :other_document) == (old self).is_foreign(draft.root.handle)
   claim (fails :closed) == (old self).is_closed(draft.root.handle)
   claim succeeds == (old self).is_open(draft)
-  claim identical(@levels, old @levels)
+  claim changes_only_losses(old @levels, @levels, owner)
   claim if @levels.parent_of(owner) != saved { keeps_saved(old self, self) }
   claim if succeeds { hands_up_entries(old self, self, owner) }
   claim if succeeds and @levels.parent_of(owner) != saved {
@@ -256,10 +256,10 @@ pub fn Document.apply(edit self, draft: Draft) fails Problem {
   }
 
   level = @open_level_of(draft.root.handle)
-  parent = @levels.parent(level)
-  if parent.owner == saved { @catalog.save(edit @blocks, @entries, level) }
-  @entries.commit(level, parent)
-  @blocks.commit(level.owner, parent.owner)
+
+  // Nothing can be restored once its removal is saved.
+  if @levels.parent(level).owner != saved { @levels.lose_removed(@entries, level) }
+  @hand_up(level)
 }
 
 // Closes a draft, and gives its changes to its parent. If that's the document, they're saved.
@@ -285,7 +285,7 @@ pub fn Document.commit(edit self, draft: Draft) fails Problem {
 
   level = @level_of(draft.root.handle)
   if @levels.has_inner_drafts(level) { fail :inner_draft_open }
-  @apply(draft)
+  @hand_up(level)
   _ = @levels.close(@entries, level)
 }
 
@@ -625,6 +625,14 @@ pub fn Document.sectors_owned(self, draft: Draft) -> Size fails Problem {
   @blocks.ledger.count_owned(@level_of(draft.root.handle).owner)
 }
 
+// Gives a draft's entries and sectors to its parent.
+fn Document.hand_up(edit self, draft: Level) {
+  parent = @levels.parent(draft)
+  if parent.owner == saved { @catalog.save(edit @blocks, @entries, draft) }
+  @entries.commit(draft, parent)
+  @blocks.commit(draft.owner, parent.owner)
+}
+
 fn Document.unsorted_changes(self, draft: Level) -> List<Change> {
   proved require @levels.has(draft) and draft.owner != saved
   claim @are_the_differences(result, draft.owner)
@@ -738,6 +746,7 @@ fn Document.open_level_of(self, handle: Handle) -> Level fails Problem {
 fn Document.level_of(self, handle: Handle) -> Level fails Problem {
   level = @open_level_of(handle)
   if not @entries.has(level, handle.id, handle.entry_serial) { fail :removed }
+  if @levels.has_lost(level, handle.id, handle.entry_serial) { fail :removed }
   level
 }
 

@@ -13,6 +13,10 @@ type OpenLevel {
 
   // For those folders and the ones above them, how many of those drafts are at or under each.
   drafts_under: Map<EntryId, Int> = Map(),
+
+  // The serials of the entries whose removal this draft has applied. A level above may restore
+  // them, but only outside this draft's folder, where its handles mustn't follow.
+  lost: Map<EntryId, u64> = Map(),
 }
 
 pub type Levels { levels: List<OpenLevel?>, vacant: List<Owner>, next_serial: Int }
@@ -103,6 +107,18 @@ pub fn Levels.access(self, entries: Directory, level: Level, id: EntryId) -> Acc
     if state.inner.is_empty() and entries.changed_by(level.owner).has(at) { return :allowed }
     if at == top { return :outside }
     at = entries.entry(level, at).parent
+  }
+}
+
+pub fn Levels.has_lost(self, level: Level, id: EntryId, serial: u64) -> Bool {
+  @state(level.owner).lost.get(id) == serial
+}
+
+// Records the entries that a draft has removed. The draft has to hand them up next.
+pub fn Levels.lose_removed(edit self, entries: Directory, draft: Level) {
+  edit state = @levels[draft.owner] else panic("the level is open")
+  for id in entries.changed_by(draft.owner) {
+    if entries.get(draft, id) is none { state.lost[id] = entries.serial(id) }
   }
 }
 
@@ -295,6 +311,19 @@ pub spec fn keeps_level(before: Levels, after: Levels, owner: Owner) -> Bool {
     and after.serial_of(owner) == before.serial_of(owner)
     and after.depth_of(owner) == before.depth_of(owner)
     and after.parent_of(owner) == before.parent_of(owner)
+}
+
+// Whether nothing has changed but one draft's record of the entries that it has lost.
+pub spec fn changes_only_losses(before: Levels, after: Levels, draft: Owner) -> Bool {
+  identical(after, Levels { ..before, levels: after.levels })
+    and after.levels.size == before.levels.size
+    and every owner: Owner {
+      if owner == draft and before.level(owner) is some(was) {
+        after.level(owner) is some(now) and identical(now, OpenLevel { ..was, lost: now.lost })
+      } else {
+        identical(after.level(owner), before.level(owner))
+      }
+    }
 }
 
 // Whether each level that wasn't open before has a serial that had never been given out.

@@ -126,3 +126,40 @@ test "what was moved into a folder and removed with it is restored where the par
   document.restore(section.root, "Wake")
   expect document.changes(section).is_empty()
 }
+
+test "an inner draft's handle doesn't follow an entry that's restored outside its folder" {
+  var (document, section) = open_section()
+  veni = document.folder(section.root, "Veni")
+  document.move(veni, "music", document.folder(section.root, "Wake"), "tune")
+  wake = document.open_draft(document.folder(section.root, "Wake"))
+  trial = document.open_draft(wake.root)
+  handles = [document.stream(wake.root, "tune"), document.stream(trial.root, "tune")]
+  document.remove(trial.root, "tune")
+  document.apply(trial)
+  document.apply(wake)
+
+  document.restore(veni, "music")
+  expect text_of(document, document.stream(veni, "music")) == music
+  for tune in handles { expect document.read_all(tune) fails :removed }
+
+  // Nor does it show the work of a draft beside its own.
+  beside = document.open_draft(veni)
+  document.write_all(document.stream(beside.root, "music"), "descant")
+  for tune in handles {
+    expect document.read_all(tune) fails :removed
+    expect document.write_all(tune, "amen") fails :removed
+  }
+}
+
+test "a draft that has applied a removal can use the entry that takes its place" {
+  var (document, section) = open_section()
+  veni = document.open_draft(document.folder(section.root, "Veni"))
+  removed = document.stream(veni.root, "words")
+  document.remove(veni.root, "words")
+  document.apply(veni)
+  document.apply(section)
+  created = document.create_stream(veni.root, "words")
+  document.write_all(created, "Rejoice")
+  expect text_of(document, created) == "Rejoice"
+  expect document.read_all(removed) fails :removed
+}
