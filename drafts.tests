@@ -307,6 +307,16 @@ test "no sector or entry is ever leaked, shared or freed too soon" (seed: u64) {
   }
 }
 
+test "a session of moves, removals and restores matches the model, and leaks nothing" (seed: u64) {
+  set_time_limit(120s)
+  var session = Session.with_saved_folders(seed, 3)
+  for _ in 0..100 {
+    session.shuffle()
+    session.expect_agreement()
+    session.document.audit(session.drafts.values())
+  }
+}
+
 // The other sessions have sectors of 32 bytes, which give the tallest trees.
 test "a session with any larger sector size matches the model, and leaks nothing" (seed: u64) {
   set_time_limit(120s)
@@ -350,6 +360,7 @@ test "handles from a copy of a document never leave it unsound" (seed: u64) {
     for _, folder in theirs.folders {
       _ = document.create_stream(folder, "descant") catch _ { continue }
       document.remove(folder, "music") catch _ {}
+      document.restore(folder, "w".repeat(87)) catch _ {}
     }
 
     document.audit(ours.drafts.values())
@@ -376,7 +387,7 @@ test "a handle that matches the wrong entry can't make any call panic or leak" (
     other = Folder { handle: document.any_handle(level, edit rng) }
     (name, new_name) = (names[rng.below(names.size)], names[rng.below(names.size)])
     {
-      match rng.below(34) {
+      match rng.below(37) {
         0..=3 => drafts.push(document.open_draft(folder))
         4..=6 => if level.owner != saved { document.commit(Draft { root: folder }) }
         7 => if level.owner != saved { document.cancel(Draft { root: folder }) }
@@ -389,6 +400,7 @@ test "a handle that matches the wrong entry can't make any call panic or leak" (
         29..=30 => if level.owner != saved { document.apply(Draft { root: folder }) }
         31 => if level.owner != saved { _ = document.changes(Draft { root: folder }) }
         32 => document.revert(stream)
+        33..=35 => document.restore(folder, name)
         else => _ = document.list(folder)
       }
     } catch _ {}

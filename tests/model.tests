@@ -93,6 +93,17 @@ pub fn Model.remove(edit self, folder: Place, name: Str) fails Problem {
   @remove_within(target)
 }
 
+pub fn Model.restore(edit self, folder: Place, name: Str) fails Problem {
+  @check_changeable(folder)
+  parent = copy @levels[@levels[folder.level].parent]
+  target =
+    @find(Place { ..folder, level: @levels[folder.level].parent }, name) else fail :not_in_parent
+  if @find(folder, name) is not none { fail :already_exists(name) }
+  wanted = parent.nodes.filter((id, _) => parent.is_within(id, target.node))
+  if wanted.any((id, _) => @levels[folder.level].nodes.has(id)) { fail :not_removed }
+  for id, node in wanted { @levels[folder.level].nodes[id] = node }
+}
+
 pub fn Model.move(edit self, from: Place, name: Str, to: Place, new_name: Str) fails Problem {
   @check_document(to.level)
   @check_changeable(from)

@@ -49,7 +49,7 @@ pub fn Session.step(edit self) -> Problem? {
   name = names[@rng.below(names.size)]
   place = @pick(@folders.keys())
   folder = @folders[place]
-  (got, wanted) = match @rng.below(30) {
+  (got, wanted) = match @rng.below(35) {
     _ if not @has_drafts() => @open_draft(place)
     0..=2 => (
       refusal(() => { _ = @document.create_folder(folder, name) }),
@@ -59,18 +59,62 @@ pub fn Session.step(edit self) -> Problem? {
       refusal(() => { _ = @document.create_stream(folder, name) }),
       refusal(() => @model.create(place, name, List<u8>())),
     )
-    6 => (refusal(() => @document.remove(folder, name)), refusal(() => @model.remove(place, name)))
+    6 | 19..=20 => @remove(place, name)
     7..=8 => @open_draft(place)
     9..=12 => @close_draft()
     13..=15 => @move(place, name)
     16 => @rename(place, name)
     17..=18 => @apply()
+    21..=23 => @restore(place, name)
     else => @change_stream()
   }
 
   expect got == wanted
   @collect_handles()
   got
+}
+
+// Starts with a saved document that has two folders and a stream in each folder, to this depth.
+pub fn Session.with_saved_folders(seed: u64, depth: Size) -> Session {
+  var session = Session.new(seed)
+  _ = session.open_draft(Place { level: 0, node: 0 })
+  session.fill(Place { level: 1, node: 0 }, depth)
+  session.document.commit(session.drafts[1])
+  session.model.commit(1)
+  session.collect_handles()
+  session
+}
+
+fn Session.fill(edit self, place: Place, depth: Size) {
+  if depth == 0 { return }
+  bytes = List.filled(@distance(100), u8.wrap(@model.node_count))
+  @document.write_all(@document.create_stream(@folders[place], names[0]), bytes)
+  @model.create(place, names[0], bytes)
+  for name in names[1..] {
+    inner = Place { ..place, node: @model.node_count }
+    @folders[inner] = @document.create_folder(@folders[place], name)
+    @model.create(place, name, none)
+    @fill(inner, depth - 1)
+  }
+}
+
+// A step that creates nothing, so that the same entries are moved, removed and restored again.
+pub fn Session.shuffle(edit self) {
+  name = names[@rng.below(names.size)]
+  place = @pick(@folders.keys())
+  (got, wanted) = match @rng.below(24) {
+    _ if not @has_drafts() => @open_draft(place)
+    0..=2 => @open_draft(place)
+    3 => @close_draft()
+    4..=5 => @apply()
+    6..=9 => @remove(place, name)
+    10..=16 => @move(place, name)
+    17..=21 => @restore(place, name)
+    else => @change_stream()
+  }
+
+  expect got == wanted
+  @collect_handles()
 }
 
 fn Session.has_drafts(self) -> Bool {
@@ -125,6 +169,11 @@ fn Session.close_draft(edit self) -> (Problem?, Problem?) {
   }
 }
 
+fn Session.remove(edit self, folder: Place, name: Str) -> (Problem?, Problem?) {
+  got = refusal(() => @document.remove(@folders[folder], name))
+  (got, refusal(() => @model.remove(folder, name)))
+}
+
 fn Session.move(edit self, from: Place, name: Str) -> (Problem?, Problem?) {
   to = @pick(@folders.keys())
   new_name = names[@rng.below(names.size)]
@@ -136,6 +185,35 @@ fn Session.rename(edit self, folder: Place, name: Str) -> (Problem?, Problem?) {
   new_name = names[@rng.below(names.size)]
   got = refusal(() => @document.rename(@folders[folder], name, new_name))
   (got, refusal(() => @model.move(folder, name, folder, new_name)))
+}
+
+// Returns each name that a draft's parent has in a folder, and the draft doesn't.
+fn Session.missing_names(self) -> List<(Place, Text)> {
+  var missing = List<(Place, Text)>()
+  for place, _ in @folders {
+    @model.check_changeable(place) catch _ { continue }
+    in_parent = Place { ..place, level: @model.levels[place.level].parent }
+    for name in names {
+      if @model.find(in_parent, name) is not none and @model.find(place, name) is none {
+        missing.push((place, name))
+      }
+    }
+  }
+
+  missing
+}
+
+// Usually picks a name that has gone missing, as few others can be restored.
+fn Session.restore(edit self, any_folder: Place, any_name: Str) -> (Problem?, Problem?) {
+  missing = @missing_names()
+  (folder, name) = if missing.is_empty() or @rng.below(4) == 0 {
+    (any_folder, copy any_name)
+  } else {
+    missing[@rng.below(missing.size)]
+  }
+
+  got = refusal(() => @document.restore(@folders[folder], name))
+  (got, refusal(() => @model.restore(folder, name)))
 }
 
 // Returns an offset or a length. Some are at the end of a sector, or a byte to either side.
