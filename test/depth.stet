@@ -16,6 +16,7 @@ type Change =
   | rename
   | move
   | replace
+  | remove_and_restore
   | create_folder
   | create_stream
 
@@ -76,6 +77,10 @@ fn Editor.make(edit self, change: Change, root: Folder) -> Place {
     :replace => {
       @document.remove(folder, place.name)
       _ = @document.create_stream(folder, place.name)
+    }
+    :remove_and_restore => {
+      @document.remove(folder, place.name)
+      @document.restore(folder, place.name)
     }
     :create_folder => _ = @document.create_folder(folder, new_name)
     :create_stream => _ = @document.create_stream(folder, new_name)

@@ -1,5 +1,5 @@
-// Checks that changes, apply and revert take about as long beside much that they don't touch as
-// beside a little.
+// Checks that changes, apply, revert and restore take about as long beside much that they don't
+// touch as beside a little.
 import drafts { Change, Document, Draft, Stream }
 
 const few = 100
@@ -24,8 +24,11 @@ type Editor { document: Document, section: Draft, words: Stream }
 fn Editor.new(bulk: Bulk, count: Size) -> Editor {
   var document = Document.new()
   book = document.open_draft(document.root())
-  veni = document.create_folder(document.create_folder(book.root, "Advent"), "Veni")
+  advent = document.create_folder(book.root, "Advent")
+  veni = document.create_folder(advent, "Veni")
   document.write_all(document.create_stream(veni, "words"), "O come")
+  wake = document.create_folder(advent, "Wake")
+  document.write_all(document.create_stream(wake, "words"), "Wake, awake")
   document.commit(book)
 
   section = document.open_draft(document.folder(document.root(), "Advent"))
@@ -87,8 +90,30 @@ fn Editor.time(edit self, bulk: Bulk, ending: Ending) -> Duration {
   best
 }
 
+// Times rounds of removing Wake and restoring it.
+fn Editor.time_restore(edit self) -> Duration {
+  var best = 1h
+  for _ in 0..5 {
+    start = Clock.monotonic()
+    for _ in 0..rounds {
+      @document.remove(@section.root, "Wake")
+      @document.restore(@section.root, "Wake")
+    }
+
+    best = min(best, Clock.monotonic() - start)
+  }
+
+  best
+}
+
 fn Editor.check_saved(self, count: Size) {
   if @document.usage().saved != count { panic("the count of saved sectors stays the same") }
+}
+
+// Prints two times, and returns whether they're about the same.
+fn compare(call: Str, bulk: Bulk, usual: Duration, taken: Duration) -> Bool {
+  Console.print("{call}: {taken} with {many} {bulk.name}, and {usual} with {few}")
+  taken <= usual * most_slowdown
 }
 
 fn main() -> u8 {
@@ -97,9 +122,10 @@ fn main() -> u8 {
     var small = Editor.new(bulk, few), large = Editor.new(bulk, many)
     for ending in Ending.all {
       (usual, taken) = (small.time(bulk, ending), large.time(bulk, ending))
-      Console.print("{ending.name}: {taken} with {many} {bulk.name}, and {usual} with {few}")
-      if taken > usual * most_slowdown { status = 1 }
+      if not compare(ending.name, bulk, usual, taken) { status = 1 }
     }
+
+    if not compare("restore", bulk, small.time_restore(), large.time_restore()) { status = 1 }
   }
 
   status

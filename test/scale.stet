@@ -59,6 +59,8 @@ fn one_large_stream(size: Size) {
 
   timed("  revert that", () => document.revert(rewritten))
   check(document.sectors_owned(third) == 0, "the revert")
+  document.remove(third.root, "music")
+  timed("  restore it, once it's removed", () => document.restore(third.root, "music"))
   document.commit(third)
   timed("  open, write 8 bytes and save, 100,000 times", () => {
     for _ in 0..100_000 {
@@ -136,6 +138,41 @@ fn many_hymns(count: Size) {
   check(document.usage() is Usage { saved: 1, drafted: 0, .. }, "the sectors left")
 }
 
+fn restored_hymns(count: Size) {
+  var document = Document.new()
+  book = document.open_draft(document.root())
+  _ = document.create_folder(book.root, "Advent")
+  document.commit(book)
+  section = document.open_draft(document.folder(document.root(), "Advent"))
+  carols = document.create_folder(section.root, "Carols")
+  for number in 0..count {
+    hymn = document.create_folder(carols, "Hymn {number}")
+    document.write_all(document.create_stream(hymn, "words"), [u8.wrap(number)])
+  }
+
+  document.apply(section)
+  saved = document.usage().saved
+  start = Clock.monotonic()
+  timed(
+    "remove a folder of {count.with_commas()} hymns",
+    () => document.remove(section.root, "Carols"),
+  )
+  timed("  restore it", () => document.restore(section.root, "Carols"))
+  check(Clock.monotonic() - start <= 2s, "the time to remove and restore")
+  check(document.changes(section).is_empty(), "the changes after the restore")
+  check(document.sectors_owned(section) == 0, "the sectors after the restore")
+  timed("  commit that", () => document.commit(section))
+  check(document.usage().saved == saved, "the saved sectors")
+
+  loaded = Document.load(document.saved_bytes())
+  loaded_carols = loaded.folder(loaded.folder(loaded.root(), "Advent"), "Carols")
+  check(loaded.list(loaded_carols).size == count, "the loaded hymns")
+  for number in 0..count {
+    words = loaded.stream(loaded.folder(loaded_carols, "Hymn {number}"), "words")
+    check(loaded.read_all(words) == [u8.wrap(number)], "a loaded hymn's words")
+  }
+}
+
 fn deep_drafts(depth: Size) {
   var document = Document.new()
   var open: List<Draft> = [document.open_draft(document.root())]
@@ -166,7 +203,7 @@ fn deep_drafts(depth: Size) {
 
 fn deep_folders(depth: Size) {
   var document = Document.new()
-  timed("nest {depth.with_commas()} folders, and save, load and remove them", () => {
+  timed("nest {depth.with_commas()} folders, and save, load, remove and restore them", () => {
     first = document.open_draft(document.root())
     var folder = first.root
     for _ in 0..depth { folder = document.create_folder(folder, "inner") }
@@ -174,6 +211,9 @@ fn deep_folders(depth: Size) {
 
     document = Document.load(document.saved_bytes())
     second = document.open_draft(document.root())
+    document.remove(second.root, "inner")
+    document.restore(second.root, "inner")
+    check(document.changes(second).is_empty(), "the restored folders")
     document.remove(second.root, "inner")
     document.commit(second)
   })
@@ -184,6 +224,7 @@ fn deep_folders(depth: Size) {
 fn main() {
   one_large_stream(256 * mebibyte)
   many_hymns(100_000)
+  restored_hymns(100_000)
   deep_drafts(100_000)
   deep_folders(100_000)
 }
