@@ -119,14 +119,37 @@ pub fn Directory.children(self, level: Level, folder: EntryId) -> List<EntryId> 
 // Returns an entry of the parent's and all that the parent has inside it, or none if the draft
 // still has any of those.
 pub fn Directory.all_removed(self, draft: Level, parent: Level, id: EntryId) -> List<EntryId>? {
-  var found: List<EntryId> = [id], done = 0
+  var found: List<EntryId> = [id], done = 0, names = 0
+  var changed_in = Map<EntryId, List<EntryId>>()
   while done < found.size {
-    if @get(draft, found[done]) is not none { return none }
-    found.append(@children(parent, found[done]))
+    folder = found[done]
+    if @get(draft, folder) is not none { return none }
+
+    // A folder's names include any that only the levels above the parent have. The draft has
+    // changed all that the parent has in a removed folder, so its changes may be the shorter
+    // search.
+    names += @slots[folder].children.size
+    if names <= @changed[draft.owner].size {
+      found.append(@children(parent, folder))
+    } else {
+      if changed_in.is_empty() { changed_in = @changed_by_folder(draft, parent) }
+      if changed_in.get(folder) is some(children) { found.extend(children) }
+    }
+
     done += 1
   }
 
   found
+}
+
+// Groups the entries that a draft has changed by the folder that its parent has them in.
+fn Directory.changed_by_folder(self, draft: Level, parent: Level) -> Map<EntryId, List<EntryId>> {
+  var groups = Map<EntryId, List<EntryId>>()
+  for id in @changed[draft.owner] {
+    if @get(parent, id) is some(entry) { groups.get_or_insert(entry.parent, []).push(id) }
+  }
+
+  groups
 }
 
 // Returns the trees of those entries that are streams.

@@ -173,6 +173,33 @@ fn restored_hymns(count: Size) {
   }
 }
 
+// A removal looks at every name that the folder has at any level, but a restore mustn't.
+fn emptied_folder(count: Size) {
+  var document = Document.new()
+  book = document.open_draft(document.root())
+  carols = document.create_folder(book.root, "Carols")
+  for number in 0..=count { _ = document.create_folder(carols, "Hymn {number}") }
+  parent = document.open_draft(book.root)
+  emptied = document.folder(parent.root, "Carols")
+  for number in 1..=count { document.remove(emptied, "Hymn {number}") }
+
+  draft = document.open_draft(parent.root)
+  var removing = 1h, restoring = 1h
+  for _ in 0..20 {
+    start = Clock.monotonic()
+    document.remove(draft.root, "Carols")
+    middle = Clock.monotonic()
+    document.restore(draft.root, "Carols")
+    restoring = min(restoring, Clock.monotonic() - middle)
+    removing = min(removing, middle - start)
+  }
+
+  label = "restore a folder that the parent took {count.with_commas()} hymns from"
+  Console.print("{label.pad_end(64)} {restoring}")
+  check(restoring * 10 < removing, "the time to restore one hymn")
+  check(document.changes(draft).is_empty(), "the hymn that was left")
+}
+
 fn deep_drafts(depth: Size) {
   var document = Document.new()
   var open: List<Draft> = [document.open_draft(document.root())]
@@ -225,6 +252,7 @@ fn main() {
   one_large_stream(256 * mebibyte)
   many_hymns(100_000)
   restored_hymns(100_000)
+  emptied_folder(100_000)
   deep_drafts(100_000)
   deep_folders(100_000)
 }

@@ -127,6 +127,27 @@ test "what was moved into a folder and removed with it is restored where the par
   expect document.changes(section).is_empty()
 }
 
+test "a folder comes back without what the parent has removed from it, however much that was" {
+  var (document, section) = open_section()
+  section_veni = document.folder(section.root, "Veni")
+  count = each(0, 1, 20)
+  for verse in 0..count { _ = document.create_stream(section_veni, "verse {verse}") }
+  _ = document.create_stream(document.create_folder(section_veni, "notes"), "source")
+  document.apply(section)
+  for verse in 0..count { document.remove(section_veni, "verse {verse}") }
+
+  draft = document.open_draft(section.root)
+  veni = document.folder(draft.root, "Veni")
+  document.move(document.folder(veni, "notes"), "source", draft.root, "source")
+  document.remove(draft.root, "Veni")
+  expect document.restore(draft.root, "Veni") fails :not_removed
+
+  document.remove(draft.root, "source")
+  document.restore(draft.root, "Veni")
+  expect document.list(veni).map(item => item.name) == ["music", "notes", "words"]
+  expect document.changes(draft).is_empty()
+}
+
 test "an inner draft's handle doesn't follow an entry that's restored outside its folder" {
   var (document, section) = open_section()
   veni = document.folder(section.root, "Veni")
