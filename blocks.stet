@@ -349,8 +349,24 @@ pub fn Blocks.revert(edit self, draft: Owner, tree: Tree, original: Tree) {
 
 // Lets a draft use its parent's streams again, once it has given up all of their sectors.
 pub fn Blocks.restore(edit self, draft: Owner, originals: [Tree]) {
+  claim @image() == (old self).image() and identical(@ledger, old @ledger)
+
+  // The draft's commit will free none of their sectors, and all the others that it would have.
+  claim every sector: Sector {
+    is_restored = any tree in originals { @uses(tree, sector) }
+    @times_replaced(draft, sector)
+      == if is_restored { 0 } else { (old self).times_replaced(draft, sector) }
+  }
+
   var restored = Set<Sector>()
-  for tree in originals { @collect_under(tree.root, @height(tree.size), edit restored) }
+  for done, tree in originals {
+    invariant every sector: Sector {
+      restored.has(sector) == any each in originals[..done] { @uses(each, sector) }
+    }
+
+    @collect_under(tree.root, @height(tree.size), edit restored)
+  }
+
   @use_again(draft, restored)
 }
 
@@ -361,10 +377,23 @@ fn Blocks.use_again(edit self, draft: Owner, sectors: Set<Sector>) {
 
 // allow(deep-input): each round goes down a level, and the tallest tree has 18.
 fn Blocks.collect_under(self, sector: Sector, height: Size, edit found: Set<Sector>) {
+  decreases height
+  claim every each: Sector {
+    found.has(each) == ((old found).has(each) or @image().reaches(sector, height, each))
+  }
+
   if sector == hole { return }
   found.add(sector)
   if height == 0 { return }
   for slot in 0..@sector_size / link_size {
+    invariant every each: Sector {
+      is_below = any earlier in 0..slot {
+        @image().reaches(@image().link(sector, earlier), height - 1, each)
+      }
+
+      found.has(each) == ((old found).has(each) or each == sector or is_below)
+    }
+
     @collect_under(@link(sector, slot), height - 1, edit found)
   }
 }

@@ -119,9 +119,21 @@ pub fn Directory.children(self, level: Level, folder: EntryId) -> List<EntryId> 
 // Returns an entry of the parent's and all that the parent has inside it, or none if the draft
 // still has any of those.
 pub fn Directory.all_removed(self, draft: Level, parent: Level, id: EntryId) -> List<EntryId>? {
+  claim if result is some(ids) {
+    ids.has(id)
+      and (every each in ids { @seen(each, draft.depth) is none })
+      and @are_under(ids, id, parent)
+      and @has_children_of(ids, ids, draft, parent)
+  }
+
   var found: List<EntryId> = [id], done = 0, names = 0
   var changed_in = Map<EntryId, List<EntryId>>()
   while done < found.size {
+    invariant done <= found.size and found.has(id) and @are_under(found, id, parent)
+    invariant every each in found[..done] { @seen(each, draft.depth) is none }
+    invariant @has_children_of(found, found[..done], draft, parent)
+    invariant changed_in.is_empty() or @are_grouped(changed_in, draft, parent)
+
     folder = found[done]
     if @get(draft, folder) is not none { return none }
 
@@ -144,8 +156,18 @@ pub fn Directory.all_removed(self, draft: Level, parent: Level, id: EntryId) -> 
 
 // Groups the entries that a draft has changed by the folder that its parent has them in.
 fn Directory.changed_by_folder(self, draft: Level, parent: Level) -> Map<EntryId, List<EntryId>> {
+  claim @are_grouped(result, draft, parent)
+
   var groups = Map<EntryId, List<EntryId>>()
-  for id in @changed[draft.owner] {
+  changed = @changed[draft.owner]
+  for id in changed {
+    invariant every each: EntryId {
+      every folder: EntryId {
+        (groups.get(folder) is some(group) and group.has(each))
+          == (changed.has(each) and not _rest.has(each) and @folder_of(each, parent) == folder)
+      }
+    }
+
     if @get(parent, id) is some(entry) { groups.get_or_insert(entry.parent, []).push(id) }
   }
 
@@ -154,6 +176,10 @@ fn Directory.changed_by_folder(self, draft: Level, parent: Level) -> Map<EntryId
 
 // Returns the trees of those entries that are streams.
 pub fn Directory.trees(self, level: Level, ids: [EntryId]) -> List<Tree> {
+  claim every tree: Tree {
+    result.has(tree) == any id in ids { @seen(id, level.depth)?.contents == :stream(tree) }
+  }
+
   ids.filter_map(id => if @entry(level, id).contents is :stream(tree) { tree } else { none })
 }
 
@@ -235,7 +261,14 @@ pub fn Directory.set_tree(edit self, level: Level, id: EntryId, tree: Tree) {
 
 // Gives a draft these entries as its parent has them.
 pub fn Directory.restore(edit self, draft: Level, parent: Level, ids: [EntryId]) {
-  for id in ids { @set(draft, id, @entry(parent, id)) }
+  proved require parent.depth == draft.depth - 1
+  claim restores_entries(old self, self, ids, draft, parent)
+
+  for done, id in ids {
+    invariant restores_entries(old self, self, ids[..done], draft, parent)
+
+    @set(draft, id, @entry(parent, id))
+  }
 }
 
 // Makes a draft's versions of the entries that it changed its parent's. Drafts inside it keep
@@ -390,6 +423,56 @@ spec fn Directory.is_step(self, name: Str, id: EntryId, depth: Size, outer: Entr
   id != outer and @seen(id, depth) is some(entry) and entry.name == name
 }
 
+// Whether the level has an entry, and looking up its name finds it.
+pub spec fn Directory.is_found(self, id: EntryId, level: Level) -> Bool {
+  entry = @seen(id, level.depth) else return false
+  @find(level, entry.parent, entry.name) == id
+}
+
+spec fn Directory.folder_of(self, id: EntryId, level: Level) -> EntryId? {
+  @seen(id, level.depth)?.parent
+}
+
+// Whether each of these entries is `outer`, or is in a folder that's among them.
+spec fn Directory.are_under(self, ids: [EntryId], outer: EntryId, level: Level) -> Bool {
+  every id in ids {
+    id == outer or (@folder_of(id, level) is some(folder) and ids.has(folder))
+  }
+}
+
+// Whether a list has each entry that the parent finds in these folders, if the draft has changed
+// it.
+spec fn Directory.has_children_of(
+  self,
+  ids: [EntryId],
+  folders: [EntryId],
+  draft: Level,
+  parent: Level,
+) -> Bool {
+  every id: EntryId {
+    if @folder_of(id, parent) is some(folder)
+        and folders.has(folder)
+        and @is_found(id, parent)
+        and @has_changed(draft.owner, id) {
+      ids.has(id)
+    }
+  }
+}
+
+spec fn Directory.are_grouped(
+  self,
+  groups: Map<EntryId, List<EntryId>>,
+  draft: Level,
+  parent: Level,
+) -> Bool {
+  every id: EntryId {
+    every folder: EntryId {
+      (groups.get(folder) is some(group) and group.has(id))
+        == (@has_changed(draft.owner, id) and @folder_of(id, parent) == folder)
+    }
+  }
+}
+
 // Whether a level at this depth has set or removed an entry.
 pub spec fn Directory.has_version(self, id: EntryId, depth: Int) -> Bool {
   id < @slots.size and @slots[id].versions.has_layer(depth)
@@ -440,6 +523,25 @@ pub spec fn sets_entry(
     and keeps_above(before, after, level.depth)
     and (every other: EntryId { other == id or leaves_entry(before, after, other, none) })
     and tracks_versions(before, after, id, level, none)
+}
+
+// Whether the only change is that a draft now sees these entries as its parent does.
+spec fn restores_entries(
+  before: Directory,
+  after: Directory,
+  ids: [EntryId],
+  draft: Level,
+  parent: Level,
+) -> Bool {
+  keeps_above(before, after, draft.depth) and every id: EntryId {
+    if ids.has(id) {
+      before.seen(id, parent.depth) is some(entry)
+        and after.seen(id, draft.depth) == entry
+        and tracks_versions(before, after, id, draft, none)
+    } else {
+      leaves_entry(before, after, id, none)
+    }
+  }
 }
 
 // Whether the parent now sees an entry as the draft did, and the draft's version is gone. Every

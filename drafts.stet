@@ -434,6 +434,16 @@ pub fn Document.restore(edit self, folder: Folder, name: Str) fails Problem {
   claim (fails :other_document) == (old self).is_foreign(folder.handle)
   claim (fails :closed) == (old self).is_closed(folder.handle)
   claim changes_only_its_draft(old self, self, folder.handle)
+  claim if succeeds { restores(old self, self, folder, name) }
+  claim if succeeds { restores_sectors(old self, self, folder.handle) }
+
+  // Each handle that worked in the draft still leads to the same entry, with the same bytes.
+  claim every stream: Stream {
+    if stream.handle.owner == folder.handle.owner and (old self).works(stream.handle) {
+      @entry_of(stream.handle) == (old self).entry_of(stream.handle)
+        and @bytes_of(stream) == (old self).bytes_of(stream)
+    }
+  }
 
   level = @level_to_change(folder.handle)
   parent = @levels.parent(level)
@@ -442,8 +452,17 @@ pub fn Document.restore(edit self, folder: Folder, name: Str) fails Problem {
 
   // What the draft has moved out of the folder can't be both in it and where the draft put it.
   removed = @entries.all_removed(level, parent, id) else fail :not_removed
-  @blocks.restore(level.owner, @entries.trees(parent, removed))
+  trees = @entries.trees(parent, removed)
+  @blocks.restore(level.owner, trees)
   @entries.restore(level, parent, removed)
+  prove every each: EntryId {
+    came_back(old self, self, each, level.depth) == removed.has(each)
+  }
+
+  prove every sector: Sector {
+    is_restored(old self, self, sector, level.depth)
+      == any tree in trees { @blocks.uses(tree, sector) }
+  }
 }
 
 pub fn Document.rename(edit self, parent: Folder, name: Str, new_name: Str) fails Problem {
@@ -627,6 +646,26 @@ pub fn Document.sectors_owned(self, draft: Draft) -> Size fails Problem {
 
 // Gives a draft's entries and sectors to its parent.
 fn Document.hand_up(edit self, draft: Level) {
+  spec heir = (old @levels).parent_of(draft.owner)
+
+  proved require @levels.has(draft) and draft.owner != saved
+  claim hands_up_entries(old self, self, draft.owner)
+  claim if heir != saved {
+    keeps_saved(old self, self) and hands_up_sectors(old self, self, draft.owner)
+  }
+
+  claim every id: EntryId {
+    not @entries.has_changed(draft.owner, id) and every depth: Size {
+      depth == draft.depth - 1 or keeps_entry(old @entries, @entries, id, depth)
+    }
+  }
+
+  claim every other: Owner {
+    other == draft.owner or other == heir or keeps_holdings(old @blocks, @blocks, other)
+  }
+
+  claim every sector: Sector { @blocks.ledger.owner(sector) != draft.owner }
+
   parent = @levels.parent(draft)
   if parent.owner == saved { @catalog.save(edit @blocks, @entries, draft) }
   @entries.commit(draft, parent)
@@ -706,7 +745,9 @@ fn Document.create(edit self, parent: Folder, name: Str, contents: Contents) -> 
     fails Problem {
   level = @level_to_change(parent.handle)
   @check_room(level, parent, name)
-  @handle_beside(parent, @entries.add(level, Entry { parent: parent.handle.id, name, contents }))
+  id = @entries.add(level, Entry { parent: parent.handle.id, name, contents })
+  if @levels.has_lost(level, id, @entries.serial(id)) { panic("a serial is never reused") }
+  @handle_beside(parent, id)
 }
 
 // Fails unless a folder can be given an entry of this name.
@@ -717,7 +758,11 @@ fn Document.check_room(self, level: Level, folder: Folder, name: Str) fails Prob
 }
 
 fn Document.child(self, level: Level, parent: Folder, name: Str) -> EntryId fails Problem {
-  @entries.find(level, parent.handle.id, name) else fail :not_found(name)
+  id = @entries.find(level, parent.handle.id, name) else fail :not_found(name)
+
+  // Only a handle from a copy of this Document could lead to an entry that its draft has lost.
+  if @levels.has_lost(level, id, @entries.serial(id)) { fail :removed }
+  id
 }
 
 // Returns a handle to an entry, in the same draft as a folder's.

@@ -122,6 +122,7 @@ spec fn Document.depth_of(self, handle: Handle) -> Size { Size(@levels.depth_of(
 // Returns none if the handle is foreign, its draft is closed, or its entry has been removed.
 spec fn Document.entry_of(self, handle: Handle) -> Entry? {
   if @is_foreign(handle) or @is_closed(handle) { return none }
+  if @levels.lost_serial(handle.owner, handle.id) == handle.entry_serial { return none }
   entry = try @entries.seen(handle.id, @depth_of(handle))
   if @entries.serial(handle.id) == handle.entry_serial { entry } else { none }
 }
@@ -305,6 +306,69 @@ spec fn reverts(before: Document, after: Document, stream: Stream) -> Bool {
         before.uses(stream, sector),
       )
     }
+}
+
+// Whether the levels at this depth see an entry that they didn't.
+spec fn came_back(before: Document, after: Document, id: EntryId, depth: Size) -> Bool {
+  before.entries.seen(id, depth) is none and after.entries.seen(id, depth) is not none
+}
+
+// Whether the draft has gained the entry that its parent has under this name, and what the parent
+// has inside that, and sees every other entry as it did.
+spec fn restores(before: Document, after: Document, folder: Folder, name: Str) -> Bool {
+  draft = folder.handle.owner
+  depth = before.depth_of(folder.handle)
+  parent = Level { owner: before.levels.parent_of(draft), depth: Size(max(depth - 1, 0)) }
+  (any id: EntryId {
+    came_back(before, after, id, depth)
+      and after.entries.seen(id, depth) is some(entry)
+      and entry.parent == folder.handle.id
+      and entry.name == name
+  })
+    and (every id: EntryId {
+      if came_back(before, after, id, depth) {
+        before.entries.seen(id, parent.depth) is some(entry)
+          and after.entries.seen(id, depth) == entry
+          and after.entries.serial(id) == before.entries.serial(id)
+          and ((entry.parent == folder.handle.id and entry.name == name)
+            or came_back(before, after, entry.parent, depth))
+      } else {
+        keeps_entry(before.entries, after.entries, id, depth)
+      }
+    })
+    and every id: EntryId {
+      if before.entries.seen(id, parent.depth) is some(entry)
+          and came_back(before, after, entry.parent, depth)
+          and before.entries.is_found(id, parent)
+          and not before.is_another_drafts(draft, id) {
+        after.entries.seen(id, depth) == entry
+      }
+    }
+}
+
+// Whether no sector has been taken, freed or written to, and the draft has stopped listing as
+// replaced just the sectors of the streams that came back.
+spec fn restores_sectors(before: Document, after: Document, handle: Handle) -> Bool {
+  depth = before.depth_of(handle)
+  after.blocks.image() == before.blocks.image()
+    and identical(after.blocks.ledger, before.blocks.ledger)
+    and every sector: Sector {
+      after.blocks.times_replaced(handle.owner, sector)
+        == if is_restored(before, after, sector, depth) {
+          0
+        } else {
+          before.blocks.times_replaced(handle.owner, sector)
+        }
+    }
+}
+
+// Whether a sector is in a stream that came back.
+spec fn is_restored(before: Document, after: Document, sector: Sector, depth: Size) -> Bool {
+  any id: EntryId {
+    came_back(before, after, id, depth)
+      and after.entries.seen(id, depth)?.contents is :stream(tree)
+      and after.blocks.uses(tree, sector)
+  }
 }
 
 // Writing no bytes doesn't grow a stream.

@@ -116,6 +116,12 @@ pub fn Levels.has_lost(self, level: Level, id: EntryId, serial: u64) -> Bool {
 
 // Records the entries that a draft has removed. The draft has to hand them up next.
 pub fn Levels.lose_removed(edit self, entries: Directory, draft: Level) {
+  claim changes_only_losses(old self, self, draft.owner)
+  claim every id: EntryId {
+    entries.seen(id, draft.depth) is none
+      or @lost_serial(draft.owner, id) == (old self).lost_serial(draft.owner, id)
+  }
+
   edit state = @levels[draft.owner] else panic("the level is open")
   for id in entries.changed_by(draft.owner) {
     if entries.get(draft, id) is none { state.lost[id] = entries.serial(id) }
@@ -263,6 +269,10 @@ pub spec fn Levels.depth_of(self, owner: Owner) -> Int { @level(owner)?.depth el
 pub spec fn Levels.parent_of(self, owner: Owner) -> Owner { @level(owner)?.parent else saved }
 pub spec fn Levels.root_of(self, owner: Owner) -> EntryId { @level(owner)?.root else top }
 
+pub spec fn Levels.lost_serial(self, owner: Owner, id: EntryId) -> u64? {
+  (try @level(owner)).lost.get(id)
+}
+
 pub spec fn Levels.has(self, level: Level) -> Bool {
   @is_open(level.owner) and @depth_of(level.owner) == level.depth
 }
@@ -305,8 +315,14 @@ spec fn has_no_repeats(list: [Level]) -> Bool {
   }
 }
 
-// Whether a number stands for the same level as before, or still stands for none.
+// Whether a level is the same as before, and has lost no more entries.
 pub spec fn keeps_level(before: Levels, after: Levels, owner: Owner) -> Bool {
+  is_same_level(before, after, owner)
+    and identical(after.level(owner)?.lost, before.level(owner)?.lost)
+}
+
+// Whether a number stands for the same level as before, or still stands for none.
+spec fn is_same_level(before: Levels, after: Levels, owner: Owner) -> Bool {
   after.is_open(owner) == before.is_open(owner)
     and after.serial_of(owner) == before.serial_of(owner)
     and after.depth_of(owner) == before.depth_of(owner)
@@ -329,7 +345,7 @@ pub spec fn changes_only_losses(before: Levels, after: Levels, draft: Owner) -> 
 // Whether each level that wasn't open before has a serial that had never been given out.
 pub spec fn revives_none(before: Levels, after: Levels) -> Bool {
   after.next_serial >= before.next_serial and every owner: Owner {
-    keeps_level(before, after, owner)
+    is_same_level(before, after, owner)
       or not after.is_open(owner)
       or after.serial_of(owner) >= before.next_serial
   }

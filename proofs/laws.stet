@@ -64,6 +64,7 @@ type Call =
   | create_folder(Folder, Text)
   | create_stream(Folder, Text)
   | remove(Folder, Text)
+  | restore(Folder, Text)
   | rename(Folder, Text, Text)
   | move(Folder, Text, Folder, Text)
   | write(Stream, Size, List<u8>)
@@ -139,6 +140,7 @@ fn Call.handle(self) -> Handle {
       | :create_folder(folder, _)
       | :create_stream(folder, _)
       | :remove(folder, _)
+      | :restore(folder, _)
       | :rename(folder, _, _)
       | :move(folder, _, _, _) => folder.handle
     :write(stream, _, _)
@@ -181,6 +183,7 @@ fn make_call(
     :create_folder(parent, name) => _ = document.create_folder(parent, name)
     :create_stream(parent, name) => _ = document.create_stream(parent, name)
     :remove(parent, name) => document.remove(parent, name)
+    :restore(parent, name) => document.restore(parent, name)
     :rename(parent, name, new_name) => document.rename(parent, name, new_name)
     :move(from, name, to, new_name) => document.move(from, name, to, new_name)
     :write(stream, at, data) => document.write(stream, at, data)
