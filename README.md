@@ -37,7 +37,7 @@ All of these are on a `Document`. A call that's refused fails with a `Problem`, 
 | Get the saved document | `root()` to read it or draft it, and `saved_bytes()` to keep it in a file |
 | Use drafts | `open_draft(folder)`, `changes(draft)`, `apply(draft)`, `commit(draft)`, `cancel(draft)` and `is_open(draft)`. `draft.root` is the folder, inside the draft |
 | Look in a folder | `list(folder)`, `kind(folder, name)`, `folder(parent, name)` and `stream(parent, name)` |
-| Change a folder | `create_folder(parent, name)`, `create_stream(parent, name)`, `remove(parent, name)`, `rename(parent, name, new_name)` and `move(from, name, to, new_name)` |
+| Change a folder | `create_folder(parent, name)`, `create_stream(parent, name)`, `remove(parent, name)`, `restore(folder, name)`, `rename(parent, name, new_name)` and `move(from, name, to, new_name)` |
 | Read a stream | `size(stream)`, `read(stream, at, edit buffer)` and `read_all(stream)` |
 | Change a stream | `write(stream, at, data)`, `append(stream, data)`, `write_all(stream, data)`, `resize(stream, size)` and `revert(stream)` |
 | Count sectors | `usage()`, `sectors_owned(draft)` and `sector_size()` |
@@ -54,6 +54,10 @@ All of these are on a `Document`. A call that's refused fails with a `Problem`, 
   - All that's inside an added or removed folder is listed. What only travels along in a moved or renamed one isn't, and nor is work that an inner draft hasn't committed or applied.
   - They're sorted by `after`, or by `before` for a removal, name by name and byte by byte. In a tie, the removal is first.
 - **`revert` gives a stream back the bytes that the draft's parent holds for it now.** It keeps its name, its folder and its handles. It's refused as `write_all` would be, and otherwise with `:not_in_parent` if the parent doesn't have that stream.
+- **`restore` brings back the stream or folder that the draft's parent now has under a name, in that same folder,** even if the draft has renamed or moved the folder. It copies no contents. It's the same entry as before, so `changes` no longer lists it and this draft's handles to it work again.
+  - A folder comes back with all that the parent has in it, with the parent's names and bytes. What the draft had written or put there stays gone.
+  - The folder's handle is refused as for `create_folder`. Then it fails with `:not_in_parent` if the parent has nothing of that name there, with `:already_exists` if the name is taken in the draft, and with `:not_removed` if the draft has only renamed or moved the entry.
+  - It also fails with `:not_removed` if the draft moved something out of a folder before removing that, and still has it. To restore the folder, remove what was moved, after copying any edits that you want to keep.
 - **Damaged bytes fail with `Damaged`.** The saved bytes hold their own size and a CRC-32, so that's certain if one byte is changed or they're cut short. Other accidents get through about once in 2^32. A checksum doesn't stop forgery, so `load` checks the structure too.
 - **Bytes in the first format still load.** They start with `DRAFTS01` and have no checksum, so damage to a name, or to a stream's contents or size, can go unnoticed. `saved_bytes` always gives the current format, even with no commit, and versions from before the checksum can't load that.
 - **Saved bytes aren't compacted.** Sectors keep their places, so saving a few words while another draft holds 100 MiB gives over 100 MiB of bytes, even once that draft is canceled.
@@ -62,7 +66,7 @@ All of these are on a `Document`. A call that's refused fails with a `Problem`, 
 ## How it works
 A stream is a tree of sectors. A draft copies a sector, and those above it in the tree, when it first writes there. It also keeps its own version of each directory entry that it changes. A commit or an apply hands these to the parent and frees what they replace, and a cancel frees them, so each takes time in proportion to the draft's changes. `changes` and `revert` go down the draft's tree and the parent's together, and stop wherever the two share a sector or a gap. catalog.stet and seal.stet describe the saved format. The checksum is worked out by `saved_bytes` and `load`, so a commit pays nothing for it.
 
-test/draft_time.stet checks that `changes`, `apply` and `revert` take about as long beside 100,000 untouched hymns, sectors or inner drafts as beside 100. A revert does look through all the sectors that its draft has replaced since its last apply, so reverting 100,000 edited streams one by one takes about 6 seconds, and 10,000 take 0.06.
+test/draft_time.stet checks that `changes`, `apply`, `revert` and `restore` take about as long beside 100,000 untouched hymns, sectors or inner drafts as beside 100. A revert does look through all the sectors that its draft has replaced since its last apply, so reverting 100,000 edited streams one by one takes about 6 seconds, and 10,000 take 0.06. A restore does the same, and also goes through the entries and sectors that come back. Restoring a folder of 100,000 hymns takes about 0.1 seconds.
 
 test/depth.stet checks that a change takes about as long under 50,000 drafts as under 10. These do take longer as a document gets deeper:
 - A draft's changes include those that were committed to it, so each level hands them up again. Committing 10,000 nested drafts that each changed a different stream takes about a second, and 100,000 take over two minutes.
@@ -76,7 +80,7 @@ test/scale.stet times large documents. On one machine, with a stream of 256 MiB,
 These are claims on a Document's own calls, in drafts.stet and proofs/laws.stet. They hold at every sector size, for every call that returns or is refused. An *entry* is a folder or a stream: its name, the folder that it's in, and where its bytes are.
 
 1. **A cancel restores the parent.** Open a draft, make any calls in it and in drafts inside it, commit or apply any of the inner ones, and cancel it. The same drafts are then open as before, and the parent sees the same entries. Each sector is free again or has the owner and the bytes that it had. The proof doesn't cover calls in other drafts in between, though the next rule covers each of those alone. Nor does it cover applying the draft itself, but any cancel leaves the levels above with the entries and the sectors that they had just before it.
-2. **A draft's changes stay in it until a commit or an apply.** Creating, removing, moving, writing, resizing and reverting change no entry that a level above sees, and no sector of any other level. A commit or an apply gives the parent each entry as the draft saw it, apart from any that only another open draft at the same depth has changed. The levels above the parent see no change. An inner draft's commit or apply changes no bytes, gives the parent all of the draft's sectors, and frees exactly those of the parent's that are listed as replaced. Neither touches the sectors of a third level.
+2. **A draft's changes stay in it until a commit or an apply.** Creating, removing, restoring, moving, writing, resizing and reverting change no entry that a level above sees, and no sector of any other level. A commit or an apply gives the parent each entry as the draft saw it, apart from any that only another open draft at the same depth has changed. The levels above the parent see no change. An inner draft's commit or apply changes no bytes, gives the parent all of the draft's sectors, and frees exactly those of the parent's that are listed as replaced. Neither touches the sectors of a third level.
 3. **Only an outermost commit or apply changes the saved document,** whether that's its entries, its sectors or what `saved_bytes` returns.
 4. **A closed handle never works again.** A cancel closes the draft and all that are beneath it, and no others. That Document then refuses every call on one of their handles, whatever is opened later, and `is_open` is false. A handle that's reached through a folder closes when that folder's does.
 5. **Every sector is free, saved or owned by one open draft.** A cancel frees all that the drafts which it closes own, and no others.
@@ -87,6 +91,8 @@ These are claims on a Document's own calls, in drafts.stet and proofs/laws.stet.
 10. **`changes` lists just the differences.** Each change is of an entry that was added or removed, or has another name, folder or bytes, and has the right kind, paths and `edited`. Each such entry is listed, apart from any that only another open draft at the same depth has changed. There are as many changes as such entries, and they're in order.
 11. **An apply changes no entry that the draft, or any draft inside it, sees.** It closes no draft, and leaves the draft with no changes and no sectors. An inner draft's apply leaves their streams' bytes alone too. For an outermost one, which also writes the saved directory, that's only tested.
 12. **A revert gives a stream exactly its parent's bytes,** and leaves its name and folder. Every other stream keeps its bytes. It writes to no sector, and frees none but the draft's own for that stream. It only fails with `:not_in_parent` if the parent doesn't have the stream.
+13. **A restore brings back the parent's entry of that name.** Each entry that comes back is just as the parent has it, with the same sectors, and is the named one or is in a folder that came back. The draft then sees each entry that the parent finds by name in those folders, apart from any that only another open draft at the same depth has changed. That those folders hold nothing more, and that the draft's old handles work again, is only tested.
+14. **A restore changes no entry that the draft already had,** nor any stream's bytes, and each handle that worked in the draft still does. It takes, frees and writes to no sector. The sectors of the streams that come back stop being listed as replaced, and no others do.
 
 Of streams and folders:
 - `size`, `read` and `read_all` return what the stream holds. They're refused only if the handle doesn't lead to a stream any more, or the stream is over the `limit`.
@@ -97,9 +103,9 @@ Of streams and folders:
 
 ## What's only tested
 Most of this runs on random sessions, beside a model that copies each draft in full, with an audit of every sector. They make every call, at every sector size.
-- **Streams stay sound and apart.** The proofs above keep a stream sound through its own edits, and through the cancel in rule 1. That every stream is sound after a commit, an apply, a revert, a removal or a load, and shares no sector with another, is only tested. So it's only tested that a commit or an apply never frees a sector which some other stream, a reverted one or an inner draft uses, and that each sector which is owned is in use, even after a revert.
-- **Drafts stay apart.** Two drafts never overlap, so drafts side by side don't see each other's changes, and a parent can't change what's being drafted.
-- **Names.** The proofs say which entries a level has, but finding them by name uses an index. So it's only tested that `list` and `kind` are right and that a lookup misses nothing, even after a cancel, a commit or an apply. No name is used twice in a folder, and no folder is moved into itself. `remove` removes all that's under the name and nothing else, and gives up its sectors.
+- **Streams stay sound and apart.** The proofs above keep a stream sound through its own edits, and through the cancel in rule 1. That every stream is sound after a commit, an apply, a revert, a removal, a restore or a load, and shares no sector with another, is only tested. So it's only tested that a commit or an apply never frees a sector which some other stream, a reverted one or an inner draft uses, and that each sector which is owned is in use, even after a revert.
+- **Drafts stay apart.** Two drafts never overlap, so drafts side by side don't see each other's changes, and a parent can't change what's being drafted. A restore changes nothing that an inner draft sees, even through its handles to what it had removed.
+- **Names.** The proofs say which entries a level has, but finding them by name uses an index. So it's only tested that `list` and `kind` are right and that a lookup misses nothing, even after a cancel, a commit, an apply or a restore. No name is used twice in a folder, and no folder is moved into itself. `remove` removes all that's under the name and nothing else, and gives up its sectors.
 - **Valid calls are accepted,** and the others are refused for the right reason, apart from the cases above.
 - **Saving and loading.** An outermost commit or apply saves the draft's bytes and frees what they replace, and the saved bytes load as the same document.
 - **Other damage.** Bytes with several changed, or with sectors zeroed, swapped, lost or left from an earlier save, are refused. Forged bytes, and damaged ones in the first format, are refused or else load as a sound document.
@@ -108,7 +114,7 @@ Most of this runs on random sessions, beside a model that copies each draft in f
 
 ## What's checked at run time
 It isn't proved that a call never panics, or that it ends. The proofs rely on these checks, each of which panics if it fails.
-- A sector that's handed out was free, and a slot that's given to a new entry was unused.
+- A sector that's handed out was free, and a slot that's given to a new entry was unused. A new entry doesn't have the serial of one whose removal its draft has applied.
 - A level never changes an entry that a deeper draft has changed, except by an apply, and it only hands up entries that it has changed.
 - Each entry that `changes` lists is inside the draft's folder, and each sector that a revert frees is the draft's.
 - Indexes and sums that aren't proved safe are in range.
