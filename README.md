@@ -77,29 +77,37 @@ test/depth.stet checks that a change takes about as long under 50,000 drafts as 
 test/scale.stet times large documents. On one machine, with a stream of 256 MiB, opening and canceling a draft took 0.1 µs, and opening one, writing a few bytes and saving took 1.5 µs. It also runs 100,000 hymns, 100,000 drafts side by side and 100,000 nested drafts that rewrite one stream, each in a second or two.
 
 ## What's proved
-These are claims on a Document's own calls, in drafts.stet and proofs/laws.stet. They hold at every sector size, for every call that returns or is refused. An *entry* is a folder or a stream: its name, the folder that it's in, and where its bytes are.
+These are claims on a Document's own calls, in drafts.stet and proofs/laws.stet. They hold at every sector size, for every call that returns or is refused.
 
-1. **A cancel restores the parent.** Open a draft, make any calls in it and in drafts inside it, commit or apply any of the inner ones, and cancel it. The same drafts are then open as before, and the parent sees the same entries. Each sector is free again or has the owner and the bytes that it had. The proof doesn't cover calls in other drafts in between, though the next rule covers each of those alone. Nor does it cover applying the draft itself, but any cancel leaves the levels above with the entries and the sectors that they had just before it.
-2. **A draft's changes stay in it until a commit or an apply.** Creating, removing, restoring, moving, writing, resizing and reverting change no entry that a level above sees, and no sector of any other level. A commit or an apply gives the parent each entry as the draft saw it, apart from any that only another open draft at the same depth has changed. The levels above the parent see no change. An inner draft's commit or apply changes no bytes, gives the parent all of the draft's sectors, and frees exactly those of the parent's that are listed as replaced. Neither touches the sectors of a third level.
+An *entry* is a folder or a stream: its name, the folder that it's in, and which sectors hold its bytes. A *level* is the saved document or an open draft. When a draft stops using a sector that a level above it owns, it marks the sector as *replaced*, for a commit or an apply to free later.
+
+1. **A cancel restores the parent.** Open a draft, make any calls in it and in drafts inside it, commit or apply any of the inner ones, and cancel it. The same drafts are then open as before, and the parent sees the same entries. Each sector is free again, or has the owner and the bytes that it had. If you also applied the draft, or worked in other drafts meanwhile, it's proved only that the cancel itself changes no entry or sector of the levels above.
+2. **A draft's changes stay in it until a commit or an apply.** Until then, the levels above see the same entries, and no other level's sectors change. A commit or an apply gives the parent each entry as the draft saw it, and changes no entry above the parent and no sector of a third level. For an inner draft, it also changes no bytes, gives the parent all of the draft's sectors, and frees just those of the parent's that the draft replaced.
 3. **Only an outermost commit or apply changes the saved document,** whether that's its entries, its sectors or what `saved_bytes` returns.
 4. **A closed handle never works again.** A cancel closes the draft and all that are beneath it, and no others. That Document then refuses every call on one of their handles, whatever is opened later, and `is_open` is false. A handle that's reached through a folder closes when that folder's does.
-5. **Every sector is free, saved or owned by one open draft.** A cancel frees all that the drafts which it closes own, and no others.
+5. **Every sector is free, saved or owned by one open draft.** A cancel frees the sectors of the drafts that it closes, and no others. That none is leaked, by being kept when nothing uses it or by never being used again once it's free, is only tested.
 6. **Opening a draft** takes no sector, writes to none and changes no entry.
 7. **A refused call changes nothing,** not even the buffer that was given to `read`.
-8. **Another Document's handle reads and changes nothing.** A call fails with `:other_document` exactly when one of its handles has another id, and `is_open` is then false. A Document's id never changes, and every handle that it gives out has it. That two Documents get different ids is only tested, and rests on 122 random bits.
-9. **Saved bytes never load if one of them is changed, or they're cut short.** That covers every byte that `saved_bytes` returns, the header's and the checksum's included. That undamaged bytes do load is only tested.
-10. **`changes` lists just the differences.** Each change is of an entry that was added or removed, or has another name, folder or bytes, and has the right kind, paths and `edited`. Each such entry is listed, apart from any that only another open draft at the same depth has changed. There are as many changes as such entries, and they're in order.
-11. **An apply changes no entry that the draft, or any draft inside it, sees.** It closes no draft, and leaves the draft with no changes and no sectors. An inner draft's apply leaves their streams' bytes alone too. For an outermost one, which also writes the saved directory, that's only tested.
-12. **A revert gives a stream exactly its parent's bytes,** and leaves its name and folder. Every other stream keeps its bytes. It writes to no sector, and frees none but the draft's own for that stream. It only fails with `:not_in_parent` if the parent doesn't have the stream.
-13. **A restore brings back the parent's entry of that name.** Each entry that comes back is just as the parent has it, with the same sectors, and is the named one or is in a folder that came back. The draft then sees each entry that the parent finds by name in those folders, apart from any that only another open draft at the same depth has changed. That those folders hold nothing more, and that the draft's old handles work again, is only tested.
-14. **A restore changes no entry that the draft already had,** nor any stream's bytes, and each handle that worked in the draft still does. It takes, frees and writes to no sector. The sectors of the streams that come back stop being listed as replaced, and no others do.
+8. **Another Document's handle reads and changes nothing.** Each Document has an id that never changes, and puts it in every handle that it gives out. A call fails with `:other_document` exactly when one of its handles has another id, and `is_open` is then false. That two Documents get different ids is only tested, and rests on 122 random bits.
+9. **Saved bytes never load if any one byte is changed, or they're cut short.** That covers every byte that `saved_bytes` returns, the header's and the checksum's included. That undamaged bytes do load is only tested.
+10. **`changes` lists just the differences.** It has one change for each entry that was added or removed, or has another name, folder or bytes. Each has the right kind, paths and `edited`, and they're in order.
+11. **An apply changes no entry that the draft, or any draft inside it, sees.** It closes no draft, and leaves the draft with no changes and no sectors. An inner draft's apply leaves their streams' bytes alone too. That all of their handles keep working is only tested.
+12. **A revert gives a stream exactly its parent's bytes,** and leaves its name and folder. Every other stream keeps its bytes. It writes to no sector, and frees none but the draft's own for that stream. If the parent has the stream, a revert never fails with `:not_in_parent`.
+13. **A restore brings back the parent's entry of that name,** and all that the parent finds by name inside it. Each comes back just as the parent has it, with the same sectors. That a restored folder holds nothing more, and that the draft's old handles work again, is only tested.
+14. **A restore changes no entry that the draft already had,** nor any stream's bytes, and each handle that worked in the draft still does. It doesn't take, free or write to any sector. Just the sectors of the streams that come back stop being marked as replaced.
 
 Of streams and folders:
 - `size`, `read` and `read_all` return what the stream holds. They're refused only if the handle doesn't lead to a stream any more, or the stream is over the `limit`.
 - A new stream is empty and *sound*, which means that it uses no sector twice and none that's free, and has only zeros past its end.
-- After `write`, `append`, `write_all` or `resize`, a sound stream is still sound, and holds exactly the bytes that a plain list would. Each sector that the call takes is in the stream. One that the stream stops using is freed if it's the draft's, and is otherwise listed as replaced, and the draft lists no others. Another sound stream keeps its bytes, unless the two share a sector that the draft owns.
+- After `write`, `append`, `write_all` or `resize`, a sound stream is still sound, and holds exactly the bytes that a plain list would. Another sound stream keeps its bytes, unless the two share a sector that the draft owns.
+- Each sector that those four calls take for a sound stream is in that stream. One that the stream stops using is freed if it's the draft's, and is otherwise marked as replaced. No others are marked.
 - `folder`, `stream` and the calls that create them return a handle to an entry of that name and kind, in that folder. A move changes one entry's name and folder, and nothing else.
 - If the handle to a draft's top folder works, a cancel is accepted, and so is a commit unless an inner draft is open. `changes` and `apply` are accepted whenever the draft is open.
+
+Several of these rules share a gap:
+- **Drafts side by side.** That they don't see each other's changes is only tested. So rules 2, 10 and 13 leave out any entry that another open draft at the same depth has changed, and this one hasn't.
+- **Saving.** Rules 2 and 11 cover the entries that an outermost commit or apply saves. That the streams still have the right bytes afterward is only tested.
+- **Later calls.** Rules 2 and 11 to 14 say what's true as the call returns. That it leaves no stream with a freed sector, which a later write could overwrite, is only tested.
 
 ## What's only tested
 Most of this runs on random sessions, beside a model that copies each draft in full, with an audit of every sector. They make every call, at every sector size.
