@@ -1,0 +1,55 @@
+// An editor keeps copies of a Document for undo, and still has handles when it goes back to one.
+import ../drafts { Document, Item }
+import ./editor { open_section, stream_at, text_of }
+
+test "an entry that's created after a copy belongs to just that one of the two" {
+  var original = Document.new()
+  book = original.open_draft(original.root())
+  var copied = copy original
+  a = original.create_stream(book.root, "a")
+  f = original.create_folder(book.root, "F")
+  b = copied.create_stream(book.root, "b")
+  copied.write_all(b, "Amen")
+  g = copied.create_folder(book.root, "G")
+
+  expect copied.write_all(a, "Oops") fails :removed
+  expect copied.read_all(a) fails :removed
+  expect copied.revert(a) fails :removed
+  expect copied.list(f) fails :removed
+  expect copied.create_stream(f, "notes") fails :removed
+  expect copied.open_draft(f) fails :removed
+  expect text_of(copied, b) == "Amen" and copied.list(g).is_empty()
+  expect original.read_all(b) fails :removed
+}
+
+test "a draft that's opened after a copy belongs to just that one of the two" {
+  var original = Document.new(), copied = copy original
+  a = original.open_draft(original.root())
+  b = copied.open_draft(copied.root())
+  _ = copied.create_stream(b.root, "b")
+
+  expect copied.cancel(a) fails :closed
+  expect copied.commit(a) fails :closed
+  expect copied.apply(a) fails :closed
+  expect copied.changes(a) fails :closed
+  expect copied.list(a.root) fails :closed
+  expect not copied.is_open(a)
+  expect copied.is_open(b) and copied.list(b.root) == [Item { name: "b", kind: :stream }]
+}
+
+test "what's from before a copy works in both, and the same calls save the same bytes" {
+  var (original, section) = open_section()
+  var copied = copy original
+  words = stream_at(original, section.root, "Veni/words")
+  copied.write_all(words, "Rejoice")
+  expect text_of(copied, words) == "Rejoice" and text_of(original, words) == "O come"
+
+  original.write_all(words, "Rejoice")
+  wake = original.folder(section.root, "Wake")
+  _ = original.create_stream(wake, "notes")
+  _ = copied.create_stream(wake, "notes")
+  original.commit(section)
+  copied.commit(section)
+  expect original.saved_bytes() == copied.saved_bytes()
+  expect copied.read_all(stream_at(original, original.root(), "Advent/Wake/notes")) fails :removed
+}
