@@ -26,6 +26,14 @@ pub fn Model.reload(edit self) {
   @levels.push(loaded)
 }
 
+// Goes on as a copy that was kept earlier. The levels and nodes that have been made since then keep
+// their numbers, so the copy never has them.
+pub fn Model.switch_to(edit self, kept: Model) {
+  for number, level in copy @levels {
+    @levels[number] = kept.levels.get(number) else Copy { ..level, is_open: false }
+  }
+}
+
 fn Model.check_document(self, level: Int) fails Problem {
   if level < @saved { fail :other_document }
 }

@@ -345,3 +345,18 @@ test "no handle from before a load reads or changes anything after it" (seed: u6
     session.expect_agreement()
   }
 }
+
+test "among copies of copies, a handle leads to what it was given for or is refused" (seed: u64) {
+  set_time_limit(120s)
+  var session = Session.with_saved_folders(seed, 2), kept = List<(Document, Model)>()
+  for _ in 0..20 {
+    kept.push((session.document, session.model))
+    (document, model) = kept[session.rng.below(kept.size)]
+    session.document = document
+    session.model.switch_to(model)
+    for _ in 0..8 {
+      _ = session.step()
+      session.expect_agreement()
+    }
+  }
+}
