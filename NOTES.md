@@ -18,6 +18,7 @@
 12. A revert gives me exactly the parent's bytes, and changes no other stream.
 13. A restore gives me exactly what the parent holds under that name.
 14. A restore changes nothing else that I see in the draft.
+15. A handle never leads to a draft or an entry other than the one that it was given for, even in a copy of its Document. Chance may defeat this at most once in 2^50.
 
 ## Other rules
 - A draft can't be committed while a draft inside it is open, so no inner work is dropped, or saved without a commit. It can be applied, and the inner work then stays where it is.

@@ -1,7 +1,7 @@
 # drafts
 A small file system inside one document. The document is made of simulated blocks, called sectors, and holds folders and streams of bytes. Any folder can be opened as a draft, and so can a folder in a draft. A draft is then committed to its parent, or canceled. It can also be applied, which gives the parent its changes and leaves it open. Only the outermost draft's commit or apply changes the saved document.
 
-Add it to a program with `stet add DIR local/drafts`, where DIR is this folder. Then put `may use Random` below its entry in your package.stet, since each Document draws a random id. The id is never saved, so the same calls always give the same saved bytes.
+Add it to a program with `stet add DIR local/drafts`, where DIR is this folder. Then put `may use Random` below its entry in your package.stet, since each Document, draft and new entry draws a random id. These are never saved, so the same calls always give the same saved bytes.
 
 ```stet
 import local/drafts { Document }
@@ -45,7 +45,9 @@ All of these are on a `Document`. A call that's refused fails with a `Problem`, 
 - **Every change is made in a draft.** The saved document's own handles fail with `:read_only`.
 - **A handle belongs to the draft that it was reached through,** and shows what that draft sees. Once the draft is committed or canceled, it fails with `:closed`.
 - **A handle only works with the Document that it came from.** Each Document from `new` or `load` is a different one, even if it's from the same bytes. Any other fails with `:other_document`, before any other reason, and its `is_open` is false.
-- **A copy of a Document counts as the same one,** whether you wrote `copy` or just stored it in a second place. Once the two differ, a handle that one gives out may read, overwrite, commit or cancel something unrelated in the other. So drop your handles when you go back to an earlier copy.
+- **A copy of a Document counts as the same one,** whether you wrote `copy` or just stored it in a second place. So you can keep copies for undo, and copies of those.
+  - Handles to drafts and entries from before the copy work in both, whenever you looked them up.
+  - A draft that's opened, or an entry that's created, after the copy belongs to just that one of the two. The other refuses its handles, with `:closed` for such a draft, and otherwise with `:removed`. There, `is_open` is false for such a draft. Chance defeats a refusal about once in 2^63.
 - **While a folder is open as a draft,** its parent still reads what it held there. It fails with `:busy` if it tries to change that, to move or remove a folder above it, or to open a draft that overlaps it. Drafts of separate folders can be open side by side.
 - **A draft can't be committed until those inside it are closed.** Canceling it cancels them too.
 - **`apply` gives the parent what the draft sees, and closes nothing.** Every handle keeps working, and the folder stays busy for the parent. Drafts inside it stay open and keep their work, none of which reaches the parent. A later cancel drops only what came after the apply, and canceling the parent still undoes it all.
@@ -118,7 +120,7 @@ Most of this runs on random sessions, beside a model that copies each draft in f
 - **Saving and loading.** An outermost commit or apply saves the draft's bytes and frees what they replace, and the saved bytes load as the same document.
 - **Other damage.** Bytes with several changed, or with sectors zeroed, swapped, lost or left from an earlier save, are refused. Forged bytes, and damaged ones in the first format, are refused or else load as a sound document.
 - `usage` and `sectors_owned` count correctly.
-- A handle from a copy of the Document can't cause a panic or a leak, though it can change the wrong thing.
+- **Copies.** Among copies of copies, a handle leads to what it was given for, or is refused. That rests on 63 random bits for each draft and each new entry. A handle that matched by chance still couldn't cause a panic or a leak.
 
 ## What's checked at run time
 It isn't proved that a call never panics, or that it ends. The proofs rely on these checks, each of which panics if it fails.

@@ -18,7 +18,7 @@ const header_size = 24
 // A tree is its size in 8 bytes, and then its root in 4.
 const root_at = 8
 
-// A record starts with the entry's serial. The top folder has serial 0, and no record.
+// A record starts with the number of the entry's serial. The top folder has 0, and no record.
 const parent_at = 8     // The parent's serial.
 const contents_at = 16  // A stream's tree, or zeros for a folder.
 const kind_at = 28
@@ -111,8 +111,8 @@ fn encode(
   entry: Entry,
 ) -> Record {
   var record = [u8(0); record_size]
-  record.store_le64(0, entries.serial(id))
-  record.store_le64(parent_at, entries.serial(entry.parent))
+  record.store_le64(0, entries.serial(id).number)
+  record.store_le64(parent_at, entries.serial(entry.parent).number)
   match entry.contents {
     :folder => record[kind_at] = folder_kind
     :stream(tree) => {

@@ -6,6 +6,7 @@
 import ./blocks { Tree }
 import ./layers { Layers }
 import ./ledger { Owner, saved }
+import ./serial { Serial, first_serial }
 
 pub type EntryId = u32
 
@@ -25,7 +26,7 @@ const saved_level = Level { owner: saved, depth: 0 }
 data Version { id: EntryId, position: Size }
 
 type Slot {
-  serial: u64,  // A slot is reused, but a serial never is.
+  serial: Serial,  // A slot is reused, but a serial never is.
   versions: Layers<Entry> = Layers.new(),
 
   // For each name in this folder, the versions that have that name. The deepest is last.
@@ -41,7 +42,7 @@ pub type Directory {
 }
 
 pub fn Directory.new() -> Directory {
-  var slot = Slot { serial: 0 }
+  var slot = Slot { serial: first_serial }
   _ = slot.versions.set(0, Entry { parent: top, name: "", contents: :folder })
   Directory { slots: [slot], vacant: [], next_serial: 1, changed: [Set()] }
 }
@@ -52,9 +53,9 @@ pub fn Directory.of_saved(take loaded: List<(u64, Entry)>) -> Directory? {
   claim if result is some(built) { built.is_all_saved() }
 
   var directory = Directory.new()
-  for (serial, _) in loaded {
-    directory.slots.push(Slot { serial })
-    directory.loaded_serials.add(serial)
+  for (number, _) in loaded {
+    directory.slots.push(Slot { serial: Serial { number } })
+    directory.loaded_serials.add(number)
   }
 
   for position, (_, entry) in take loaded {
@@ -78,10 +79,10 @@ pub fn Directory.add_owner(edit self) { @changed.push(Set()) }
 // Counts the entries that at least one level has.
 pub fn Directory.count(self) -> Size { @slots.size - @vacant.size }
 
-pub fn Directory.serial(self, id: EntryId) -> u64 { @slots[id].serial }
+pub fn Directory.serial(self, id: EntryId) -> Serial { @slots[id].serial }
 
 // Whether the level sees an entry with this id and serial.
-pub fn Directory.has(self, level: Level, id: EntryId, serial: u64) -> Bool {
+pub fn Directory.has(self, level: Level, id: EntryId, serial: Serial) -> Bool {
   @slots.get(id)?.serial == serial and @get(level, id) is not none
 }
 
@@ -218,13 +219,13 @@ pub fn Directory.add(edit self, level: Level, take entry: Entry) -> EntryId {
   claim sets_entry(old self, self, level, result, entry)
 
   id = @vacant.pop() else {
-    @slots.push(Slot { serial: 0 })
+    @slots.push(Slot { serial: first_serial })
     u32.of(@slots.size - 1) else panic("a document has at most 2^32 entries")
   }
 
   if not @slots[id].versions.is_empty() { panic("only an unused slot is vacant") }
   while @loaded_serials.swap_remove(@next_serial) { @next_serial += 1 }
-  @slots[id].serial = @next_serial
+  @slots[id].serial = Serial.draw(@next_serial)
   @next_serial += 1
   @set(level, id, entry)
   id

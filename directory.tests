@@ -82,7 +82,7 @@ test "a slot is reused, with a new serial, once no level has its entry" {
 
   directory.commit(outer, saved_level)
   expect directory.holds_nothing()
-  expect directory.add(outer, folder("Advent")) == id and directory.serial(id) == 2
+  expect directory.add(outer, folder("Advent")) == id and directory.serial(id).number == 2
 }
 
 const names: List<Text> = ["", "a", "A", "w".repeat(88)]

@@ -17,6 +17,7 @@ import ./directory { Contents, Directory, Entry, EntryId, Level, keeps_above, ke
 import ./ledger { Owner, Sector, saved }
 import ./levels { Levels, changes_only_losses, keeps_level, lists }
 import ./seal { is_accepted, is_sealed }
+import ./serial { Serial, first_serial }
 
 part drafts_terms, proofs/laws
 
@@ -57,11 +58,19 @@ pub type Document { id: Uuid, blocks: Blocks, entries: Directory, levels: Levels
     }
   }
 
-// An entry, as one level sees it. The serials tell it from whatever takes its place later.
-type Handle { document: Uuid, owner: Owner, level_serial: Int, id: EntryId, entry_serial: u64 }
+// An entry, as one level sees it. The serials tell it from whatever takes its place later, or has
+// that place in a copy of the Document.
+type Handle {
+  document: Uuid,
+  owner: Owner,
+  level_serial: Serial,
+  id: EntryId,
+  entry_serial: Serial,
+}
 
 // Handles are plain values, which can be copied and compared, and needn't be closed. Each belongs
-// to the draft that it was reached through, and only the Document that it came from accepts it.
+// to the draft that it was reached through, and only the Document that it came from accepts it. So
+// does a copy of that Document, if the draft and the entry are both from before the copy.
 pub type Folder { handle: Handle }
 pub type Stream { handle: Handle }
 
@@ -90,8 +99,8 @@ pub data Usage { free: Size, saved: Size, drafted: Size }
 
 pub type Problem =
   | other_document  // The handle came from another Document. This comes before any other reason.
-  | closed          // The handle's draft was committed or canceled.
-  | removed         // The handle's folder or stream was removed.
+  | closed          // The handle's draft was committed or canceled, or is another copy's.
+  | removed         // The handle's folder or stream was removed, or is another copy's.
   | read_only       // The handle is of the saved document, and not of a draft.
   | busy            // Another draft has this open.
   | inner_draft_open
@@ -158,13 +167,19 @@ pub fn Document.root(self) -> Folder {
   claim not @is_foreign(result.handle)
 
   Folder {
-    handle: Handle { document: @id, owner: saved, level_serial: 0, id: top, entry_serial: 0 },
+    handle: Handle {
+      document: @id,
+      owner: saved,
+      level_serial: first_serial,
+      id: top,
+      entry_serial: first_serial,
+    },
   }
 }
 
 // Starts a draft of a folder, inside the draft that the handle belongs to, if any. Until the new
 // draft is closed, its parent can read what it held in that folder, but can't change it.
-pub fn Document.open_draft(edit self, folder: Folder) -> Draft fails Problem {
+pub fn Document.open_draft(edit self, folder: Folder) -> Draft fails Problem uses Random.bytes {
   claim (fails :other_document) == (old self).is_foreign(folder.handle)
   claim (fails :closed) == (old self).is_closed(folder.handle)
 
@@ -382,7 +397,8 @@ pub fn Document.stream(self, parent: Folder, name: Str) -> Stream fails Problem 
   Stream { handle: @handle_beside(parent, id) }
 }
 
-pub fn Document.create_folder(edit self, parent: Folder, name: Str) -> Folder fails Problem {
+pub fn Document.create_folder(edit self, parent: Folder, name: Str) -> Folder fails Problem
+    uses Random.bytes {
   claim (fails :other_document) == (old self).is_foreign(parent.handle)
   claim (fails :closed) == (old self).is_closed(parent.handle)
   claim changes_only_its_draft(old self, self, parent.handle)
@@ -393,7 +409,8 @@ pub fn Document.create_folder(edit self, parent: Folder, name: Str) -> Folder fa
   Folder { handle: @create(parent, name, :folder) }
 }
 
-pub fn Document.create_stream(edit self, parent: Folder, name: Str) -> Stream fails Problem {
+pub fn Document.create_stream(edit self, parent: Folder, name: Str) -> Stream fails Problem
+    uses Random.bytes {
   claim (fails :other_document) == (old self).is_foreign(parent.handle)
   claim (fails :closed) == (old self).is_closed(parent.handle)
   claim changes_only_its_draft(old self, self, parent.handle)
@@ -736,7 +753,7 @@ fn Change.path(self) -> [Text] {
 }
 
 fn Document.tree(self, level: Level, stream: Stream) -> Tree fails Problem {
-  // Only a handle from a copy of this Document could lead to a folder.
+  // Only a handle whose stamp matched by chance could lead to a folder.
   :stream(tree) = @entries.entry(level, stream.handle.id).contents else fail :removed
   tree
 }
@@ -752,7 +769,7 @@ fn Document.create(edit self, parent: Folder, name: Str, contents: Contents) -> 
 
 // Fails unless a folder can be given an entry of this name.
 fn Document.check_room(self, level: Level, folder: Folder, name: Str) fails Problem {
-  // Only a handle from a copy of this Document could lead to a stream.
+  // Only a handle whose stamp matched by chance could lead to a stream.
   if @entries.entry(level, folder.handle.id).contents is not :folder { fail :removed }
   if @entries.find(level, folder.handle.id, name) is not none { fail :already_exists(name) }
 }
@@ -760,7 +777,7 @@ fn Document.check_room(self, level: Level, folder: Folder, name: Str) fails Prob
 fn Document.child(self, level: Level, parent: Folder, name: Str) -> EntryId fails Problem {
   id = @entries.find(level, parent.handle.id, name) else fail :not_found(name)
 
-  // Only a handle from a copy of this Document could lead to an entry that its draft has lost.
+  // Only a handle whose stamp matched by chance could lead to an entry that its draft has lost.
   if @levels.has_lost(level, id, @entries.serial(id)) { fail :removed }
   id
 }

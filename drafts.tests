@@ -218,11 +218,14 @@ test "a copy of a document accepts its handles" {
   expect document.names(book.root) == ["Advent", "Lent"]
 }
 
-test "a copy's handle can't change what's outside the draft that it matches" {
+test "a copy's handle can't change what's outside a draft, even if it matches that by chance" {
   var ours = hymnal(), theirs = copy ours
-  _ = ours.draft_of(ours.root(), "Lent")
+  lent = ours.draft_of(ours.root(), "Lent")
   their_advent = theirs.folder(theirs.open_draft(theirs.root()).root, "Advent")
-  expect ours.remove(their_advent, "Veni") fails :removed
+  expect ours.remove(their_advent, "Veni") fails :closed
+
+  matching = Handle { ..their_advent.handle, level_serial: lent.root.handle.level_serial }
+  expect ours.remove(Folder { handle: matching }, "Veni") fails :removed
 }
 
 // Lists a stream's sectors from their bytes, with none of the package's own code for trees.
@@ -367,7 +370,7 @@ test "handles from a copy of a document never leave it unsound" (seed: u64) {
   }
 }
 
-// A copy's handle can match any open level, and any entry of either kind.
+// By chance, a copy's handle can match any open level, and any entry of either kind.
 fn Document.any_handle(self, level: Handle, edit rng: random.Rng) -> Handle {
   if rng.below(3) == 0 { return level }
   id = u32(rng.below(@entries.count()))

@@ -40,7 +40,7 @@ spec fn opens(before: Document, after: Document, folder: Handle, draft: Draft) -
     and every other: Owner {
       other == root.owner
         or (keeps_level(before.levels, after.levels, other)
-          and before.levels.serial_of(other) < root.level_serial)
+          and before.levels.serial_of(other).number < root.level_serial.number)
     }
 }
 

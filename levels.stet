@@ -1,11 +1,12 @@
 // The drafts that are open, and which folders each level has handed to the drafts inside it.
 import ./directory { Directory, EntryId, Level, top }
 import ./ledger { Owner, saved }
+import ./serial { Serial, first_serial }
 
 part proofs/levels
 
 type OpenLevel {
-  serial: Int,  // An owner's number is reused, but a serial never is.
+  serial: Serial,  // An owner's number is reused, but a serial never is.
   depth: Size,
   parent: Owner,
   root: EntryId,
@@ -16,13 +17,13 @@ type OpenLevel {
 
   // The serials of the entries whose removal this draft has applied. A level above may restore
   // them, but only outside this draft's folder, where its handles mustn't follow.
-  lost: Map<EntryId, u64> = Map(),
+  lost: Map<EntryId, Serial> = Map(),
 }
 
-pub type Levels { levels: List<OpenLevel?>, vacant: List<Owner>, next_serial: Int }
-  claim @is_open(saved) and @depth_of(saved) == 0 and @serial_of(saved) == 0
+pub type Levels { levels: List<OpenLevel?>, vacant: List<Owner>, next_serial: u64 }
+  claim @is_open(saved) and @depth_of(saved) == 0 and @serial_of(saved) == first_serial
   claim @levels.size <= 1 << 32
-  claim every owner: Owner { @serial_of(owner) < @next_serial }
+  claim every owner: Owner { @serial_of(owner).number < @next_serial }
 
   // An open draft's parent is open, and lists it.
   claim every owner: Owner {
@@ -58,17 +59,17 @@ pub type Levels { levels: List<OpenLevel?>, vacant: List<Owner>, next_serial: In
 pub type Access = allowed | in_inner_draft | outside
 
 pub fn Levels.new() -> Levels {
-  document = OpenLevel { serial: 0, depth: 0, parent: saved, root: top }
+  document = OpenLevel { serial: first_serial, depth: 0, parent: saved, root: top }
   Levels { levels: [document], vacant: [], next_serial: 1 }
 }
 
 // Returns none if that draft has been closed.
-pub fn Levels.find(self, owner: Owner, serial: Int) -> Level? {
+pub fn Levels.find(self, owner: Owner, serial: Serial) -> Level? {
   level = try (try @levels.get(owner))
   if level.serial == serial { Level { owner, depth: level.depth } } else { none }
 }
 
-pub fn Levels.serial(self, level: Level) -> Int { @state(level.owner).serial }
+pub fn Levels.serial(self, level: Level) -> Serial { @state(level.owner).serial }
 
 // Returns the folder that the level is a draft of.
 pub fn Levels.root(self, level: Level) -> EntryId { @state(level.owner).root }
@@ -93,7 +94,7 @@ pub fn Levels.has_draft_under(self, level: Level, id: EntryId) -> Bool {
   @state(level.owner).drafts_under.has(id)
 }
 
-// An entry can only be outside the level's folder if its handle came from a copy of the document.
+// An entry can only be outside the level's folder if its handle's stamp matched by chance.
 pub fn Levels.access(self, entries: Directory, level: Level, id: EntryId) -> Access {
   claim if result is :allowed { not @has_draft_of(level.owner, id) }
 
@@ -110,7 +111,7 @@ pub fn Levels.access(self, entries: Directory, level: Level, id: EntryId) -> Acc
   }
 }
 
-pub fn Levels.has_lost(self, level: Level, id: EntryId, serial: u64) -> Bool {
+pub fn Levels.has_lost(self, level: Level, id: EntryId, serial: Serial) -> Bool {
   @state(level.owner).lost.get(id) == serial
 }
 
@@ -147,7 +148,8 @@ pub fn Levels.open(edit self, entries: Directory, parent: Level, folder: EntryId
 
   owner = @vacant.remove(@vacant.size - 1)
   depth = parent.depth + 1
-  @levels[owner] = OpenLevel { serial: @next_serial, depth, parent: parent.owner, root: folder }
+  serial = Serial.draw(@next_serial)
+  @levels[owner] = OpenLevel { serial, depth, parent: parent.owner, root: folder }
   @next_serial += 1
   edit above = @levels[parent.owner] else panic("the level is open")
   above.inner[folder] = owner
@@ -264,12 +266,16 @@ spec fn Levels.level(self, owner: Owner) -> OpenLevel? {
 }
 
 pub spec fn Levels.is_open(self, owner: Owner) -> Bool { @level(owner) is not none }
-pub spec fn Levels.serial_of(self, owner: Owner) -> Int { @level(owner)?.serial else -1 }
+
+pub spec fn Levels.serial_of(self, owner: Owner) -> Serial {
+  @level(owner)?.serial else first_serial
+}
+
 pub spec fn Levels.depth_of(self, owner: Owner) -> Int { @level(owner)?.depth else 0 }
 pub spec fn Levels.parent_of(self, owner: Owner) -> Owner { @level(owner)?.parent else saved }
 pub spec fn Levels.root_of(self, owner: Owner) -> EntryId { @level(owner)?.root else top }
 
-pub spec fn Levels.lost_serial(self, owner: Owner, id: EntryId) -> u64? {
+pub spec fn Levels.lost_serial(self, owner: Owner, id: EntryId) -> Serial? {
   (try @level(owner)).lost.get(id)
 }
 
@@ -296,8 +302,8 @@ pub spec fn Levels.is_within(self, owner: Owner, draft: Owner) -> Bool {
 }
 
 // Whether a serial has been given out, and its draft closed.
-pub spec fn Levels.has_expired(self, owner: Owner, serial: Int) -> Bool {
-  serial < @next_serial and not (@is_open(owner) and @serial_of(owner) == serial)
+pub spec fn Levels.has_expired(self, owner: Owner, serial: Serial) -> Bool {
+  serial.number < @next_serial and not (@is_open(owner) and @serial_of(owner) == serial)
 }
 
 pub spec fn Levels.lists_all_within(self, list: [Level], draft: Level) -> Bool {
@@ -347,6 +353,6 @@ pub spec fn revives_none(before: Levels, after: Levels) -> Bool {
   after.next_serial >= before.next_serial and every owner: Owner {
     is_same_level(before, after, owner)
       or not after.is_open(owner)
-      or after.serial_of(owner) >= before.next_serial
+      or after.serial_of(owner).number >= before.next_serial
   }
 }

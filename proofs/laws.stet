@@ -115,7 +115,7 @@ fn try_and_cancel(edit document: Document, folder: Folder, calls: [Call]) fails 
     invariant is_trying(start, document, folder, draft)
 
     // A serial that's at least the draft's belongs to it, or to one that was opened after it.
-    if call.handle().level_serial < draft.root.handle.level_serial { continue }
+    if call.handle().level_serial.number < draft.root.handle.level_serial.number { continue }
     if call is :apply(other) | :commit(other) | :cancel(other)
         and other.root.handle.owner == draft.root.handle.owner {
       continue
@@ -159,7 +159,7 @@ fn make_call(
   draft: Draft,
 ) fails Problem {
   proved require is_trying(start, document, folder, draft)
-  proved require call.handle().level_serial >= draft.root.handle.level_serial
+  proved require call.handle().level_serial.number >= draft.root.handle.level_serial.number
   proved require if call is :apply(other) | :commit(other) | :cancel(other) {
     other.root.handle.owner != draft.root.handle.owner
   }
@@ -212,7 +212,7 @@ spec fn is_trying(start: Document, now: Document, folder: Folder, draft: Draft) 
     and (every owner: Owner {
       if start.levels.is_open(owner) {
         keeps_level(start.levels, now.levels, owner)
-          and start.levels.serial_of(owner) < root.level_serial
+          and start.levels.serial_of(owner).number < root.level_serial.number
           and keeps_holdings(start.blocks, now.blocks, owner)
       } else if now.levels.is_open(owner) and owner != root.owner {
         is_new(start, now, now.levels.parent_of(owner)) and now.levels.depth_of(owner) > depth
