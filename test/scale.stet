@@ -76,6 +76,23 @@ fn one_large_stream(size: Size) {
   })
 }
 
+fn largest_read() {
+  var document = Document.new()
+  rests = document.create_stream(document.open_draft(document.root()).root, "rests")
+  size = 1024 * mebibyte
+  document.write(rests, size - 4, "Amen")
+  timed("read all of 1 GiB with no limit", () => {
+    bytes = document.read_all(rests)
+    check(bytes.size == size and bytes.ends_with("Amen"), "the largest read")
+  })
+
+  document.append(rests, "!")
+  timed("  and a byte more, with a limit that allows it", () => {
+    bytes = document.read_all(rests, limit: size + 1)
+    check(bytes.size == size + 1 and bytes.ends_with("Amen!"), "the read with a higher limit")
+  })
+}
+
 fn many_hymns(count: Size) {
   var document = Document.new()
   book = document.open_draft(document.root())
@@ -250,6 +267,7 @@ fn deep_folders(depth: Size) {
 
 fn main() {
   one_large_stream(256 * mebibyte)
+  largest_read()
   many_hymns(100_000)
   restored_hymns(100_000)
   emptied_folder(100_000)

@@ -118,3 +118,18 @@ test "a gap of any length equals zeros, and is skipped by changes, apply and rev
   document.revert(rests)
   expect document.changes(section).is_empty() and document.sectors_owned(section) == 0
 }
+
+test "a huge stream from a small file is refused, and the draft stays open" {
+  var document = Document.new()
+  book = document.open_draft(document.root())
+  document.resize(document.create_stream(book.root, "rests"), 1 << 50)
+  document.commit(book)
+
+  document = Document.load(document.saved_bytes())
+  draft = document.open_draft(document.root())
+  rests = document.stream(draft.root, "rests")
+  expect document.read_all(rests) fails :too_large(1_073_741_824)
+  expect document.is_open(draft)
+  document.resize(rests, (1 << 30) + 1)
+  expect document.read_all(rests) fails :too_large(1_073_741_824)
+}
