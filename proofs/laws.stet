@@ -1,4 +1,4 @@
-// Rules about several calls on a Document. They're only here to be proved.
+// Rules about one or more calls on a Document. They're only here to be proved.
 part of drafts
 
 // The saved bytes depend only on the saved sectors.
@@ -27,6 +27,16 @@ fn loads_cut_short(document: Document, size: Size) -> Bool {
   if size >= bytes.size { return false }
   _ = Document.load(bytes[..size]) catch _ { return false }
   true
+}
+
+// Unless the caller asks for more, no stream is read into more than 1 GiB of memory.
+fn read_with_no_limit(document: Document, stream: Stream) -> List<u8> fails Problem {
+  claim if succeeds { result.size <= 1 << 30 }
+  claim if document.has_stream(stream) {
+    if document.bytes_of(stream).size <= 1 << 30 { succeeds } else { fails :too_large(0x4000_0000) }
+  }
+
+  document.read_all(stream)
 }
 
 // Rewriting one stream leaves another's bytes alone, unless they share one of the draft's sectors.

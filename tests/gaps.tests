@@ -1,7 +1,7 @@
 // The random sessions' streams are short. These are mostly gaps, and reach the largest size.
 import random
 import ../drafts { Document, Draft, Folder }
-import ./editor { change, open_section }
+import ./editor { change, open_section, stream_at }
 import ./model { largest_size }
 
 // A stream's size, and those of its bytes that aren't zero.
@@ -132,4 +132,25 @@ test "a huge stream from a small file is refused, and the draft stays open" {
   expect document.is_open(draft)
   document.resize(rests, (1 << 30) + 1)
   expect document.read_all(rests) fails :too_large(1_073_741_824)
+}
+
+test "no call runs out of memory on a stream that's mostly a gap, however large" {
+  var (document, section) = open_section()
+  size = (1 << each(30..56)) + 1
+  document.write(document.create_stream(section.root, "rests"), size - 4, "Amen")
+  document.commit(section)
+
+  document = Document.load(document.saved_bytes())
+  draft = document.open_draft(document.folder(document.root(), "Advent"))
+  rests = document.stream(draft.root, "rests")
+  expect document.read_all(rests) fails :too_large(1_073_741_824)
+  document.append(rests, "!")
+  expect document.changes(draft).size == 1
+  document.write_all(rests, "O come")
+  document.revert(rests)
+  document.remove(draft.root, "rests")
+  document.restore(draft.root, "rests")
+  document.rename(draft.root, "rests", "silence")
+  document.commit(draft)
+  expect document.size(stream_at(document, document.root(), "Advent/silence")) == size
 }
