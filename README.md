@@ -38,7 +38,7 @@ All of these are on a `Document`. A call that's refused fails with a `Problem`, 
 | Use drafts | `open_draft(folder)`, `changes(draft)`, `apply(draft)`, `commit(draft)`, `cancel(draft)` and `is_open(draft)`. `draft.root` is the folder, inside the draft |
 | Look in a folder | `list(folder)`, `kind(folder, name)`, `folder(parent, name)` and `stream(parent, name)` |
 | Change a folder | `create_folder(parent, name)`, `create_stream(parent, name)`, `remove(parent, name)`, `restore(folder, name)`, `rename(parent, name, new_name)` and `move(from, name, to, new_name)` |
-| Read a stream | `size(stream)`, `read(stream, at, edit buffer)` and `read_all(stream)` |
+| Read a stream | `size(stream)`, `read(stream, at, edit buffer)` and `read_all(stream, limit = 1 << 30)` |
 | Change a stream | `write(stream, at, data)`, `append(stream, data)`, `write_all(stream, data)`, `resize(stream, size)` and `revert(stream)` |
 | Count sectors | `usage()`, `sectors_owned(draft)` and `sector_size()` |
 
@@ -63,7 +63,7 @@ All of these are on a `Document`. A call that's refused fails with a `Problem`, 
 - **Damaged bytes fail with `Damaged`.** The saved bytes hold their own size and a CRC-32, so that's certain if one byte is changed or they're cut short. Other accidents get through about once in 2^32. A checksum doesn't stop forgery, so `load` checks the structure too.
 - **Bytes in the first format still load.** They start with `DRAFTS01` and have no checksum, so damage to a name, or to a stream's contents or size, can go unnoticed. `saved_bytes` always gives the current format, even with no commit, and versions from before the checksum can't load that.
 - **Saved bytes aren't compacted.** Sectors keep their places, so saving a few words while another draft holds 100 MiB gives over 100 MiB of bytes, even once that draft is canceled.
-- **Gaps in a stream take no sectors,** so a small document can hold a huge stream. If the document came from someone else or is in the first format, give `read_all` a `limit`, since running out of memory ends the program.
+- **Gaps in a stream take no sectors,** so a small document can hold a huge stream. Running out of memory ends the program, so `read_all` fails with `:too_large` for a stream that's over its `limit`. That's 2^30 bytes (1 GiB), unless you pass a higher or lower one.
 
 ## How it works
 A stream is a tree of sectors. A draft copies a sector, and those above it in the tree, when it first writes there. It also keeps its own version of each directory entry that it changes. A commit or an apply hands these to the parent and frees what they replace, and a cancel frees them, so each takes time in proportion to the draft's changes. `changes` and `revert` go down the draft's tree and the parent's together, and stop wherever the two share a sector or a gap. catalog.stet and seal.stet describe the saved format. The checksum is worked out by `saved_bytes` and `load`, so a commit pays nothing for it.
@@ -99,7 +99,7 @@ An *entry* is a folder or a stream: its name, the folder that it's in, and which
 14. **A restore changes no entry that the draft already had,** nor any stream's bytes, and each handle that worked in the draft still does. It doesn't take, free or write to any sector. Just the sectors of the streams that come back stop being marked as replaced.
 
 Of streams and folders:
-- `size`, `read` and `read_all` return what the stream holds. They're refused only if the handle doesn't lead to a stream any more, or the stream is over the `limit`.
+- `size`, `read` and `read_all` return what the stream holds. They're refused only if the handle doesn't lead to a stream any more, or the stream is over the `limit`. With none given, `read_all` fails with `:too_large` for just the streams of over 2^30 bytes.
 - A new stream is empty and *sound*, which means that it uses no sector twice and none that's free, and has only zeros past its end.
 - After `write`, `append`, `write_all` or `resize`, a sound stream is still sound, and holds exactly the bytes that a plain list would. Another sound stream keeps its bytes, unless the two share a sector that the draft owns.
 - Each sector that those four calls take for a sound stream is in that stream. One that the stream stops using is freed if it's the draft's, and is otherwise marked as replaced. No others are marked.

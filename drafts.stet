@@ -6,7 +6,6 @@
 
 pub module
 
-import system
 import uuid { Uuid }
 import ./blocks {
   Blocks, Tree, frees_at_most, is_freed_by_commit, keeps_holdings, keeps_sector, rewrites_tree,
@@ -543,12 +542,8 @@ pub fn Document.read(self, stream: Stream, at: Size, edit buffer: [u8]) -> Size 
 }
 
 // A gap in a stream takes no sectors, so a small document can hold a stream that's too large for
-// memory. Pass a limit if the document came from someone else.
-pub fn Document.read_all(
-  self,
-  stream: Stream,
-  limit: Size = system.default_decode_limit,
-) -> List<u8> fails Problem {
+// memory. So one of over 1 GiB is refused, unless you pass another limit.
+pub fn Document.read_all(self, stream: Stream, limit: Size = 1 << 30) -> List<u8> fails Problem {
   claim (fails :other_document) == @is_foreign(stream.handle)
   claim (fails :closed) == @is_closed(stream.handle)
   claim succeeds == (@has_stream(stream) and @bytes_of(stream).size <= limit)
