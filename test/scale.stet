@@ -93,6 +93,33 @@ fn largest_read() {
   })
 }
 
+fn words_beside_a_large_draft(size: Size) {
+  var document = Document.new()
+  book = document.open_draft(document.root())
+  for name in ["Advent", "Lent"] { _ = document.create_folder(book.root, name) }
+  document.commit(book)
+  lent = document.open_draft(document.folder(document.root(), "Lent"))
+  advent = document.open_draft(document.folder(document.root(), "Advent"))
+  music = document.create_stream(lent.root, "music")
+  notes = List.filled_by(size, i => u8.wrap(i * 7))
+  document.write_all(music, notes)
+  document.write_all(document.create_stream(advent.root, "words"), "O come")
+  document.commit(advent)
+
+  var bytes = List<u8>()
+  timed("export a few words beside a draft of {size / mebibyte} MiB", () => {
+    bytes = document.saved_bytes()
+  })
+
+  check(bytes.size == 1540, "the size of the saved bytes")
+  loaded = Document.load(bytes)
+  words = loaded.stream(loaded.folder(loaded.root(), "Advent"), "words")
+  check(loaded.read_all(words) == "O come".bytes and loaded.usage().free == 0, "the loaded words")
+  check(document.read_all(music) == notes, "the large draft")
+  document.cancel(lent)
+  check(document.saved_bytes() == bytes and loaded.saved_bytes() == bytes, "the later saved bytes")
+}
+
 fn many_hymns(count: Size) {
   var document = Document.new()
   book = document.open_draft(document.root())
@@ -268,6 +295,7 @@ fn deep_folders(depth: Size) {
 fn main() {
   one_large_stream(256 * mebibyte)
   largest_read()
+  words_beside_a_large_draft(100 * mebibyte)
   many_hymns(100_000)
   restored_hymns(100_000)
   emptied_folder(100_000)
