@@ -157,6 +157,7 @@ fn new_id() -> Uuid { uuid.v4(Random.bytes(16)) }
 // committed or applied, and have nothing else that was done in a draft.
 pub fn Document.saved_bytes(self) -> List<u8> {
   claim is_sealed(result)
+  claim result.size == @usage().saved * @sector_size() + 4
 
   seal.seal(@blocks.saved_bytes())
 }

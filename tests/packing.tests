@@ -1,6 +1,7 @@
 // The saved bytes hold just the saved sectors, wherever those are in the Document.
-import ../drafts { Document, Item }
+import ../drafts { Document, Item, Usage }
 import ./editor { open_section, saved_text, stream_at, text_of }
+import ./sessions { Session }
 
 // What the version before packing saved for the hymnal, once Veni/music was removed.
 const unpacked_hymnal: [u8] = embed "unpacked_hymnal.bin"
@@ -63,4 +64,22 @@ test "a long name and a tall tree are packed too" {
   expect loaded.list(loaded.root()) == [Item { name, kind: :stream }]
   expect loaded.read(stream_at(loaded, loaded.root(), name), (1 << 40) - 1, edit last) == 5
   expect last == [0, 'A', 'm', 'e', 'n']
+}
+
+test "whatever is saved loads as the model has it, from bytes with no unused sector" (seed: u64) {
+  set_time_limit(120s)
+  var session = Session.new(seed, 32 << (seed % 5))
+  for _ in 0..200 {
+    saves = session.model.saves
+    _ = session.step()
+    if session.model.saves == saves { continue }
+    saved = session.document.usage().saved
+    expect session.document.saved_bytes().size == saved * session.document.sector_size() + 4
+
+    // A load frees any sector that nothing uses.
+    var loaded = copy session
+    loaded.reload()
+    loaded.expect_agreement()
+    expect loaded.document.usage() == Usage { free: 0, saved, drafted: 0 }
+  }
 }
