@@ -19,6 +19,7 @@
 13. A restore gives me exactly what the parent holds under that name.
 14. A restore changes nothing else that I see in the draft.
 15. A handle never leads to a draft or an entry other than the one that it was given for, even in a copy of its Document. Chance may defeat this at most once in 2^50.
+16. My saved bytes hold no unused sector, and load as exactly the document that I saved.
 
 ## Other rules
 - A draft can't be committed while a draft inside it is open, so no inner work is dropped, or saved without a commit. It can be applied, and the inner work then stays where it is.
@@ -33,4 +34,4 @@
 - Writing no bytes doesn't grow a stream, wherever they're written. A read past the end reads nothing.
 - A document is kept in memory, and grows as it needs to. The format allows 2^32 sectors, and streams of 2^56 bytes. A sector size is a power of two from 32 to 65,536.
 - `load` refuses saved bytes that have anything added after them, unless they're in the first format.
-- The lowest free sector is used first. The saved bytes run to the last saved sector, with zeros for the sectors before it that aren't saved, and then end with a checksum of 4 bytes.
+- The lowest free sector is used first. The saved bytes keep the saved sectors in that order, so a loaded document saves the same bytes again, unless an earlier version wrote them.

@@ -62,11 +62,11 @@ All of these are on a `Document`. A call that's refused fails with a `Problem`, 
   - It also fails with `:not_removed` if the draft moved something out of a folder before removing that, and still has it. To restore the folder, remove what was moved, after copying any edits that you want to keep.
 - **Damaged bytes fail with `Damaged`.** The saved bytes hold their own size and a CRC-32, so that's certain if one byte is changed or they're cut short. Other accidents get through about once in 2^32. A checksum doesn't stop forgery, so `load` checks the structure too.
 - **Bytes in the first format still load.** They start with `DRAFTS01` and have no checksum, so damage to a name, or to a stream's contents or size, can go unnoticed. `saved_bytes` always gives the current format, even with no commit, and versions from before the checksum can't load that.
-- **Saved bytes aren't compacted.** Sectors keep their places, so saving a few words while another draft holds 100 MiB gives over 100 MiB of bytes, even once that draft is canceled.
+- **The saved bytes hold just the saved sectors and the checksum.** Their length is `usage().saved` times the sector size, plus 4. Earlier versions left unused sectors in between. Their bytes still load, and then save at this length, even with no commit.
 - **Gaps in a stream take no sectors,** so a small document can hold a huge stream. Running out of memory ends the program, so `read_all` fails with `:too_large` for a stream that's over its `limit`. That's 2^30 bytes (1 GiB), unless you pass a higher or lower one.
 
 ## How it works
-A stream is a tree of sectors. A draft copies a sector, and those above it in the tree, when it first writes there. It also keeps its own version of each directory entry that it changes. A commit or an apply hands these to the parent and frees what they replace, and a cancel frees them, so each takes time in proportion to the draft's changes. `changes` and `revert` go down the draft's tree and the parent's together, and stop wherever the two share a sector or a gap. catalog.stet and seal.stet describe the saved format. The checksum is worked out by `saved_bytes` and `load`, so a commit pays nothing for it.
+A stream is a tree of sectors. A draft copies a sector, and those above it in the tree, when it first writes there. It also keeps its own version of each directory entry that it changes. A commit or an apply hands these to the parent and frees what they replace, and a cancel frees them, so each takes time in proportion to the draft's changes. `changes` and `revert` go down the draft's tree and the parent's together, and stop wherever the two share a sector or a gap. catalog.stet and seal.stet describe the saved format. `saved_bytes` copies the saved sectors end to end, renumbers the links in that copy and adds the checksum, so a commit pays for none of that.
 
 test/draft_time.stet checks that `changes`, `apply`, `revert` and `restore` take about as long beside 100,000 untouched hymns, sectors or inner drafts as beside 100. A revert does look through all the sectors that its draft has replaced since its last apply, so reverting 100,000 edited streams one by one takes about 6 seconds, and 10,000 take 0.06. A restore does the same, and also goes through the entries and sectors that come back. Restoring a folder of 100,000 hymns takes about 0.1 seconds.
 
@@ -97,6 +97,7 @@ An *entry* is a folder or a stream: its name, the folder that it's in, and which
 12. **A revert gives a stream exactly its parent's bytes,** and leaves its name and folder. Every other stream keeps its bytes. It writes to no sector, and frees none but the draft's own for that stream. If the parent has the stream, a revert never fails with `:not_in_parent`.
 13. **A restore brings back the parent's entry of that name,** and all that the parent finds by name inside it. Each comes back just as the parent has it, with the same sectors. That a restored folder holds nothing more, and that the draft's old handles work again, is only tested.
 14. **A restore changes no entry that the draft already had,** nor any stream's bytes, and each handle that worked in the draft still does. It doesn't take, free or write to any sector. Just the sectors of the streams that come back stop being marked as replaced.
+15. **The saved bytes are as long as the saved sectors, plus 4.** That each of those sectors is in use, and that the bytes load as the same document, is only tested.
 
 Of streams and folders:
 - `size`, `read` and `read_all` return what the stream holds. They're refused only if the handle doesn't lead to a stream any more, or the stream is over the `limit`. With none given, `read_all` fails with `:too_large` for just the streams of over 2^30 bytes.
@@ -127,4 +128,5 @@ It isn't proved that a call never panics, or that it ends. The proofs rely on th
 - A sector that's handed out was free, and a slot that's given to a new entry was unused. A new entry doesn't have the serial of one whose removal its draft has applied.
 - A level never changes an entry that a deeper draft has changed, except by an apply, and it only hands up entries that it has changed.
 - Each entry that `changes` lists is inside the draft's folder, and each sector that a revert frees is the draft's.
+- Each sector that `saved_bytes` reaches from the header is a saved one.
 - Indexes and sums that aren't proved safe are in range.

@@ -9,7 +9,7 @@
 import bitset { BitSet }
 import ./ledger { Ledger, Owner, Sector, saved }
 
-part blocks_loader, blocks_terms, proofs/offsets, proofs/trees
+part blocks_loader, blocks_packer, blocks_terms, proofs/offsets, proofs/trees
 
 pub type SectorSize = Int where 32 <= it <= 65_536 and it.is_power_of_two()
 
@@ -52,27 +52,6 @@ pub fn Blocks.write_header(edit self, header: [u8]) {
   claim changes_only(old self, self, 0)
 
   @bytes[..header.size].copy_from(header)
-}
-
-// Returns the sectors up to the last one that's saved, with zeros in place of those that aren't.
-pub fn Blocks.saved_bytes(self) -> List<u8> {
-  claim is_saved_image(self, result)
-
-  var count = @ledger.sector_count(), image = List<u8>()
-  while @ledger.owner(u32(count - 1)) != saved { count -= 1 }
-  image.reserve_exact(count * @sector_size)
-  for number in 0..count {
-    invariant image.size == number * @sector_size
-
-    sector = u32(number)
-    if @ledger.owner(sector) == saved {
-      image.extend(@sector(sector))
-    } else {
-      image.grow_by(@sector_size, 0)
-    }
-  }
-
-  image
 }
 
 // Gives a draft's sectors to its parent, and frees those of the parent's that they replace.

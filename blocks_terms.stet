@@ -68,19 +68,21 @@ pub spec fn same_bytes(before: Image, after: Image, sector: Sector) -> Bool {
   every at in 0..before.sector_size { after.byte(sector, at) == before.byte(sector, at) }
 }
 
-// Whether these are the saved document's sectors up to its last, with zeros for any others.
-pub spec fn is_saved_image(blocks: Blocks, image: [u8]) -> Bool {
-  count = image.size / blocks.sector_size
-  image.size == count * blocks.sector_size
-    and 0 < count <= 1 << 32
-    and blocks.ledger.owner(u32(count - 1)) == saved
-    and (every sector: Sector { sector < count or blocks.ledger.owner(sector) != saved })
-    and every at, byte in image { byte == blocks.saved_byte(at) }
+pub spec fn Packer.size(self) -> Int { @blocks.bytes.size }
+
+// Whether a packer has just the saved sectors, in order and as they are.
+pub spec fn holds_the_saved(packer: Packer, source: Blocks) -> Bool {
+  packer.blocks.sector_size == source.sector_size
+    and identical(packer.blocks.ledger, Ledger.new())
+    and packer.blocks.replaced.is_empty()
+    and source.ledger.are_sorted_sectors(packer.numbers, saved)
+    and are_end_to_end(packer.blocks.bytes, source, packer.numbers)
 }
 
-spec fn Blocks.saved_byte(self, at: Int) -> u8 {
-  sector = Sector.of(at / @sector_size) else return 0
-  if @ledger.owner(sector) == saved { @image().byte(sector, at % @sector_size) } else { 0 }
+spec fn are_end_to_end(bytes: [u8], source: Blocks, sectors: [Sector]) -> Bool {
+  size = source.sector_size
+  bytes.size == sectors.size * size
+    and every at, byte in bytes { byte == source.image().byte(sectors[at / size], at % size) }
 }
 
 // How many children a sector has, if it isn't a leaf.

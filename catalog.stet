@@ -4,7 +4,7 @@
 // a stream like any other. So an outermost commit writes its records to the draft's own sectors,
 // and the header is the only saved sector that's ever overwritten. Numbers are little-endian.
 import ./blocks {
-  Blocks, Damaged, Loader, SectorSize, Tree, is_anothers, keeps_sector, spares_others,
+  Blocks, Damaged, Loader, Packer, SectorSize, Tree, is_anothers, keeps_sector, spares_others,
 }
 import ./directory { Contents, Directory, Entry, EntryId, Level, top }
 import ./ledger { Owner, Sector }
@@ -41,7 +41,7 @@ pub type Catalog {
 // Starts an empty catalog in new blocks.
 pub fn Catalog.new(edit blocks: Blocks) -> Catalog {
   catalog = Catalog { table: Tree {}, ids: [], positions: Map() }
-  catalog.write_header(edit blocks)
+  blocks.write_header(header(blocks.sector_size, catalog.table))
   catalog
 }
 
@@ -59,7 +59,7 @@ pub fn Catalog.save(edit self, edit blocks: Blocks, entries: Directory, draft: L
     invariant spares_others(old blocks, blocks, draft.owner)
 
     if @positions.get(id) is some(position) {
-      name = name_tree(@record(blocks, position))
+      name = saved_tree(@record(blocks, position), name_tree_at)
       if name.size > max_inline_name { _ = blocks.resize(draft.owner, name, 0) }
     }
 
@@ -71,7 +71,7 @@ pub fn Catalog.save(edit self, edit blocks: Blocks, entries: Directory, draft: L
   }
 
   @table = blocks.resize(draft.owner, @table, @ids.size * record_size)
-  @write_header(edit blocks)
+  blocks.write_header(header(blocks.sector_size, @table))
 }
 
 fn Catalog.record(self, blocks: Blocks, position: Size) -> Record {
@@ -95,11 +95,11 @@ fn Catalog.remove(edit self, edit blocks: Blocks, draft: Owner, id: EntryId) {
   @table = blocks.write(draft, @table, position * record_size, @record(blocks, @ids.size))
 }
 
-fn Catalog.write_header(self, edit blocks: Blocks) {
-  var header = [u8(0); header_size]
-  header.store_le32(sector_size_at, u32(blocks.sector_size))
-  store_tree(edit header, table_at, @table)
-  blocks.write_header(header)
+fn header(sector_size: SectorSize, table: Tree) -> [u8; header_size] {
+  var bytes = [u8(0); header_size]
+  bytes.store_le32(sector_size_at, u32(sector_size))
+  store_tree(edit bytes, table_at, table)
+  bytes
 }
 
 // Returns an entry's record, after writing its name elsewhere if that's too long to fit.
@@ -129,6 +129,24 @@ fn encode(
   }
 
   record
+}
+
+// Returns the saved sectors with nothing between them, once every tree has been relinked.
+pub fn pack(take sectors: Packer) -> List<u8> {
+  claim result.size == sectors.size()
+
+  var packer = sectors
+  table = packer.relink(saved_tree(packer.blocks.sector(0), table_at))
+  var records = packer.blocks.read_all(table)
+  for at in 0..records.size by record_size {
+    edit record = records[at..at + record_size]
+    store_tree(edit record, contents_at, packer.relink(saved_tree(record, contents_at)))
+    name = saved_tree(record, name_tree_at)
+    if name.size > max_inline_name { store_tree(edit record, name_tree_at, packer.relink(name)) }
+  }
+
+  packer.overwrite(table, records)
+  packer.finish(header(packer.blocks.sector_size, table))
 }
 
 // Reads a saved document's sectors and checks their structure, since a checksum can be forged.
@@ -187,8 +205,8 @@ fn decode_contents(edit loader: Loader, record: [u8]) -> Contents fails Damaged 
   :stream(tree)
 }
 
-fn name_tree(record: Record) -> Tree {
-  load_tree(record, name_tree_at) else panic("a saved record is valid")
+fn saved_tree(bytes: [u8], at: Size) -> Tree {
+  load_tree(bytes, at) else panic("what's saved is valid")
 }
 
 fn store_tree(edit bytes: [u8], at: Size, tree: Tree) {

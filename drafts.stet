@@ -8,8 +8,8 @@ pub module
 
 import uuid { Uuid }
 import ./blocks {
-  Blocks, Tree, frees_at_most, is_freed_by_commit, keeps_holdings, keeps_sector, rewrites_tree,
-  spares_others,
+  Blocks, Packer, Tree, frees_at_most, is_freed_by_commit, keeps_holdings, keeps_sector,
+  rewrites_tree, spares_others,
 }
 import ./catalog { Catalog }
 import ./directory { Contents, Directory, Entry, EntryId, Level, keeps_above, keeps_entry, top }
@@ -154,12 +154,12 @@ pub fn Document.load(bytes: [u8]) -> Document fails Damaged uses Random.bytes {
 fn new_id() -> Uuid { uuid.v4(Random.bytes(16)) }
 
 // The saved document, as bytes to keep in a file. They stay the same until an outermost draft is
-// committed or applied, and have nothing else that was done in a draft.
+// committed or applied, and hold just the saved sectors and a checksum.
 pub fn Document.saved_bytes(self) -> List<u8> {
   claim is_sealed(result)
-  claim result.size == @usage().saved * @sector_size() + 4
+  claim result.size == @blocks.ledger.count_owned(saved) * @sector_size() + 4
 
-  seal.seal(@blocks.saved_bytes())
+  seal.seal(catalog.pack(Packer.new(@blocks)))
 }
 
 // The top folder of the saved document. You can read through it, or open it as a draft.
@@ -643,6 +643,8 @@ pub fn Document.revert(edit self, stream: Stream) fails Problem {
 pub fn Document.sector_size(self) -> SectorSize { @blocks.sector_size }
 
 pub fn Document.usage(self) -> Usage {
+  claim result.saved == @blocks.ledger.count_owned(saved)
+
   free = @blocks.ledger.count_free()
   kept = @blocks.ledger.count_owned(saved)
   Usage { free, saved: kept, drafted: @blocks.ledger.sector_count() - free - kept }

@@ -1,5 +1,5 @@
 // A set of free sectors that hands out its lowest first. That keeps a document's contents near its
-// start, so that a large draft which was canceled doesn't leave the saved document large too.
+// start, and the same calls always get the same sectors.
 import bitset { BitSet }
 
 pub type FreeSet {

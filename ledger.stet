@@ -46,6 +46,14 @@ pub fn Ledger.owner(self, sector: Sector) -> Owner? { (try (try @holdings.get(se
 
 pub fn Ledger.count_owned(self, owner: Owner) -> Size { @owned[owner].size }
 
+pub fn Ledger.sorted_sectors(self, owner: Owner) -> List<Sector> {
+  claim @are_sorted_sectors(result, owner)
+
+  var sectors = copy @owned[owner]
+  sectors.sort_by_int(sector => sector)
+  sectors
+}
+
 pub fn Ledger.count_free(self) -> Size { @holdings.size - @owned.sum(list => list.size) }
 
 pub fn Ledger.add_owner(edit self) -> Owner {
@@ -118,4 +126,12 @@ pub fn Ledger.transfer_all(edit self, owner: Owner, heir: Owner) {
   }
 
   @owned[heir].append(moved)
+}
+
+// Whether a list has each of an owner's sectors once, lowest first, and no others.
+pub spec fn Ledger.are_sorted_sectors(self, sectors: [Sector], owner: Owner) -> Bool {
+  owner < @owned.size
+    and sectors.size == @owned[owner].size
+    and sectors.strictly_sorted((low, high) => low < high)
+    and every sector: Sector { sectors.has(sector) == (@owner(sector) == owner) }
 }

@@ -9,6 +9,6 @@ test "the canceled words are gone, and the committed ones are saved" {
     "In the document:    O come, O come              (7 saved, 1 drafted, 0 free)",
     "After a cancel:     O come, O come              (7 saved, 0 drafted, 1 free)",
     "The old handle:     the draft has been committed or canceled",
-    "Saved and loaded:   O come, O come, Emmanuel    (7 saved, 0 drafted, 3 free)",
+    "Saved and loaded:   O come, O come, Emmanuel    (7 saved, 0 drafted, 0 free)",
   ]
 }

@@ -5,6 +5,10 @@ part of drafts
 pub proof fn saved_bytes_stay_the_same(before: Document, after: Document) {
   require keeps_saved(before, after)
   claim if before.saved_bytes() returns was and after.saved_bytes() returns now { now == was }
+
+  if Packer.new(before.blocks) returns first and Packer.new(after.blocks) returns second {
+    blocks.packers_agree(before.blocks, after.blocks, first, second)
+  }
 }
 
 // Saved bytes never load with any one of them changed.

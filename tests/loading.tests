@@ -150,6 +150,7 @@ test "with any byte forged, a document in either format is refused or sound" {
       bytes[at] = byte
       if is_sealed { bytes = sealed(bytes) }
       var document = Document.load(bytes) catch Damaged(_) { continue }
+      expect Document.load(document.saved_bytes()).usage() == Usage { ..document.usage(), free: 0 }
       book = document.open_draft(document.root())
       edit_and_remove_all(edit document, book.root)
       document.commit(book)
