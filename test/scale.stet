@@ -217,6 +217,53 @@ fn restored_hymns(count: Size) {
   }
 }
 
+fn hymns_undone_one_by_one(count: Size) {
+  var document = Document.new()
+  names = List.filled_by(count, number => "Hymn {number}")
+  book = document.open_draft(document.root())
+  for number, name in names {
+    hymn = document.create_folder(book.root, name)
+    document.write_all(document.create_stream(hymn, "music"), music_of(number))
+    document.write_all(document.create_stream(hymn, "words"), number.zero_pad(6))
+  }
+
+  document.commit(book)
+  saved = document.usage().saved
+  draft = document.open_draft(document.root())
+  timed("remove {count.with_commas()} hymns with 2,000 bytes of music, one by one", () => {
+    for name in names { document.remove(draft.root, name) }
+  })
+
+  var start = Clock.monotonic()
+  timed("  restore each", () => {
+    for name in names { document.restore(draft.root, name) }
+  })
+
+  check(Clock.monotonic() - start <= 2s, "the time to restore each")
+  tunes = names.map(name => document.stream(document.folder(draft.root, name), "music"))
+  timed("  replace each one's music", () => {
+    for number, tune in tunes { document.write_all(tune, music_of(number + 1)) }
+  })
+
+  start = Clock.monotonic()
+  timed("  revert each", () => {
+    for tune in tunes { document.revert(tune) }
+  })
+
+  check(Clock.monotonic() - start <= 2s, "the time to revert each")
+  check(document.changes(draft).is_empty() and document.sectors_owned(draft) == 0, "the undoing")
+  document.commit(draft)
+  check(document.usage().saved == saved, "the saved sectors")
+  loaded = Document.load(document.saved_bytes())
+  for number, name in names {
+    hymn = loaded.folder(loaded.root(), name)
+    check(loaded.read_all(loaded.stream(hymn, "music")) == music_of(number), "a hymn's music")
+    check(loaded.read_all(loaded.stream(hymn, "words")).to_int() == number, "a hymn's words")
+  }
+}
+
+fn music_of(number: Int) -> List<u8> { number.zero_pad(8).repeat(250).into_bytes() }
+
 // A removal looks at every name that the folder has at any level, but a restore mustn't.
 fn emptied_folder(count: Size) {
   var document = Document.new()
@@ -298,6 +345,7 @@ fn main() {
   words_beside_a_large_draft(100 * mebibyte)
   many_hymns(100_000)
   restored_hymns(100_000)
+  hymns_undone_one_by_one(100_000)
   emptied_folder(100_000)
   deep_drafts(100_000)
   deep_folders(100_000)
