@@ -28,18 +28,18 @@ pub type Blocks {
   bytes: List<u8>,
 
   // For each draft, the sectors that it has stopped using, but which a level above it still owns.
-  replaced: List<List<Sector>>,
+  replaced: List<Set<Sector>>,
 }
-  claim every list in @replaced { not list.has(hole) }
+  claim every sectors in @replaced { not sectors.has(hole) }
 
 pub fn Blocks.new(sector_size: SectorSize) -> Blocks {
-  var blocks = Blocks { sector_size, ledger: Ledger.new(), bytes: [], replaced: [[]] }
+  var blocks = Blocks { sector_size, ledger: Ledger.new(), bytes: [], replaced: [Set()] }
   _ = blocks.allocate(saved)
   blocks
 }
 
 pub fn Blocks.add_owner(edit self) -> Owner {
-  @replaced.push([])
+  @replaced.push(Set())
   @ledger.add_owner()
 }
 
@@ -74,23 +74,21 @@ pub fn Blocks.commit(edit self, draft: Owner, parent: Owner) {
 
   // The rest of those that it replaced are left for the parent's own commit.
   claim every sector: Sector {
-    @times_replaced(draft, sector) == 0
-      and @times_replaced(parent, sector)
-        == (old self).times_replaced(parent, sector)
-          + (old self).times_replaced(draft, sector)
-          - Int(is_freed_by_commit(old self, sector, draft, parent))
+    is_left = (old self).has_replaced(draft, sector)
+      and not is_freed_by_commit(old self, sector, draft, parent)
+    not @has_replaced(draft, sector)
+      and @has_replaced(parent, sector) == ((old self).has_replaced(parent, sector) or is_left)
   }
 
-  replaced = @replaced[draft].take()
-  for done, sector in replaced {
+  replaced = replace(edit @replaced[draft], Set())
+  for sector in replaced {
     invariant every each: Sector {
-      is_freed = (old @ledger).owner(each) == parent and replaced[..done].count_of(each) > 0
+      is_done = replaced.has(each) and not _rest.has(each)
+      is_freed = is_done and (old @ledger).owner(each) == parent
       @ledger.owner(each) == (if is_freed { none } else { (old @ledger).owner(each) })
-        and @times_replaced(draft, each) == 0
-        and @times_replaced(parent, each)
-          == (old self).times_replaced(parent, each)
-            + replaced[..done].count_of(each)
-            - Int(is_freed)
+        and not @has_replaced(draft, each)
+        and @has_replaced(parent, each)
+          == ((old self).has_replaced(parent, each) or (is_done and not is_freed))
     }
 
     @drop_sector(parent, sector)
@@ -103,10 +101,10 @@ pub fn Blocks.commit(edit self, draft: Owner, parent: Owner) {
 pub fn Blocks.cancel(edit self, draft: Owner) {
   claim @image() == (old self).image() and spares_others(old self, self, draft)
   claim every sector: Sector {
-    @ledger.owner(sector) != draft and @times_replaced(draft, sector) == 0
+    @ledger.owner(sector) != draft and not @has_replaced(draft, sector)
   }
 
-  @replaced[draft] = []
+  @replaced[draft] = Set()
   @ledger.release_all(draft)
 }
 
@@ -317,13 +315,11 @@ pub fn Blocks.revert(edit self, draft: Owner, tree: Tree, original: Tree) {
   // Only this stream's sectors are freed, and only the original's stop being listed as replaced.
   claim every sector: Sector {
     frees_at_most(old self, self, draft, sector, (old self).uses(tree, sector))
-      and (@times_replaced(draft, sector) == (old self).times_replaced(draft, sector)
-        or (@times_replaced(draft, sector) == 0 and @uses(original, sector)))
+      and (@has_replaced(draft, sector) == (old self).has_replaced(draft, sector)
+        or (not @has_replaced(draft, sector) and @uses(original, sector)))
   }
 
-  var restored = Set<Sector>()
-  @revert_under(draft, @top(tree), @top(original), edit restored)
-  @use_again(draft, restored)
+  @revert_under(draft, @top(tree), @top(original))
 }
 
 // Lets a draft use its parent's streams again, once it has given up all of their sectors.
@@ -333,66 +329,61 @@ pub fn Blocks.restore(edit self, draft: Owner, originals: [Tree]) {
   // The draft's commit will free none of their sectors, and all the others that it would have.
   claim every sector: Sector {
     is_restored = any tree in originals { @uses(tree, sector) }
-    @times_replaced(draft, sector)
-      == if is_restored { 0 } else { (old self).times_replaced(draft, sector) }
+    unmarks(old self, self, draft, sector, is_restored)
   }
 
-  var restored = Set<Sector>()
   for done, tree in originals {
+    invariant @image() == (old self).image() and identical(@ledger, old @ledger)
     invariant every sector: Sector {
-      restored.has(sector) == any each in originals[..done] { @uses(each, sector) }
+      is_restored = any each in originals[..done] { @uses(each, sector) }
+      unmarks(old self, self, draft, sector, is_restored)
     }
 
-    @collect_under(tree.root, @height(tree.size), edit restored)
+    @restore_under(draft, tree.root, @height(tree.size))
   }
-
-  @use_again(draft, restored)
 }
 
-// If these stayed listed as replaced, the draft's commit would free them while they're in use.
-fn Blocks.use_again(edit self, draft: Owner, sectors: Set<Sector>) {
-  if not sectors.is_empty() { @replaced[draft].retain(sector => not sectors.has(sector)) }
-}
-
+// If these stayed marked as replaced, the draft's commit would free them while they're in use.
 // allow(deep-input): each round goes down a level, and the tallest tree has 18.
-fn Blocks.collect_under(self, sector: Sector, height: Size, edit found: Set<Sector>) {
+fn Blocks.restore_under(edit self, draft: Owner, sector: Sector, height: Size) {
   decreases height
+  claim @image() == (old self).image() and identical(@ledger, old @ledger)
   claim every each: Sector {
-    found.has(each) == ((old found).has(each) or @image().reaches(sector, height, each))
+    unmarks(old self, self, draft, each, @image().reaches(sector, height, each))
   }
 
   if sector == hole { return }
-  found.add(sector)
+  @replaced[draft].swap_remove(sector)
   if height == 0 { return }
   for slot in 0..@sector_size / link_size {
+    invariant @image() == (old self).image() and identical(@ledger, old @ledger)
     invariant every each: Sector {
       is_below = any earlier in 0..slot {
         @image().reaches(@image().link(sector, earlier), height - 1, each)
       }
 
-      found.has(each) == ((old found).has(each) or each == sector or is_below)
+      unmarks(old self, self, draft, each, each == sector or is_below)
     }
 
-    @collect_under(@link(sector, slot), height - 1, edit found)
+    @restore_under(draft, @link(sector, slot), height - 1)
   }
 }
 
 // Goes down two trees together, as far as they differ. There, the sectors under `now` are the
-// draft's and are freed, and those under `was` are added to `restored`.
+// draft's and are freed, and those under `was` are no longer replaced.
 // allow(deep-input): each round goes down a level, and the tallest tree has 18.
-fn Blocks.revert_under(edit self, draft: Owner, now: Node, was: Node, edit restored: Set<Sector>) {
+fn Blocks.revert_under(edit self, draft: Owner, now: Node, was: Node) {
   decreases max(now.height, was.height)
-  claim @image() == (old self).image() and identical(@replaced, old @replaced)
+  claim @image() == (old self).image()
   claim every each: Sector {
     frees_at_most(old self, self, draft, each, @image().reaches(now.sector, now.height, each))
-      and (not restored.has(each)
-        or (old restored).has(each)
-        or @image().reaches(was.sector, was.height, each))
+      and (@has_replaced(draft, each) == (old self).has_replaced(draft, each)
+        or (not @has_replaced(draft, each) and @image().reaches(was.sector, was.height, each)))
   }
 
   if now.sector == was.sector { return }
   height = max(now.height, was.height)
-  if was.height == height and was.sector != hole { restored.add(was.sector) }
+  if was.height == height { @replaced[draft].swap_remove(was.sector) }
   if now.height == height and now.sector != hole {
     if @ledger.owner(now.sector) != draft {
       panic("a draft owns each sector that its parent lacks")
@@ -404,9 +395,7 @@ fn Blocks.revert_under(edit self, draft: Owner, now: Node, was: Node, edit resto
   if height == 0 { return }
   for slot in 0..@sector_size / link_size {
     (now_below, was_below) = (@below(now, height, slot), @below(was, height, slot))
-    if now_below.sector != was_below.sector {
-      @revert_under(draft, now_below, was_below, edit restored)
-    }
+    if now_below.sector != was_below.sector { @revert_under(draft, now_below, was_below) }
   }
 }
 
@@ -542,7 +531,7 @@ fn Blocks.drop_sector(edit self, level: Owner, sector: Sector) {
   if @ledger.owner(sector) == level {
     @ledger.release(sector)
   } else {
-    @replaced[level].push(sector)
+    @replaced[level].add(sector)
   }
 }
 
@@ -568,7 +557,7 @@ fn Blocks.own_unfilled(edit self, draft: Owner, sector: Sector) -> Sector {
 
   if sector != hole {
     if @ledger.owner(sector) == draft { return sector }
-    @replaced[draft].push(sector)
+    @replaced[draft].add(sector)
   }
 
   @allocate(draft)

@@ -1,9 +1,9 @@
 // The terms that the claims about Blocks are written in. None of this is compiled.
 part of blocks
 
-// How many times a draft has stopped using a sector that a level above it owns.
-pub spec fn Blocks.times_replaced(self, draft: Owner, sector: Sector) -> Int {
-  if draft < @replaced.size { @replaced[draft].count_of(sector) } else { 0 }
+// Whether a draft has stopped using a sector that a level above it owns.
+pub spec fn Blocks.has_replaced(self, draft: Owner, sector: Sector) -> Bool {
+  draft < @replaced.size and @replaced[draft].has(sector)
 }
 
 pub spec fn is_freed_by_commit(
@@ -12,7 +12,7 @@ pub spec fn is_freed_by_commit(
   draft: Owner,
   parent: Owner,
 ) -> Bool {
-  blocks.ledger.owner(sector) == parent and blocks.times_replaced(draft, sector) > 0
+  blocks.ledger.owner(sector) == parent and blocks.has_replaced(draft, sector)
 }
 
 // Whether a sector is held by the saved document, or by a draft other than this one.
@@ -293,16 +293,18 @@ spec fn accounts_for(
   is_used: Bool,
 ) -> Bool {
   owner = before.ledger.owner(sector)
-  newly_replaced = after.times_replaced(draft, sector) - before.times_replaced(draft, sector)
   if was_used and owner != draft {
     // It's another level's, so it's left for the commit to free if it's no longer used.
-    after.ledger.owner(sector) == owner and newly_replaced == Int(not is_used)
+    after.ledger.owner(sector) == owner and marks(before, after, draft, sector, not is_used)
   } else if was_used or owner is none {
     // It's the draft's if it's used, and otherwise it's free.
-    after.ledger.owner(sector) == (if is_used { some(draft) } else { none }) and newly_replaced == 0
+    after.ledger.owner(sector) == (if is_used { some(draft) } else { none })
+      and marks(before, after, draft, sector, false)
   } else {
     // It belongs to some other stream.
-    not is_used and keeps_sector(before, after, sector) and newly_replaced == 0
+    not is_used
+      and keeps_sector(before, after, sector)
+      and marks(before, after, draft, sector, false)
   }
 }
 
@@ -341,9 +343,7 @@ spec fn takes_over(
     and (if is_kept { own == sector } else { before.ledger.owner(own) is none })
     and every other: Sector {
       (other == own or keeps_sector(before, after, other))
-        and after.times_replaced(draft, other)
-          == before.times_replaced(draft, other)
-            + Int(other == sector and sector != hole and not is_kept)
+        and marks(before, after, draft, other, other == sector and sector != hole and not is_kept)
     }
 }
 
@@ -376,8 +376,17 @@ spec fn drops(
 ) -> Bool {
   owner = before.ledger.owner(sector)
   after.ledger.owner(sector) == (if is_dropped and owner == draft { none } else { owner })
-    and after.times_replaced(draft, sector)
-      == before.times_replaced(draft, sector) + Int(is_dropped and owner != draft)
+    and marks(before, after, draft, sector, is_dropped and owner != draft)
+}
+
+// Whether a draft has marked a sector as replaced if it was to, and otherwise left it as it was.
+spec fn marks(before: Blocks, after: Blocks, draft: Owner, sector: Sector, is_due: Bool) -> Bool {
+  after.has_replaced(draft, sector) == (is_due or before.has_replaced(draft, sector))
+}
+
+// The same, for taking that mark off.
+spec fn unmarks(before: Blocks, after: Blocks, draft: Owner, sector: Sector, is_due: Bool) -> Bool {
+  after.has_replaced(draft, sector) == (not is_due and before.has_replaced(draft, sector))
 }
 
 // Whether a sector has the owner that it had, unless it was the draft's, in use, and is now free.

@@ -353,12 +353,9 @@ spec fn restores_sectors(before: Document, after: Document, handle: Handle) -> B
   after.blocks.image() == before.blocks.image()
     and identical(after.blocks.ledger, before.blocks.ledger)
     and every sector: Sector {
-      after.blocks.times_replaced(handle.owner, sector)
-        == if is_restored(before, after, sector, depth) {
-          0
-        } else {
-          before.blocks.times_replaced(handle.owner, sector)
-        }
+      after.blocks.has_replaced(handle.owner, sector)
+        == (before.blocks.has_replaced(handle.owner, sector)
+          and not is_restored(before, after, sector, depth))
     }
 }
 
