@@ -68,7 +68,7 @@ All of these are on a `Document`. A call that's refused fails with a `Problem`, 
 ## How it works
 A stream is a tree of sectors. A draft copies a sector, and those above it in the tree, when it first writes there. It also keeps its own version of each directory entry that it changes. A commit or an apply hands these to the parent and frees what they replace, and a cancel frees them, so each takes time in proportion to the draft's changes. `changes` and `revert` go down the draft's tree and the parent's together, and stop wherever the two share a sector or a gap. catalog.stet and seal.stet describe the saved format. `saved_bytes` copies the saved sectors end to end, renumbers the links in that copy and adds the checksum, so a commit pays for none of that.
 
-test/draft_time.stet checks that `changes`, `apply`, `revert` and `restore` take about as long beside 100,000 untouched hymns, sectors or inner drafts as beside 100. A revert does look through all the sectors that its draft has replaced since its last apply, so reverting 100,000 edited streams one by one takes about 6 seconds, and 10,000 take 0.06. A restore does the same, and also goes through the entries and sectors that come back. Restoring a folder of 100,000 hymns takes about 0.1 seconds.
+test/draft_time.stet checks that `changes`, `apply`, `revert` and `restore` take about as long beside 100,000 untouched hymns, sectors or inner drafts as beside 100. test/undo_time.stet checks that a revert or a restore takes about as long after 100,000 other changes in its draft as after 100. Each goes through just the entries and sectors that it undoes or brings back. Reverting or restoring 100,000 hymns of 2,000 bytes, one by one, takes about 0.2 seconds.
 
 test/depth.stet checks that a change takes about as long under 50,000 drafts as under 10. These do take longer as a document gets deeper:
 - A draft's changes include those that were committed to it, so each level hands them up again. Committing 10,000 nested drafts that each changed a different stream takes about a second, and 100,000 take over two minutes.
@@ -108,7 +108,7 @@ Of streams and folders:
 - If the handle to a draft's top folder works, a cancel is accepted, and so is a commit unless an inner draft is open. `changes` and `apply` are accepted whenever the draft is open.
 
 Several of these rules share a gap:
-- **Drafts side by side.** That they don't see each other's changes is only tested. So rules 2, 10 and 13 leave out any entry that another open draft at the same depth has changed, and this one hasn't.
+- **Drafts side by side.** That they don't see each other's changes is only tested. So rules 2 and 10 leave out any entry that another open draft at the same depth has changed, and this one hasn't.
 - **Saving.** Rules 2 and 11 cover the entries that an outermost commit or apply saves. That the streams still have the right bytes afterward is only tested.
 - **Later calls.** Rules 2 and 11 to 14 say what's true as the call returns. That it leaves no stream with a freed sector, which a later write could overwrite, is only tested.
 
@@ -127,6 +127,6 @@ Most of this runs on random sessions, beside a model that copies each draft in f
 It isn't proved that a call never panics, or that it ends. The proofs rely on these checks, each of which panics if it fails.
 - A sector that's handed out was free, and a slot that's given to a new entry was unused. A new entry doesn't have the serial of one whose removal its draft has applied.
 - A level never changes an entry that a deeper draft has changed, except by an apply, and it only hands up entries that it has changed.
-- Each entry that `changes` lists is inside the draft's folder, and each sector that a revert frees is the draft's.
+- Each entry that `changes` lists is inside the draft's folder, and each sector that a revert frees is the draft's. Each entry that an inner draft's restore finds for a folder is in that folder in the parent.
 - Each sector that `saved_bytes` reaches from the header is a saved one.
 - Indexes and sums that aren't proved safe are in range.

@@ -33,13 +33,26 @@ type Slot {
   children: Map<Text, List<Version>> = Map(),
 }
 
+// For a folder and a depth, the entries that a draft at that depth has changed, and that its parent
+// has in that folder. It lets `all_removed` pass over the names that only the levels above the
+// parent have. An outermost draft has no such levels, so its changes aren't filed.
+type ChangedIn = Map<(EntryId, Size), Set<EntryId>>
+
 pub type Directory {
   slots: List<Slot>,
   vacant: List<EntryId>,
   next_serial: u64,
   loaded_serials: Set<u64> = Set(),  // The counter skips these, which can be any numbers at all.
   changed: List<Set<EntryId>>,       // For each draft, the entries that it has a version of.
+  changed_in: ChangedIn = Map(),
 }
+  claim every id: EntryId {
+    every depth: Size {
+      if depth > 1 and @has_version(id, depth) and @folder_of(id, depth - 1) is some(folder) {
+        is_filed(@changed_in, id, folder, depth)
+      }
+    }
+  }
 
 pub fn Directory.new() -> Directory {
   var slot = Slot { serial: first_serial }
@@ -120,6 +133,7 @@ pub fn Directory.children(self, level: Level, folder: EntryId) -> List<EntryId> 
 // Returns an entry of the parent's and all that the parent has inside it, or none if the draft
 // still has any of those.
 pub fn Directory.all_removed(self, draft: Level, parent: Level, id: EntryId) -> List<EntryId>? {
+  proved require parent.depth == draft.depth - 1
   claim if result is some(ids) {
     ids.has(id)
       and (every each in ids { @seen(each, draft.depth) is none })
@@ -127,52 +141,40 @@ pub fn Directory.all_removed(self, draft: Level, parent: Level, id: EntryId) -> 
       and @has_children_of(ids, ids, draft, parent)
   }
 
-  var found: List<EntryId> = [id], done = 0, names = 0
-  var changed_in = Map<EntryId, List<EntryId>>()
+  var found: List<EntryId> = [id], done = 0
   while done < found.size {
     invariant done <= found.size and found.has(id) and @are_under(found, id, parent)
     invariant every each in found[..done] { @seen(each, draft.depth) is none }
     invariant @has_children_of(found, found[..done], draft, parent)
-    invariant changed_in.is_empty() or @are_grouped(changed_in, draft, parent)
 
     folder = found[done]
     if @get(draft, folder) is not none { return none }
 
-    // A folder's names include any that only the levels above the parent have. The draft has
-    // changed all that the parent has in a removed folder, so its changes may be the shorter
-    // search.
-    names += @slots[folder].children.size
-    if names <= @changed[draft.owner].size {
-      found.append(@children(parent, folder))
-    } else {
-      if changed_in.is_empty() { changed_in = @changed_by_folder(draft, parent) }
-      if changed_in.get(folder) is some(children) { found.extend(children) }
-    }
-
+    // The draft has changed all that the parent has in a removed folder.
+    found.append(
+      if draft.depth > 1 {
+        @changed_children(draft, parent, folder)
+      } else {
+        @children(parent, folder)
+      }
+    )
     done += 1
   }
 
   found
 }
 
-// Groups the entries that a draft has changed by the folder that its parent has them in.
-fn Directory.changed_by_folder(self, draft: Level, parent: Level) -> Map<EntryId, List<EntryId>> {
-  claim @are_grouped(result, draft, parent)
-
-  var groups = Map<EntryId, List<EntryId>>()
-  changed = @changed[draft.owner]
-  for id in changed {
-    invariant every each: EntryId {
-      every folder: EntryId {
-        (groups.get(folder) is some(group) and group.has(each))
-          == (changed.has(each) and not _rest.has(each) and @folder_of(each, parent) == folder)
-      }
-    }
-
-    if @get(parent, id) is some(entry) { groups.get_or_insert(entry.parent, []).push(id) }
+// Returns the entries that the parent has in a folder, and that the draft has changed.
+fn Directory.changed_children(self, draft: Level, parent: Level, folder: EntryId) -> List<EntryId> {
+  claim every id: EntryId {
+    result.has(id) == is_filed(@changed_in, id, folder, draft.depth)
   }
 
-  groups
+  claim every id in result { @folder_of(id, parent.depth) == folder }
+
+  ids = @changed_in.get((folder, draft.depth))?.keys() else []
+  if ids.any(id => @entry(parent, id).parent != folder) { panic("an entry is filed by its folder") }
+  ids
 }
 
 // Returns the trees of those entries that are streams.
@@ -235,6 +237,7 @@ pub fn Directory.add(edit self, level: Level, take entry: Entry) -> EntryId {
 pub fn Directory.set(edit self, level: Level, id: EntryId, take entry: Entry?) {
   claim sets_entry(old self, self, level, id, entry) and @serial(id) == (old self).serial(id)
 
+  file(edit @changed_in, id, @folder_above(level, id), level.depth)
   previous = @slots[id].versions.discard(level.depth)
   version = Version { id, position: @slots[id].versions.count() }
   @forget(version, previous)
@@ -315,7 +318,11 @@ fn Directory.fold(edit self, id: EntryId, draft: Level, parent: Level) {
     and every at, slot in @slots { slot.serial == (old @slots)[at].serial }
 
   count = @slots[id].versions.count_through(draft.depth)
-  if @slots[id].versions.fold(draft.depth) is some(overwritten) {
+  folder = @folder_above(draft, id)
+  file(edit @changed_in, id, @folder_above(parent, id), parent.depth)
+  previous = @slots[id].versions.fold(draft.depth)
+  unfile(edit @changed_in, id, folder, draft.depth)
+  if previous is some(overwritten) {
     @forget(Version { id, position: count - 2 }, overwritten)
     for position in count - 2..@slots[id].versions.count() { @renumber(Version { id, position }) }
   }
@@ -367,6 +374,7 @@ pub fn Directory.cancel(edit self, draft: Level) {
     }
 
     discarded = @slots[id].versions.discard(draft.depth)
+    unfile(edit @changed_in, id, @folder_above(draft, id), draft.depth)
     @forget(Version { id, position: @slots[id].versions.count() }, discarded)
     if @slots[id].versions.is_empty() { @vacant.push(id) }
   }
@@ -379,6 +387,26 @@ fn Directory.note_change(edit self, level: Level, id: EntryId) {
   } else if level.owner != saved {
     @changed[level.owner].add(id)
   }
+}
+
+// Returns the folder that a level's change to an entry is filed under, if there is one.
+fn Directory.folder_above(self, level: Level, id: EntryId) -> EntryId? {
+  if level.depth > 1 { @slots[id].versions.get(level.depth - 1)?.parent } else { none }
+}
+
+fn file(edit changed_in: ChangedIn, id: EntryId, folder: EntryId?, depth: Size) {
+  claim refiles(old changed_in, changed_in, id, folder, depth, true)
+
+  if folder is some(above) { changed_in.get_or_insert((above, depth), Set()).add(id) }
+}
+
+fn unfile(edit changed_in: ChangedIn, id: EntryId, folder: EntryId?, depth: Size) {
+  claim refiles(old changed_in, changed_in, id, folder, depth, false)
+
+  key = (folder else return, depth)
+  edit ids = changed_in[key]
+  ids.swap_remove(id)
+  if ids.is_empty() { changed_in.swap_remove(key) }
 }
 
 // A version of an entry is gone, so its folder forgets it, and its name too if no other has that.
@@ -430,14 +458,12 @@ pub spec fn Directory.is_found(self, id: EntryId, level: Level) -> Bool {
   @find(level, entry.parent, entry.name) == id
 }
 
-spec fn Directory.folder_of(self, id: EntryId, level: Level) -> EntryId? {
-  @seen(id, level.depth)?.parent
-}
+spec fn Directory.folder_of(self, id: EntryId, depth: Size) -> EntryId? { @seen(id, depth)?.parent }
 
 // Whether each of these entries is `outer`, or is in a folder that's among them.
 spec fn Directory.are_under(self, ids: [EntryId], outer: EntryId, level: Level) -> Bool {
   every id in ids {
-    id == outer or (@folder_of(id, level) is some(folder) and ids.has(folder))
+    id == outer or (@folder_of(id, level.depth) is some(folder) and ids.has(folder))
   }
 }
 
@@ -451,25 +477,38 @@ spec fn Directory.has_children_of(
   parent: Level,
 ) -> Bool {
   every id: EntryId {
-    if @folder_of(id, parent) is some(folder)
+    if @folder_of(id, parent.depth) is some(folder)
         and folders.has(folder)
         and @is_found(id, parent)
-        and @has_changed(draft.owner, id) {
+        and @has_version(id, draft.depth) {
       ids.has(id)
     }
   }
 }
 
-spec fn Directory.are_grouped(
-  self,
-  groups: Map<EntryId, List<EntryId>>,
-  draft: Level,
-  parent: Level,
+spec fn is_filed(changed_in: ChangedIn, id: EntryId, folder: EntryId, depth: Size) -> Bool {
+  changed_in.get((folder, depth)) is some(ids) and ids.has(id)
+}
+
+// Whether the only change is that one entry is now filed in one place, or now isn't.
+spec fn refiles(
+  before: ChangedIn,
+  after: ChangedIn,
+  id: EntryId,
+  folder: EntryId?,
+  depth: Size,
+  is_in: Bool,
 ) -> Bool {
-  every id: EntryId {
-    every folder: EntryId {
-      (groups.get(folder) is some(group) and group.has(id))
-        == (@has_changed(draft.owner, id) and @folder_of(id, parent) == folder)
+  every each: EntryId {
+    every above: EntryId {
+      every at: Size {
+        is_filed(after, each, above, at)
+          == if each == id and above == folder and at == depth {
+            is_in
+          } else {
+            is_filed(before, each, above, at)
+          }
+      }
     }
   }
 }

@@ -14,6 +14,7 @@ fn Directory.holds_nothing(self) -> Bool {
   @vacant.size == @slots.size - 1
     and @slots.all(slot => slot.children.is_empty())
     and @changed.all(ids => ids.is_empty())
+    and @changed_in.is_empty()
 }
 
 test "one name can stand for a different entry at each level" {
@@ -131,6 +132,14 @@ test "a folder lists just the names that some level has, and each finds its own"
       }
     }
 
+    // An inner draft's changes to its parent's entries are filed, and nothing is left afterward.
+    var filed: ChangedIn = Map()
+    for depth in 2..copies.size {
+      ids = directory.changed[depth].filter(id => copies[depth - 1].values().has(id))
+      if not ids.is_empty() { filed[(top, depth)] = ids }
+    }
+
+    expect directory.changed_in == filed
     for name in names {
       for depth, each in copies {
         expect directory.find(level_at(depth), top, name) == each.get(name)

@@ -339,8 +339,7 @@ spec fn restores(before: Document, after: Document, folder: Folder, name: Str) -
     and every id: EntryId {
       if before.entries.seen(id, parent.depth) is some(entry)
           and came_back(before, after, entry.parent, depth)
-          and before.entries.is_found(id, parent)
-          and not before.is_another_drafts(draft, id) {
+          and before.entries.is_found(id, parent) {
         after.entries.seen(id, depth) == entry
       }
     }
