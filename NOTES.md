@@ -1,8 +1,5 @@
 # Notes
 
-## Open questions
-1. What should `restore` do with a removed folder if the draft moved something out of it first, and still has that elsewhere? Moving it back would break rule 14, leaving it out would break rule 13, and a copy would be a different entry. So today the restore is refused with `:not_removed`, though the ticket only gives that for the named entry itself. It's accepted once the draft has removed what it moved out, which loses any edits to that.
-
 ## What must always hold
 1. Canceling a draft gives me back exactly what its parent held, even if inner drafts were committed or applied to it. If I applied the draft, that's what the parent held after the last apply.
 2. Committing a draft gives its parent exactly what I saw in the draft, and the parent sees none of it until a commit or an apply.
@@ -28,6 +25,7 @@
 - `changes` goes by which folder an entry is in, and not by that folder's path. So an entry that's moved to a new folder which took the old one's name is listed, with the same path before and after.
 - A name is any text, even an empty one, and names are compared byte for byte. There are no paths, so `/` isn't special.
 - Removing a folder removes all that's in it. Handles to those entries fail with `:removed`, even if the names are used again, until the entries are restored.
+- Restoring a folder fails with `:not_removed` while the draft still has something that it moved out of it.
 - A restore doesn't revive the handles of an inner draft that removed the entry, applied that and is still open. The entry comes back outside that draft's folder, so they go on failing with `:removed`.
 - A move stays within one draft, and never replaces what already has the new name. Handles follow what's moved.
 - A draft's own top folder can be opened as a draft again, which gives a point to roll back to.
