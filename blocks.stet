@@ -8,6 +8,7 @@
 // each sector on the way down to it. Whoever has the old root still reads the old contents.
 import bitset { BitSet }
 import ./ledger { Ledger, Owner, Sector, saved }
+import ./sector_set { SectorSet }
 
 part blocks_loader, blocks_packer, blocks_terms, proofs/offsets, proofs/trees
 
@@ -28,18 +29,18 @@ pub type Blocks {
   bytes: List<u8>,
 
   // For each draft, the sectors that it has stopped using, but which a level above it still owns.
-  replaced: List<Set<Sector>>,
+  replaced: List<SectorSet>,
 }
   claim every sectors in @replaced { not sectors.has(hole) }
 
 pub fn Blocks.new(sector_size: SectorSize) -> Blocks {
-  var blocks = Blocks { sector_size, ledger: Ledger.new(), bytes: [], replaced: [Set()] }
+  var blocks = Blocks { sector_size, ledger: Ledger.new(), bytes: [], replaced: [SectorSet.new()] }
   _ = blocks.allocate(saved)
   blocks
 }
 
 pub fn Blocks.add_owner(edit self) -> Owner {
-  @replaced.push(Set())
+  @replaced.push(SectorSet.new())
   @ledger.add_owner()
 }
 
@@ -80,10 +81,14 @@ pub fn Blocks.commit(edit self, draft: Owner, parent: Owner) {
       and @has_replaced(parent, sector) == ((old self).has_replaced(parent, sector) or is_left)
   }
 
-  replaced = replace(edit @replaced[draft], Set())
-  for sector in replaced {
+  var replaced = replace(edit @replaced[draft], SectorSet.new())
+  while replaced.pop() is some(sector) {
     invariant every each: Sector {
-      is_done = replaced.has(each) and not _rest.has(each)
+      not replaced.has(each) or (old self).has_replaced(draft, each)
+    }
+
+    invariant every each: Sector {
+      is_done = (old self).has_replaced(draft, each) and not replaced.has(each)
       is_freed = is_done and (old @ledger).owner(each) == parent
       @ledger.owner(each) == (if is_freed { none } else { (old @ledger).owner(each) })
         and not @has_replaced(draft, each)
@@ -104,7 +109,7 @@ pub fn Blocks.cancel(edit self, draft: Owner) {
     @ledger.owner(sector) != draft and not @has_replaced(draft, sector)
   }
 
-  @replaced[draft] = Set()
+  @replaced[draft] = SectorSet.new()
   @ledger.release_all(draft)
 }
 
@@ -353,7 +358,7 @@ fn Blocks.restore_under(edit self, draft: Owner, sector: Sector, height: Size) {
   }
 
   if sector == hole { return }
-  @replaced[draft].swap_remove(sector)
+  @replaced[draft].remove(sector)
   if height == 0 { return }
   for slot in 0..@sector_size / link_size {
     invariant @image() == (old self).image() and identical(@ledger, old @ledger)
@@ -383,7 +388,7 @@ fn Blocks.revert_under(edit self, draft: Owner, now: Node, was: Node) {
 
   if now.sector == was.sector { return }
   height = max(now.height, was.height)
-  if was.height == height { @replaced[draft].swap_remove(was.sector) }
+  if was.height == height { @replaced[draft].remove(was.sector) }
   if now.height == height and now.sector != hole {
     if @ledger.owner(now.sector) != draft {
       panic("a draft owns each sector that its parent lacks")

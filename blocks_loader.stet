@@ -15,7 +15,13 @@ pub fn Loader.new(sector_size: SectorSize, image: [u8]) -> Loader fails Damaged 
   require not image.is_empty()
 
   if image.size % sector_size != 0 { fail Damaged { reason: "it ends partway through a sector" } }
-  var blocks = Blocks { sector_size, ledger: Ledger.new(), bytes: copy image, replaced: [Set()] }
+  var blocks = Blocks {
+    sector_size,
+    ledger: Ledger.new(),
+    bytes: copy image,
+    replaced: [SectorSet.new()],
+  }
+
   for count in 0..image.size / sector_size {
     invariant blocks.ledger.sector_count() == count
 
