@@ -36,7 +36,11 @@ fn Packer.relink_under(edit self, sector: Sector, height: Size) -> Sector {
   claim @size() == (old self).size()
 
   if sector == hole { return hole }
-  moved = u32(@numbers.partition_point(number => number < sector))
+
+  // A sector moves down by at most as many places as the last one does.
+  lowest = max(sector - (@numbers[@numbers.size - 1] - (@numbers.size - 1)), 0)
+  candidates = @numbers[lowest..].first_items(sector - lowest)
+  moved = u32(lowest + candidates.partition_point(number => number < sector))
   if @numbers.get(moved) != sector { panic("a saved tree has only saved sectors") }
   if height == 0 { return moved }
   for slot in 0..@blocks.sector_size / link_size {
