@@ -337,15 +337,7 @@ pub fn Blocks.restore(edit self, draft: Owner, originals: [Tree]) {
     unmarks(old self, self, draft, sector, is_restored)
   }
 
-  for done, tree in originals {
-    invariant @image() == (old self).image() and identical(@ledger, old @ledger)
-    invariant every sector: Sector {
-      is_restored = any each in originals[..done] { @uses(each, sector) }
-      unmarks(old self, self, draft, sector, is_restored)
-    }
-
-    @restore_under(draft, tree.root, @height(tree.size))
-  }
+  for tree in originals { @restore_under(draft, tree.root, @height(tree.size)) }
 }
 
 // If these stayed marked as replaced, the draft's commit would free them while they're in use.
@@ -361,7 +353,6 @@ fn Blocks.restore_under(edit self, draft: Owner, sector: Sector, height: Size) {
   @replaced[draft].remove(sector)
   if height == 0 { return }
   for slot in 0..@sector_size / link_size {
-    invariant @image() == (old self).image() and identical(@ledger, old @ledger)
     invariant every each: Sector {
       is_below = any earlier in 0..slot {
         @image().reaches(@image().link(sector, earlier), height - 1, each)

@@ -13,11 +13,7 @@ pub fn Packer.new(source: Blocks) -> Packer {
   numbers = source.ledger.sorted_sectors(saved)
   var bytes = List<u8>()
   bytes.reserve_exact(numbers.size * source.sector_size)
-  for done, sector in numbers {
-    invariant are_end_to_end(bytes, source, numbers[..done])
-
-    bytes.extend(source.sector(sector))
-  }
+  for sector in numbers { bytes.extend(source.sector(sector)) }
 
   blocks = Blocks { sector_size: source.sector_size, ledger: Ledger.new(), bytes, replaced: [] }
   Packer { blocks, numbers }
