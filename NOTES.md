@@ -32,4 +32,4 @@
 - Writing no bytes doesn't grow a stream, wherever they're written. A read past the end reads nothing.
 - A document is kept in memory, and grows as it needs to. The format allows 2^32 sectors, and streams of 2^56 bytes. A sector size is a power of two from 32 to 65,536.
 - `load` refuses saved bytes that have anything added after them, unless they're in the first format.
-- The lowest free sector is used first. The saved bytes keep the saved sectors in that order, so a loaded document saves the same bytes again, unless an earlier version wrote them.
+- The lowest free sector is used first. The saved bytes keep the saved sectors in order, so a loaded document saves the same bytes again, unless an earlier version wrote them.

@@ -76,7 +76,7 @@ test/depth.stet checks that a change takes about as long under 50,000 drafts as 
 - Listing or removing a folder looks at every name that it has in any open draft.
 - A change, or opening or closing a draft, may look at each folder above the one that it's in.
 
-test/scale.stet times large documents. On one machine, with a stream of 256 MiB, opening and canceling a draft took 0.1 µs, and opening one, writing a few bytes and saving took 1.5 µs. It also runs 100,000 hymns, 100,000 drafts side by side and 100,000 nested drafts that rewrite one stream, each in a second or two.
+test/scale.stet times large documents. On one machine, with a stream of 256 MiB, opening and canceling a draft took 0.4 µs, and opening one, writing a few bytes and saving took 2 µs. Of that, 0.3 µs is for the draft's random id, and creating an entry pays the same. It also runs 100,000 hymns, 100,000 drafts side by side and 100,000 nested drafts that rewrite one stream, each in a second or two.
 
 ## What's proved
 These are claims on a Document's own calls, in drafts.stet and proofs/laws.stet. They hold at every sector size, for every call that returns or is refused.
