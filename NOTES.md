@@ -2,30 +2,23 @@
 
 ## What must always hold
 1. Canceling a draft gives me back exactly what its parent held, even if inner drafts were committed or applied to it. If I applied the draft, that's what the parent held after the last apply.
-2. Committing a draft gives its parent exactly what I saw in the draft, and the parent sees none of it until a commit or an apply.
+2. A commit or an apply gives the parent exactly what I see in the draft, and the parent sees none of it until then. An apply changes nothing that I see in the draft or in any draft inside it.
 3. My saved document changes only when an outermost draft is committed or applied.
 4. A handle beneath a canceled draft never works again.
 5. Every sector is free, saved or owned by one open draft, and none is leaked.
 6. Opening a draft copies no contents.
 7. A call that's refused changes nothing.
-8. A handle never reads or changes anything in a Document other than its own.
+8. A handle never reads or changes anything in another Document, and never leads to a draft or an entry other than the one that it was given for, even in a copy of its own Document. Chance may defeat this at most once in 2^50.
 9. Bytes that this version saved, with one byte damaged, never load as a different document.
 10. `changes` shows every difference between a draft and its parent, and nothing else.
-11. An apply gives the parent exactly what I see in the draft, and changes nothing that I see in it or in any draft inside it.
-12. A revert gives me exactly the parent's bytes, and changes no other stream.
-13. A restore gives me exactly what the parent holds under that name.
-14. A restore changes nothing else that I see in the draft.
-15. A handle never leads to a draft or an entry other than the one that it was given for, even in a copy of its Document. Chance may defeat this at most once in 2^50.
-16. My saved bytes hold no unused sector, and load as exactly the document that I saved.
+11. A revert gives me exactly the parent's bytes, and changes no other stream.
+12. A restore gives me exactly what the parent holds under that name, and changes nothing else that I see in the draft.
+13. My saved bytes hold no unused sector, and load as exactly the document that I saved.
 
 ## Other rules
-- A draft can't be committed while a draft inside it is open, so no inner work is dropped, or saved without a commit. It can be applied, and the inner work then stays where it is.
-- A parent can read what it held in a folder that's open as a draft, but can't change it, and two drafts can't overlap. So a commit or an apply never has a conflict. Drafts of separate folders can be open side by side.
-- A commit closes the draft, as a cancel does, and its handles stop working.
 - `changes` goes by which folder an entry is in, and not by that folder's path. So an entry that's moved to a new folder which took the old one's name is listed, with the same path before and after.
 - A name is any text, even an empty one, and names are compared byte for byte. There are no paths, so `/` isn't special.
 - Removing a folder removes all that's in it. Handles to those entries fail with `:removed`, even if the names are used again, until the entries are restored.
-- Restoring a folder fails with `:not_removed` while the draft still has something that it moved out of it.
 - A restore doesn't revive the handles of an inner draft that removed the entry, applied that and is still open. The entry comes back outside that draft's folder, so they go on failing with `:removed`.
 - A move stays within one draft, and never replaces what already has the new name. Handles follow what's moved.
 - A draft's own top folder can be opened as a draft again, which gives a point to roll back to.

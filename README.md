@@ -83,21 +83,21 @@ These are claims on a Document's own calls, in drafts.stet and proofs/laws.stet.
 
 An *entry* is a folder or a stream: its name, the folder that it's in, and which sectors hold its bytes. A *level* is the saved document or an open draft. When a draft stops using a sector that a level above it owns, it marks the sector as *replaced*, for a commit or an apply to free later.
 
-1. **A cancel restores the parent.** Open a draft, make any calls in it and in drafts inside it, commit or apply any of the inner ones, and cancel it. The same drafts are then open as before, and the parent sees the same entries. Each sector is free again, or has the owner and the bytes that it had. If you also applied the draft, or worked in other drafts meanwhile, it's proved only that the cancel itself changes no entry or sector of the levels above.
-2. **A draft's changes stay in it until a commit or an apply.** Until then, the levels above see the same entries, and no other level's sectors change. A commit or an apply gives the parent each entry as the draft saw it, and changes no entry above the parent and no sector of a third level. For an inner draft, it also changes no bytes, gives the parent all of the draft's sectors, and frees just those of the parent's that the draft replaced.
-3. **Only an outermost commit or apply changes the saved document,** whether that's its entries, its sectors or what `saved_bytes` returns.
-4. **A closed handle never works again.** A cancel closes the draft and all that are beneath it, and no others. That Document then refuses every call on one of their handles, whatever is opened later, and `is_open` is false. A handle that's reached through a folder closes when that folder's does.
-5. **Every sector is free, saved or owned by one open draft.** A cancel frees the sectors of the drafts that it closes, and no others. That none is leaked, by being kept when nothing uses it or by never being used again once it's free, is only tested.
-6. **Opening a draft** takes no sector, writes to none and changes no entry.
-7. **A refused call changes nothing,** not even the buffer that was given to `read`.
-8. **Another Document's handle reads and changes nothing.** Each Document has an id that never changes, and puts it in every handle that it gives out. A call fails with `:other_document` exactly when one of its handles has another id, and `is_open` is then false. That two Documents get different ids is only tested, and rests on 122 random bits.
-9. **Saved bytes never load if any one byte is changed, or they're cut short.** That covers every byte that `saved_bytes` returns, the header's and the checksum's included. That undamaged bytes do load is only tested.
-10. **`changes` lists just the differences.** It has one change for each entry that was added or removed, or has another name, folder or bytes. Each has the right kind, paths and `edited`, and they're in order.
-11. **An apply changes no entry that the draft, or any draft inside it, sees.** It closes no draft, and leaves the draft with no changes and no sectors. An inner draft's apply leaves their streams' bytes alone too. That all of their handles keep working is only tested.
-12. **A revert gives a stream exactly its parent's bytes,** and leaves its name and folder. Every other stream keeps its bytes. It writes to no sector, and frees none but the draft's own for that stream. If the parent has the stream, a revert never fails with `:not_in_parent`.
-13. **A restore brings back the parent's entry of that name,** and all that the parent finds by name inside it. Each comes back just as the parent has it, with the same sectors. That a restored folder holds nothing more, and that the draft's old handles work again, is only tested.
-14. **A restore changes no entry that the draft already had,** nor any stream's bytes, and each handle that worked in the draft still does. It doesn't take, free or write to any sector. Just the sectors of the streams that come back stop being marked as replaced.
-15. **The saved bytes are as long as the saved sectors, plus 4.** That each of those sectors is in use, and that the bytes load as the same document, is only tested.
+- **A cancel restores the parent.** Open a draft, make any calls in it and in drafts inside it, commit or apply any of the inner ones, and cancel it. The same drafts are then open as before, and the parent sees the same entries. Each sector is free again, or has the owner and the bytes that it had. If you also applied the draft, or worked in other drafts meanwhile, it's proved only that the cancel itself changes no entry or sector of the levels above.
+- **A draft's changes stay in it until a commit or an apply.** Until then, the levels above see the same entries, and no other level's sectors change. A commit or an apply gives the parent each entry as the draft saw it, and changes no entry above the parent and no sector of a third level. For an inner draft, it also changes no bytes, gives the parent all of the draft's sectors, and frees just those of the parent's that the draft replaced.
+- **Only an outermost commit or apply changes the saved document,** whether that's its entries, its sectors or what `saved_bytes` returns.
+- **A closed handle never works again.** A cancel closes the draft and all that are beneath it, and no others. That Document then refuses every call on one of their handles, whatever is opened later, and `is_open` is false. A handle that's reached through a folder closes when that folder's does.
+- **Every sector is free, saved or owned by one open draft.** A cancel frees the sectors of the drafts that it closes, and no others. That none is leaked, by being kept when nothing uses it or by never being used again once it's free, is only tested.
+- **Opening a draft** takes no sector, writes to none and changes no entry.
+- **A refused call changes nothing,** not even the buffer that was given to `read`.
+- **Another Document's handle reads and changes nothing.** Each Document has an id that never changes, and puts it in every handle that it gives out. A call fails with `:other_document` exactly when one of its handles has another id, and `is_open` is then false. That two Documents get different ids is only tested, and rests on 122 random bits.
+- **Saved bytes never load if any one byte is changed, or they're cut short.** That covers every byte that `saved_bytes` returns, the header's and the checksum's included. That undamaged bytes do load is only tested.
+- **`changes` lists just the differences.** It has one change for each entry that was added or removed, or has another name, folder or bytes. Each has the right kind, paths and `edited`, and they're in order.
+- **An apply changes no entry that the draft, or any draft inside it, sees.** It closes no draft, and leaves the draft with no changes and no sectors. An inner draft's apply leaves their streams' bytes alone too. That all of their handles keep working is only tested.
+- **A revert gives a stream exactly its parent's bytes,** and leaves its name and folder. Every other stream keeps its bytes. It writes to no sector, and frees none but the draft's own for that stream. If the parent has the stream, a revert never fails with `:not_in_parent`.
+- **A restore brings back the parent's entry of that name,** and all that the parent finds by name inside it. Each comes back just as the parent has it, with the same sectors. That a restored folder holds nothing more, and that the draft's old handles work again, is only tested.
+- **A restore changes no entry that the draft already had,** nor any stream's bytes, and each handle that worked in the draft still does. It doesn't take, free or write to any sector. Just the sectors of the streams that come back stop being marked as replaced.
+- **The saved bytes are as long as the saved sectors, plus 4.** That each of those sectors is in use, and that the bytes load as the same document, is only tested.
 
 Of streams and folders:
 - `size`, `read` and `read_all` return what the stream holds. They're refused only if the handle doesn't lead to a stream any more, or the stream is over the `limit`. With none given, `read_all` fails with `:too_large` for just the streams of over 2^30 bytes.
@@ -108,13 +108,13 @@ Of streams and folders:
 - If the handle to a draft's top folder works, a cancel is accepted, and so is a commit unless an inner draft is open. `changes` and `apply` are accepted whenever the draft is open.
 
 Several of these rules share a gap:
-- **Drafts side by side.** That they don't see each other's changes is only tested. So rules 2 and 10 leave out any entry that another open draft at the same depth has changed, and this one hasn't.
-- **Saving.** Rules 2 and 11 cover the entries that an outermost commit or apply saves. That the streams still have the right bytes afterward is only tested.
-- **Later calls.** Rules 2 and 11 to 14 say what's true as the call returns. That it leaves no stream with a freed sector, which a later write could overwrite, is only tested.
+- **Drafts side by side.** That they don't see each other's changes is only tested. So the rules on commits, applies and `changes` leave out any entry that another open draft at the same depth has changed, and this one hasn't.
+- **Saving.** The rules on commits and applies cover the entries that an outermost commit or apply saves. That the streams still have the right bytes afterward is only tested.
+- **Later calls.** The rules on commits, applies, reverts and restores say what's true as the call returns. That it leaves no stream with a freed sector, which a later write could overwrite, is only tested.
 
 ## What's only tested
 Most of this runs on random sessions, beside a model that copies each draft in full, with an audit of every sector. They make every call, at every sector size.
-- **Streams stay sound and apart.** The proofs above keep a stream sound through its own edits, and through the cancel in rule 1. That every stream is sound after a commit, an apply, a revert, a removal, a restore or a load, and shares no sector with another, is only tested. So it's only tested that a commit or an apply never frees a sector which some other stream, a reverted one or an inner draft uses, and that each sector which is owned is in use, even after a revert.
+- **Streams stay sound and apart.** The proofs above keep a stream sound through its own edits, and through the cancel in the first rule. That every stream is sound after a commit, an apply, a revert, a removal, a restore or a load, and shares no sector with another, is only tested. So it's only tested that a commit or an apply never frees a sector which some other stream, a reverted one or an inner draft uses, and that each sector which is owned is in use, even after a revert.
 - **Drafts stay apart.** Two drafts never overlap, so drafts side by side don't see each other's changes, and a parent can't change what's being drafted. A restore changes nothing that an inner draft sees, even through its handles to what it had removed.
 - **Names.** The proofs say which entries a level has, but finding them by name uses an index. So it's only tested that `list` and `kind` are right and that a lookup misses nothing, even after a cancel, a commit, an apply or a restore. No name is used twice in a folder, and no folder is moved into itself. `remove` removes all that's under the name and nothing else, and gives up its sectors.
 - **Valid calls are accepted,** and the others are refused for the right reason, apart from the cases above.
