@@ -1,6 +1,6 @@
 // An editor keeps copies of a Document for undo, and still has handles when it goes back to one.
 import ../drafts { Document, Item }
-import ./editor { open_section, stream_at, text_of }
+import ./editor { change, music, open_section, saved_text, stream_at, text_of }
 
 test "an entry that's created after a copy belongs to just that one of the two" {
   var original = Document.new()
@@ -52,4 +52,26 @@ test "what's from before a copy works in both, and the same calls save the same 
   copied.commit(section)
   expect original.saved_bytes() == copied.saved_bytes()
   expect copied.read_all(stream_at(original, original.root(), "Advent/Wake/notes")) fails :removed
+}
+
+test "a restore in one copy leaves the removal in the other" {
+  var (original, section) = open_section()
+  trial = original.open_draft(section.root)
+  original.remove(trial.root, "Veni")
+  var copied = copy original
+  original.restore(trial.root, "Veni")
+  original.commit(trial)
+  original.commit(section)
+  expect original.usage().saved == 11 and saved_text(original, "Advent/Veni/music") == music
+
+  expect copied.is_open(trial)
+  expect copied.changes(trial) == [
+    change(:folder, "Veni", none),
+    change(:stream, "Veni/music", none),
+    change(:stream, "Veni/words", none),
+  ]
+
+  copied.commit(trial)
+  copied.commit(section)
+  expect copied.usage().saved == 3 and copied.saved_bytes().size == 1540
 }

@@ -184,3 +184,27 @@ test "a draft that has applied a removal can use the entry that takes its place"
   expect text_of(document, created) == "Rejoice"
   expect document.read_all(removed) fails :removed
 }
+
+test "a restore follows a move that was applied, even once the parent has applied it too" {
+  var (document, section) = open_section()
+  outer = document.open_draft(section.root)
+  inner = document.open_draft(outer.root)
+  veni = document.folder(inner.root, "Veni")
+  wake = document.folder(inner.root, "Wake")
+  document.move(veni, "music", wake, "tune")
+  document.apply(inner)
+  document.remove(inner.root, "Wake")
+  document.remove(inner.root, "Veni")
+  document.apply(outer)
+
+  document.restore(inner.root, "Veni")
+  expect document.list(veni).map(item => item.name) == ["words"]
+  document.restore(inner.root, "Wake")
+  expect document.list(wake).map(item => item.name) == ["tune", "words"]
+  expect text_of(document, document.stream(wake, "tune")) == music
+  expect document.changes(inner).is_empty() and document.changes(outer).is_empty()
+  expect document.changes(section) == [change(:stream, "Veni/music", "Wake/tune")]
+
+  for draft in [inner, outer, section] { document.commit(draft) }
+  expect document.usage().saved == 11
+}
