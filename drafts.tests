@@ -1,52 +1,41 @@
 import random
 import ./tests/sessions { Session }
-
-fn Document.names(self, folder: Folder) -> List<Text> { @list(folder).map(item => item.name) }
-
-// Returns a saved document with the folders Advent/Veni, Advent/Wachet and Lent.
-fn hymnal() -> Document {
-  var document = Document.new()
-  book = document.open_draft(document.root())
-  advent = document.create_folder(book.root, "Advent")
-  _ = document.create_folder(advent, "Wachet")
-  _ = document.create_folder(advent, "Veni")
-  _ = document.create_folder(book.root, "Lent")
-  document.commit(book)
-  document
-}
-
-fn Document.draft_of(edit self, parent: Folder, name: Str) -> Draft {
-  @open_draft(@folder(parent, name))
-}
+import ./tests/support/hymnal { hymnal_with_lent, names_in, open_folder }
 
 test "a change moves up one level with each commit" {
-  var document = hymnal()
+  var document = hymnal_with_lent()
   saved_hymn = document.folder(document.folder(document.root(), "Advent"), "Veni")
-  section = document.draft_of(document.root(), "Advent")
+  section = open_folder(edit document, document.root(), "Advent")
   section_hymn = document.folder(section.root, "Veni")
   hymn = document.open_draft(section_hymn)
   _ = document.create_folder(hymn.root, "descant")
   expect document.kind(section_hymn, "descant") is none
 
   document.commit(hymn)
-  expect document.kind(section_hymn, "descant") == :folder and document.list(saved_hymn).is_empty()
+  expect document.kind(section_hymn, "descant") == :folder
+  expect names_in(document, saved_hymn) == ["music", "words"]
   document.commit(section)
-  expect document.list(saved_hymn) == [Item { name: "descant", kind: :folder }]
+  expect document.list(saved_hymn) == [
+    Item { name: "descant", kind: :folder },
+    Item { name: "music", kind: :stream },
+    Item { name: "words", kind: :stream },
+  ]
 }
 
 test "a cancel undoes the inner drafts that were committed, and closes the rest" {
-  var document = hymnal()
-  section = document.draft_of(document.root(), "Advent")
+  var document = hymnal_with_lent()
+  section = open_folder(edit document, document.root(), "Advent")
   committed = document.open_draft(section.root)
   document.remove(committed.root, "Veni")
   document.commit(committed)
-  still_open = document.draft_of(section.root, "Wachet")
+  still_open = open_folder(edit document, section.root, "Wake")
   descant = document.create_folder(still_open.root, "descant")
   document.cancel(section)
-  expect document.names(document.folder(document.root(), "Advent")) == ["Veni", "Wachet"]
+  expect names_in(document, document.folder(document.root(), "Advent")) == ["Veni", "Wake", "notes"]
 
   // These take the closed drafts' places.
-  again = document.draft_of(document.draft_of(document.root(), "Advent").root, "Wachet")
+  again =
+    open_folder(edit document, open_folder(edit document, document.root(), "Advent").root, "Wake")
   expect document.create_folder(again.root, "descant").handle.id == descant.handle.id
   expect document.is_open(again) and not document.is_open(still_open)
   expect document.list(descant) fails :closed
@@ -55,7 +44,7 @@ test "a cancel undoes the inner drafts that were committed, and closes the rest"
 }
 
 test "a handle in the parent outlives a removal that's canceled, but not one that's committed" {
-  var document = hymnal()
+  var document = hymnal_with_lent()
   lent = document.folder(document.root(), "Lent")
   first = document.open_draft(document.root())
   document.remove(first.root, "Lent")
@@ -70,7 +59,7 @@ test "a handle in the parent outlives a removal that's canceled, but not one tha
 }
 
 test "a level can't change, remove or draft again what an inner draft has open" {
-  var document = hymnal()
+  var document = hymnal_with_lent()
   expect document.create_folder(document.root(), "Easter") fails :read_only
   book = document.open_draft(document.root())
   advent = document.folder(book.root, "Advent")
@@ -81,33 +70,33 @@ test "a level can't change, remove or draft again what an inner draft has open" 
   expect document.open_draft(each(veni, advent, document.root())) fails :busy
   expect document.commit(book) fails :inner_draft_open
 
-  document.remove(advent, "Wachet")
-  document.commit(document.draft_of(book.root, "Lent"))
+  document.remove(advent, "Wake")
+  document.commit(open_folder(edit document, book.root, "Lent"))
   document.cancel(hymn)
   document.remove(book.root, "Advent")
-  expect document.names(book.root) == ["Lent"]
+  expect names_in(document, book.root) == ["Lent"]
 }
 
 test "a moved folder keeps its handles, and a cancel moves it back" {
-  var document = hymnal()
+  var document = hymnal_with_lent()
   book = document.open_draft(document.root())
   trial = document.open_draft(book.root)
   advent = document.folder(trial.root, "Advent")
   lent = document.folder(trial.root, "Lent")
   veni = document.folder(advent, "Veni")
   expect document.move(trial.root, "Advent", each(advent, veni), "Advent") fails :into_itself
-  expect document.rename(advent, "Veni", "Wachet") fails :already_exists("Wachet")
+  expect document.rename(advent, "Veni", "Wake") fails :already_exists("Wake")
 
   document.move(advent, "Veni", lent, "O Come")
   document.rename(trial.root, "Lent", "Easter")
   expect document.folder(document.folder(trial.root, "Easter"), "O Come") == veni
   hymn = document.open_draft(veni)
-  expect document.move(advent, "Wachet", hymn.root, "Wachet") fails :different_drafts
+  expect document.move(advent, "Wake", hymn.root, "Wake") fails :different_drafts
   expect document.rename(trial.root, "Easter", "Lent") fails :busy
 
   document.cancel(trial)
-  expect document.names(book.root) == ["Advent", "Lent"]
-  expect document.names(document.folder(book.root, "Advent")) == ["Veni", "Wachet"]
+  expect names_in(document, book.root) == ["Advent", "Lent"]
+  expect names_in(document, document.folder(book.root, "Advent")) == ["Veni", "Wake", "notes"]
 }
 
 test "a name is any text, and names are compared and sorted byte for byte" {
@@ -118,21 +107,21 @@ test "a name is any text, and names are compared and sorted byte for byte" {
     document.write_all(document.create_stream(book.root, name), name)
   }
 
-  expect document.names(book.root) == sorted
+  expect names_in(document, book.root) == sorted
 
   document.rename(book.root, "a", "A")
   expect document.kind(book.root, "a") is none
   document.rename(book.root, "A", "a")
   document.commit(book)
   loaded = Document.load(document.saved_bytes())
-  expect loaded.names(loaded.root()) == sorted
+  expect names_in(loaded, loaded.root()) == sorted
   for name in sorted {
     expect loaded.read_all(loaded.stream(loaded.root(), name)) == name.bytes
   }
 }
 
 test "a stream is written, read, padded and cut" {
-  var document = hymnal(), buffer = [u8(9); 4]
+  var document = hymnal_with_lent(), buffer = [u8(9); 4]
   book = document.open_draft(document.root())
   words = document.create_stream(book.root, "words")
   document.write(words, 2, "come")
@@ -191,36 +180,36 @@ test "replacing a stream's contents with no bytes empties it, and frees its sect
 }
 
 test "opening a draft takes no sectors, and a cancel frees those that it took" {
-  var document = hymnal()
-  section = document.draft_of(document.root(), "Advent")
-  music = document.create_stream(document.folder(section.root, "Veni"), "music")
-  document.write(music, 0, List.filled(100 * 512, u8(1)))
+  var document = hymnal_with_lent()
+  section = open_folder(edit document, document.root(), "Advent")
+  descant = document.create_stream(document.folder(section.root, "Veni"), "descant")
+  document.write(descant, 0, List.filled(100 * 512, u8(1)))
   before = document.usage()
-  hymn = document.draft_of(section.root, "Veni")
+  hymn = open_folder(edit document, section.root, "Veni")
   expect document.usage() == before and document.sectors_owned(hymn) == 0
 
-  document.write(document.stream(hymn.root, "music"), 600, [2])
+  document.write(document.stream(hymn.root, "descant"), 600, [2])
   expect document.sectors_owned(hymn) == 2 and document.sectors_owned(section) == 101
-  expect document.write(music, 0, [3]) fails :busy
+  expect document.write(descant, 0, [3]) fails :busy
   document.commit(hymn)
   expect document.usage() == Usage { ..before, free: before.free + 2 }
   document.cancel(section)
   expect document.usage() == Usage { free: before.free + 103, saved: before.saved, drafted: 0 }
-  expect document.size(music) fails :closed
+  expect document.size(descant) fails :closed
 }
 
 test "a copy of a document accepts its handles" {
-  var document = hymnal()
+  var document = hymnal_with_lent()
   book = document.open_draft(document.root())
   var copied = copy document
   copied.remove(book.root, "Lent")
-  expect copied.is_open(book) and copied.names(book.root) == ["Advent"]
-  expect document.names(book.root) == ["Advent", "Lent"]
+  expect copied.is_open(book) and names_in(copied, book.root) == ["Advent"]
+  expect names_in(document, book.root) == ["Advent", "Lent"]
 }
 
 test "a copy's handle can't change what's outside a draft, even if it matches that by chance" {
-  var ours = hymnal(), theirs = copy ours
-  lent = ours.draft_of(ours.root(), "Lent")
+  var ours = hymnal_with_lent(), theirs = copy ours
+  lent = open_folder(edit ours, ours.root(), "Lent")
   their_advent = theirs.folder(theirs.open_draft(theirs.root()).root, "Advent")
   expect ours.remove(their_advent, "Veni") fails :closed
 

@@ -1,10 +1,10 @@
-import ./editor { change, open_section, saved_text, stream_at, text_of }
+import ./support/hymnal { change, open_folder, open_section, saved_text, stream_at, text_of }
 
 test "one hymn is saved while another stays open, and every handle keeps working" {
   var (document, section) = open_section()
   at_start = document.saved_bytes()
-  veni = document.open_draft(document.folder(section.root, "Veni"))
-  wake = document.open_draft(document.folder(section.root, "Wake"))
+  veni = open_folder(edit document, section.root, "Veni")
+  wake = open_folder(edit document, section.root, "Wake")
   veni_words = document.stream(veni.root, "words")
   wake_words = document.stream(wake.root, "words")
   document.write_all(veni_words, "Rejoice")
@@ -34,7 +34,7 @@ test "a cancel drops only what came after the last apply, and canceling the pare
   at_start = document.saved_bytes()
   saved = document.usage().saved
   section_words = stream_at(document, section.root, "Veni/words")
-  veni = document.open_draft(document.folder(section.root, "Veni"))
+  veni = open_folder(edit document, section.root, "Veni")
   words = document.stream(veni.root, "words")
   document.write_all(words, "Rejoice")
   document.apply(veni)
@@ -52,7 +52,7 @@ test "an apply saves a stream as the draft has it, whatever an inner draft has d
   var (document, section) = open_section()
   saved = document.usage().saved
   document.write_all(stream_at(document, section.root, "Veni/words"), "Rejoice")
-  veni = document.open_draft(document.folder(section.root, "Veni"))
+  veni = open_folder(edit document, section.root, "Veni")
   words = document.stream(veni.root, "words")
   document.append(words, "!")
   document.rename(veni.root, "words", "verse")

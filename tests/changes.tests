@@ -1,4 +1,4 @@
-import ./editor { change, open_section, stream_at }
+import ./support/hymnal { change, open_section, stream_at }
 
 test "each entry that differs is listed once, in order, without those that only traveled along" {
   var (document, section) = open_section()

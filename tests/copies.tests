@@ -1,6 +1,6 @@
 // An editor keeps copies of a Document for undo, and still has handles when it goes back to one.
 import ../drafts { Document, Item }
-import ./editor { change, music, open_section, saved_text, stream_at, text_of }
+import ./support/hymnal { change, music, open_section, saved_text, stream_at, text_of }
 
 test "an entry that's created after a copy belongs to just that one of the two" {
   var original = Document.new()

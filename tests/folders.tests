@@ -1,5 +1,5 @@
 // Names, renames and moves.
-import ./editor { open_section }
+import ./support/hymnal { open_folder, open_section }
 
 test "renaming an entry to its own name changes nothing, but is refused as any rename would be" {
   var (document, section) = open_section()
@@ -8,7 +8,7 @@ test "renaming an entry to its own name changes nothing, but is refused as any r
   expect document.changes(section).is_empty()
   expect document.rename(section.root, "Gloria", "Gloria") fails :not_found("Gloria")
 
-  veni = document.open_draft(document.folder(section.root, "Veni"))
+  veni = open_folder(edit document, section.root, "Veni")
   expect document.rename(section.root, "Veni", "Veni") fails :busy
   document.cancel(veni)
   document.commit(section)

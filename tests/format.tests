@@ -1,6 +1,6 @@
 // Pins the saved bytes, so that any change to them is noticed.
 import ../drafts { Document, Usage }
-import ./editor { open_section, stream_at }
+import ./support/hymnal { open_section, stream_at }
 
 fn size_and_checksum(document: Document) -> (Size, u32) {
   bytes = document.saved_bytes()

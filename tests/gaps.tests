@@ -1,8 +1,8 @@
 // The random sessions' streams are short. These are mostly gaps, and reach the largest size.
 import random
 import ../drafts { Document, Draft, Folder }
-import ./editor { change, open_section, stream_at }
-import ./model { largest_size }
+import ./support/hymnal { change, open_folder, open_section, stream_at }
+import ./support/model { largest_size }
 
 // A stream's size, and those of its bytes that aren't zero.
 data Sparse { size: Size = 0, bytes: Map<Int, u8> = Map() }
@@ -141,7 +141,7 @@ test "no call runs out of memory on a stream that's mostly a gap, however large"
   document.commit(section)
 
   document = Document.load(document.saved_bytes())
-  draft = document.open_draft(document.folder(document.root(), "Advent"))
+  draft = open_folder(edit document, document.root(), "Advent")
   rests = document.stream(draft.root, "rests")
   expect document.read_all(rests) fails :too_large(1_073_741_824)
   document.append(rests, "!")

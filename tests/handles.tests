@@ -1,5 +1,6 @@
 // Tries every call on handles that shouldn't work.
 import ../drafts { Document, Draft, Folder, Problem, Stream }
+import ./support/hymnal { hymnal_with_lent, open_folder }
 
 // Expects a call to be refused for this reason, and to leave the document as it was.
 fn expect_refused(document: Document, reason: Problem, call: fn(edit Document) fails Problem) {
@@ -9,7 +10,7 @@ fn expect_refused(document: Document, reason: Problem, call: fn(edit Document) f
 }
 
 fn expect_no_folder_change(document: Document, folder: Folder, other: Folder, reason: Problem) {
-  name = each("words", "Veni", "missing")
+  name = each("notes", "Veni", "missing")
   expect_refused(document, reason, (edit it) => { _ = it.create_folder(folder, name) })
   expect_refused(document, reason, (edit it) => { _ = it.create_stream(folder, name) })
   expect_refused(document, reason, (edit it) => it.remove(folder, name))
@@ -39,7 +40,7 @@ fn expect_dead(document: Document, folder: Folder, stream: Stream, live: Folder,
   expect_no_stream_change(document, stream, reason)
   expect_refused(document, reason, (edit it) => { _ = it.open_draft(folder) })
   expect_refused(document, reason, (edit it) => { _ = it.list(folder) })
-  for name in ["words", "Veni", "missing"] {
+  for name in ["notes", "Veni", "missing"] {
     expect_refused(document, reason, (edit it) => { _ = it.kind(folder, name) })
     expect_refused(document, reason, (edit it) => { _ = it.folder(folder, name) })
     expect_refused(document, reason, (edit it) => { _ = it.stream(folder, name) })
@@ -56,32 +57,16 @@ fn expect_dead(document: Document, folder: Folder, stream: Stream, live: Folder,
   expect buffer == [9, 9, 9, 9]
 }
 
-// Returns a saved document with Advent/Veni, Advent/words and Lent.
-fn hymnal() -> Document {
-  var document = Document.new(32)
-  book = document.open_draft(document.root())
-  advent = document.create_folder(book.root, "Advent")
-  _ = document.create_folder(advent, "Veni")
-  document.write_all(document.create_stream(advent, "words"), "O come")
-  _ = document.create_folder(book.root, "Lent")
-  document.commit(book)
-  document
-}
-
-fn open_folder(edit document: Document, name: Str) -> Draft {
-  document.open_draft(document.folder(document.root(), name))
-}
-
 type Ending = committed | canceled | parent_canceled | grandparent_canceled
 
 test "every call on a closed draft's handles fails, even once new drafts have taken its place" {
-  var document = hymnal()
-  lent = open_folder(edit document, "Lent")
-  grandparent = open_folder(edit document, "Advent")
+  var document = hymnal_with_lent(32)
+  lent = open_folder(edit document, document.root(), "Lent")
+  grandparent = open_folder(edit document, document.root(), "Advent")
   parent = document.open_draft(grandparent.root)
   draft = document.open_draft(parent.root)
-  words = document.stream(draft.root, "words")
-  document.append(words, "!")
+  notes = document.stream(draft.root, "notes")
+  document.append(notes, "!")
   var innermost = parent
   match each(Ending.all) {
     :committed => document.commit(draft)
@@ -92,17 +77,17 @@ test "every call on a closed draft's handles fails, even once new drafts have ta
     }
     :grandparent_canceled => {
       document.cancel(grandparent)
-      innermost = open_folder(edit document, "Advent")
+      innermost = open_folder(edit document, document.root(), "Advent")
     }
   }
 
   for _ in 0..each(0, 3) {
     innermost = document.open_draft(innermost.root)
-    document.append(document.stream(innermost.root, "words"), "?")
+    document.append(document.stream(innermost.root, "notes"), "?")
   }
 
   expect not document.is_open(draft)
-  expect_dead(document, draft.root, words, lent.root, :closed)
+  expect_dead(document, draft.root, notes, lent.root, :closed)
   expect_refused(document, :closed, (edit it) => { _ = it.changes(draft) })
   expect_refused(document, :closed, (edit it) => it.apply(draft))
   expect_refused(document, :closed, (edit it) => it.commit(draft))
@@ -111,36 +96,36 @@ test "every call on a closed draft's handles fails, even once new drafts have ta
 }
 
 test "every call on a removed entry's handle fails, even once its name is used again" {
-  var document = hymnal()
+  var document = hymnal_with_lent(32)
   book = document.open_draft(document.root())
   name = each("Advent", "Easter")
   if name == "Easter" {
-    _ = document.create_stream(document.create_folder(book.root, name), "words")
+    _ = document.create_stream(document.create_folder(book.root, name), "notes")
   }
 
   folder = document.folder(book.root, name)
-  words = document.stream(folder, "words")
+  notes = document.stream(folder, "notes")
   document.remove(book.root, name)
   if each(false, true) {
-    _ = document.create_stream(document.create_folder(book.root, name), "words")
+    _ = document.create_stream(document.create_folder(book.root, name), "notes")
   }
 
-  expect_dead(document, folder, words, book.root, :removed)
+  expect_dead(document, folder, notes, book.root, :removed)
 }
 
 test "no change is made through the saved document's handles, or under an inner draft" {
-  var document = hymnal()
-  lent = open_folder(edit document, "Lent")
+  var document = hymnal_with_lent(32)
+  lent = open_folder(edit document, document.root(), "Lent")
   advent = document.folder(document.root(), "Advent")
   expect_no_folder_change(document, advent, lent.root, :read_only)
-  expect_no_stream_change(document, document.stream(advent, "words"), :read_only)
+  expect_no_stream_change(document, document.stream(advent, "notes"), :read_only)
 
   section = document.open_draft(advent)
-  words = document.stream(section.root, "words")
-  document.append(words, "!")
+  notes = document.stream(section.root, "notes")
+  document.append(notes, "!")
   _ = document.open_draft(section.root)
   expect_no_folder_change(document, section.root, lent.root, :busy)
-  expect_no_stream_change(document, words, :busy)
+  expect_no_stream_change(document, notes, :busy)
 }
 
 test "a canceled draft's handles can't touch a document that's loaded in its place" {
@@ -200,7 +185,7 @@ type State = usable | read_only | busy | removed | closed
 fn handles_in_state(edit document: Document, state: State) -> Handles {
   draft = document.open_draft(document.root())
   folder = document.folder(if state is :read_only { document.root() } else { draft.root }, "Advent")
-  stream = document.stream(folder, "words")
+  stream = document.stream(folder, "notes")
   match state {
     :usable | :read_only => {}
     :busy => _ = document.open_draft(folder)
@@ -212,7 +197,11 @@ fn handles_in_state(edit document: Document, state: State) -> Handles {
 }
 
 fn new_or_loaded_hymnal() -> Document {
-  if each(false, true) { Document.load(hymnal().saved_bytes()) } else { hymnal() }
+  if each(false, true) {
+    Document.load(hymnal_with_lent(32).saved_bytes())
+  } else {
+    hymnal_with_lent(32)
+  }
 }
 
 test "every call refuses another document's handles, before it finds any other reason" {

@@ -1,6 +1,6 @@
 // The saved bytes hold just the saved sectors, wherever those are in the Document.
 import ../drafts { Document, Item, Usage }
-import ./editor { open_section, saved_text, stream_at, text_of }
+import ./support/hymnal { open_folder, open_section, saved_text, stream_at, text_of }
 import ./sessions { Session }
 
 // What the version before packing saved for the hymnal, once Veni/music was removed.
@@ -12,8 +12,8 @@ test "another draft's sectors don't lengthen the saved bytes, whether it's open 
   book = document.open_draft(document.root())
   for name in ["Advent", "Lent"] { _ = document.create_folder(book.root, name) }
   document.commit(book)
-  lent = document.open_draft(document.folder(document.root(), "Lent"))
-  advent = document.open_draft(document.folder(document.root(), "Advent"))
+  lent = open_folder(edit document, document.root(), "Lent")
+  advent = open_folder(edit document, document.root(), "Advent")
   music = document.create_stream(lent.root, "music")
   document.write_all(music, "la".repeat(50_000))
   document.write_all(document.create_stream(advent.root, "words"), "O come")

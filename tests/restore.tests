@@ -1,5 +1,7 @@
 import ../drafts { Document, Item }
-import ./editor { change, music, open_section, saved_text, stream_at, text_of }
+import ./support/hymnal {
+  change, music, names_in, open_folder, open_section, saved_text, stream_at, text_of,
+}
 
 test "a removed hymn comes back with its handles, and the draft's other work stays" {
   var (document, section) = open_section()
@@ -144,7 +146,7 @@ test "a folder comes back without what the parent has removed from it, however m
 
   document.remove(draft.root, "source")
   document.restore(draft.root, "Veni")
-  expect document.list(veni).map(item => item.name) == ["music", "notes", "words"]
+  expect names_in(document, veni) == ["music", "notes", "words"]
   expect document.changes(draft).is_empty()
 }
 
@@ -152,7 +154,7 @@ test "an inner draft's handle doesn't follow an entry that's restored outside it
   var (document, section) = open_section()
   veni = document.folder(section.root, "Veni")
   document.move(veni, "music", document.folder(section.root, "Wake"), "tune")
-  wake = document.open_draft(document.folder(section.root, "Wake"))
+  wake = open_folder(edit document, section.root, "Wake")
   trial = document.open_draft(wake.root)
   handles = [document.stream(wake.root, "tune"), document.stream(trial.root, "tune")]
   document.remove(trial.root, "tune")
@@ -174,7 +176,7 @@ test "an inner draft's handle doesn't follow an entry that's restored outside it
 
 test "a draft that has applied a removal can use the entry that takes its place" {
   var (document, section) = open_section()
-  veni = document.open_draft(document.folder(section.root, "Veni"))
+  veni = open_folder(edit document, section.root, "Veni")
   removed = document.stream(veni.root, "words")
   document.remove(veni.root, "words")
   document.apply(veni)
@@ -198,9 +200,9 @@ test "a restore follows a move that was applied, even once the parent has applie
   document.apply(outer)
 
   document.restore(inner.root, "Veni")
-  expect document.list(veni).map(item => item.name) == ["words"]
+  expect names_in(document, veni) == ["words"]
   document.restore(inner.root, "Wake")
-  expect document.list(wake).map(item => item.name) == ["tune", "words"]
+  expect names_in(document, wake) == ["tune", "words"]
   expect text_of(document, document.stream(wake, "tune")) == music
   expect document.changes(inner).is_empty() and document.changes(outer).is_empty()
   expect document.changes(section) == [change(:stream, "Veni/music", "Wake/tune")]

@@ -1,5 +1,5 @@
 import ../drafts { Document }
-import ./editor { change, music, open_section, saved_text, stream_at, text_of }
+import ./support/hymnal { change, music, open_folder, open_section, saved_text, stream_at, text_of }
 
 test "a reverted stream has its parent's bytes, and stays where it was moved to" {
   var (document, section) = open_section()
@@ -20,7 +20,7 @@ test "a revert goes back to what the parent holds now, and is refused if it hold
   var (document, section) = open_section()
   section_words = stream_at(document, section.root, "Veni/words")
   document.write_all(section_words, "Rejoice")
-  veni = document.open_draft(document.folder(section.root, "Veni"))
+  veni = open_folder(edit document, section.root, "Veni")
   words = document.stream(veni.root, "words")
   document.write_all(words, "Amen")
   expect document.revert(section_words) fails :busy
@@ -48,7 +48,7 @@ test "a revert goes back to what the parent holds now, and is refused if it hold
 
 test "a revert undoes what inner drafts committed or applied, and leaves other streams alone" {
   var (document, section) = open_section()
-  veni = document.open_draft(document.folder(section.root, "Veni"))
+  veni = open_folder(edit document, section.root, "Veni")
   document.write(document.stream(veni.root, "music"), 600, "x")
   document.apply(veni)
   document.resize(document.stream(veni.root, "music"), each(0, 100, 1000, 100_000))

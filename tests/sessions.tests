@@ -1,7 +1,7 @@
 // Plays random editing sessions on a Document and on the model, side by side.
 import random
 import ../drafts { Document, Draft, Folder, Problem, SectorSize, Stream }
-import ./model { Model, Place, largest_size }
+import ./support/model { Model, Place, largest_size }
 
 // Every handle is kept, and is tried again after each step, even once it should have stopped
 // working.

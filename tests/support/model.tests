@@ -1,6 +1,6 @@
 // A slow and obvious document. Opening a draft copies all of its folder, a commit or an apply
 // copies it back, and a cancel just forgets it. It uses only the package's names for answers.
-import ../drafts { Change, Item, Problem }
+import ../../drafts { Change, Item, Problem }
 
 // A folder has no bytes.
 pub data Node { parent: Int, name: Text, bytes: List<u8>? }
