@@ -1,6 +1,19 @@
 // An editor keeps copies of a Document for undo, and still has handles when it goes back to one.
-import ../drafts { Document, Item }
-import ./support/hymnal { change, music, open_section, saved_text, stream_at, text_of }
+import ../drafts { Document, Item, audit }
+import ./support/hymnal {
+  change, hymnal_with_lent, music, names_in, open_section, saved_text, stream_at, text_of,
+}
+import ./support/model { Model }
+import ./support/session { Session }
+
+test "a copy of a document accepts its handles" {
+  var document = hymnal_with_lent()
+  book = document.open_draft(document.root())
+  var copied = copy document
+  copied.remove(book.root, "Lent")
+  expect copied.is_open(book) and names_in(copied, book.root) == ["Advent"]
+  expect names_in(document, book.root) == ["Advent", "Lent"]
+}
 
 test "an entry that's created after a copy belongs to just that one of the two" {
   var original = Document.new()
@@ -74,4 +87,20 @@ test "a restore in one copy leaves the removal in the other" {
   copied.commit(trial)
   copied.commit(section)
   expect copied.usage().saved == 3 and copied.saved_bytes().size == 1540
+}
+
+test "among copies of copies, a handle leads to what it was given for or is refused" (seed: u64) {
+  set_time_limit(120s)
+  var session = Session.with_saved_folders(seed, 2), kept = List<(Document, Model)>()
+  for _ in 0..20 {
+    kept.push((session.document, session.model))
+    (document, model) = kept[session.rng.below(kept.size)]
+    session.document = document
+    session.model.switch_to(model)
+    for _ in 0..8 {
+      _ = session.step()
+      session.expect_agreement()
+      audit(session.document, session.drafts.values())
+    }
+  }
 }

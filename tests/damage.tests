@@ -1,7 +1,7 @@
 // Damages saved bytes by accident, as a disk would. loading.tests forges them.
 import random
 import ../drafts { Damaged, Document, SectorSize }
-import ./sessions { Session }
+import ./support/session { Session }
 
 fn saved(sector_size: SectorSize, streams: [(Str, Str)]) -> List<u8> {
   var document = Document.new(sector_size)

@@ -1,7 +1,7 @@
 // The saved bytes hold just the saved sectors, wherever those are in the Document.
 import ../drafts { Document, Item, Usage }
 import ./support/hymnal { open_folder, open_section, saved_text, stream_at, text_of }
-import ./sessions { Session }
+import ./support/session { Session }
 
 // What the version before packing saved for the hymnal, once Veni/music was removed.
 const unpacked_hymnal: [u8] = embed "unpacked_hymnal.bin"

@@ -1,5 +1,5 @@
 import ../drafts { Document, Usage }
-import ./sessions { Session }
+import ./support/session { Session }
 
 test "only an outermost commit or apply changes the saved bytes" (seed: u64) {
   set_time_limit(120s)
