@@ -2,6 +2,7 @@
 // tests of forged handles. The tests that a caller could write are in tests/.
 import random
 import ./tests/support/hymnal { hymnal_with_lent, open_folder }
+import ./tests/support/session { pick_by_weight }
 
 // Walks all that each open level can see. A sector has to be owned by the outermost level that uses
 // it, and has to be free if none does. Each stream has to be sound, as the claims about its bytes
@@ -108,6 +109,24 @@ fn Document.any_handle(self, level: Handle, edit rng: random.Rng) -> Handle {
   Handle { ..level, id, entry_serial: @entries.serial(id) }
 }
 
+// How often each call is tried with such a handle, compared with the others.
+table Attempt   | weight: F64 {
+  open_draft    | 4.0
+  commit        | 3.0
+  cancel        | 1.0
+  create_folder | 7.0
+  create_stream | 4.0
+  remove        | 1.0
+  move          | 5.0
+  write         | 3.0
+  resize        | 1.0
+  apply         | 2.0
+  changes       | 1.0
+  revert        | 1.0
+  restore       | 3.0
+  list          | 1.0
+}
+
 test "a handle that matches the wrong entry can't make any call panic or leak" (seed: u64) {
   set_time_limit(120s)
   names: List<Text> = ["", "a", "b", "w".repeat(88)]
@@ -121,21 +140,21 @@ test "a handle that matches the wrong entry can't make any call panic or leak" (
     other = Folder { handle: document.any_handle(level, edit rng) }
     (name, new_name) = (names[rng.below(names.size)], names[rng.below(names.size)])
     {
-      match rng.below(37) {
-        0..=3 => drafts.push(document.open_draft(folder))
-        4..=6 => if level.owner != saved { document.commit(Draft { root: folder }) }
-        7 => if level.owner != saved { document.cancel(Draft { root: folder }) }
-        8..=14 => _ = document.create_folder(folder, name)
-        15..=18 => _ = document.create_stream(folder, name)
-        19 => document.remove(folder, name)
-        20..=24 => document.move(folder, name, other, new_name)
-        25..=27 => document.write(stream, rng.below(300), "amen")
-        28 => document.resize(stream, rng.below(300))
-        29..=30 => if level.owner != saved { document.apply(Draft { root: folder }) }
-        31 => if level.owner != saved { _ = document.changes(Draft { root: folder }) }
-        32 => document.revert(stream)
-        33..=35 => document.restore(folder, name)
-        else => _ = document.list(folder)
+      match pick_by_weight(edit rng, Attempt.all, each => each.weight) {
+        :open_draft => drafts.push(document.open_draft(folder))
+        :commit => if level.owner != saved { document.commit(Draft { root: folder }) }
+        :cancel => if level.owner != saved { document.cancel(Draft { root: folder }) }
+        :create_folder => _ = document.create_folder(folder, name)
+        :create_stream => _ = document.create_stream(folder, name)
+        :remove => document.remove(folder, name)
+        :move => document.move(folder, name, other, new_name)
+        :write => document.write(stream, rng.below(300), "amen")
+        :resize => document.resize(stream, rng.below(300))
+        :apply => if level.owner != saved { document.apply(Draft { root: folder }) }
+        :changes => if level.owner != saved { _ = document.changes(Draft { root: folder }) }
+        :revert => document.revert(stream)
+        :restore => document.restore(folder, name)
+        :list => _ = document.list(folder)
       }
     } catch _ {}
 

@@ -41,18 +41,18 @@ fn changed(changes: [(Int, u8)]) -> List<u8> {
   bytes
 }
 
-fn refusal(bytes: [u8]) -> Text {
+fn why_damaged(bytes: [u8]) -> Text {
   _ = Document.load(bytes) catch damage { return damage.reason }
   "it loaded"
 }
 
 // Why bytes in the first format are refused. Forging a seal for them mustn't change that.
-fn reason(bytes: [u8]) -> Text {
+fn why_malformed(bytes: [u8]) -> Text {
   if bytes.starts_with("DRAFTS01") and bytes.size >= 32 {
-    expect refusal(sealed(bytes)) == refusal(bytes)
+    expect why_damaged(sealed(bytes)) == why_damaged(bytes)
   }
 
-  refusal(bytes)
+  why_damaged(bytes)
 }
 
 test "both formats load, and the sealed one is saved" {
@@ -71,7 +71,7 @@ test "once an old document is loaded, its saved bytes are protected with no comm
   expect Document.load(bytes) fails Damaged { .. }
 }
 
-test reason {
+test why_malformed {
   changed([(0, 'X')])                   => "it isn't in this format"
   sample_bytes()[..20]                  => "its header isn't valid"
   changed([(8, 100)])                   => "its sector size isn't valid"
@@ -95,7 +95,7 @@ test reason {
   changed([(folder_record + 28, 2)])    => "its folders don't form a tree"
 }
 
-test refusal {
+test why_damaged {
   sealed(sample_bytes())[..20]                      => "it isn't the size that was saved"
   sealed(sample_bytes())[..1024]                    => "it isn't the size that was saved"
   sealed(sample_bytes())[..1024] + [0, 0, 0, 0]     => "its checksum doesn't match"
@@ -111,7 +111,7 @@ test "the first format's header may hold anything where the size now goes" {
 
 test "two entries of one name in a folder are refused" {
   bytes = changed([(folder_record + 29, 0), (stream_record + 29, 0), (stream_record + 8, 0)])
-  expect reason(bytes) == "its folders don't form a tree"
+  expect why_malformed(bytes) == "its folders don't form a tree"
 }
 
 test "new entries get serials that no loaded one has" {

@@ -33,7 +33,7 @@ test "a session of moves, removals and restores matches the model, and leaks not
   set_time_limit(120s)
   var session = Session.with_saved_folders(seed, 3)
   for _ in 0..100 {
-    session.shuffle()
+    _ = session.step(:shuffling)
     session.expect_agreement()
     audit(session.document, session.drafts.values())
   }

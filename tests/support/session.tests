@@ -17,6 +17,38 @@ pub data Session {
 // The second is the longest name that fits in a saved record, and the third is a byte longer.
 const names: List<Text> = ["music", "w".repeat(87), "é".repeat(44)]
 
+// A session that shuffles creates nothing, so the same entries are moved, removed and restored
+// again.
+pub type Habit = editing | shuffling
+
+// How often each habit takes each step, compared with the others in its column.
+table Step      | editing: F64 | shuffling: F64 {
+  create_folder | 3.0          | 0.0
+  create_stream | 3.0          | 0.0
+  remove        | 3.0          | 4.0
+  restore       | 3.0          | 5.0
+  move          | 3.0          | 7.0
+  rename        | 1.0          | 0.0
+  change_stream | 11.0         | 2.0
+  open_draft    | 2.0          | 3.0
+  apply         | 2.0          | 2.0
+  close_draft   | 4.0          | 1.0
+}
+
+// The same, for the ways to change a stream.
+table StreamEdit | weight: F64 {
+  write          | 6.0
+  append         | 2.0
+  write_all      | 1.0
+  resize         | 3.0
+  revert         | 2.0
+}
+
+// Picks one of the choices, each as often as its share of the weights.
+pub fn pick_by_weight<T: Copy>(edit rng: random.Rng, choices: [T], weight: fn(T) -> F64) -> T {
+  choices[rng.weighted(choices.map(choice => weight(choice))) else panic("some choice has weight")]
+}
+
 // With sectors of 32 bytes, the streams here are trees of up to four levels.
 pub fn Session.new(seed: u64, sector_size: SectorSize = 32) -> Session {
   document = Document.new(sector_size)
@@ -39,34 +71,40 @@ pub fn Session.reload(edit self) {
   @collect_handles()
 }
 
+// Returns why a call was refused, or none if it was accepted.
 fn refusal(action: fn() fails Problem) -> Problem? {
   action() catch problem { return problem }
   none
 }
 
 // Takes one step in both, and expects the same answer. Returns why it was refused, if it was.
-pub fn Session.step(edit self) -> Problem? {
+pub fn Session.step(edit self, habit: Habit = :editing) -> Problem? {
   name = names[@rng.below(names.size)]
   place = @pick(@folders.keys())
   folder = @folders[place]
-  (got, wanted) = match @rng.below(35) {
+  step = pick_by_weight(edit @rng, Step.all, each => match habit {
+    :editing => each.editing
+    :shuffling => each.shuffling
+  })
+
+  (got, wanted) = match step {
     _ if not @has_drafts() => @open_draft(place)
-    0..=2 => (
+    :create_folder => (
       refusal(() => { _ = @document.create_folder(folder, name) }),
       refusal(() => @model.create(place, name, none)),
     )
-    3..=5 => (
+    :create_stream => (
       refusal(() => { _ = @document.create_stream(folder, name) }),
       refusal(() => @model.create(place, name, List<u8>())),
     )
-    6 | 19..=20 => @remove(place, name)
-    7..=8 => @open_draft(place)
-    9..=12 => @close_draft()
-    13..=15 => @move(place, name)
-    16 => @rename(place, name)
-    17..=18 => @apply()
-    21..=23 => @restore(place, name)
-    else => @change_stream()
+    :remove => @remove(place, name)
+    :restore => @restore(place, name)
+    :move => @move(place, name)
+    :rename => @rename(place, name)
+    :change_stream => @change_stream()
+    :open_draft => @open_draft(place)
+    :apply => @apply()
+    :close_draft => @close_draft()
   }
 
   expect got == wanted
@@ -96,25 +134,6 @@ fn Session.fill(edit self, place: Place, depth: Size) {
     @model.create(place, name, none)
     @fill(inner, depth - 1)
   }
-}
-
-// A step that creates nothing, so that the same entries are moved, removed and restored again.
-pub fn Session.shuffle(edit self) {
-  name = names[@rng.below(names.size)]
-  place = @pick(@folders.keys())
-  (got, wanted) = match @rng.below(24) {
-    _ if not @has_drafts() => @open_draft(place)
-    0..=2 => @open_draft(place)
-    3 => @close_draft()
-    4..=5 => @apply()
-    6..=9 => @remove(place, name)
-    10..=16 => @move(place, name)
-    17..=21 => @restore(place, name)
-    else => @change_stream()
-  }
-
-  expect got == wanted
-  @collect_handles()
 }
 
 fn Session.has_drafts(self) -> Bool {
@@ -238,16 +257,17 @@ fn Session.change_stream(edit self) -> (Problem?, Problem?) {
   is_too_far = not data.is_empty() and @rng.below(20) == 0
   at = @offset()
   write_at = if is_too_far { largest_size + 1 - data.size } else { at }
-  match @rng.below(14) {
-    0..=2 => (refusal(() => @document.resize(stream, at)), refusal(() => @model.resize(place, at)))
-    3 => (
+  match pick_by_weight(edit @rng, StreamEdit.all, each => each.weight) {
+    :resize =>
+      (refusal(() => @document.resize(stream, at)), refusal(() => @model.resize(place, at)))
+    :write_all => (
       refusal(() => @document.write_all(stream, data)),
       refusal(() => @model.write_all(place, data)),
     )
-    4..=5 =>
+    :append =>
       (refusal(() => @document.append(stream, data)), refusal(() => @model.append(place, data)))
-    6..=7 => (refusal(() => @document.revert(stream)), refusal(() => @model.revert(place)))
-    else => (
+    :revert => (refusal(() => @document.revert(stream)), refusal(() => @model.revert(place)))
+    :write => (
       refusal(() => @document.write(stream, write_at, data)),
       refusal(() => @model.write(place, write_at, data)),
     )
