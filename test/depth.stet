@@ -1,6 +1,7 @@
 // Checks that a change, and its commit, apply or cancel, take about as long under many nested
 // drafts as under a few. It tries each kind of change, under drafts that have all made each kind.
 import drafts { Document, Folder }
+import ./timing { Report, best_of, time }
 
 const few = 10
 const many = 50_000
@@ -89,48 +90,45 @@ fn Editor.make(edit self, change: Change, root: Folder) -> Place {
   place
 }
 
-// Times a change in a further draft, and then undoes it. The best try leaves out any pause.
-fn Editor.time(edit self, change: Change, ending: Ending) -> Duration {
-  var best = 1h
-  for _ in 0..20 {
-    start = Clock.monotonic()
-    for _ in 0..100 {
-      outer = @document.open_draft(@root)
-      inner = @document.open_draft(outer.root)
-      _ = @make(change, inner.root)
-      match ending {
-        :commit => @document.commit(inner)
-        :list_and_apply => {
-          _ = @document.changes(inner)
-          @document.apply(inner)
-        }
-        :cancel => {}
-      }
-
-      @document.cancel(outer)
+// Makes a change in a further draft, and then undoes it.
+fn Editor.make_and_undo(edit self, change: Change, ending: Ending) {
+  outer = @document.open_draft(@root)
+  inner = @document.open_draft(outer.root)
+  _ = @make(change, inner.root)
+  match ending {
+    :commit => @document.commit(inner)
+    :list_and_apply => {
+      _ = @document.changes(inner)
+      @document.apply(inner)
     }
-
-    best = min(best, Clock.monotonic() - start)
+    :cancel => {}
   }
 
-  best
+  @document.cancel(outer)
+}
+
+fn Editor.time_change(edit self, change: Change, ending: Ending) -> Duration {
+  best_of(20, () => time(() => {
+    for _ in 0..100 { @make_and_undo(change, ending) }
+  }))
 }
 
 fn main() -> u8 {
-  var status: u8 = 0
+  var report = Report.new(few, many, most_slowdown)
   for earlier in Change.all {
     var shallow = Editor.nested(few, earlier), deep = Editor.nested(many, earlier)
     for change in Change.all {
       for ending in Ending.all {
-        (usual, taken) = (shallow.time(change, ending), deep.time(change, ending))
-        if taken > usual * most_slowdown {
-          times = "{taken} under {many} drafts that {earlier.name}, but {usual} under {few}"
-          Log.line("{change.name} and {ending.name}: {times}")
-          status = 1
-        }
+        (usual, taken) = (shallow.time_change(change, ending), deep.time_change(change, ending))
+        report.compare(
+          "{change.name} and {ending.name}",
+          "drafts that {earlier.name}",
+          usual,
+          taken,
+        )
       }
     }
   }
 
-  status
+  report.exit_code()
 }

@@ -1,6 +1,7 @@
 // Runs large and lopsided documents through the package, checks the results and prints the times.
 import drafts { Document, Draft, Usage }
 import random
+import ./timing { best_of, time }
 
 const mebibyte = 1 << 20
 
@@ -14,10 +15,14 @@ fn check(holds: Bool, what: Str) {
   if not holds { fail Wrong { what } }
 }
 
-fn timed<E>(label: Str, work: fn() fails E) fails E {
-  start = Clock.monotonic()
-  work()
-  Console.print("{label.pad_end(64)} {Clock.monotonic() - start}")
+// Prints how long some work took, and fails if that's over the limit.
+fn show(label: Str, taken: Duration, limit: Duration? = none) {
+  Console.print("{label.pad_end(64)} {taken}")
+  if limit is some(most) { check(taken <= most, "that took over {most}") }
+}
+
+fn timed<E>(label: Str, work: fn() fails E, limit: Duration? = none) fails E | Wrong {
+  show(label, time(work), limit)
 }
 
 fn one_large_stream(size: Size) {
@@ -196,13 +201,9 @@ fn restored_hymns(count: Size) {
 
   document.apply(section)
   saved = document.usage().saved
-  start = Clock.monotonic()
-  timed(
-    "remove a folder of {count.with_commas()} hymns",
-    () => document.remove(section.root, "Carols"),
-  )
-  timed("  restore it", () => document.restore(section.root, "Carols"))
-  check(Clock.monotonic() - start <= 2s, "the time to remove and restore")
+  removing = time(() => document.remove(section.root, "Carols"))
+  show("remove a folder of {count.with_commas()} hymns", removing)
+  timed("  restore it", () => document.restore(section.root, "Carols"), limit: 2s - removing)
   check(document.changes(section).is_empty(), "the changes after the restore")
   check(document.sectors_owned(section) == 0, "the sectors after the restore")
   timed("  commit that", () => document.commit(section))
@@ -234,23 +235,19 @@ fn hymns_undone_one_by_one(count: Size) {
     for name in names { document.remove(draft.root, name) }
   })
 
-  var start = Clock.monotonic()
   timed("  restore each", () => {
     for name in names { document.restore(draft.root, name) }
-  })
+  }, limit: 2s)
 
-  check(Clock.monotonic() - start <= 2s, "the time to restore each")
   tunes = names.map(name => document.stream(document.folder(draft.root, name), "music"))
   timed("  replace each one's music", () => {
     for number, tune in tunes { document.write_all(tune, music_of(number + 1)) }
   })
 
-  start = Clock.monotonic()
   timed("  revert each", () => {
     for tune in tunes { document.revert(tune) }
-  })
+  }, limit: 2s)
 
-  check(Clock.monotonic() - start <= 2s, "the time to revert each")
   check(document.changes(draft).is_empty() and document.sectors_owned(draft) == 0, "the undoing")
   document.commit(draft)
   check(document.usage().saved == saved, "the saved sectors")
@@ -275,18 +272,18 @@ fn emptied_folder(count: Size) {
   for number in 1..=count { document.remove(emptied, "Hymn {number}") }
 
   draft = document.open_draft(parent.root)
-  var removing = 1h, restoring = 1h
-  for _ in 0..20 {
-    start = Clock.monotonic()
-    document.remove(draft.root, "Carols")
-    middle = Clock.monotonic()
+  removing = best_of(20, () => {
+    taken = time(() => document.remove(draft.root, "Carols"))
     document.restore(draft.root, "Carols")
-    restoring = min(restoring, Clock.monotonic() - middle)
-    removing = min(removing, middle - start)
-  }
+    taken
+  })
 
-  label = "restore a folder that the parent took {count.with_commas()} hymns from"
-  Console.print("{label.pad_end(64)} {restoring}")
+  restoring = best_of(20, () => {
+    document.remove(draft.root, "Carols")
+    time(() => document.restore(draft.root, "Carols"))
+  })
+
+  show("restore a folder that the parent took {count.with_commas()} hymns from", restoring)
   check(restoring * 10 < removing, "the time to restore one hymn")
   check(document.changes(draft).is_empty(), "the hymn that was left")
 }

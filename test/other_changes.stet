@@ -1,6 +1,7 @@
 // Checks that a revert or a restore takes about as long in a draft that has many other changes, of
 // any kind, as in one that has a few.
 import drafts { Document, Folder }
+import ./timing { Report, best_of, time }
 
 const few = 100
 const many = 100_000
@@ -66,12 +67,11 @@ fn make(edit document: Document, other: Other, folder: Folder, name: Str) {
   }
 }
 
-// Changes every hymn, and times undoing that. The best try leaves out any pause.
-fn Editor.time(edit self, undo: Undo) -> Duration {
+// Changes every hymn, and times undoing that.
+fn Editor.time_undo(edit self, undo: Undo) -> Duration {
   folders = List.filled_by(undone, number => @document.folder(@hymns, "{number}"))
   tunes = folders.map(hymn => @document.stream(hymn, "music"))
-  var best = 1h
-  for _ in 0..20 {
+  best_of(20, () => {
     for number, hymn in folders {
       match undo {
         :revert_music => @document.write_all(tunes[number], "n".repeat(2000))
@@ -80,31 +80,26 @@ fn Editor.time(edit self, undo: Undo) -> Duration {
       }
     }
 
-    start = Clock.monotonic()
-    for number, hymn in folders {
-      match undo {
-        :revert_music => @document.revert(tunes[number])
-        :restore_music => @document.restore(hymn, "music")
-        :restore_hymn => @document.restore(@hymns, "{number}")
+    time(() => {
+      for number, hymn in folders {
+        match undo {
+          :revert_music => @document.revert(tunes[number])
+          :restore_music => @document.restore(hymn, "music")
+          :restore_hymn => @document.restore(@hymns, "{number}")
+        }
       }
-    }
-
-    best = min(best, Clock.monotonic() - start)
-  }
-
-  best
+    })
+  })
 }
 
 fn main() -> u8 {
-  var status: u8 = 0
+  var report = Report.new(few, many, most_slowdown)
   for other in Other.all {
     var small = Editor.new(other, few), large = Editor.new(other, many)
     for undo in Undo.all {
-      (usual, taken) = (small.time(undo), large.time(undo))
-      Console.print("{undo.name}: {taken} after {many} of {other.name}, and {usual} after {few}")
-      if taken > usual * most_slowdown { status = 1 }
+      report.compare(undo.name, "of {other.name}", small.time_undo(undo), large.time_undo(undo))
     }
   }
 
-  status
+  report.exit_code()
 }

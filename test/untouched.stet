@@ -1,6 +1,7 @@
 // Checks that changes, apply, revert and restore take about as long beside much that they don't
 // touch as beside a little.
 import drafts { Change, Document, Draft, Stream }
+import ./timing { Report, best_of, time }
 
 const few = 100
 const many = 100_000
@@ -61,72 +62,58 @@ fn Editor.add(edit self, bulk: Bulk, count: Size) {
   }
 }
 
-// Times rounds of overwriting a byte with a different one, listing that change and ending it. The
-// best try leaves out any pause.
-fn Editor.time(edit self, bulk: Bulk, ending: Ending) -> Duration {
+// Times rounds of overwriting a byte with a different one, listing that change and ending it.
+fn Editor.time_edit(edit self, bulk: Bulk, ending: Ending) -> Duration {
   path: List<Text> = ["Veni", "words"]
   expected = [Change { kind: :stream, before: path, after: path, edited: true }]
   saved = @document.usage().saved
-  var best = 1h, byte = [u8(0)]
-  for _ in 0..5 {
-    start = Clock.monotonic()
-    for _ in 0..rounds {
-      _ = @document.read(@words, 2, edit byte)
-      @document.write(@words, 2, [byte[0] ^ 1])
-      if @document.changes(@section) != expected { panic("a round has one change") }
-      match ending {
-        :apply => @document.apply(@section)
-        :revert => @document.revert(@words)
+  var byte = [u8(0)]
+  best_of(5, () => {
+    taken = time(() => {
+      for _ in 0..rounds {
+        _ = @document.read(@words, 2, edit byte)
+        @document.write(@words, 2, [byte[0] ^ 1])
+        if @document.changes(@section) != expected { panic("a round has one change") }
+        match ending {
+          :apply => @document.apply(@section)
+          :revert => @document.revert(@words)
+        }
+
+        // Counting sectors looks at every draft, so with many of those it's left until the end.
+        if bulk is not :inner_drafts { @check_saved(saved) }
       }
+    })
 
-      // Counting sectors looks at every draft, so with many of those it's left until the end.
-      if bulk is not :inner_drafts { @check_saved(saved) }
-    }
-
-    best = min(best, Clock.monotonic() - start)
     @check_saved(saved)
-  }
-
-  best
+    taken
+  })
 }
 
 // Times rounds of removing Wake and restoring it.
 fn Editor.time_restore(edit self) -> Duration {
-  var best = 1h
-  for _ in 0..5 {
-    start = Clock.monotonic()
+  best_of(5, () => time(() => {
     for _ in 0..rounds {
       @document.remove(@section.root, "Wake")
       @document.restore(@section.root, "Wake")
     }
-
-    best = min(best, Clock.monotonic() - start)
-  }
-
-  best
+  }))
 }
 
 fn Editor.check_saved(self, count: Size) {
   if @document.usage().saved != count { panic("the count of saved sectors stays the same") }
 }
 
-// Prints two times, and returns whether they're about the same.
-fn compare(call: Str, bulk: Bulk, usual: Duration, taken: Duration) -> Bool {
-  Console.print("{call}: {taken} with {many} {bulk.name}, and {usual} with {few}")
-  taken <= usual * most_slowdown
-}
-
 fn main() -> u8 {
-  var status: u8 = 0
+  var report = Report.new(few, many, most_slowdown)
   for bulk in Bulk.all {
     var small = Editor.new(bulk, few), large = Editor.new(bulk, many)
     for ending in Ending.all {
-      (usual, taken) = (small.time(bulk, ending), large.time(bulk, ending))
-      if not compare(ending.name, bulk, usual, taken) { status = 1 }
+      (usual, taken) = (small.time_edit(bulk, ending), large.time_edit(bulk, ending))
+      report.compare(ending.name, bulk.name, usual, taken)
     }
 
-    if not compare("restore", bulk, small.time_restore(), large.time_restore()) { status = 1 }
+    report.compare("restore", bulk.name, small.time_restore(), large.time_restore())
   }
 
-  status
+  report.exit_code()
 }
