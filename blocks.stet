@@ -10,7 +10,7 @@ import bitset { BitSet }
 import ./ledger { Ledger, Owner, Sector, saved }
 import ./sector_set { SectorSet }
 
-part blocks_loader, blocks_packer, blocks_terms, proofs/offsets, proofs/trees
+part blocks_loader, blocks_packer, blocks_terms, proofs/offsets, proofs/packing, proofs/trees
 
 pub type SectorSize = Int where 32 <= it <= 65_536 and it.is_power_of_two()
 
@@ -55,8 +55,9 @@ pub fn Blocks.write_header(edit self, header: [u8]) {
   @bytes[..header.size].copy_from(header)
 }
 
-// Gives a draft's sectors to its parent, and frees those of the parent's that they replace.
-pub fn Blocks.commit(edit self, draft: Owner, parent: Owner) {
+// Gives a draft's sectors to its parent, for a commit or an apply, and frees those of the parent's
+// that they replace.
+pub fn Blocks.hand_up(edit self, draft: Owner, parent: Owner) {
   require draft != parent
   claim @image() == (old self).image()
 
@@ -66,17 +67,17 @@ pub fn Blocks.commit(edit self, draft: Owner, parent: Owner) {
     @ledger.owner(sector)
       == if before == draft {
         some(parent)
-      } else if is_freed_by_commit(old self, sector, draft, parent) {
+      } else if is_freed_by_hand_up(old self, sector, draft, parent) {
         none
       } else {
         before
       }
   }
 
-  // The rest of those that it replaced are left for the parent's own commit.
+  // The rest of those that it replaced are left for the parent to hand up in turn.
   claim every sector: Sector {
     is_left = (old self).has_replaced(draft, sector)
-      and not is_freed_by_commit(old self, sector, draft, parent)
+      and not is_freed_by_hand_up(old self, sector, draft, parent)
     not @has_replaced(draft, sector)
       and @has_replaced(parent, sector) == ((old self).has_replaced(parent, sector) or is_left)
   }
@@ -251,7 +252,7 @@ fn Blocks.write_under(
     spec below = self
     @set_link(own, part.slot, written)
     proof if is_sound {
-      relink(before, below, self, draft, own, height, part.slot, written)
+      replace_child(before, below, self, draft, own, height, part.slot, written)
     }
 
     done += part.size
@@ -317,7 +318,7 @@ pub fn Blocks.resize(edit self, draft: Owner, tree: Tree, size: Size) -> Tree {
 pub fn Blocks.revert(edit self, draft: Owner, tree: Tree, original: Tree) {
   claim @image() == (old self).image() and spares_others(old self, self, draft)
 
-  // Only this stream's sectors are freed, and only the original's stop being listed as replaced.
+  // Only this stream's sectors are freed, and only the original's stop being marked as replaced.
   claim every sector: Sector {
     frees_at_most(old self, self, draft, sector, (old self).uses(tree, sector))
       and (@has_replaced(draft, sector) == (old self).has_replaced(draft, sector)
@@ -331,7 +332,7 @@ pub fn Blocks.revert(edit self, draft: Owner, tree: Tree, original: Tree) {
 pub fn Blocks.restore(edit self, draft: Owner, originals: [Tree]) {
   claim @image() == (old self).image() and identical(@ledger, old @ledger)
 
-  // The draft's commit will free none of their sectors, and all the others that it would have.
+  // A later `hand_up` will free none of their sectors, and all the others that it would have.
   claim every sector: Sector {
     is_restored = any tree in originals { @uses(tree, sector) }
     unmarks(old self, self, draft, sector, is_restored)
@@ -340,7 +341,7 @@ pub fn Blocks.restore(edit self, draft: Owner, originals: [Tree]) {
   for tree in originals { @restore_under(draft, tree.root, @height(tree.size)) }
 }
 
-// If these stayed marked as replaced, the draft's commit would free them while they're in use.
+// If these stayed marked as replaced, `hand_up` would free them while they're in use.
 // allow(deep-input): each round goes down a level, and the tallest tree has 18.
 fn Blocks.restore_under(edit self, draft: Owner, sector: Sector, height: Size) {
   decreases height
@@ -481,7 +482,7 @@ fn Blocks.cut_under(edit self, draft: Owner, sector: Sector, height: Size, keep:
   spec below = self
   @set_link(own, last.slot, cut)
   proof if is_sound {
-    relink(pruned, below, self, draft, own, height, last.slot, cut)
+    replace_child(pruned, below, self, draft, own, height, last.slot, cut)
   }
 
   own

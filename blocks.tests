@@ -45,7 +45,7 @@ test "a draft's edits match a list's, and leave its parent's alone" (
   expect contents(blocks, tree) == model
   expect blocks.are_equal(tree, inner_tree) == (model == inner_model)
   if commits {
-    blocks.commit(inner, outer)
+    blocks.hand_up(inner, outer)
     (tree, model) = (inner_tree, inner_model)
   } else {
     blocks.cancel(inner)
@@ -77,7 +77,7 @@ test "a revert frees a stream's sectors and keeps the original's, whatever the d
   expect contents(blocks, original) == model and contents(blocks, other) == other_model
 }
 
-test "a restore leaves nothing of its streams for a commit to free, whatever the draft did" (
+test "a restore leaves nothing of its streams for hand_up to free, whatever the draft did" (
   first: List<Edit>,
   second: List<Edit>,
 ) {
@@ -99,7 +99,7 @@ test "a restore leaves nothing of its streams for a commit to free, whatever the
   }
 
   blocks.restore(inner, originals[1..])
-  blocks.commit(inner, outer)
+  blocks.hand_up(inner, outer)
   expect blocks.ledger.count_owned(outer) == 2 * sectors_each
   for original in originals[1..] {
     expect contents(blocks, original) == model
@@ -141,7 +141,7 @@ test "changing a byte copies one sector for each level of the tree" {
   var blocks = Blocks.new(32)
   draft = blocks.add_owner()
   tree = blocks.write(draft, Tree {}, 0, List.filled(2048, u8(7)))
-  blocks.commit(draft, saved)
+  blocks.hand_up(draft, saved)
   expect blocks.ledger.count_owned(saved) == 1 + 64 + 8 + 1
   _ = blocks.write(draft, blocks.write(draft, tree, 1000, "a"), 1001, "b")
   expect blocks.ledger.count_owned(draft) == 3

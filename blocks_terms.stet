@@ -6,7 +6,7 @@ pub spec fn Blocks.has_replaced(self, draft: Owner, sector: Sector) -> Bool {
   draft < @replaced.size and @replaced[draft].has(sector)
 }
 
-pub spec fn is_freed_by_commit(
+pub spec fn is_freed_by_hand_up(
   blocks: Blocks,
   sector: Sector,
   draft: Owner,
@@ -294,7 +294,7 @@ spec fn accounts_for(
 ) -> Bool {
   owner = before.ledger.owner(sector)
   if was_used and owner != draft {
-    // It's another level's, so it's left for the commit to free if it's no longer used.
+    // It's another level's, so it's left for `hand_up` to free if it's no longer used.
     after.ledger.owner(sector) == owner and marks(before, after, draft, sector, not is_used)
   } else if was_used or owner is none {
     // It's the draft's if it's used, and otherwise it's free.
@@ -366,7 +366,7 @@ spec fn clears_from(before: Blocks, after: Blocks, sector: Sector, first: Int) -
   }
 }
 
-// A sector that's dropped is freed if it's the draft's own, and is otherwise listed as replaced.
+// A sector that's dropped is freed if it's the draft's own, and is otherwise marked as replaced.
 spec fn drops(
   before: Blocks,
   after: Blocks,

@@ -1,8 +1,9 @@
 // The saved document's directory, as it's kept in the blocks.
 //
 // Sector 0 has a header, which leads to a table with one record for each saved entry. The table is
-// a stream like any other. So an outermost commit writes its records to the draft's own sectors,
-// and the header is the only saved sector that's ever overwritten. Numbers are little-endian.
+// a stream like any other. So an outermost commit or apply writes its records to the draft's own
+// sectors, and the header is the only saved sector that's ever overwritten. Numbers are
+// little-endian.
 import ./blocks {
   Blocks, Damaged, Loader, Packer, SectorSize, Tree, is_anothers, keeps_sector, spares_others,
 }

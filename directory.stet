@@ -22,7 +22,7 @@ pub data Level { owner: Owner, depth: Size }
 const saved_level = Level { owner: saved, depth: 0 }
 
 // One of an entry's versions, by its position among the entry's layers. Unlike its depth, that
-// stays the same through a commit, unless that overwrites one of the entry's other versions.
+// stays the same when it's handed up, unless that overwrites one of the entry's other versions.
 data Version { id: EntryId, position: Size }
 
 type Slot {
@@ -275,9 +275,9 @@ pub fn Directory.restore(edit self, draft: Level, parent: Level, ids: [EntryId])
   }
 }
 
-// Makes a draft's versions of the entries that it changed its parent's. Drafts inside it keep
-// theirs.
-pub fn Directory.commit(edit self, draft: Level, parent: Level) {
+// Gives a draft's versions of the entries to its parent, for a commit or an apply. Drafts inside it
+// keep theirs.
+pub fn Directory.hand_up(edit self, draft: Level, parent: Level) {
   proved require parent.depth == draft.depth - 1
   claim every id: EntryId {
     draft.owner == parent.owner or not @has_changed(draft.owner, id)
@@ -285,7 +285,7 @@ pub fn Directory.commit(edit self, draft: Level, parent: Level) {
 
   claim every id: EntryId {
     if (old self).has_changed(draft.owner, id) {
-      folds_entry(old self, self, id, draft, parent)
+      hands_up_entry(old self, self, id, draft, parent)
     } else {
       leaves_entry(old self, self, id, draft.owner)
     }
@@ -297,22 +297,22 @@ pub fn Directory.commit(edit self, draft: Level, parent: Level) {
       draft.owner == parent.owner or not @has_changed(draft.owner, each)
     }
 
-    // The entries that are done have been folded, and the rest are as they were.
+    // The entries that are done have been handed up, and the rest are as they were.
     invariant every each: EntryId {
       if changed.has(each) and not _rest.has(each) {
-        folds_entry(old self, self, each, draft, parent)
+        hands_up_entry(old self, self, each, draft, parent)
       } else {
         leaves_entry(old self, self, each, draft.owner)
       }
     }
 
-    @fold(id, draft, parent)
+    @hand_up_entry(id, draft, parent)
   }
 }
 
-fn Directory.fold(edit self, id: EntryId, draft: Level, parent: Level) {
+fn Directory.hand_up_entry(edit self, id: EntryId, draft: Level, parent: Level) {
   proved require parent.depth == draft.depth - 1
-  claim folds_entry(old self, self, id, draft, parent)
+  claim hands_up_entry(old self, self, id, draft, parent)
   claim every other: EntryId { other == id or leaves_entry(old self, self, other, none) }
   claim @slots.size == old @slots.size
     and every at, slot in @slots { slot.serial == (old @slots)[at].serial }
@@ -320,7 +320,7 @@ fn Directory.fold(edit self, id: EntryId, draft: Level, parent: Level) {
   count = @slots[id].versions.count_through(draft.depth)
   folder = @folder_above(draft, id)
   file(edit @changed_in, id, @folder_above(parent, id), parent.depth)
-  previous = @slots[id].versions.fold(draft.depth)
+  previous = @slots[id].versions.hand_up(draft.depth)
   unfile(edit @changed_in, id, folder, draft.depth)
   if previous is some(overwritten) {
     @forget(Version { id, position: count - 2 }, overwritten)
@@ -524,7 +524,7 @@ pub spec fn Directory.is_all_saved(self) -> Bool {
   }
 }
 
-// Whether an entry is on the list that a draft's commit or cancel will go through.
+// Whether an entry is on the list that a draft goes through to hand up or cancel its changes.
 pub spec fn Directory.has_changed(self, draft: Owner, id: EntryId) -> Bool {
   draft < @changed.size and @changed[draft].has(id)
 }
@@ -551,7 +551,7 @@ pub spec fn keeps_above(before: Directory, after: Directory, depth: Int) -> Bool
   }
 }
 
-// Whether the only change is that a level now sees this entry, and will commit or cancel it.
+// Whether the only change is that a level now sees this entry, and will hand it up or cancel it.
 pub spec fn sets_entry(
   before: Directory,
   after: Directory,
@@ -586,7 +586,7 @@ spec fn restores_entries(
 
 // Whether the parent now sees an entry as the draft did, and the draft's version is gone. Every
 // other level sees it as before.
-pub spec fn folds_entry(
+pub spec fn hands_up_entry(
   before: Directory,
   after: Directory,
   id: EntryId,
@@ -614,12 +614,18 @@ pub spec fn discards_entry(before: Directory, after: Directory, id: EntryId, dra
     and keeps_listed(before, after, id, draft.owner)
 }
 
-// Whether every level sees an entry as it did. Only `closed` may have stopped listing it.
-pub spec fn leaves_entry(before: Directory, after: Directory, id: EntryId, closed: Owner?) -> Bool {
+// Whether every level sees an entry as it did. Only the draft `emptied`, whose list is being
+// handed up or canceled, may have stopped listing it.
+pub spec fn leaves_entry(
+  before: Directory,
+  after: Directory,
+  id: EntryId,
+  emptied: Owner?,
+) -> Bool {
   (every depth: Size {
     keeps_entry(before, after, id, depth)
       and after.has_version(id, depth) == before.has_version(id, depth)
-  }) and keeps_listed(before, after, id, closed)
+  }) and keeps_listed(before, after, id, emptied)
 }
 
 // Whether an entry's only new version is this level's, and each version is still on a list.
@@ -628,11 +634,11 @@ spec fn tracks_versions(
   after: Directory,
   id: EntryId,
   level: Level,
-  closed: Owner?,
+  emptied: Owner?,
 ) -> Bool {
   every depth: Size {
     if after.has_version(id, depth) {
-      keeps_listed(before, after, id, closed)
+      keeps_listed(before, after, id, emptied)
         and (before.has_version(id, depth)
           or (depth == level.depth
             and (level.owner == saved or after.has_changed(level.owner, id))))
@@ -640,9 +646,9 @@ spec fn tracks_versions(
   }
 }
 
-// Whether the drafts that had an entry on their lists still do, unless they've been closed.
-spec fn keeps_listed(before: Directory, after: Directory, id: EntryId, closed: Owner?) -> Bool {
+// Whether the drafts that had an entry on their lists still do, apart from `emptied`.
+spec fn keeps_listed(before: Directory, after: Directory, id: EntryId, emptied: Owner?) -> Bool {
   every draft: Owner {
-    if draft != closed and before.has_changed(draft, id) { after.has_changed(draft, id) }
+    if draft != emptied and before.has_changed(draft, id) { after.has_changed(draft, id) }
   }
 }

@@ -25,20 +25,20 @@ test "one name can stand for a different entry at each level" {
   expect directory.find(saved_level, top, "Advent") is none
   expect directory.children(outer, top) == [first] and directory.children(inner, top) == [second]
 
-  directory.commit(inner, outer)
+  directory.hand_up(inner, outer)
   expect directory.children(outer, top) == [second] and directory.vacant == [first]
   directory.cancel(outer)
   expect directory.holds_nothing()
 }
 
-test "a name passes from one entry to another, whichever of them a commit comes to first" {
+test "a name passes from one entry to another, whichever of them is handed up first" {
   var directory = with_two_drafts()
   first = directory.add(outer, folder("Advent"))
   second = directory.add(outer, folder("Lent"))
   directory.set(inner, each(first, second), folder("Easter"))
   directory.set(inner, first, folder("Christmas"))
   directory.set(inner, second, folder("Advent"))
-  directory.commit(inner, outer)
+  directory.hand_up(inner, outer)
   expect directory.find(outer, top, "Advent") == second
   expect directory.find(outer, top, "Christmas") == first
     and directory.children(outer, top).size == 2
@@ -53,7 +53,7 @@ test "a draft's version is handed up from under an inner draft's, which keeps it
   (outer_name, inner_name) = (each("Advent", "Lent"), each("Advent", "Lent", "Easter"))
   directory.set(outer, id, folder(outer_name))
   directory.set(inner, id, folder(inner_name))
-  directory.commit(outer, saved_level)
+  directory.hand_up(outer, saved_level)
   for level in [saved_level, outer, inner] {
     name = if level == inner { inner_name } else { outer_name }
     expect directory.find(level, top, name) == id and directory.children(level, top) == [id]
@@ -64,24 +64,24 @@ test "a draft's version is handed up from under an inner draft's, which keeps it
   expect directory.holds_nothing()
 }
 
-test "a stream's new tree reaches the parent only by a commit" {
+test "a stream's new tree reaches the parent only when it's handed up" {
   var directory = with_two_drafts()
   id = directory.add(outer, Entry { parent: top, name: "words", contents: :stream(Tree {}) })
   for size in [1, 2] { directory.set_tree(inner, id, Tree { size }) }
   expect directory.entry(outer, id).contents == :stream(Tree {})
-  directory.commit(inner, outer)
+  directory.hand_up(inner, outer)
   expect directory.entry(outer, id).contents == :stream(Tree { size: 2 })
 }
 
 test "a slot is reused, with a new serial, once no level has its entry" {
   var directory = with_two_drafts()
   id = directory.add(outer, folder("Advent"))
-  directory.commit(outer, saved_level)
+  directory.hand_up(outer, saved_level)
   directory.set(outer, id, folder("Lent"))
   directory.set(outer, id, none)
   expect directory.vacant.is_empty() and directory.find(saved_level, top, "Advent") == id
 
-  directory.commit(outer, saved_level)
+  directory.hand_up(outer, saved_level)
   expect directory.holds_nothing()
   expect directory.add(outer, folder("Advent")) == id and directory.serial(id).number == 2
 }
@@ -106,12 +106,12 @@ test "a folder lists just the names that some level has, and each finds its own"
         copies.push(held)
       }
       :commit => if level.depth > 0 {
-        directory.commit(level, level_at(level.depth - 1))
+        directory.hand_up(level, level_at(level.depth - 1))
         copies.remove(level.depth - 1)
       }
       :apply(pick) => if level.depth > 0 {
         applied = 1 + Int(pick) % level.depth
-        directory.commit(level_at(applied), level_at(applied - 1))
+        directory.hand_up(level_at(applied), level_at(applied - 1))
         copies[applied - 1] = copies[applied]
       }
       :cancel => if level.depth > 0 {

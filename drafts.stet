@@ -8,7 +8,7 @@ pub module
 
 import uuid { Uuid }
 import ./blocks {
-  Blocks, Packer, Tree, frees_at_most, is_freed_by_commit, keeps_holdings, keeps_sector,
+  Blocks, Packer, Tree, frees_at_most, is_freed_by_hand_up, keeps_holdings, keeps_sector,
   rewrites_tree, spares_others,
 }
 import ./catalog { Catalog }
@@ -683,8 +683,8 @@ fn Document.hand_up(edit self, draft: Level) {
 
   parent = @levels.parent(draft)
   if parent.owner == saved { @catalog.save(edit @blocks, @entries, draft) }
-  @entries.commit(draft, parent)
-  @blocks.commit(draft.owner, parent.owner)
+  @entries.hand_up(draft, parent)
+  @blocks.hand_up(draft.owner, parent.owner)
 }
 
 fn Document.unsorted_changes(self, draft: Level) -> List<Change> {

@@ -85,7 +85,7 @@ spec fn hands_up_sectors(before: Document, after: Document, draft: Owner) -> Boo
     after.blocks.ledger.owner(sector)
       == if owner == draft {
         some(parent)
-      } else if is_freed_by_commit(before.blocks, sector, draft, parent) {
+      } else if is_freed_by_hand_up(before.blocks, sector, draft, parent) {
         none
       } else {
         owner
@@ -345,7 +345,7 @@ spec fn restores(before: Document, after: Document, folder: Folder, name: Str) -
     }
 }
 
-// Whether no sector has been taken, freed or written to, and the draft has stopped listing as
+// Whether no sector has been taken, freed or written to, and the draft has stopped marking as
 // replaced just the sectors of the streams that came back.
 spec fn restores_sectors(before: Document, after: Document, handle: Handle) -> Bool {
   depth = before.depth_of(handle)

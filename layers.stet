@@ -85,7 +85,7 @@ pub fn Layers.discard(edit self, depth: Size) -> T? {
 
 // Makes a level's change its parent's, and returns the value of the parent's that it overwrites.
 // Deeper levels may have changes too, which they keep.
-pub fn Layers.fold(edit self, depth: Size) -> T? {
+pub fn Layers.hand_up(edit self, depth: Size) -> T? {
   require depth > 0
   claim every level: Size {
     identical(@get(level), (old self).get(if level == depth - 1 { depth } else { level }))
@@ -100,7 +100,7 @@ pub fn Layers.fold(edit self, depth: Size) -> T? {
   }
 
   position = @count_through(depth) - 1
-  if @layers[position].depth != depth { panic("only a level that made a change folds it") }
+  if @layers[position].depth != depth { panic("only a level that made a change hands it up") }
   overwrites = position > 0 and @layers[position - 1].depth == depth - 1
   @layers[position].depth = depth - 1
   previous = if overwrites { @layers.remove(position - 1).value } else { none }

@@ -13,12 +13,12 @@ test "each level sees what it would in a copy of its own" (steps: List<Step>) {
         copies[depth] = value
       }
       :commit => if depth > 0 {
-        if layers.is_set_by(depth) { _ = layers.fold(depth) }
+        if layers.is_set_by(depth) { _ = layers.hand_up(depth) }
         copies.remove(depth - 1)
       }
       :apply(pick) => if depth > 0 {
         applied = 1 + Int(pick) % depth
-        if layers.is_set_by(applied) { _ = layers.fold(applied) }
+        if layers.is_set_by(applied) { _ = layers.hand_up(applied) }
         copies[applied - 1] = copies[applied]
       }
       :cancel => if depth > 0 {
@@ -35,5 +35,5 @@ test "each level sees what it would in a copy of its own" (steps: List<Step>) {
 test "a removal that's handed up leaves no layer, even if a deeper level repeated it" {
   var layers = Layers<u8>.new()
   for depth, value in [some(u8(7)), none, none] { _ = layers.set(depth, value) }
-  expect layers.fold(1) == 7 and layers.is_empty()
+  expect layers.hand_up(1) == 7 and layers.is_empty()
 }

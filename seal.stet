@@ -1,8 +1,8 @@
 // The seal on saved bytes, which shows whether they've been damaged.
 //
-// It's put on as the sectors are exported, so a commit pays nothing for it. The header leaves room
-// for a mark and for the size of all the bytes, and a CRC-32 of all that's before it follows the
-// last sector. Numbers are little-endian.
+// It's put on as the sectors are exported, so a commit or an apply pays nothing for it. The header
+// leaves room for a mark and for the size of all the bytes, and a CRC-32 of all that's before it
+// follows the last sector. Numbers are little-endian.
 //
 // The first format had a different mark, and no size or checksum. Damage can't pass sealed bytes
 // off as that, short of rewriting all of the mark and also changing their length, since the

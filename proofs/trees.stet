@@ -75,7 +75,7 @@ proof fn a_copy_is_the_same_tree(
 }
 
 // One child of a sector that the draft owns has been reworked, and the link to it updated.
-proof fn relink(
+proof fn replace_child(
   before: Blocks,
   below: Blocks,
   after: Blocks,
@@ -222,13 +222,4 @@ pub proof fn a_stream_needs_only_its_sectors(before: Blocks, after: Blocks, tree
   claim keeps_stream(before, after, tree)
 
   untouched(before.image(), after.image(), tree.root, height_for(before.sector_size, tree.size))
-}
-
-// What's packed depends only on the saved sectors.
-pub proof fn packers_agree(before: Blocks, after: Blocks, first: Packer, second: Packer) {
-  require keeps_holdings(before, after, saved)
-  require holds_the_saved(first, before), holds_the_saved(second, after)
-  claim identical(first, second)
-
-  same_members_sorted(first.numbers, second.numbers, (low, high) => low < high)
 }
