@@ -66,7 +66,7 @@ All of these are on a `Document`. A call that's refused fails with a `Problem`, 
 - **Gaps in a stream take no sectors,** so a small document can hold a huge stream. Running out of memory ends the program, so `read_all` fails with `:too_large` for a stream that's over its `limit`. That's 2^30 bytes (1 GiB), unless you pass a higher or lower one.
 
 ## How it works
-A stream is a tree of sectors. A draft copies a sector, and those above it in the tree, when it first writes there. It also keeps its own version of each directory entry that it changes. A commit or an apply hands these to the parent and frees what they replace, and a cancel frees them, so each takes time in proportion to the draft's changes. `changes` and `revert` go down the draft's tree and the parent's together, and stop wherever the two share a sector or a gap. catalog.stet and seal.stet describe the saved format. `saved_bytes` copies the saved sectors end to end, renumbers the links in that copy and adds the checksum, so a commit pays for none of that.
+A stream is a tree of sectors. A draft copies a sector, and those above it in the tree, when it first writes there. It also keeps its own version of each directory entry that it changes. A commit or an apply hands these to the parent and frees what they replace, and a cancel frees them, so each takes time in proportion to the draft's changes. `changes` and `revert` go down the draft's tree and the parent's together, and stop wherever the two share a sector or a gap. format.stet describes the saved format. `saved_bytes` copies the saved sectors end to end, renumbers the links in that copy and adds the checksum, so a commit pays for none of that.
 
 test/untouched.stet checks that `changes`, `apply`, `revert` and `restore` take about as long beside 100,000 untouched hymns, sectors or inner drafts as beside 100. test/other_changes.stet checks that a revert or a restore takes about as long after 100,000 other changes in its draft as after 100. Each goes through just the entries and sectors that it undoes or brings back. Reverting or restoring 100,000 hymns of 2,000 bytes, one by one, takes about 0.2 seconds.
 

@@ -14,8 +14,11 @@ part blocks_loader, blocks_packer, blocks_terms, proofs/offsets, proofs/packing,
 
 pub type SectorSize = Int where 32 <= it <= 65_536 and it.is_power_of_two()
 
-// Sector 0 is kept for the header. So in a tree, 0 can stand for a part that's all zeros.
-pub const hole: Sector = 0
+pub const header_sector: Sector = 0
+
+// In a tree, this stands for a part that's all zeros. No tree links to the header, so its number is
+// free for that.
+const hole: Sector = header_sector
 
 pub const max_size = 1 << 56  // This is the largest Size.
 const link_size = 4
@@ -31,11 +34,11 @@ pub type Blocks {
   // For each draft, the sectors that it has stopped using, but which a level above it still owns.
   replaced: List<SectorSet>,
 }
-  claim every sectors in @replaced { not sectors.has(hole) }
+  claim every sectors in @replaced { not sectors.has(header_sector) }
 
 pub fn Blocks.new(sector_size: SectorSize) -> Blocks {
   var blocks = Blocks { sector_size, ledger: Ledger.new(), bytes: [], replaced: [SectorSet.new()] }
-  _ = blocks.allocate(saved)
+  _ = blocks.allocate(saved)  // This is the header's sector.
   blocks
 }
 
@@ -50,7 +53,7 @@ pub fn Blocks.sector(self, sector: Sector) -> [u8] {
 
 pub fn Blocks.write_header(edit self, header: [u8]) {
   require header.size <= @sector_size
-  claim changes_only(old self, self, 0)
+  claim changes_only(old self, self, header_sector)
 
   @bytes[..header.size].copy_from(header)
 }

@@ -9,7 +9,7 @@ Damaged is Shown {
 
 // Saved sectors that are being loaded. Each tree in them has to be adopted before it's used.
 pub type Loader { pub readonly blocks: Blocks, adopted: BitSet }
-  claim @blocks.is_all_saved() and @adopted.has(0)
+  claim @blocks.is_all_saved() and @adopted.has(header_sector)
 
 pub fn Loader.new(sector_size: SectorSize, image: [u8]) -> Loader fails Damaged {
   require not image.is_empty()
@@ -28,7 +28,7 @@ pub fn Loader.new(sector_size: SectorSize, image: [u8]) -> Loader fails Damaged 
     _ = blocks.allocate(saved)
   }
 
-  Loader { blocks, adopted: BitSet.of([0]) }
+  Loader { blocks, adopted: BitSet.of([header_sector]) }
 }
 
 // Checks that a tree is well formed, and shares no sector with another. Returns its leaves' count.

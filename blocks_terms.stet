@@ -231,9 +231,11 @@ spec fn Image.is_tree(self, sector: Sector, height: Size) -> Bool {
 
 // Whether this is a tree, and neither the header nor any of the tree's sectors is free.
 spec fn Blocks.holds_tree(self, root: Sector, height: Size) -> Bool {
-  @image().is_tree(root, height) and @ledger.owner(hole) is not none and every sector: Sector {
-    if @image().reaches(root, height, sector) { @ledger.owner(sector) is not none }
-  }
+  @image().is_tree(root, height)
+    and @ledger.owner(header_sector) is not none
+    and every sector: Sector {
+      if @image().reaches(root, height, sector) { @ledger.owner(sector) is not none }
+    }
 }
 
 // Whether a stream's tree has no sector twice, none that's free, and only zeros past its end. An
@@ -450,5 +452,6 @@ pub spec fn keeps_stream(before: Blocks, after: Blocks, tree: Tree) -> Bool {
 
 // Whether the header is saved, and no draft owns a sector.
 pub spec fn Blocks.is_all_saved(self) -> Bool {
-  @ledger.owner(hole) == saved and every sector: Sector { not is_anothers(self, sector, saved) }
+  @ledger.owner(header_sector) == saved
+    and every sector: Sector { not is_anothers(self, sector, saved) }
 }

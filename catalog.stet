@@ -1,35 +1,17 @@
-// The saved document's directory, as it's kept in the blocks.
+// The saved document's directory, as it's kept in the blocks. format.stet has the layout.
 //
-// Sector 0 has a header, which leads to a table with one record for each saved entry. The table is
-// a stream like any other. So an outermost commit or apply writes its records to the draft's own
-// sectors, and the header is the only saved sector that's ever overwritten. Numbers are
-// little-endian.
+// The table of records is a stream like any other. So an outermost commit or apply writes its
+// records to the draft's own sectors, and the header is the only saved sector that's overwritten.
 import ./blocks {
-  Blocks, Damaged, Loader, Packer, SectorSize, Tree, is_anothers, keeps_sector, spares_others,
+  Blocks, Damaged, Loader, Packer, SectorSize, Tree, header_sector, is_anothers, keeps_sector,
+  spares_others,
 }
 import ./directory { Contents, Directory, Entry, EntryId, Level, top }
+import ./format {
+  contents_at, folder_kind, kind_at, load_tree, max_inline_name, name_at, name_tree_at, parent_at,
+  record_size, sector_size_at, serial_at, store_tree, stream_kind, table_at, unsealed_header,
+}
 import ./ledger { Owner, Sector }
-
-// The header has the sector size in 4 bytes, and the table's tree. The 8 bytes on each side of
-// those are for seal.stet.
-const sector_size_at = 8
-const table_at = 12
-const header_size = 24
-
-// A tree is its size in 8 bytes, and then its root in 4.
-const root_at = 8
-
-// A record starts with the number of the entry's serial. The top folder has 0, and no record.
-const parent_at = 8     // The parent's serial.
-const contents_at = 16  // A stream's tree, or zeros for a folder.
-const kind_at = 28
-const name_tree_at = 29  // The name's size, and its root if it's too long for the record.
-const name_at = 41
-const record_size = 128
-const max_inline_name = record_size - name_at
-
-const folder_kind: u8 = 1
-const stream_kind: u8 = 2
 
 type Record = [u8; record_size]
 
@@ -42,7 +24,7 @@ pub type Catalog {
 // Starts an empty catalog in new blocks.
 pub fn Catalog.new(edit blocks: Blocks) -> Catalog {
   catalog = Catalog { table: Tree {}, ids: [], positions: Map() }
-  blocks.write_header(header(blocks.sector_size, catalog.table))
+  blocks.write_header(unsealed_header(blocks.sector_size, catalog.table))
   catalog
 }
 
@@ -52,7 +34,7 @@ pub fn Catalog.save(edit self, edit blocks: Blocks, entries: Directory, draft: L
   claim every sector: Sector {
     if is_anothers(old blocks, sector, draft.owner) or is_anothers(blocks, sector, draft.owner) {
       blocks.ledger.owner(sector) == (old blocks).ledger.owner(sector)
-        and (sector == 0 or keeps_sector(old blocks, blocks, sector))
+        and (sector == header_sector or keeps_sector(old blocks, blocks, sector))
     }
   }
 
@@ -72,7 +54,7 @@ pub fn Catalog.save(edit self, edit blocks: Blocks, entries: Directory, draft: L
   }
 
   @table = blocks.resize(draft.owner, @table, @ids.size * record_size)
-  blocks.write_header(header(blocks.sector_size, @table))
+  blocks.write_header(unsealed_header(blocks.sector_size, @table))
 }
 
 fn Catalog.record(self, blocks: Blocks, position: Size) -> Record {
@@ -96,13 +78,6 @@ fn Catalog.remove(edit self, edit blocks: Blocks, draft: Owner, id: EntryId) {
   @table = blocks.write(draft, @table, position * record_size, @record(blocks, @ids.size))
 }
 
-fn header(sector_size: SectorSize, table: Tree) -> [u8; header_size] {
-  var bytes = [u8(0); header_size]
-  bytes.store_le32(sector_size_at, u32(sector_size))
-  store_tree(edit bytes, table_at, table)
-  bytes
-}
-
 // Returns an entry's record, after writing its name elsewhere if that's too long to fit.
 fn encode(
   edit blocks: Blocks,
@@ -112,7 +87,7 @@ fn encode(
   entry: Entry,
 ) -> Record {
   var record = [u8(0); record_size]
-  record.store_le64(0, entries.serial(id).number)
+  record.store_le64(serial_at, entries.serial(id).number)
   record.store_le64(parent_at, entries.serial(entry.parent).number)
   match entry.contents {
     :folder => record[kind_at] = folder_kind
@@ -137,7 +112,7 @@ pub fn pack(take sectors: Packer) -> List<u8> {
   claim result.size == sectors.size()
 
   var packer = sectors
-  table = packer.relink(saved_tree(packer.blocks.sector(0), table_at))
+  table = packer.relink(saved_tree(packer.blocks.sector(header_sector), table_at))
   var records = packer.blocks.read_all(table)
   for at in 0..records.size by record_size {
     edit record = records[at..at + record_size]
@@ -147,7 +122,7 @@ pub fn pack(take sectors: Packer) -> List<u8> {
   }
 
   packer.overwrite(table, records)
-  packer.finish(header(packer.blocks.sector_size, table))
+  packer.finish(unsealed_header(packer.blocks.sector_size, table))
 }
 
 // Reads a saved document's sectors and checks their structure, since a checksum can be forged.
@@ -171,7 +146,7 @@ fn decode_table(edit loader: Loader, table: [u8]) -> Directory fails Damaged {
   ids[0] = top
   for record in table.chunks(record_size) {
     id = u32(ids.size)
-    if ids.put(record.load_le64(0), id) is not none {
+    if ids.put(record.load_le64(serial_at), id) is not none {
       fail Damaged { reason: "a serial is used twice" }
     }
   }
@@ -181,7 +156,7 @@ fn decode_table(edit loader: Loader, table: [u8]) -> Directory fails Damaged {
       else fail Damaged { reason: "a folder is missing" }
     name = decode_name(edit loader, record)
     contents = decode_contents(edit loader, record)
-    loaded.push((record.load_le64(0), Entry { parent, name, contents }))
+    loaded.push((record.load_le64(serial_at), Entry { parent, name, contents }))
   }
 
   Directory.of_saved(loaded) else fail Damaged { reason: "its folders don't form a tree" }
@@ -208,13 +183,4 @@ fn decode_contents(edit loader: Loader, record: [u8]) -> Contents fails Damaged 
 
 fn saved_tree(bytes: [u8], at: Size) -> Tree {
   load_tree(bytes, at) else panic("what's saved is valid")
-}
-
-fn store_tree(edit bytes: [u8], at: Size, tree: Tree) {
-  bytes.store_le64(at, u64(tree.size))
-  bytes.store_le32(at + root_at, tree.root)
-}
-
-fn load_tree(bytes: [u8], at: Size) -> Tree? {
-  Tree { size: try Size.of(try bytes.le_i64(at)), root: try bytes.le32(at + root_at) }
 }

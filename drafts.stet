@@ -43,7 +43,7 @@ pub type Document { id: Uuid, blocks: Blocks, entries: Directory, levels: Levels
   claim lists_every_version(@levels, @entries, [])
 
   // The header's sector is never freed.
-  claim @blocks.ledger.owner(blocks.hole) == saved
+  claim @blocks.ledger.owner(blocks.header_sector) == saved
 
   // Every sector is free, saved or owned by an open draft.
   claim every sector: Sector {

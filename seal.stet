@@ -1,20 +1,15 @@
 // The seal on saved bytes, which shows whether they've been damaged.
 //
-// It's put on as the sectors are exported, so a commit or an apply pays nothing for it. The header
-// leaves room for a mark and for the size of all the bytes, and a CRC-32 of all that's before it
-// follows the last sector. Numbers are little-endian.
+// It's the mark and the total size in the header, and the checksum after the last sector, as
+// format.stet lays them out. It's put on as the sectors are exported, so a commit or an apply pays
+// nothing for it.
 //
-// The first format had a different mark, and no size or checksum. Damage can't pass sealed bytes
-// off as that, short of rewriting all of the mark and also changing their length, since the
-// checksum leaves them ending partway through a sector.
+// The first format has no seal. Damage can't pass sealed bytes off as that, short of rewriting all
+// of the mark and also changing their length, since the checksum leaves them ending partway through
+// a sector.
 import crc
 import ./blocks { Damaged }
-
-const mark = "Nested-2"
-const unsealed_mark = "DRAFTS01"
-const size_at = 24
-const header_size = 32
-const checksum_size = 4
+import ./format { checksum_size, first_format_mark, header_size, mark, total_size_at }
 
 pub fn seal(take sectors: List<u8>) -> List<u8> {
   require sectors.size >= header_size
@@ -22,7 +17,7 @@ pub fn seal(take sectors: List<u8>) -> List<u8> {
 
   var bytes = sectors
   bytes[..mark.size].copy_from(mark)
-  bytes.store_le64(size_at, u64(bytes.size + checksum_size))
+  bytes.store_le64(total_size_at, u64(bytes.size + checksum_size))
   bytes.put_le32(crc.crc32(0, bytes))
   bytes
 }
@@ -31,9 +26,9 @@ pub fn seal(take sectors: List<u8>) -> List<u8> {
 pub fn unseal(bytes: [u8]) -> [u8] fails Damaged {
   claim succeeds == is_accepted(bytes)
 
-  if bytes.starts_with(unsealed_mark) { return bytes }
+  if bytes.starts_with(first_format_mark) { return bytes }
   if not bytes.starts_with(mark) { fail Damaged { reason: "it isn't in this format" } }
-  if bytes.size < header_size + checksum_size or bytes.load_le64(size_at) != u64(bytes.size) {
+  if bytes.size < header_size + checksum_size or bytes.load_le64(total_size_at) != u64(bytes.size) {
     fail Damaged { reason: "it isn't the size that was saved" }
   }
 
@@ -51,12 +46,12 @@ pub spec fn is_sealed(bytes: [u8]) -> Bool {
   end = bytes.size - checksum_size
   end >= header_size
     and bytes.starts_with(mark)
-    and bytes.load_le64(size_at) == bytes.size
+    and bytes.load_le64(total_size_at) == bytes.size
     and bytes.load_le32(end) == crc.crc32_of(0, bytes[..end])
 }
 
 pub spec fn is_accepted(bytes: [u8]) -> Bool {
-  is_sealed(bytes) or bytes.starts_with(unsealed_mark)
+  is_sealed(bytes) or bytes.starts_with(first_format_mark)
 }
 
 // One byte can't turn the mark into the first format's, and a CRC shows a change to any one byte.
@@ -66,6 +61,6 @@ pub proof fn a_change_breaks_the_seal(bytes: [u8], at: Size, byte: u8) {
 
   changed = bytes.with_item_at(at, byte)
   end = bytes.size - checksum_size
-  prove not changed.starts_with(unsealed_mark)
+  prove not changed.starts_with(first_format_mark)
   if at < end { crc.crc32_shows_change(0, bytes[..end], at, byte) }
 }

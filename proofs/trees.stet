@@ -214,7 +214,7 @@ proof fn prune(
 pub proof fn a_stream_needs_only_its_sectors(before: Blocks, after: Blocks, tree: Tree) {
   require before.is_sound(tree),
     after.sector_size == before.sector_size,
-    after.ledger.owner(hole) is not none
+    after.ledger.owner(header_sector) is not none
   require every sector: Sector {
     if before.uses(tree, sector) { keeps_sector(before, after, sector) }
   }
