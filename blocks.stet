@@ -595,25 +595,28 @@ fn Blocks.part(self, height: Size, at: Int, size: Int) -> Part {
 // A sector at this height has 2 to the power of this many bytes under it. A leaf's height is 0.
 fn Blocks.span_bits(self, height: Size) -> Int {
   claim result >= 5 and 1 << result == span(@sector_size, height) by {
-    span_is_a_shift(@sector_size, @sector_bits(), height)
+    span_is_a_shift(@sector_size, sector_bits(@sector_size), height)
   }
 
-  @sector_bits() + height * (@sector_bits() - 2)
+  sector_bits(@sector_size) + height * (sector_bits(@sector_size) - 2)
 }
 
-fn Blocks.height(self, size: Size) -> Size {
-  claim result == height_for(@sector_size, size) by {
-    height_from_bits(@sector_size, @sector_bits(), size, result)
+fn Blocks.height(self, size: Size) -> Size { tree_height(@sector_size, size) }
+
+fn tree_height(sector_size: SectorSize, size: Size) -> Size {
+  claim result == height_for(sector_size, size) by {
+    height_from_bits(sector_size, sector_bits(sector_size), size, result)
   }
 
-  if size <= @sector_size { return 0 }
-  (Int(u64(size - 1).bit_width()) - @sector_bits()).ceil_div(@sector_bits() - 2)
+  if size <= sector_size { return 0 }
+  bits = sector_bits(sector_size)
+  (Int(u64(size - 1).bit_width()) - bits).ceil_div(bits - 2)
 }
 
-fn Blocks.sector_bits(self) -> Int {
-  claim 5 <= result <= 16 and 1 << result == @sector_size
+fn sector_bits(sector_size: SectorSize) -> Int {
+  claim 5 <= result <= 16 and 1 << result == sector_size
 
-  u64(@sector_size).trailing_zeros()
+  u64(sector_size).trailing_zeros()
 }
 
 fn Blocks.start(self, sector: Sector) -> Int { Int(sector) * @sector_size }

@@ -3,8 +3,9 @@ part of blocks
 
 // Saved sectors that have been copied end to end. Each tree in them has to be relinked, just once.
 pub type Packer {
-  pub readonly blocks: Blocks,  // Its ledger is empty, as nothing is ever allocated here.
-  numbers: List<Sector>,        // The number that each sector had.
+  pub readonly sector_size: SectorSize,
+  bytes: List<u8>,
+  numbers: List<Sector>,  // The number that each sector had.
 }
 
 pub fn Packer.new(source: Blocks) -> Packer {
@@ -14,16 +15,16 @@ pub fn Packer.new(source: Blocks) -> Packer {
   var bytes = List<u8>()
   bytes.reserve_exact(numbers.size * source.sector_size)
   for sector in numbers { bytes.extend(source.sector(sector)) }
-
-  blocks = Blocks { sector_size: source.sector_size, ledger: Ledger.new(), bytes, replaced: [] }
-  Packer { blocks, numbers }
+  Packer { sector_size: source.sector_size, bytes, numbers }
 }
+
+pub fn Packer.header(self) -> [u8] { @sector(header_sector) }
 
 // Changes a tree's links to its sectors' new numbers, and returns the tree with its new root.
 pub fn Packer.relink(edit self, tree: Tree) -> Tree {
   claim @size() == (old self).size()
 
-  Tree { ..tree, root: @relink_under(tree.root, @blocks.height(tree.size)) }
+  Tree { ..tree, root: @relink_under(tree.root, tree_height(@sector_size, tree.size)) }
 }
 
 // allow(deep-input): each round goes down a level, and the tallest tree has 18.
@@ -32,42 +33,76 @@ fn Packer.relink_under(edit self, sector: Sector, height: Size) -> Sector {
   claim @size() == (old self).size()
 
   if sector == hole { return hole }
-
-  // A sector moves down by at most as many places as the last one does.
-  lowest = max(sector - (@numbers[@numbers.size - 1] - (@numbers.size - 1)), 0)
-  candidates = @numbers[lowest..].first_items(sector - lowest)
-  moved = u32(lowest + candidates.partition_point(number => number < sector))
-  if @numbers.get(moved) != sector { panic("a saved tree has only saved sectors") }
+  moved = @new_number(sector)
   if height == 0 { return moved }
-  for slot in 0..@blocks.sector_size / link_size {
-    child = @relink_under(@blocks.link(moved, slot), height - 1)
-    @blocks.set_link(moved, slot, child)
+  for slot in 0..@sector_size / link_size {
+    at = @start(moved) + slot * link_size
+    child = @relink_under(@bytes.load_le32(at), height - 1)
+    @bytes.store_le32(at, child)
   }
 
   moved
 }
 
-// Replaces all the bytes of a relinked stream that has no gaps.
+fn Packer.new_number(self, sector: Sector) -> Sector {
+  // A sector moves down by at most as many places as the last one does.
+  lowest = max(sector - (@numbers[@numbers.size - 1] - (@numbers.size - 1)), 0)
+  candidates = @numbers[lowest..].first_items(sector - lowest)
+  moved = u32(lowest + candidates.partition_point(number => number < sector))
+  if @numbers.get(moved) != sector { panic("a saved tree has only saved sectors") }
+  moved
+}
+
+// Returns the bytes of a relinked stream that has no gaps.
+pub fn Packer.read_all(self, tree: Tree) -> List<u8> {
+  var data = List<u8>()
+  data.reserve_exact(tree.size)
+  for leaf in @leaves(tree) {
+    data.extend(@sector(leaf).first_items(tree.size - data.size))
+  }
+
+  data
+}
+
+// Replaces all the bytes of such a stream.
 pub fn Packer.overwrite(edit self, tree: Tree, data: [u8]) {
   require data.size == tree.size
   claim @size() == (old self).size()
 
-  for at in 0..data.size by @blocks.sector_size {
-    var part = Part { slot: 0, at, size: data.size - at }, sector = tree.root
-    for height in reverse 1..@blocks.height(tree.size) + 1 {
-      part = @blocks.part(height, part.at, part.size)
-      sector = @blocks.link(sector, part.slot)
-    }
-
-    @blocks.overwrite(sector, 0, data[at..at + part.size])
+  for position, leaf in @leaves(tree) {
+    piece = data[position * @sector_size..].first_items(@sector_size)
+    @bytes[@start(leaf)..@start(leaf) + piece.size].copy_from(piece)
   }
+}
+
+// Returns the sectors that hold such a stream's bytes, in order.
+fn Packer.leaves(self, tree: Tree) -> List<Sector> {
+  if tree.root == hole { return [] }
+  var row: List<Sector> = [tree.root]
+  for _ in 0..tree_height(@sector_size, tree.size) {
+    for sector in row.take() {
+      for slot in 0..@sector_size / link_size {
+        child = @bytes.load_le32(@start(sector) + slot * link_size)
+        if child == hole { break }
+        row.push(child)
+      }
+    }
+  }
+
+  row
 }
 
 pub fn Packer.finish(take self, header: [u8]) -> List<u8> {
   claim result.size == @size()
 
-  Packer { blocks: packed, .. } = take self
-  var blocks = packed
-  blocks.write_header(header)
-  take blocks.bytes
+  Packer { bytes: packed, .. } = take self
+  var bytes = packed
+  bytes[..header.size].copy_from(header)
+  bytes
 }
+
+fn Packer.sector(self, sector: Sector) -> [u8] {
+  @bytes[@start(sector)..@start(sector) + @sector_size]
+}
+
+fn Packer.start(self, sector: Sector) -> Int { Int(sector) * @sector_size }

@@ -68,15 +68,13 @@ pub spec fn same_bytes(before: Image, after: Image, sector: Sector) -> Bool {
   every at in 0..before.sector_size { after.byte(sector, at) == before.byte(sector, at) }
 }
 
-pub spec fn Packer.size(self) -> Int { @blocks.bytes.size }
+pub spec fn Packer.size(self) -> Int { @bytes.size }
 
 // Whether a packer has just the saved sectors, in order and as they are.
 pub spec fn holds_the_saved(packer: Packer, source: Blocks) -> Bool {
-  packer.blocks.sector_size == source.sector_size
-    and identical(packer.blocks.ledger, Ledger.new())
-    and packer.blocks.replaced.is_empty()
+  packer.sector_size == source.sector_size
     and source.ledger.are_sorted_sectors(packer.numbers, saved)
-    and are_end_to_end(packer.blocks.bytes, source, packer.numbers)
+    and are_end_to_end(packer.bytes, source, packer.numbers)
 }
 
 spec fn are_end_to_end(bytes: [u8], source: Blocks, sectors: [Sector]) -> Bool {

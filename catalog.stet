@@ -112,8 +112,8 @@ pub fn pack(take sectors: Packer) -> List<u8> {
   claim result.size == sectors.size()
 
   var packer = sectors
-  table = packer.relink(saved_tree(packer.blocks.sector(header_sector), table_at))
-  var records = packer.blocks.read_all(table)
+  table = packer.relink(saved_tree(packer.header(), table_at))
+  var records = packer.read_all(table)
   for at in 0..records.size by record_size {
     edit record = records[at..at + record_size]
     store_tree(edit record, contents_at, packer.relink(saved_tree(record, contents_at)))
@@ -122,7 +122,7 @@ pub fn pack(take sectors: Packer) -> List<u8> {
   }
 
   packer.overwrite(table, records)
-  packer.finish(unsealed_header(packer.blocks.sector_size, table))
+  packer.finish(unsealed_header(packer.sector_size, table))
 }
 
 // Reads a saved document's sectors and checks their structure, since a checksum can be forged.
