@@ -385,7 +385,13 @@ spec fn marks(before: Blocks, after: Blocks, draft: Owner, sector: Sector, is_du
 }
 
 // The same, for taking that mark off.
-spec fn unmarks(before: Blocks, after: Blocks, draft: Owner, sector: Sector, is_due: Bool) -> Bool {
+pub spec fn unmarks(
+  before: Blocks,
+  after: Blocks,
+  draft: Owner,
+  sector: Sector,
+  is_due: Bool,
+) -> Bool {
   after.has_replaced(draft, sector) == (not is_due and before.has_replaced(draft, sector))
 }
 

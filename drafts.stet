@@ -9,7 +9,7 @@ pub module
 import uuid { Uuid }
 import ./blocks {
   Blocks, Packer, Tree, frees_at_most, is_freed_by_hand_up, keeps_holdings, keeps_sector,
-  rewrites_tree, spares_others,
+  rewrites_tree, spares_others, unmarks,
 }
 import ./catalog { Catalog }
 import ./directory { Contents, Directory, Entry, EntryId, Level, keeps_above, keeps_entry, top }
@@ -18,7 +18,7 @@ import ./levels { Levels, changes_only_losses, keeps_level, lists }
 import ./seal { is_accepted, is_sealed }
 import ./serial { Serial, first_serial }
 
-part drafts_terms, proofs/laws
+part drafts_changes, drafts_handles, drafts_terms, proofs/laws
 
 // A power of two, from 32 to 65,536 bytes.
 pub type SectorSize = blocks.SectorSize
@@ -57,16 +57,6 @@ pub type Document { id: Uuid, blocks: Blocks, entries: Directory, levels: Levels
     }
   }
 
-// An entry, as one level sees it. The serials tell it from whatever takes its place later, or has
-// that place in a copy of the Document.
-type Handle {
-  document: Uuid,
-  owner: Owner,
-  level_serial: Serial,
-  id: EntryId,
-  entry_serial: Serial,
-}
-
 // Handles are plain values, which can be copied and compared, and needn't be closed. Each belongs
 // to the draft that it was reached through, and only the Document that it came from accepts it. So
 // does a copy of that Document, if the draft and the entry are both from before the copy.
@@ -76,7 +66,6 @@ pub type Stream { handle: Handle }
 pub type Draft { pub readonly root: Folder }
   claim @root.handle.owner != saved
 
-Handle is Equal
 Folder is Equal
 Stream is Equal
 Draft is Equal
@@ -687,75 +676,6 @@ fn Document.hand_up(edit self, draft: Level) {
   @blocks.hand_up(draft.owner, parent.owner)
 }
 
-fn Document.unsorted_changes(self, draft: Level) -> List<Change> {
-  proved require @levels.has(draft) and draft.owner != saved
-  claim @are_the_differences(result, draft.owner)
-
-  ids = @entries.changed_by(draft.owner).keys()
-  var changes = List<Change>()
-  for done, id in ids {
-    invariant every change in changes { @is_a_difference(change, draft.owner) }
-    invariant every each in ids[..done] {
-      if @differs(draft.owner, each) { @is_among(changes, draft.owner, each) }
-    }
-
-    invariant changes.size == ids[..done].count(each => @differs(draft.owner, each))
-
-    if @change_to(draft, id) is some(change) { changes.push(change) }
-  }
-
-  prove every id: EntryId {
-    if @differs(draft.owner, id) and not @is_another_drafts(draft.owner, id) {
-      @entries.has_changed(draft.owner, id)
-    }
-  }
-
-  changes
-}
-
-// Returns none if the draft has left the entry as its parent has it.
-fn Document.change_to(self, draft: Level, id: EntryId) -> Change? {
-  proved require @levels.has(draft) and draft.owner != saved
-  claim (result is not none) == @differs(draft.owner, id)
-  claim if result is some(change) { @describes(change, draft.owner, id) }
-
-  parent = @levels.parent(draft)
-  was = @entries.get(parent, id)
-  now = @entries.get(draft, id)
-  edited = was?.contents is :stream(old_tree)
-    and now?.contents is :stream(new_tree)
-    and not @blocks.are_equal(old_tree, new_tree)
-  if not edited and was?.parent == now?.parent and was?.name == now?.name { return none }
-  root = @levels.root(draft)
-  Change {
-    kind: kind_of(try (now?.contents else was?.contents)),
-    before: @entries.path(parent, id, root),
-    after: @entries.path(draft, id, root),
-    edited,
-  }
-}
-
-fn sort(edit changes: [Change]) {
-  claim is_permutation(changes, old changes) and are_in_order(changes)
-
-  changes.sort_with(comes_before)
-}
-
-fn comes_before(first: Change, second: Change) -> Bool {
-  (first.path(), first.after is not none) < (second.path(), second.after is not none)
-}
-
-// Where a change is listed.
-fn Change.path(self) -> [Text] {
-  @after else @before else panic("one of the levels has the entry")
-}
-
-fn Document.tree(self, level: Level, stream: Stream) -> Tree fails Problem {
-  // Only a handle whose stamp matched by chance could lead to a folder.
-  :stream(tree) = @entries.entry(level, stream.handle.id).contents else fail :removed
-  tree
-}
-
 fn Document.create(edit self, parent: Folder, name: Str, contents: Contents) -> Handle
     fails Problem {
   level = @level_to_change(parent.handle)
@@ -765,63 +685,9 @@ fn Document.create(edit self, parent: Folder, name: Str, contents: Contents) -> 
   @handle_beside(parent, id)
 }
 
-// Fails unless a folder can be given an entry of this name.
-fn Document.check_room(self, level: Level, folder: Folder, name: Str) fails Problem {
-  // Only a handle whose stamp matched by chance could lead to a stream.
-  if @entries.entry(level, folder.handle.id).contents is not :folder { fail :removed }
-  if @entries.find(level, folder.handle.id, name) is not none { fail :already_exists(name) }
-}
-
-fn Document.child(self, level: Level, parent: Folder, name: Str) -> EntryId fails Problem {
-  id = @entries.find(level, parent.handle.id, name) else fail :not_found(name)
-
-  // Only a handle whose stamp matched by chance could lead to an entry that its draft has lost.
-  if @levels.has_lost(level, id, @entries.serial(id)) { fail :removed }
-  id
-}
-
-// Returns a handle to an entry, in the same draft as a folder's.
-fn Document.handle_beside(self, folder: Folder, id: EntryId) -> Handle {
-  Handle { ..folder.handle, id, entry_serial: @entries.serial(id) }
-}
-
 fn kind_of(contents: Contents) -> Kind {
   match contents {
     :folder => :folder
     :stream(_) => :stream
   }
-}
-
-fn Document.check_document(self, handle: Handle) fails Problem {
-  if handle.document != @id { fail :other_document }
-}
-
-// Every use of a handle starts here. Returns its level, if that's still open.
-fn Document.open_level_of(self, handle: Handle) -> Level fails Problem {
-  @check_document(handle)
-  @levels.find(handle.owner, handle.level_serial) else fail :closed
-}
-
-// The same, if the level has the entry.
-fn Document.level_of(self, handle: Handle) -> Level fails Problem {
-  level = @open_level_of(handle)
-  if not @entries.has(level, handle.id, handle.entry_serial) { fail :removed }
-  if @levels.has_lost(level, handle.id, handle.entry_serial) { fail :removed }
-  level
-}
-
-// The same, if the level hasn't handed the entry to an inner draft.
-fn Document.level_to_draft(self, handle: Handle) -> Level fails Problem {
-  level = @level_of(handle)
-  match @levels.access(@entries, level, handle.id) {
-    :allowed => level
-    :in_inner_draft => fail :busy
-    :outside => fail :removed
-  }
-}
-
-// The same, if the level is a draft.
-fn Document.level_to_change(self, handle: Handle) -> Level fails Problem {
-  if @level_of(handle).owner == saved { fail :read_only }
-  @level_to_draft(handle)
 }

@@ -62,11 +62,7 @@ spec fn changes_only_its_draft(before: Document, after: Document, handle: Handle
 spec fn hands_up_entries(before: Document, after: Document, draft: Owner) -> Bool {
   depth = Size(before.levels.depth_of(draft))
   depth > 0 and keeps_above(before.entries, after.entries, depth - 1) and every id: EntryId {
-    is_listed = any other: Owner {
-      is_listed_by(before.levels, before.entries, id, depth, other)
-    }
-
-    if is_listed and not before.entries.has_changed(draft, id) {
+    if before.is_another_drafts(draft, id) {
       keeps_entry(before.entries, after.entries, id, depth - 1)
         and keeps_entry(before.entries, after.entries, id, depth)
     } else {
@@ -352,9 +348,8 @@ spec fn restores_sectors(before: Document, after: Document, handle: Handle) -> B
   after.blocks.image() == before.blocks.image()
     and identical(after.blocks.ledger, before.blocks.ledger)
     and every sector: Sector {
-      after.blocks.has_replaced(handle.owner, sector)
-        == (before.blocks.has_replaced(handle.owner, sector)
-          and not is_restored(before, after, sector, depth))
+      is_back = is_restored(before, after, sector, depth)
+      unmarks(before.blocks, after.blocks, handle.owner, sector, is_back)
     }
 }
 
