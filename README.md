@@ -105,7 +105,7 @@ Of streams and folders:
 - After `write`, `append`, `write_all` or `resize`, a sound stream is still sound, and holds exactly the bytes that a plain list would. Another sound stream keeps its bytes, unless the two share a sector that the draft owns.
 - Each sector that those four calls take for a sound stream is in that stream. One that the stream stops using is freed if it's the draft's, and is otherwise marked as replaced. No others are marked.
 - `folder`, `stream` and the calls that create them return a handle to an entry of that name and kind, in that folder. A move changes one entry's name and folder, and nothing else.
-- If the handle to a draft's top folder works, a cancel is accepted, and so is a commit unless an inner draft is open. `changes` and `apply` are accepted whenever the draft is open.
+- `changes`, `apply` and `cancel` are accepted whenever the draft is open, and so is `commit` unless an inner draft is open.
 
 Several of these rules share a gap:
 - **Drafts side by side.** That they don't see each other's changes is only tested. So the rules on commits, applies and `changes` leave out any entry that another open draft at the same depth has changed, and this one hasn't.

@@ -3,6 +3,9 @@
 // to its parent, and stay open.
 //
 // Every change is made in a draft. A call that fails changes nothing.
+//
+// This file has the public calls and their claims. drafts_handles.stet checks their handles, and
+// drafts_terms.stet defines the terms that the claims are written in.
 
 pub module
 
@@ -185,7 +188,8 @@ pub fn Document.open_draft(edit self, folder: Folder) -> Draft fails Problem use
   // It starts a draft inside the handle's, and leaves the others open.
   claim if succeeds { opens(old self, self, folder.handle, result) }
 
-  parent = @level_to_draft(folder.handle)
+  parent = @level_unless_removed(folder.handle)
+  @check_not_busy(parent, folder.handle)
   id = folder.handle.id
   if @levels.has_draft_under(parent, id) { fail :busy }
   if not @levels.has_vacancy() {
@@ -209,7 +213,7 @@ pub fn Document.changes(self, draft: Draft) -> List<Change> fails Problem {
     @are_the_differences(result, draft.root.handle.owner) and are_in_order(result)
   }
 
-  var changes = @unsorted_changes(@open_level_of(draft.root.handle))
+  var changes = @unsorted_changes(@level_unless_closed(draft.root.handle))
   sort(edit changes)
   changes
 }
@@ -259,7 +263,7 @@ pub fn Document.apply(edit self, draft: Draft) fails Problem {
     every sector: Sector { @blocks.ledger.owner(sector) != owner }
   }
 
-  level = @open_level_of(draft.root.handle)
+  level = @level_unless_closed(draft.root.handle)
 
   // Nothing can be restored once its removal is saved.
   if @levels.parent(level).owner != saved { @levels.lose_removed(@entries, level) }
@@ -271,8 +275,7 @@ pub fn Document.commit(edit self, draft: Draft) fails Problem {
   claim (fails :other_document) == (old self).is_foreign(draft.root.handle)
   claim (fails :closed) == (old self).is_closed(draft.root.handle)
   claim succeeds
-    == ((old self).works(draft.root.handle)
-      and not (old @levels).has_drafts_in(draft.root.handle.owner))
+    == ((old self).is_open(draft) and not (old @levels).has_drafts_in(draft.root.handle.owner))
   claim if succeeds { closes(old self, self, draft) }
   claim if (old @levels).parent_of(draft.root.handle.owner) != saved { keeps_saved(old self, self) }
   claim if succeeds { hands_up_entries(old self, self, draft.root.handle.owner) }
@@ -287,7 +290,7 @@ pub fn Document.commit(edit self, draft: Draft) fails Problem {
       or keeps_holdings(old @blocks, @blocks, other)
   }
 
-  level = @level_of(draft.root.handle)
+  level = @level_unless_closed(draft.root.handle)
   if @levels.has_inner_drafts(level) { fail :inner_draft_open }
   @hand_up(level)
   _ = @levels.close(@entries, level)
@@ -298,7 +301,7 @@ pub fn Document.commit(edit self, draft: Draft) fails Problem {
 pub fn Document.cancel(edit self, draft: Draft) fails Problem {
   claim (fails :other_document) == (old self).is_foreign(draft.root.handle)
   claim (fails :closed) == (old self).is_closed(draft.root.handle)
-  claim succeeds == (old self).works(draft.root.handle)
+  claim succeeds == (old self).is_open(draft)
   claim if succeeds { closes(old self, self, draft) }
 
   // The levels above it see just what they did.
@@ -314,7 +317,7 @@ pub fn Document.cancel(edit self, draft: Draft) fails Problem {
     }
   }
 
-  closed = @levels.close(@entries, @level_of(draft.root.handle))
+  closed = @levels.close(@entries, @level_unless_closed(draft.root.handle))
   for done, level in closed {
     invariant keeps_above(old @entries, @entries, (old self).depth_of(draft.root.handle))
     invariant lists_every_version(old @levels, @entries, closed[..done])
@@ -345,7 +348,7 @@ pub fn Document.list(self, folder: Folder) -> List<Item> fails Problem {
   claim (fails :other_document) == @is_foreign(folder.handle)
   claim (fails :closed) == @is_closed(folder.handle)
 
-  level = @level_of(folder.handle)
+  level = @level_unless_removed(folder.handle)
   var items = @entries.children(level, folder.handle.id).map(id => {
     entry = @entries.entry(level, id)
     Item { name: entry.name, kind: kind_of(entry.contents) }
@@ -360,7 +363,7 @@ pub fn Document.kind(self, folder: Folder, name: Str) -> Kind? fails Problem {
   claim (fails :other_document) == @is_foreign(folder.handle)
   claim (fails :closed) == @is_closed(folder.handle)
 
-  level = @level_of(folder.handle)
+  level = @level_unless_removed(folder.handle)
   kind_of(@entries.entry(level, try @entries.find(level, folder.handle.id, name)).contents)
 }
 
@@ -369,7 +372,7 @@ pub fn Document.folder(self, parent: Folder, name: Str) -> Folder fails Problem 
   claim (fails :closed) == @is_closed(parent.handle)
   claim if succeeds { @leads_to(result.handle, parent, name, :folder) }
 
-  level = @level_of(parent.handle)
+  level = @level_unless_removed(parent.handle)
   id = @child(level, parent, name)
   if @entries.entry(level, id).contents is not :folder { fail :not_a_folder(name) }
   Folder { handle: @handle_beside(parent, id) }
@@ -380,7 +383,7 @@ pub fn Document.stream(self, parent: Folder, name: Str) -> Stream fails Problem 
   claim (fails :closed) == @is_closed(parent.handle)
   claim if succeeds { @leads_to(result.handle, parent, name, :stream) }
 
-  level = @level_of(parent.handle)
+  level = @level_unless_removed(parent.handle)
   id = @child(level, parent, name)
   if @entries.entry(level, id).contents is :folder { fail :not_a_stream(name) }
   Stream { handle: @handle_beside(parent, id) }
@@ -417,7 +420,7 @@ pub fn Document.remove(edit self, parent: Folder, name: Str) fails Problem {
   claim (fails :closed) == (old self).is_closed(parent.handle)
   claim changes_only_its_draft(old self, self, parent.handle)
 
-  level = @level_to_change(parent.handle)
+  level = @level_if_writable(parent.handle)
   var doomed: List<EntryId> = [@child(level, parent, name)]
   if @levels.has_draft_under(level, doomed[0]) { fail :busy }
   while doomed.pop() is some(id) {
@@ -451,7 +454,7 @@ pub fn Document.restore(edit self, folder: Folder, name: Str) fails Problem {
     }
   }
 
-  level = @level_to_change(folder.handle)
+  level = @level_if_writable(folder.handle)
   parent = @levels.parent(level)
   id = @entries.find(parent, folder.handle.id, name) else fail :not_in_parent
   @check_room(level, folder, name)
@@ -493,8 +496,8 @@ pub fn Document.move(edit self, from: Folder, name: Str, to: Folder, new_name: S
   claim if succeeds { moves(old self, self, from, name, to, new_name) }
 
   @check_document(to.handle)  // This reason comes before any that `from` has.
-  level = @level_to_change(from.handle)
-  if @level_to_change(to.handle) != level { fail :different_drafts }
+  level = @level_if_writable(from.handle)
+  if @level_if_writable(to.handle) != level { fail :different_drafts }
   id = @child(level, from, name)
   if @levels.has_draft_under(level, id) { fail :busy }
   if from == to and name == new_name { return }
@@ -510,7 +513,7 @@ pub fn Document.size(self, stream: Stream) -> Size fails Problem {
   claim succeeds == @has_stream(stream)
   claim if succeeds { result == @bytes_of(stream).size }
 
-  @tree(@level_of(stream.handle), stream).size
+  @tree(@level_unless_removed(stream.handle), stream).size
 }
 
 // Fills a buffer from the offset `at`, or as much of it as the stream can. Returns the bytes read.
@@ -524,7 +527,7 @@ pub fn Document.read(self, stream: Stream, at: Size, edit buffer: [u8]) -> Size 
     result == min(buffer.size, rest.size) and buffer == rest[..result] + (old buffer)[result..]
   }
 
-  tree = @tree(@level_of(stream.handle), stream)
+  tree = @tree(@level_unless_removed(stream.handle), stream)
   if at >= tree.size { return 0 }
   count = min(buffer.size, tree.size - at)
   @blocks.read(tree, at, edit buffer[..count])
@@ -539,7 +542,7 @@ pub fn Document.read_all(self, stream: Stream, limit: Size = 1 << 30) -> List<u8
   claim succeeds == (@has_stream(stream) and @bytes_of(stream).size <= limit)
   claim if succeeds { result == @bytes_of(stream) }
 
-  tree = @tree(@level_of(stream.handle), stream)
+  tree = @tree(@level_unless_removed(stream.handle), stream)
   if tree.size > limit { fail :too_large(limit) }
   @blocks.read_all(tree)
 }
@@ -554,7 +557,7 @@ pub fn Document.write(edit self, stream: Stream, at: Size, data: [u8]) fails Pro
     rewrites(old self, self, stream, overwritten((old self).bytes_of(stream), at, data))
   }
 
-  level = @level_to_change(stream.handle)
+  level = @level_if_writable(stream.handle)
   if at + data.size > blocks.max_size { fail :too_large(blocks.max_size) }
   tree = @blocks.write(level.owner, @tree(level, stream), at, data)
   @entries.set_tree(level, stream.handle.id, tree)
@@ -578,7 +581,7 @@ pub fn Document.write_all(edit self, stream: Stream, data: [u8]) fails Problem {
   claim changes_only_its_draft(old self, self, stream.handle)
   claim if succeeds { rewrites(old self, self, stream, data) }
 
-  level = @level_to_change(stream.handle)
+  level = @level_if_writable(stream.handle)
   emptied = @blocks.resize(level.owner, @tree(level, stream), 0)
   @entries.set_tree(level, stream.handle.id, @blocks.write(level.owner, emptied, 0, data))
 }
@@ -592,7 +595,7 @@ pub fn Document.resize(edit self, stream: Stream, size: Size) fails Problem {
     rewrites(old self, self, stream, resized((old self).bytes_of(stream), size))
   }
 
-  level = @level_to_change(stream.handle)
+  level = @level_if_writable(stream.handle)
   tree = @blocks.resize(level.owner, @tree(level, stream), size)
   @entries.set_tree(level, stream.handle.id, tree)
 }
@@ -620,7 +623,7 @@ pub fn Document.revert(edit self, stream: Stream) fails Problem {
     }
   }
 
-  level = @level_to_change(stream.handle)
+  level = @level_if_writable(stream.handle)
   tree = @tree(level, stream)
   :stream(original) =
     @entries.get(@levels.parent(level), stream.handle.id)?.contents else fail :not_in_parent
@@ -645,10 +648,10 @@ pub fn Document.sectors_owned(self, draft: Draft) -> Size fails Problem {
   claim (fails :other_document) == @is_foreign(draft.root.handle)
   claim (fails :closed) == @is_closed(draft.root.handle)
 
-  @blocks.ledger.count_owned(@level_of(draft.root.handle).owner)
+  @blocks.ledger.count_owned(@level_unless_closed(draft.root.handle).owner)
 }
 
-// Gives a draft's entries and sectors to its parent.
+// Gives a draft's entries and sectors to its parent, for a commit or an apply.
 fn Document.hand_up(edit self, draft: Level) {
   spec heir = (old @levels).parent_of(draft.owner)
 
@@ -678,7 +681,7 @@ fn Document.hand_up(edit self, draft: Level) {
 
 fn Document.create(edit self, parent: Folder, name: Str, contents: Contents) -> Handle
     fails Problem {
-  level = @level_to_change(parent.handle)
+  level = @level_if_writable(parent.handle)
   @check_room(level, parent, name)
   id = @entries.add(level, Entry { parent: parent.handle.id, name, contents })
   if @levels.has_lost(level, id, @entries.serial(id)) { panic("a serial is never reused") }

@@ -15,7 +15,7 @@ pub fn audit(document: Document, drafts: [Draft]) fails Problem {
   for sector in catalog_sectors { expect replace(edit owners[sector], saved) is none }
   for root in [document.root()]
       + drafts.filter(draft => document.is_open(draft)).map(draft => draft.root) {
-    level = document.level_of(root.handle)
+    level = document.level_unless_removed(root.handle)
     var waiting: List<EntryId> = [root.handle.id], used = Set.of(catalog_sectors)
     while waiting.pop() is some(id) {
       entries.add(id)

@@ -55,7 +55,8 @@ pub type Levels { levels: List<OpenLevel?>, vacant: List<Owner>, next_serial: u6
   // A draft that has been closed never opens again.
   claim every pub method { revives_none(old self, self) }
 
-// Whether a level may change an entry.
+// Whether a level may change an entry. drafts_handles.stet says how a handle could lead to one
+// that's outside the level's folder.
 pub type Access = allowed | in_inner_draft | outside
 
 pub fn Levels.new() -> Levels {
@@ -94,7 +95,6 @@ pub fn Levels.has_draft_under(self, level: Level, id: EntryId) -> Bool {
   @state(level.owner).drafts_under.has(id)
 }
 
-// An entry can only be outside the level's folder if its handle's stamp matched by chance.
 pub fn Levels.access(self, entries: Directory, level: Level, id: EntryId) -> Access {
   claim if result is :allowed { not @has_draft_of(level.owner, id) }
 
