@@ -8,7 +8,7 @@ import ./layers { Layers }
 import ./ledger { Owner, saved }
 import ./serial { Serial, first_serial }
 
-part directory_terms
+part directory_slots, directory_terms
 
 pub type EntryId = u32
 
@@ -23,26 +23,13 @@ pub data Level { owner: Owner, depth: Size }
 
 const saved_level = Level { owner: saved, depth: 0 }
 
-// One of an entry's versions, by its position among the entry's layers. Unlike its depth, that
-// stays the same when it's handed up, unless that overwrites one of the entry's other versions.
-data Version { id: EntryId, position: Size }
-
-type Slot {
-  serial: Serial,  // A slot is reused, but a serial never is.
-  versions: Layers<Entry> = Layers.new(),
-
-  // For each name in this folder, the versions that have that name. The deepest is last.
-  children: Map<Text, List<Version>> = Map(),
-}
-
 // For a folder and a depth, the entries that a draft at that depth has changed, and that its parent
 // has in that folder. It lets `all_removed` pass over the names that only the levels above the
 // parent have. An outermost draft has no such levels, so its changes aren't filed.
 type ChangedIn = Map<(EntryId, Size), Set<EntryId>>
 
 pub type Directory {
-  slots: List<Slot>,
-  vacant: List<EntryId>,
+  slots: Slots,
   next_serial: u64,
   loaded_serials: Set<u64> = Set(),  // The counter skips these, which can be any numbers at all.
   changed: List<Set<EntryId>>,       // For each draft, the entries that it has a version of.
@@ -57,9 +44,7 @@ pub type Directory {
   }
 
 pub fn Directory.new() -> Directory {
-  var slot = Slot { serial: first_serial }
-  _ = slot.versions.set(0, Entry { parent: top, name: "", contents: :folder })
-  Directory { slots: [slot], vacant: [], next_serial: 1, changed: [Set()] }
+  Directory { slots: Slots.new(), next_serial: 1, changed: [Set()] }
 }
 
 // Starts with saved entries and their serials, which get the ids from 1 up. Returns none unless
@@ -69,12 +54,12 @@ pub fn Directory.of_saved(take loaded: List<(u64, Entry)>) -> Directory? {
 
   var directory = Directory.new()
   for (number, _) in loaded {
-    directory.slots.push(Slot { serial: Serial { number } })
+    _ = directory.slots.allocate(Serial { number })
     directory.loaded_serials.add(number)
   }
 
   for position, (_, entry) in take loaded {
-    if directory.slots[entry.parent].children.has(entry.name) { return none }
+    if directory.find(saved_level, entry.parent, entry.name) is not none { return none }
     directory.set(saved_level, u32(position + 1), entry)
   }
 
@@ -92,20 +77,18 @@ pub fn Directory.of_saved(take loaded: List<(u64, Entry)>) -> Directory? {
 pub fn Directory.add_owner(edit self) { @changed.push(Set()) }
 
 // Counts the entries that at least one level has.
-pub fn Directory.count(self) -> Size { @slots.size - @vacant.size }
+pub fn Directory.count(self) -> Size { @slots.count_used() }
 
-pub fn Directory.serial(self, id: EntryId) -> Serial { @slots[id].serial }
+pub fn Directory.serial(self, id: EntryId) -> Serial { @slots.serial(id) }
 
 // Whether the level sees an entry with this id and serial.
 pub fn Directory.has(self, level: Level, id: EntryId, serial: Serial) -> Bool {
-  @slots.get(id)?.serial == serial and @get(level, id) is not none
+  @slots.has(id, serial) and @get(level, id) is not none
 }
 
 pub fn Directory.changed_by(self, draft: Owner) -> read Set<EntryId> { @changed[draft] }
 
-pub fn Directory.get(self, level: Level, id: EntryId) -> read Entry? {
-  @slots[id].versions.get(level.depth)
-}
+pub fn Directory.get(self, level: Level, id: EntryId) -> read Entry? { @slots.get(id, level.depth) }
 
 // Returns an entry that the level is known to see.
 pub fn Directory.entry(self, level: Level, id: EntryId) -> read Entry {
@@ -117,19 +100,12 @@ pub fn Directory.find(self, level: Level, folder: EntryId, name: Str) -> EntryId
     @seen(id, level.depth) is some(entry) and entry.parent == folder and entry.name == name
   }
 
-  // Only the last entry that was given the name can have it, and it may have left since.
-  named = try @slots[folder].children.get(name)
-  id = (try named.get(named.partition_point(version => @depth_of(version) <= level.depth) - 1)).id
-  if (try @get(level, id)).is_at(folder, name) { id } else { none }
-}
-
-fn Directory.depth_of(self, version: Version) -> Size {
-  @slots[version.id].versions.depth_at(version.position)
+  @slots.find(folder, name, level.depth)
 }
 
 // Returns what's in a folder, in no particular order.
 pub fn Directory.children(self, level: Level, folder: EntryId) -> List<EntryId> {
-  @slots[folder].children.filter_map((name, _) => @find(level, folder, name))
+  @slots.children(folder, level.depth)
 }
 
 // Returns an entry of the parent's and all that the parent has inside it, or none if the draft
@@ -190,7 +166,7 @@ pub fn Directory.trees(self, level: Level, ids: [EntryId]) -> List<Tree> {
 
 // Whether an entry is `outer` itself, or anywhere inside it.
 pub fn Directory.is_within(self, level: Level, id: EntryId, outer: EntryId) -> Bool {
-  if @slots[outer].children.is_empty() { return id == outer }
+  if not @slots.has_names_in(outer) { return id == outer }
   var at = id
   while at != outer and at != top { at = @entry(level, at).parent }
   at == outer
@@ -216,20 +192,12 @@ pub fn Directory.path(self, level: Level, id: EntryId, outer: EntryId) -> List<T
   names
 }
 
-fn Entry.is_at(self, folder: EntryId, name: Str) -> Bool { @parent == folder and @name == name }
-
 pub fn Directory.add(edit self, level: Level, take entry: Entry) -> EntryId {
   claim every depth: Size { (old self).seen(result, depth) is none }
   claim sets_entry(old self, self, level, result, entry)
 
-  id = @vacant.pop() else {
-    @slots.push(Slot { serial: first_serial })
-    u32.of(@slots.size - 1) else panic("a document has at most 2^32 entries")
-  }
-
-  if not @slots[id].versions.is_empty() { panic("only an unused slot is vacant") }
   while @loaded_serials.swap_remove(@next_serial) { @next_serial += 1 }
-  @slots[id].serial = Serial.draw(@next_serial)
+  id = @slots.allocate(Serial.draw(@next_serial))
   @next_serial += 1
   @set(level, id, entry)
   id
@@ -240,14 +208,7 @@ pub fn Directory.set(edit self, level: Level, id: EntryId, take entry: Entry?) {
   claim sets_entry(old self, self, level, id, entry) and @serial(id) == (old self).serial(id)
 
   file(edit @changed_in, id, @folder_above(level, id), level.depth)
-  previous = @slots[id].versions.discard(level.depth)
-  version = Version { id, position: @slots[id].versions.count() }
-  @forget(version, previous)
-  if entry is some(placed) {
-    @slots[placed.parent].children.get_or_insert(placed.name, []).push(version)
-  }
-
-  _ = @slots[id].versions.set(level.depth, entry)
+  @slots.set(id, level.depth, entry)
   @note_change(level, id)
 }
 
@@ -257,7 +218,7 @@ pub fn Directory.set_tree(edit self, level: Level, id: EntryId, tree: Tree) {
     and sets_entry(old self, self, level, id, Entry { ..entry, contents: :stream(tree) })
   claim @serial(id) == (old self).serial(id)
 
-  if edit @slots[id].versions.changed_at(level.depth) is some(entry) {
+  if edit @slots.changed_at(id, level.depth) is some(entry) {
     entry.contents = :stream(tree)
     return
   }
@@ -316,42 +277,14 @@ fn Directory.hand_up_entry(edit self, id: EntryId, draft: Level, parent: Level) 
   proved require parent.depth == draft.depth - 1
   claim hands_up_entry(old self, self, id, draft, parent)
   claim every other: EntryId { other == id or leaves_entry(old self, self, other, none) }
-  claim @slots.size == old @slots.size
-    and every at, slot in @slots { slot.serial == (old @slots)[at].serial }
+  claim @slots.list.size == old @slots.list.size
+    and every at, slot in @slots.list { slot.serial == (old @slots).list[at].serial }
 
-  count = @slots[id].versions.count_through(draft.depth)
   folder = @folder_above(draft, id)
   file(edit @changed_in, id, @folder_above(parent, id), parent.depth)
-  previous = @slots[id].versions.hand_up(draft.depth)
+  @slots.hand_up(id, draft.depth)
   unfile(edit @changed_in, id, folder, draft.depth)
-  if previous is some(overwritten) {
-    @forget(Version { id, position: count - 2 }, overwritten)
-    for position in count - 2..@slots[id].versions.count() { @renumber(Version { id, position }) }
-  }
-
   @note_change(parent, id)
-}
-
-// A version has moved to this position from the next, where its folder still lists it. The entry's
-// earlier versions have been renumbered already.
-fn Directory.renumber(edit self, version: Version) {
-  claim changes_only_names(old self, self)
-
-  depth = @depth_of(version)
-  entry = @slots[version.id].versions.get(depth) else return
-  folder = entry.parent
-  name = @slots[folder].children.position(entry.name) else panic("each version is listed")
-
-  // The entry's later versions aren't where they're listed yet, so their depths can't be asked for.
-  at = @slots[folder].children.value_at(name).partition_point(other => {
-    if other.id == version.id {
-      other.position <= version.position
-    } else {
-      @depth_of(other) <= depth
-    }
-  })
-
-  @slots[folder].children.value_at(name)[at] = version
 }
 
 // Throws away a draft's versions of the entries that it changed.
@@ -375,17 +308,14 @@ pub fn Directory.cancel(edit self, draft: Level) {
       }
     }
 
-    discarded = @slots[id].versions.discard(draft.depth)
+    @slots.discard(id, draft.depth)
     unfile(edit @changed_in, id, @folder_above(draft, id), draft.depth)
-    @forget(Version { id, position: @slots[id].versions.count() }, discarded)
-    if @slots[id].versions.is_empty() { @vacant.push(id) }
   }
 }
 
 fn Directory.note_change(edit self, level: Level, id: EntryId) {
-  if @slots[id].versions.is_empty() {
+  if @slots.is_unused(id) {
     @changed[level.owner].swap_remove(id)
-    @vacant.push(id)
   } else if level.owner != saved {
     @changed[level.owner].add(id)
   }
@@ -393,7 +323,7 @@ fn Directory.note_change(edit self, level: Level, id: EntryId) {
 
 // Returns the folder that a level's change to an entry is filed under, if there is one.
 fn Directory.folder_above(self, level: Level, id: EntryId) -> EntryId? {
-  if level.depth > 1 { @slots[id].versions.get(level.depth - 1)?.parent } else { none }
+  if level.depth > 1 { @slots.get(id, level.depth - 1)?.parent } else { none }
 }
 
 fn file(edit changed_in: ChangedIn, id: EntryId, folder: EntryId?, depth: Size) {
@@ -409,15 +339,4 @@ fn unfile(edit changed_in: ChangedIn, id: EntryId, folder: EntryId?, depth: Size
   edit ids = changed_in[key]
   ids.swap_remove(id)
   if ids.is_empty() { changed_in.swap_remove(key) }
-}
-
-// A version of an entry is gone, so its folder forgets it, and its name too if no other has that.
-fn Directory.forget(edit self, version: Version, entry: Entry?) {
-  claim changes_only_names(old self, self)
-
-  gone = entry else return
-  edit children = @slots[gone.parent].children
-  edit named = children[gone.name]
-  named.remove(named.find_last(version) else panic("each version is listed in its folder"))
-  if named.is_empty() { children.swap_remove(gone.name) }
 }

@@ -11,8 +11,8 @@ fn with_two_drafts() -> Directory {
 fn folder(name: Str) -> Entry { Entry { parent: top, name, contents: :folder } }
 
 fn Directory.holds_nothing(self) -> Bool {
-  @vacant.size == @slots.size - 1
-    and @slots.all(slot => slot.children.is_empty())
+  @slots.vacant.size == @slots.list.size - 1
+    and @slots.list.all(slot => slot.children.is_empty())
     and @changed.all(ids => ids.is_empty())
     and @changed_in.is_empty()
 }
@@ -26,7 +26,7 @@ test "one name can stand for a different entry at each level" {
   expect directory.children(outer, top) == [first] and directory.children(inner, top) == [second]
 
   directory.hand_up(inner, outer)
-  expect directory.children(outer, top) == [second] and directory.vacant == [first]
+  expect directory.children(outer, top) == [second] and directory.slots.vacant == [first]
   directory.cancel(outer)
   expect directory.holds_nothing()
 }
@@ -79,7 +79,7 @@ test "a slot is reused, with a new serial, once no level has its entry" {
   directory.hand_up(outer, saved_level)
   directory.set(outer, id, folder("Lent"))
   directory.set(outer, id, none)
-  expect directory.vacant.is_empty() and directory.find(saved_level, top, "Advent") == id
+  expect directory.slots.vacant.is_empty() and directory.find(saved_level, top, "Advent") == id
 
   directory.hand_up(outer, saved_level)
   expect directory.holds_nothing()
@@ -146,12 +146,12 @@ test "a folder lists just the names that some level has, and each finds its own"
       }
 
       wanted = Set.of(copies.filter_map(each => each.get(name)))
-      named = directory.slots[top].children.get(name) else []
+      named = directory.slots.list[top].children.get(name) else []
       expect Set.of(named.map(version => version.id)) == wanted
-      expect directory.slots[top].children.has(name) == not wanted.is_empty()
+      expect directory.slots.list[top].children.has(name) == not wanted.is_empty()
 
       // No version is listed twice, or once it's gone.
-      depths = named.map(version => directory.depth_of(version))
+      depths = named.map(version => directory.slots.depth_of(version))
       expect depths.is_sorted() and Set.of(depths).size == depths.size
     }
   }

@@ -3,7 +3,7 @@ part of directory
 
 // An entry, as the levels at this depth see it.
 pub spec fn Directory.seen(self, id: EntryId, depth: Size) -> Entry? {
-  if id < @slots.size { @slots[id].versions.get(depth) } else { none }
+  if id < @slots.list.size { @slots.list[id].versions.get(depth) } else { none }
 }
 
 // The folder that's so many steps above an entry.
@@ -94,7 +94,7 @@ spec fn refiles(
 
 // Whether a level at this depth has set or removed an entry.
 pub spec fn Directory.has_version(self, id: EntryId, depth: Int) -> Bool {
-  id < @slots.size and @slots[id].versions.has_layer(depth)
+  id < @slots.list.size and @slots.list[id].versions.has_layer(depth)
 }
 
 pub spec fn Directory.is_all_saved(self) -> Bool {
@@ -108,13 +108,11 @@ pub spec fn Directory.has_changed(self, draft: Owner, id: EntryId) -> Bool {
   draft < @changed.size and @changed[draft].has(id)
 }
 
-// Whether nothing has changed in the slots or the drafts' lists, apart from the index of names.
-spec fn changes_only_names(before: Directory, after: Directory) -> Bool {
-  identical(after.changed, before.changed)
-    and after.slots.size == before.slots.size
-    and every at, slot in after.slots {
-      slot.serial == before.slots[at].serial and identical(slot.versions, before.slots[at].versions)
-    }
+// Whether each slot has the serial and the versions that it had.
+spec fn changes_only_names(before: Slots, after: Slots) -> Bool {
+  after.list.size == before.list.size and every at, slot in after.list {
+    slot.serial == before.list[at].serial and identical(slot.versions, before.list[at].versions)
+  }
 }
 
 // Whether the levels at this depth see the same entry as before, so that its handles still work.
@@ -172,7 +170,7 @@ pub spec fn hands_up_entry(
   draft: Level,
   parent: Level,
 ) -> Bool {
-  id < after.slots.size
+  id < after.slots.list.size
     and after.seen(id, parent.depth) == before.seen(id, draft.depth)
     and after.serial(id) == before.serial(id)
     and (every other: Size {
