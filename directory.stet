@@ -3,12 +3,15 @@
 // Callers keep drafts that aren't nested in each other to separate folders, and don't let a level
 // change what an inner draft has open. So all the changes to one entry come from a single chain of
 // nested drafts, and a depth is enough to choose among them.
+//
+// Each edit is made to the entry's versions, in directory_slots.stet, and is recorded in the
+// drafts' lists of changes, in directory_changes.stet.
 import ./blocks { Tree }
 import ./layers { Layers }
 import ./ledger { Owner, saved }
 import ./serial { Serial, first_serial }
 
-part directory_slots, directory_terms
+part directory_changes, directory_slots, directory_terms
 
 pub type EntryId = u32
 
@@ -23,29 +26,15 @@ pub data Level { owner: Owner, depth: Size }
 
 const saved_level = Level { owner: saved, depth: 0 }
 
-// For a folder and a depth, the entries that a draft at that depth has changed, and that its parent
-// has in that folder. It lets `all_removed` pass over the names that only the levels above the
-// parent have. An outermost draft has no such levels, so its changes aren't filed.
-type ChangedIn = Map<(EntryId, Size), Set<EntryId>>
-
 pub type Directory {
   slots: Slots,
   next_serial: u64,
   loaded_serials: Set<u64> = Set(),  // The counter skips these, which can be any numbers at all.
-  changed: List<Set<EntryId>>,       // For each draft, the entries that it has a version of.
-  changed_in: ChangedIn = Map(),
+  changes: ChangeLists = ChangeLists {},
 }
-  claim every id: EntryId {
-    every depth: Size {
-      if depth > 1 and @has_version(id, depth) and @folder_of(id, depth - 1) is some(folder) {
-        is_filed(@changed_in, id, folder, depth)
-      }
-    }
-  }
+  claim @files_every_change()
 
-pub fn Directory.new() -> Directory {
-  Directory { slots: Slots.new(), next_serial: 1, changed: [Set()] }
-}
+pub fn Directory.new() -> Directory { Directory { slots: Slots.new(), next_serial: 1 } }
 
 // Starts with saved entries and their serials, which get the ids from 1 up. Returns none unless
 // they form one tree, in which only folders hold entries and no two in a folder have the same name.
@@ -74,7 +63,7 @@ pub fn Directory.of_saved(take loaded: List<(u64, Entry)>) -> Directory? {
   if reached == directory.count() { directory } else { none }
 }
 
-pub fn Directory.add_owner(edit self) { @changed.push(Set()) }
+pub fn Directory.add_owner(edit self) { @changes.add_owner() }
 
 // Counts the entries that at least one level has.
 pub fn Directory.count(self) -> Size { @slots.count_used() }
@@ -86,7 +75,7 @@ pub fn Directory.has(self, level: Level, id: EntryId, serial: Serial) -> Bool {
   @slots.has(id, serial) and @get(level, id) is not none
 }
 
-pub fn Directory.changed_by(self, draft: Owner) -> read Set<EntryId> { @changed[draft] }
+pub fn Directory.changed_by(self, draft: Owner) -> read Set<EntryId> { @changes.by_draft[draft] }
 
 pub fn Directory.get(self, level: Level, id: EntryId) -> read Entry? { @slots.get(id, level.depth) }
 
@@ -129,30 +118,11 @@ pub fn Directory.all_removed(self, draft: Level, parent: Level, id: EntryId) -> 
     if @get(draft, folder) is not none { return none }
 
     // The draft has changed all that the parent has in a removed folder.
-    found.append(
-      if draft.depth > 1 {
-        @changed_children(draft, parent, folder)
-      } else {
-        @children(parent, folder)
-      }
-    )
+    found.append(@changes.in_folder(@slots, draft, folder) else @children(parent, folder))
     done += 1
   }
 
   found
-}
-
-// Returns the entries that the parent has in a folder, and that the draft has changed.
-fn Directory.changed_children(self, draft: Level, parent: Level, folder: EntryId) -> List<EntryId> {
-  claim every id: EntryId {
-    result.has(id) == is_filed(@changed_in, id, folder, draft.depth)
-  }
-
-  claim every id in result { @folder_of(id, parent.depth) == folder }
-
-  ids = @changed_in.get((folder, draft.depth))?.keys() else []
-  if ids.any(id => @entry(parent, id).parent != folder) { panic("an entry is filed by its folder") }
-  ids
 }
 
 // Returns the trees of those entries that are streams.
@@ -206,10 +176,10 @@ pub fn Directory.add(edit self, level: Level, take entry: Entry) -> EntryId {
 // Replaces an entry, or removes it. The levels above still see it as it was.
 pub fn Directory.set(edit self, level: Level, id: EntryId, take entry: Entry?) {
   claim sets_entry(old self, self, level, id, entry) and @serial(id) == (old self).serial(id)
+  claim old entry is none or keeps_listed(old self, self, id, none)
 
-  file(edit @changed_in, id, @folder_above(level, id), level.depth)
   @slots.set(id, level.depth, entry)
-  @note_change(level, id)
+  @changes.record(@slots, level, id)
 }
 
 // Records where a stream's bytes now are. It's a quicker `set`, as the name stays the same.
@@ -233,6 +203,7 @@ pub fn Directory.restore(edit self, draft: Level, parent: Level, ids: [EntryId])
 
   for done, id in ids {
     invariant restores_entries(old self, self, ids[..done], draft, parent)
+    invariant every each: EntryId { keeps_listed(old self, self, each, none) }
 
     @set(draft, id, @entry(parent, id))
   }
@@ -254,7 +225,7 @@ pub fn Directory.hand_up(edit self, draft: Level, parent: Level) {
     }
   }
 
-  changed = replace(edit @changed[draft.owner], Set())
+  changed = @changes.take_list(draft)
   for id in changed {
     invariant every each: EntryId {
       draft.owner == parent.owner or not @has_changed(draft.owner, each)
@@ -280,11 +251,11 @@ fn Directory.hand_up_entry(edit self, id: EntryId, draft: Level, parent: Level) 
   claim @slots.list.size == old @slots.list.size
     and every at, slot in @slots.list { slot.serial == (old @slots).list[at].serial }
 
-  folder = @folder_above(draft, id)
-  file(edit @changed_in, id, @folder_above(parent, id), parent.depth)
+  // This is read from the parent's version, so it has to come before that's overwritten.
+  filed_by = filing_folder(@slots, draft, id)
   @slots.hand_up(id, draft.depth)
-  unfile(edit @changed_in, id, folder, draft.depth)
-  @note_change(parent, id)
+  @changes.record(@slots, parent, id)
+  @changes.unfile(draft, id, filed_by)
 }
 
 // Throws away a draft's versions of the entries that it changed.
@@ -298,7 +269,7 @@ pub fn Directory.cancel(edit self, draft: Level) {
     }
   }
 
-  changed = replace(edit @changed[draft.owner], Set())
+  changed = @changes.take_list(draft)
   for id in changed {
     invariant every each: EntryId {
       if changed.has(each) and not _rest.has(each) {
@@ -308,35 +279,7 @@ pub fn Directory.cancel(edit self, draft: Level) {
       }
     }
 
+    @changes.unfile(draft, id, filing_folder(@slots, draft, id))
     @slots.discard(id, draft.depth)
-    unfile(edit @changed_in, id, @folder_above(draft, id), draft.depth)
   }
-}
-
-fn Directory.note_change(edit self, level: Level, id: EntryId) {
-  if @slots.is_unused(id) {
-    @changed[level.owner].swap_remove(id)
-  } else if level.owner != saved {
-    @changed[level.owner].add(id)
-  }
-}
-
-// Returns the folder that a level's change to an entry is filed under, if there is one.
-fn Directory.folder_above(self, level: Level, id: EntryId) -> EntryId? {
-  if level.depth > 1 { @slots.get(id, level.depth - 1)?.parent } else { none }
-}
-
-fn file(edit changed_in: ChangedIn, id: EntryId, folder: EntryId?, depth: Size) {
-  claim refiles(old changed_in, changed_in, id, folder, depth, true)
-
-  if folder is some(above) { changed_in.get_or_insert((above, depth), Set()).add(id) }
-}
-
-fn unfile(edit changed_in: ChangedIn, id: EntryId, folder: EntryId?, depth: Size) {
-  claim refiles(old changed_in, changed_in, id, folder, depth, false)
-
-  key = (folder else return, depth)
-  edit ids = changed_in[key]
-  ids.swap_remove(id)
-  if ids.is_empty() { changed_in.swap_remove(key) }
 }

@@ -13,8 +13,8 @@ fn folder(name: Str) -> Entry { Entry { parent: top, name, contents: :folder } }
 fn Directory.holds_nothing(self) -> Bool {
   @slots.vacant.size == @slots.list.size - 1
     and @slots.list.all(slot => slot.children.is_empty())
-    and @changed.all(ids => ids.is_empty())
-    and @changed_in.is_empty()
+    and @changes.by_draft.all(ids => ids.is_empty())
+    and @changes.by_folder.is_empty()
 }
 
 test "one name can stand for a different entry at each level" {
@@ -133,13 +133,13 @@ test "a folder lists just the names that some level has, and each finds its own"
     }
 
     // An inner draft's changes to its parent's entries are filed, and nothing is left afterward.
-    var filed: ChangedIn = Map()
+    var filed: FolderIndex = Map()
     for depth in 2..copies.size {
-      ids = directory.changed[depth].filter(id => copies[depth - 1].values().has(id))
+      ids = directory.changes.by_draft[depth].filter(id => copies[depth - 1].values().has(id))
       if not ids.is_empty() { filed[(top, depth)] = ids }
     }
 
-    expect directory.changed_in == filed
+    expect directory.changes.by_folder == filed
     for name in names {
       for depth, each in copies {
         expect directory.find(level_at(depth), top, name) == each.get(name)

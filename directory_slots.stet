@@ -72,6 +72,15 @@ fn Slots.allocate(edit self, serial: Serial) -> EntryId {
 
 // Replaces a level's version of an entry. No deeper level may have one.
 fn Slots.set(edit self, id: EntryId, depth: Size, take entry: Entry?) {
+  claim changes_only_entry(old self, self, id)
+  claim every level: Size {
+    @seen(id, level) == if level < depth { (old self).seen(id, level) } else { old entry }
+  }
+
+  claim every level: Size {
+    level == depth or @has_version(id, level) == (old self).has_version(id, level)
+  }
+
   @drop_version(id, depth)
   if entry is some(placed) { @list_name(@next_version(id), placed) }
   _ = @list[id].versions.set(depth, entry)
@@ -86,11 +95,19 @@ fn Slots.discard(edit self, id: EntryId, depth: Size) {
 
 // Makes a draft's version of an entry its parent's. Deeper levels keep theirs.
 fn Slots.hand_up(edit self, id: EntryId, depth: Size) {
-  drafts_position = @list[id].versions.count_through(depth) - 1
-  if @list[id].versions.hand_up(depth) is some(overwritten) {
-    // The parent's version was just before the draft's. Now that it's gone, the draft's and each
-    // deeper one have moved down a place.
-    gap = drafts_position - 1
+  claim changes_only_entry(old self, self, id)
+  claim every level: Size {
+    @seen(id, level) == (old self).seen(id, if level == depth - 1 { depth } else { level })
+  }
+
+  claim every level: Size {
+    if @has_version(id, level) {
+      level == depth - 1 or (level != depth and (old self).has_version(id, level))
+    }
+  }
+
+  if @list[id].versions.hand_up(depth) is some((gap, overwritten)) {
+    // The parent's version is gone, so the draft's and each deeper one have moved down a place.
     @unlist_name(Version { id, position: gap }, overwritten)
     for position in gap..@list[id].versions.count() { @renumber(Version { id, position }) }
   }

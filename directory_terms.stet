@@ -2,8 +2,10 @@
 part of directory
 
 // An entry, as the levels at this depth see it.
-pub spec fn Directory.seen(self, id: EntryId, depth: Size) -> Entry? {
-  if id < @slots.list.size { @slots.list[id].versions.get(depth) } else { none }
+pub spec fn Directory.seen(self, id: EntryId, depth: Size) -> Entry? { @slots.seen(id, depth) }
+
+spec fn Slots.seen(self, id: EntryId, depth: Size) -> Entry? {
+  if id < @list.size { @list[id].versions.get(depth) } else { none }
 }
 
 // The folder that's so many steps above an entry.
@@ -65,14 +67,32 @@ spec fn Directory.has_children_of(
   }
 }
 
-spec fn is_filed(changed_in: ChangedIn, id: EntryId, folder: EntryId, depth: Size) -> Bool {
-  changed_in.get((folder, depth)) is some(ids) and ids.has(id)
+// Whether each draft that files its changes has filed all that it has made to its parent's entries.
+spec fn Directory.files_every_change(self) -> Bool {
+  every id: EntryId {
+    every depth: Size {
+      if is_filed_by_folder(depth)
+          and @has_version(id, depth)
+          and @slots.folder_above(id, depth) is some(folder) {
+        is_filed(@changes.by_folder, id, folder, depth)
+      }
+    }
+  }
+}
+
+// The folder that the parent of a draft at this depth has an entry in.
+spec fn Slots.folder_above(self, id: EntryId, depth: Size) -> EntryId? {
+  if depth > 0 { @seen(id, depth - 1)?.parent } else { none }
+}
+
+spec fn is_filed(index: FolderIndex, id: EntryId, folder: EntryId, depth: Size) -> Bool {
+  index.get((folder, depth)) is some(ids) and ids.has(id)
 }
 
 // Whether the only change is that one entry is now filed in one place, or now isn't.
 spec fn refiles(
-  before: ChangedIn,
-  after: ChangedIn,
+  before: FolderIndex,
+  after: FolderIndex,
   id: EntryId,
   folder: EntryId?,
   depth: Size,
@@ -94,7 +114,11 @@ spec fn refiles(
 
 // Whether a level at this depth has set or removed an entry.
 pub spec fn Directory.has_version(self, id: EntryId, depth: Int) -> Bool {
-  id < @slots.list.size and @slots.list[id].versions.has_layer(depth)
+  @slots.has_version(id, depth)
+}
+
+spec fn Slots.has_version(self, id: EntryId, depth: Int) -> Bool {
+  id < @list.size and @list[id].versions.has_layer(depth)
 }
 
 pub spec fn Directory.is_all_saved(self) -> Bool {
@@ -105,7 +129,15 @@ pub spec fn Directory.is_all_saved(self) -> Bool {
 
 // Whether an entry is on the list that a draft goes through to hand up or cancel its changes.
 pub spec fn Directory.has_changed(self, draft: Owner, id: EntryId) -> Bool {
-  draft < @changed.size and @changed[draft].has(id)
+  draft < @changes.by_draft.size and @changes.by_draft[draft].has(id)
+}
+
+// Whether each slot has the serial that it had, and all but this one have the same versions.
+spec fn changes_only_entry(before: Slots, after: Slots, id: EntryId) -> Bool {
+  id < after.list.size and after.list.size == before.list.size and every at, slot in after.list {
+    slot.serial == before.list[at].serial
+      and (at == id or identical(slot.versions, before.list[at].versions))
+  }
 }
 
 // Whether each slot has the serial and the versions that it had.

@@ -83,9 +83,9 @@ pub fn Layers.discard(edit self, depth: Size) -> T? {
   if @is_changed_at(depth) { @layers.remove(@layers.size - 1).value } else { none }
 }
 
-// Makes a level's change its parent's, and returns the value of the parent's that it overwrites.
-// Deeper levels may have changes too, which they keep.
-pub fn Layers.hand_up(edit self, depth: Size) -> T? {
+// Makes a level's change its parent's. If that overwrites a value that the parent had set, it
+// returns the position of that layer, and the value. Deeper levels keep any changes that they have.
+pub fn Layers.hand_up(edit self, depth: Size) -> (Size, T)? {
   require depth > 0
   claim every level: Size {
     identical(@get(level), (old self).get(if level == depth - 1 { depth } else { level }))
@@ -105,7 +105,8 @@ pub fn Layers.hand_up(edit self, depth: Size) -> T? {
   @layers[position].depth = depth - 1
   previous = if overwrites { @layers.remove(position - 1).value } else { none }
   @layers.remove_range(0, @layers.find_where(layer => layer.value is not none) else @layers.size)
-  previous
+  value = try take previous
+  (position - 1, value)
 }
 
 pub spec fn Layers.has_layer(self, depth: Int) -> Bool {

@@ -35,5 +35,5 @@ test "each level sees what it would in a copy of its own" (steps: List<Step>) {
 test "a removal that's handed up leaves no layer, even if a deeper level repeated it" {
   var layers = Layers<u8>.new()
   for depth, value in [some(u8(7)), none, none] { _ = layers.set(depth, value) }
-  expect layers.hand_up(1) == 7 and layers.is_empty()
+  expect layers.hand_up(1) == (0, 7) and layers.is_empty()
 }
