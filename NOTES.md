@@ -17,12 +17,7 @@
 
 ## Other rules
 - `changes` goes by which folder an entry is in, and not by that folder's path. So an entry that's moved to a new folder which took the old one's name is listed, with the same path before and after.
-- A name is any text, even an empty one, and names are compared byte for byte. There are no paths, so `/` isn't special.
-- Removing a folder removes all that's in it. Handles to those entries fail with `:removed`, even if the names are used again, until the entries are restored.
 - A restore doesn't revive the handles of an inner draft that removed the entry, applied that and is still open. The entry comes back outside that draft's folder, so they go on failing with `:removed`.
-- A move stays within one draft, and never replaces what already has the new name. Handles follow what's moved.
-- A draft's own top folder can be opened as a draft again, which gives a point to roll back to.
 - Writing no bytes doesn't grow a stream, wherever they're written. A read past the end reads nothing.
-- A document is kept in memory, and grows as it needs to. The format allows 2^32 sectors, and streams of 2^56 bytes. A sector size is a power of two from 32 to 65,536.
 - `load` refuses saved bytes that have anything added after them, unless they're in the first format.
 - The lowest free sector is used first. The saved bytes keep the saved sectors in order, so a loaded document saves the same bytes again, unless an earlier version wrote them.
