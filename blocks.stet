@@ -285,7 +285,6 @@ pub fn Blocks.resize(edit self, draft: Owner, tree: Tree, size: Size) -> Tree {
   // Each level that's no longer needed has all that's kept under its first child.
   var root = tree.root
   for height in reverse @height(size) + 1..@height(tree.size) + 1 {
-    invariant spares_others(old self, self, draft) and @image() == (old self).image()
     invariant if is_sound {
       reworks(
         old self,

@@ -117,6 +117,7 @@ proof fn replace_child(
   prove every other in 0..fanout(before.sector_size) {
     if other != slot { same_tree(was, now, was.link(own, other), height - 1) }
   } by {
+    // The other children's sectors belong to neither of the two that were edited.
     prove every sector: Sector {
       if was.reaches(was.link(own, other), height - 1, sector) {
         not was.reaches(old_child, height - 1, sector)
